@@ -1,0 +1,33 @@
+# Notes
+
+## Open questions
+The brief leaves these open. Each has the answer that the app gives today.
+
+- **Does "anyone can view the keys in effect" include people who aren't signed in?** Yes. So the names of contexts, tools and teams, and what each approved shortcut does, are public to whoever can reach the server.
+- **Is an admin an accessibility engineer?** No. An admin gives out roles, and can't approve.
+- **What if a tool's key is recorded after a shortcut that clashes with it was approved?** The key is recorded, since the tool takes it whatever the register says. The shortcut stays approved, and is marked as intercepted until someone deals with it.
+- **Is a proposal "clear" if it clashes only with others that are waiting?** It's marked as contested, and may be approved. The others are then blocked.
+- **May an engineer approve a proposal of their own?** Yes. Its history shows that they did.
+- **Who belongs to a team?** The app doesn't know. A team is a name on a proposal, and the proposal belongs to the person who made it.
+
+## Rules that must always hold
+Two shortcuts *clash* when one equals or begins the other, and their contexts are the same or one contains the other.
+
+1. Two proposals that clash are never both approved, even if two engineers press Approve at the same moment, and even if a context is moved afterward.
+2. Only an accessibility engineer approves or declines a proposal, or revokes an approval.
+3. Nothing gets approved while it clashes with a key that an assistive tool takes.
+4. What's approved is what the engineer saw, and it can't be edited while it stays approved.
+5. A proposal is made in its author's own name, and only they can revise or withdraw it. It's never deleted.
+6. Only an accessibility engineer changes the contexts, the assistive tools or their keys.
+7. The contexts form one tree, so none is ever inside itself. No shortcut is left without its context or its tool.
+8. Every change to a proposal is in its history, under the name of whoever made it. The history is never rewritten.
+9. A visitor sees no person's name, no discussion, and no proposal that isn't approved.
+
+| Who | May see | May do |
+|-|-|-|
+| A visitor | The contexts, and the keys in effect in each | Join |
+| A team member | Also every proposal, what it clashes with, its history, and the tools | Propose, comment, and revise or withdraw their own |
+| An accessibility engineer | The same as a member | Also approve, decline and revoke, arrange the contexts, and record the tools' keys |
+| An admin | The same as a member, and everyone's email address | What a member may, and invite people, disable them and give roles |
+
+## Other rules
