@@ -31,3 +31,7 @@ Two shortcuts *clash* when one equals or begins the other, and their contexts ar
 | An admin | The same as a member, and everyone's email address | What a member may, and invite people, disable them and give roles |
 
 ## Other rules
+- There's one top context, and no two contexts have the same name, whatever its case.
+- A shortcut has one to five combinations. Spelling doesn't matter: `shift+control+k` is Ctrl+Shift+K, and Cmd, Win and Meta are all Super.
+- Keys have their names on a US keyboard, so `?` has to be written as Shift+/. Left and right modifiers count as the same key.
+- Insert and Caps Lock can be held as modifiers. A modifier that's pressed by itself is a combination of its own, so Insert doesn't clash with Insert+T.
