@@ -35,3 +35,4 @@ Two shortcuts *clash* when one equals or begins the other, and their contexts ar
 - A shortcut has one to five combinations. Spelling doesn't matter: `shift+control+k` is Ctrl+Shift+K, and Cmd, Win and Meta are all Super.
 - Keys have their names on a US keyboard, so `?` has to be written as Shift+/. Left and right modifiers count as the same key.
 - Insert and Caps Lock can be held as modifiers. A modifier that's pressed by itself is a combination of its own, so Insert doesn't clash with Insert+T.
+- Two tools may take the same keys, since someone may use either. One tool can't have the same keys twice in one context. No two tools have the same name, and removing a tool frees all of its keys.

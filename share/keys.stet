@@ -24,7 +24,8 @@ fn is_standard(held: [Text], key: Str) -> Bool {
 
 // Takes the keys in any order. It's none if there are none, or if two of them aren't modifiers.
 pub fn combine(names: [Text]) -> Combination? {
-  var held = modifiers.filter(name => names.has(name)) + names.filter(name => not modifiers.has(name))
+  var held =
+    modifiers.filter(name => names.has(name)) + names.filter(name => not modifiers.has(name))
   key = try held.pop()
   if not is_standard(held, key) { return none }
   Combination { held, key }

@@ -3,7 +3,7 @@
 import calls
 import server/backend { User }
 import ./roles { Role }
-import ./rows { Context }
+import ./rows { Context, Reservation, Tool }
 import ./state { State }
 
 pub fn is_engineer(user: User) -> Bool { user.role == Role.engineer.rank }
@@ -23,3 +23,15 @@ pub fn context(db: State, id: Str) -> Context {
 }
 
 pub fn contexts(db: State) -> List<(Text, Context)> { db.contexts.all().to_list() }
+
+// ## Tools
+
+pub fn tool(db: State, _user: User, id: Str) -> Tool {
+  db.tools.get(id) else fail calls.not_found("That tool isn't in the register.")
+}
+
+pub fn tools(db: State, _user: User) -> List<(Text, Tool)> { db.tools.all().to_list() }
+
+pub fn reservations_of(db: State, _user: User, tool_id: Str) -> List<(Text, Reservation)> {
+  db.reservations.all_with_key(it => it.tool, tool_id).to_list()
+}

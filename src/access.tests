@@ -4,12 +4,17 @@ import server/two_worlds
 import ./account { joined, signed_in }
 import ./main { play }
 import ./people { engineer, invited }
+import ./tools { ToolDetails }
+import ./contexts
 
 // Everyone works on the same register, so this tests the roles: it fails if someone can use a route
 // that isn't listed for theirs, including one that's added later.
 test "each role is refused the routes that aren't for it" with scenarios {
   set_time_limit(5m)
-  access_test.run(play, set_up_users, [:shared("/*")])
+  access_test.run(with_top_context, set_up_users, [
+    :shared("/*"),
+    :shared_reply("/_calls/contexts/list"),  // Anyone can view the keys in effect in a context.
+  ])
 }
 
 // This plays a scene twice, changing only a secret, and fails if any route then sends an outsider
@@ -34,8 +39,15 @@ const not_for_visitors = """
 
 const only_for_engineers = """
   /_calls/* except /_calls/session /_calls/sign_out /_calls/reset/* /_calls/account/*
-  /_calls/people/* /_calls/contexts/list
+  /_calls/people/* /_calls/contexts/list /_calls/tools/list /_calls/tools/keys_of
   """
+
+fn with_top_context(scene: fn()) {
+  play(() => {
+    expect engineer("founder").post_call(Server.contexts.add(none, "Desktop")).status() == 200
+    scene()
+  })
+}
 
 // This is called for each of two users, on one server.
 fn set_up_users(name: Str) -> Customer {
@@ -43,6 +55,10 @@ fn set_up_users(name: Str) -> Customer {
   expect signed_out.post("/_calls/sign_out", "").status() == 204
   (eve, (leaver, leaver_id)) = (engineer("eve-{name}"), invited("left-{name}", :engineer))
   admin.send(Server.people.set_disabled(leaver_id, true))
+  top = eve.send(Server.contexts.list()).first_where(it => it.parent_id is none)?.id
+  context = eve.send(Server.contexts.add(top, "{name}'s window"))
+  tool = eve.send(Server.tools.add(ToolDetails { name: "{name}'s reader", kind: :screen_reader }))
+  eve.send(Server.tools.reserve(tool, context, "Insert+{name[..1]}", "Read to {name}"))
   Customer {
     people: [eve, copy member],
     staff: [copy admin],

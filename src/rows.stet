@@ -1,6 +1,7 @@
 // The rows that the server saves. A form shows the message that follows each `where`.
 import unicode
 import server/store
+import /share/keys { Sequence }
 
 pub type UserName = Text
   where not it.is_blank() and it.char_count() <= 100, "Enter a name of up to 100 characters."
@@ -9,6 +10,13 @@ pub type UserName = Text
 pub type Name = Text
   where not unicode.trim(it).is_empty() and it.char_count() <= 60,
     "Enter a name of up to 60 characters."
+
+// What a shortcut does.
+pub type Purpose = Text
+  where not unicode.trim(it).is_empty() and it.char_count() <= 100,
+    "Say what it does, in up to 100 characters."
+
+// ## Contexts
 
 // `path` has the ids of the contexts from the top of the tree down to this one. So one context
 // contains another when its path begins the other's.
@@ -27,3 +35,36 @@ pub ContextIndexes is store.Indexes<Text, Context> {
     @parent.add(context.parent_id() else "")
   }
 }
+
+// ## Assistive tools
+
+pub table ToolKind | label: Str {
+  screen_reader    | "Screen reader"
+  magnifier        | "Magnifier"
+  voice_control    | "Voice control"
+  switch_access    | "Switch access"
+  keyboard_aid     | "Keyboard aid"
+  other            | "Other tool"
+}
+
+pub data Tool { name: Name, kind: ToolKind }
+
+// Keys that a tool takes for itself in a context, before any feature can hear them.
+pub data Reservation { tool_id: Text, context_id: Text, keys: Sequence, purpose: Purpose }
+
+// Shortcuts can only clash if they start with the same combination, which is what `start` has.
+pub data ReservationIndexes {
+  tool: store.Index<Text>,
+  context: store.Index<Text>,
+  start: store.Index<Text>,
+}
+
+pub ReservationIndexes is store.Indexes<Text, Reservation> {
+  fn add_keys(edit self, _id: Text, reservation: Reservation) {
+    @tool.add(reservation.tool_id)
+    @context.add(reservation.context_id)
+    @start.add(start_of(reservation.keys))
+  }
+}
+
+pub fn start_of(sequence: Sequence) -> Text { sequence[0].text() }

@@ -4,12 +4,16 @@ import server/members
 import server/saved_state
 import server/store
 import ./roles { Role }
-import ./rows { Context, ContextIndexes, UserName }
+import ./rows { Context, ContextIndexes, Reservation, ReservationIndexes, Tool, UserName }
+import ./rules
 
 pub type State {
   // By user id. Show these to others, and not email addresses.
   pub names: store.Table<Text, UserName> = store.Table(),
   pub contexts: store.Table<Text, Context, store.InMemory, ContextIndexes> = store.Table(),
+  pub tools: store.Table<Text, Tool> = store.Table(),
+  pub reservations: store.Table<Text, Reservation, store.InMemory, ReservationIndexes> =
+    store.Table(),
 }
 
 pub State is store.Tables
@@ -32,7 +36,7 @@ pub State is saved_state.Stored {
 
   // These say how rows may change. If one is broken, nothing is saved.
   fn rules(before: State, after: State, edit tx: saved_state.Tx) {
-    State { names, contexts } = after
+    State { names, contexts, tools, reservations } = after
     is_engineer = tx.role == Role.engineer.rank
 
     only_own_name = names.all_changes(before.names, (member_id, _, _) => member_id == tx.user_id)
@@ -44,16 +48,17 @@ pub State is saved_state.Stored {
     engineers_arrange = contexts.all_changes(before.contexts, (_, _, _) => is_engineer)
     kept_engineers_arrange = tx.keeps_rule("only an engineer changes contexts", engineers_arrange)
     proved require kept_engineers_arrange
+
+    engineers_record = tools.all_changes(before.tools, (_, _, _) => is_engineer)
+      and reservations.all_changes(before.reservations, (_, _, _) => is_engineer)
+    kept_engineers_record = tx.keeps_rule("only an engineer changes tools", engineers_record)
+    proved require kept_engineers_record
   }
 
   // These say how rows agree with each other, whoever saved them.
   fn invariants(before: State, after: State, edit checks: saved_state.Checks) {
-    is_tree = after.contexts.all_changes(before.contexts, (id, _, _) => {
-      after.hangs_from_parent(id)
-        and after.child_ids(id).all(child => after.hangs_from_parent(child))
-    })
-
-    checks.guard_rule("the contexts form one tree", is_tree)
+    checks.guard_rule("the contexts form one tree", rules.is_one_tree(before, after))
+    checks.guard_rule("no shortcut loses its context or tool", rules.has_no_orphans(before, after))
   }
 }
 
@@ -65,12 +70,6 @@ pub fn State.child_ids(self, context_id: Str) -> List<Text> {
   @contexts.all_with_key(it => it.parent, context_id).keys()
 }
 
-// Whether a context's path is its parent's and then its own id. Only one context has no parent.
-fn State.hangs_from_parent(self, id: Str) -> Bool {
-  context = @contexts.get(id) else return true
-  own_step: List<Text> = [id]
-  match context.parent_id() {
-    some(parent_id) => context.path == @path_of(parent_id) + own_step
-    none => context.path == own_step and @child_ids("").size == 1
-  }
+pub fn State.has_shortcuts_in(self, context_id: Str) -> Bool {
+  @reservations.count_by(it => it.context, context_id) > 0
 }

@@ -1,0 +1,32 @@
+// The small register that most scenes start from.
+import server/scenarios { TestClient }
+import ./account { joined }
+import ./contexts
+import ./people { engineer }
+import ./tools { ToolDetails }
+
+// Eve is an accessibility engineer, and Ann is on a feature team. The desktop contains the editor
+// and the terminal, and the editor contains the find bar. The screen reader is called Lector.
+pub data Office {
+  eve: TestClient,
+  ann: TestClient,
+  desktop: Text,
+  editor: Text,
+  find_bar: Text,
+  terminal: Text,
+  reader: Text,
+}
+
+pub fn open_office() -> Office {
+  eve = engineer("eve")
+  desktop = eve.send(Server.contexts.add(none, "Desktop"))
+  editor = eve.send(Server.contexts.add(desktop, "Editor"))
+  find_bar = eve.send(Server.contexts.add(editor, "Find bar"))
+  terminal = eve.send(Server.contexts.add(desktop, "Terminal"))
+  reader = eve.send(Server.tools.add(ToolDetails { name: "Lector", kind: :screen_reader }))
+  Office { eve, ann: joined("ann"), desktop, editor, find_bar, terminal, reader }
+}
+
+pub fn Office.reserve(self, keys: Str, context_id: Str, purpose: Str) {
+  @eve.send(Server.tools.reserve(@reader, Text(context_id), keys, purpose))
+}

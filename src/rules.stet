@@ -1,0 +1,33 @@
+// The longer tests behind `State.rules` and `State.invariants`. Each looks only at what changed.
+import ./state { State }
+
+pub fn is_one_tree(before: State, after: State) -> Bool {
+  after.contexts.all_changes(before.contexts, (id, _, _) => {
+    hangs_from_parent(after, id)
+      and after.child_ids(id).all(child => hangs_from_parent(after, child))
+  })
+}
+
+// Whether a context's path is its parent's and then its own id. Only one context has no parent.
+fn hangs_from_parent(db: State, id: Str) -> Bool {
+  context = db.contexts.get(id) else return true
+  own_step: List<Text> = [id]
+  match context.parent_id() {
+    some(parent_id) => context.path == db.path_of(parent_id) + own_step
+    none => context.path == own_step and db.child_ids("").size == 1
+  }
+}
+
+pub fn has_no_orphans(before: State, after: State) -> Bool {
+  State { contexts, tools, reservations, .. } = after
+  reservations.all_new_values(before.reservations, it => it.context_id, id => contexts.has(id))
+    and reservations.all_new_values(before.reservations, it => it.tool_id, id => tools.has(id))
+    and contexts.all_changes(
+      before.contexts,
+      (id, _, _) => contexts.has(id) or not after.has_shortcuts_in(id),
+    )
+    and tools.all_changes(
+      before.tools,
+      (id, _, _) => tools.has(id) or reservations.count_by(it => it.tool, id) == 0,
+    )
+}

@@ -1,0 +1,116 @@
+// The assistive tools, and the keys that they take for themselves.
+import calls { Edit, Seen }
+import unicode
+import server/backend { Tx, User }
+import /share/keys { Sequence, spell }
+import ./access
+import ./inputs
+import ./rows { Name, Purpose, Reservation, Tool, ToolKind, start_of }
+import ./state { State }
+
+pub data ToolDetails { name: Name, kind: ToolKind }
+pub data ListedTool { key id: Text, details: ToolDetails, key_count: Int }
+pub data TakenKeys { key id: Text, keys: Sequence, purpose: Text, context: Text }
+
+const engineers_task = "record assistive tools and their keys"
+
+fn details_of(tool: Tool) -> ToolDetails { ToolDetails { name: tool.name, kind: tool.kind } }
+
+fn listed(db: State, id: Str, tool: Tool) -> ListedTool {
+  ListedTool {
+    id,
+    details: details_of(tool),
+    key_count: db.reservations.count_by(it => it.tool, id),
+  }
+}
+
+export query list(user: User, db: State) -> List<ListedTool> {
+  all = access.tools(db, user).map(((id, tool)) => listed(db, id, tool))
+  all.sorted_by(tool => unicode.name_key(tool.details.name))
+}
+
+export query keys_of(user: User, db: State, id: Text) -> List<TakenKeys> {
+  access.reservations_of(db, user, id).map(((reservation_id, reservation)) => TakenKeys {
+    id: reservation_id,
+    keys: reservation.keys,
+    purpose: reservation.purpose,
+    context: access.context(db, reservation.context_id).name,
+  })
+}
+
+export mutation add(user: User, edit db: State, edit tx: Tx, details: ToolDetails) -> Text {
+  access.check_engineer(user, engineers_task)
+  id = tx.new_id()
+  db.tools.insert(id, checked_tool(db, id, details))
+  id
+}
+
+export mutation update(
+  user: User,
+  edit db: State,
+  id: Text,
+  details: Edit<ToolDetails>,
+) -> ToolDetails {
+  access.check_engineer(user, engineers_task)
+  tool = checked_tool(db, id, details.over(details_of(access.tool(db, user, id))))
+  db.tools.put(id, tool)
+  details_of(tool)
+}
+
+fn checked_tool(db: State, own_id: Str, details: ToolDetails) -> Tool {
+  name = unicode.trim(details.name)
+  for row in db.tools.all() {
+    if row.key() != own_id and unicode.name_key(row.value().name) == unicode.name_key(name) {
+      fail calls.invalid("There's already a tool called {row.value().name}.", field: "name")
+    }
+  }
+
+  Tool { name, kind: details.kind }
+}
+
+// The tool's keys go with it.
+export mutation remove(user: User, edit db: State, seen: Seen<ListedTool>) {
+  access.check_engineer(user, engineers_task)
+  id = seen.value.id
+  seen.check_unchanged(listed(db, id, access.tool(db, user, id)))
+  for key in db.reservations.all_with_key(it => it.tool, id).keys() { db.reservations.remove(key) }
+  db.tools.remove(id)
+}
+
+// This isn't refused for clashing with an approved shortcut, since the tool takes the keys anyway.
+export mutation reserve(
+  user: User,
+  edit db: State,
+  edit tx: Tx,
+  id: Text,
+  context_id: Text?,
+  keys: Text,
+  purpose: Purpose,
+) {
+  access.check_engineer(user, engineers_task)
+  tool = access.tool(db, user, id)
+  reservation = Reservation {
+    tool_id: id,
+    context_id: inputs.context_id(db, context_id),
+    keys: inputs.sequence(keys),
+    purpose: unicode.trim(purpose),
+  }
+
+  if is_recorded(db, reservation) {
+    fail calls.invalid("{tool.name} already takes {spell(reservation.keys)} there.", field: "keys")
+  }
+
+  db.reservations.insert(tx.new_id(), reservation)
+}
+
+fn is_recorded(db: State, wanted: Reservation) -> Bool {
+  db.reservations.all_with_key(it => it.start, start_of(wanted.keys)).values().any(it => {
+    it.tool_id == wanted.tool_id and it.context_id == wanted.context_id and it.keys == wanted.keys
+  })
+}
+
+// A reservation is never edited, so its id says all that the engineer saw.
+export mutation release(user: User, edit db: State, id: Text) {
+  access.check_engineer(user, engineers_task)
+  db.reservations.remove(id)
+}
