@@ -16,6 +16,12 @@ pub type Purpose = Text
   where not unicode.trim(it).is_empty() and it.char_count() <= 100,
     "Say what it does, in up to 100 characters."
 
+pub type Note = Text where it.char_count() <= 2_000, "Keep it to 2,000 characters."
+
+pub type Message = Text
+  where not unicode.trim(it).is_empty() and it.char_count() <= 2_000,
+    "Write a few words, in up to 2,000 characters."
+
 // ## Contexts
 
 // `path` has the ids of the contexts from the top of the tree down to this one. So one context
@@ -68,3 +74,41 @@ pub ReservationIndexes is store.Indexes<Text, Reservation> {
 }
 
 pub fn start_of(sequence: Sequence) -> Text { sequence[0].text() }
+
+// ## Proposals
+
+// What a team asks for. `note` tells the engineers why.
+pub data Terms { purpose: Purpose, team: Name, context_id: Text, keys: Sequence, note: Note }
+
+pub type Status = waiting | approved | declined | withdrawn
+
+// `revision` goes up with each change, so that a decision about an older one can be refused.
+pub data Proposal {
+  author_id: Text,
+  terms: Terms,
+  status: Status,
+  revision: Int,
+  changed_at: Moment,
+}
+
+pub data ProposalIndexes { context: store.Index<Text>, start: store.Index<Text> }
+
+pub ProposalIndexes is store.Indexes<Text, Proposal> {
+  fn add_keys(edit self, _id: Text, proposal: Proposal) {
+    @context.add(proposal.terms.context_id)
+    @start.add(start_of(proposal.terms.keys))
+  }
+}
+
+// What someone did to a proposal. The first two have its keys and its context in words, as they
+// were then.
+pub type Deed =
+  | proposed(Text)
+  | revised(Text)
+  | approved
+  | declined(Message)
+  | revoked(Message)
+  | withdrew
+  | commented(Message)
+
+pub data Event { deed: Deed, at: Moment }

@@ -1,4 +1,5 @@
 // The longer tests behind `State.rules` and `State.invariants`. Each looks only at what changed.
+import ./approvals
 import ./state { State }
 
 pub fn is_one_tree(before: State, after: State) -> Bool {
@@ -19,8 +20,13 @@ fn hangs_from_parent(db: State, id: Str) -> Bool {
 }
 
 pub fn has_no_orphans(before: State, after: State) -> Bool {
-  State { contexts, tools, reservations, .. } = after
-  reservations.all_new_values(before.reservations, it => it.context_id, id => contexts.has(id))
+  State { contexts, tools, reservations, proposals, .. } = after
+  proposals.all_new_values(before.proposals, it => it.terms.context_id, id => contexts.has(id))
+    and reservations.all_new_values(
+      before.reservations,
+      it => it.context_id,
+      id => contexts.has(id),
+    )
     and reservations.all_new_values(before.reservations, it => it.tool_id, id => tools.has(id))
     and contexts.all_changes(
       before.contexts,
@@ -30,4 +36,29 @@ pub fn has_no_orphans(before: State, after: State) -> Bool {
       before.tools,
       (id, _, _) => tools.has(id) or reservations.count_by(it => it.tool, id) == 0,
     )
+}
+
+pub fn spares_tools(before: State, after: State) -> Bool {
+  after.proposals.all_changes(before.proposals, (_, was, now) => {
+    proposal = now else return true
+    proposal.status != :approved
+      or was?.status == :approved
+      or not approvals.is_reserved(after, proposal.terms)
+  })
+}
+
+pub fn approves_unedited(before: State, after: State) -> Bool {
+  after.proposals.all_changes(before.proposals, (_, was, now) => {
+    now?.status != :approved or was?.terms == now?.terms
+  })
+}
+
+// All that anyone else can do to a proposal is decide on it, and nobody can delete one.
+pub fn respects_authors(before: State, after: State, user_id: Str) -> Bool {
+  after.proposals.all_changes(before.proposals, (_, was, now) => {
+    proposal = now else return false
+    earlier = was else return proposal.author_id == user_id
+    is_decision = proposal.terms == earlier.terms and proposal.status is :approved | :declined
+    proposal.author_id == earlier.author_id and (earlier.author_id == user_id or is_decision)
+  })
 }

@@ -1,10 +1,17 @@
 // What the server saves, and the rules that every change has to follow. Rows are held in memory,
 // and each change is synced to a log on disk before the reply is sent.
 import server/members
+import server/private_rows { Private }
 import server/saved_state
 import server/store
+import /share/keys { Sequence }
+import ./approvals
+import ./clash { Binding }
 import ./roles { Role }
-import ./rows { Context, ContextIndexes, Reservation, ReservationIndexes, Tool, UserName }
+import ./rows {
+  Context, ContextIndexes, Event, Proposal, ProposalIndexes, Reservation, ReservationIndexes, Tool,
+  UserName,
+}
 import ./rules
 
 pub type State {
@@ -14,6 +21,10 @@ pub type State {
   pub tools: store.Table<Text, Tool> = store.Table(),
   pub reservations: store.Table<Text, Reservation, store.InMemory, ReservationIndexes> =
     store.Table(),
+  pub proposals: store.Table<Text, Proposal, store.InMemory, ProposalIndexes> = store.Table(),
+
+  // By the proposal's id and then the event's. An event's owner is whoever did it.
+  pub history: store.Table<(Text, Text), Private<Event>> = store.Table(),
 }
 
 pub State is store.Tables
@@ -36,7 +47,7 @@ pub State is saved_state.Stored {
 
   // These say how rows may change. If one is broken, nothing is saved.
   fn rules(before: State, after: State, edit tx: saved_state.Tx) {
-    State { names, contexts, tools, reservations } = after
+    State { names, contexts, tools, reservations, proposals, history } = after
     is_engineer = tx.role == Role.engineer.rank
 
     only_own_name = names.all_changes(before.names, (member_id, _, _) => member_id == tx.user_id)
@@ -53,17 +64,65 @@ pub State is saved_state.Stored {
       and reservations.all_changes(before.reservations, (_, _, _) => is_engineer)
     kept_engineers_record = tx.keeps_rule("only an engineer changes tools", engineers_record)
     proved require kept_engineers_record
+
+    engineers_decide = proposals.all_new_values(
+      before.proposals,
+      it => it.status,
+      status => { is_engineer or status is :waiting | :withdrawn },
+    )
+    kept_engineers_decide = tx.keeps_rule("only an engineer approves or declines", engineers_decide)
+    proved require kept_engineers_decide
+
+    kept_tools_first =
+      tx.keeps_rule("nothing is approved over a tool's keys", rules.spares_tools(before, after))
+    proved require kept_tools_first
+
+    kept_terms =
+      tx.keeps_rule("what's approved isn't edited", rules.approves_unedited(before, after))
+    proved require kept_terms
+
+    kept_authors =
+      tx.keeps_rule("a proposal is its author's", rules.respects_authors(before, after, tx.user_id))
+    proved require kept_authors
+
+    is_honest = history.all_changes(before.history, (_, old_event, new_event) => {
+      old_event is none and new_event?.owner == tx.user_id
+    })
+
+    kept_history = tx.keeps_rule("history isn't forged or rewritten", is_honest)
+    proved require kept_history
+
+    is_recorded = proposals.all_changes(before.proposals, (id, _, _) => {
+      history.count_under(id) > before.history.count_under(id)
+    })
+
+    kept_record = tx.keeps_rule("every change to a proposal is in its history", is_recorded)
+    proved require kept_record
   }
 
   // These say how rows agree with each other, whoever saved them.
   fn invariants(before: State, after: State, edit checks: saved_state.Checks) {
     checks.guard_rule("the contexts form one tree", rules.is_one_tree(before, after))
     checks.guard_rule("no shortcut loses its context or tool", rules.has_no_orphans(before, after))
+    checks.guard_rule("no two approved proposals clash", approvals.stay_apart(before, after))
+
+    // That guard looks only at what changed. This shows that it's enough for every pair.
+    proved require if approvals.are_apart(before) and checks.have_passed() {
+      approvals.are_apart(after)
+    }
   }
 }
 
 pub fn State.path_of(self, context_id: Str) -> List<Text> {
   @contexts.get(context_id)?.path else []
+}
+
+pub fn State.binding(self, sequence: Sequence, context_id: Str) -> Binding {
+  // The rules and the code both call this, so only these claims would notice a mistake in it.
+  claim result.keys == sequence
+  claim if @contexts.row(context_id) is some(context) { result.path == context.path }
+
+  Binding { keys: sequence, path: @path_of(context_id) }
 }
 
 pub fn State.child_ids(self, context_id: Str) -> List<Text> {
@@ -72,4 +131,5 @@ pub fn State.child_ids(self, context_id: Str) -> List<Text> {
 
 pub fn State.has_shortcuts_in(self, context_id: Str) -> Bool {
   @reservations.count_by(it => it.context, context_id) > 0
+    or @proposals.count_by(it => it.context, context_id) > 0
 }

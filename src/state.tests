@@ -1,9 +1,10 @@
 // These tests break each rule on purpose. The mutations never do, so nothing else would notice if a
 // rule were weakened or removed.
 import /share/key_parser
-import /share/keys { Sequence }
+import ./rows { Status, Terms }
 
 // The desktop contains an editor and a terminal, and a screen reader takes F7 in the terminal.
+// Ann has Ctrl+K approved in each of those two, and has three more proposals waiting.
 fn sample() -> State {
   var db = State {}
   put_context(edit db, "desktop")
@@ -11,7 +12,35 @@ fn sample() -> State {
   put_context(edit db, "desktop/terminal")
   db.tools.put("reader", Tool { name: "Reader", kind: :screen_reader })
   reserve(edit db, "F7", "terminal")
+  put_proposal(edit db, "link", "Ctrl+K", "editor", :approved)
+  put_proposal(edit db, "clear", "Ctrl+K", "terminal", :approved)
+  put_proposal(edit db, "longer", "Ctrl+K S", "desktop", :waiting)
+  put_proposal(edit db, "spell", "F7", "desktop", :waiting)
+  put_proposal(edit db, "help", "F1", "desktop", :waiting)
   db
+}
+
+fn put_proposal(edit db: State, id: Str, written: Str, context_id: Str, status: Status) {
+  terms = Terms { purpose: "Act", team: "Apps", context_id, keys: sequence(written), note: "" }
+  db.proposals.put(id, Proposal {
+    author_id: "ann",
+    terms,
+    status,
+    revision: 1,
+    changed_at: Moment.epoch(),
+  })
+
+  record(edit db, id, "ann")
+}
+
+fn set_status(edit db: State, id: Str, status: Status, user_id: Str) {
+  expect db.proposals.update(id, proposal => { proposal.status = status })
+  record(edit db, id, user_id)
+}
+
+fn record(edit db: State, id: Str, user_id: Str) {
+  event = Private(user_id, Event { deed: :commented("Done"), at: Moment.epoch() })
+  db.history.put((id, "{db.history.count_under(id)}"), event)
 }
 
 fn reserve(edit db: State, written: Str, context_id: Str, tool_id: Str = "reader") {
@@ -77,4 +106,55 @@ test "no shortcut loses its context or tool" {
   expect broken_by("eve", :engineer, db => reserve(edit db, "F8", "editor", "missing")) == rule
   expect broken_by("eve", :engineer, db => db.contexts.remove("terminal")) == rule
   expect broken_by("eve", :engineer, db => db.tools.remove("reader")) == rule
+}
+
+test "no proposal loses its context" {
+  rule = "no shortcut loses its context or tool"
+  expect broken_by("ann", :member, db => put_proposal(edit db, "new", "F2", "missing", :waiting))
+    == rule
+  expect broken_by("eve", :engineer, db => db.contexts.remove("editor")) == rule
+}
+
+test "only an engineer approves or declines" {
+  (id, status) =
+    each(("help", Status.approved), ("help", Status.declined), ("link", Status.declined))
+  expect broken_by("eve", :engineer, db => set_status(edit db, id, status, "eve")) == ""
+  expect broken_by("ann", each(:member, :admin), db => set_status(edit db, id, status, "ann"))
+    == "only an engineer approves or declines"
+}
+
+test "no two approved proposals clash, by an approval or by a move" {
+  rule = "no two approved proposals clash"
+  expect broken_by("eve", :engineer, db => set_status(edit db, "longer", :approved, "eve")) == rule
+  expect broken_by("eve", :engineer, db => put_context(edit db, "desktop/editor/terminal")) == rule
+}
+
+test "nothing is approved over a tool's keys" {
+  expect broken_by("eve", :engineer, db => set_status(edit db, "spell", :approved, "eve"))
+    == "nothing is approved over a tool's keys"
+  expect broken_by("eve", :engineer, db => reserve(edit db, "Ctrl+K", "desktop")) == ""
+}
+
+test "what's approved isn't edited" {
+  id = each("link", "help", "new")
+  expect broken_by("ann", :engineer, db => put_proposal(edit db, id, "F2", "editor", :approved))
+    == "what's approved isn't edited"
+}
+
+test "a proposal is its author's" {
+  (rule, id) = ("a proposal is its author's", each("help", "new"))
+  expect broken_by("ann", :member, db => put_proposal(edit db, id, "F2", "editor", :waiting)) == ""
+  expect broken_by("eve", :engineer, db => put_proposal(edit db, id, "F2", "editor", :waiting))
+    == rule
+  expect broken_by("eve", :engineer, db => set_status(edit db, "link", :withdrawn, "eve")) == rule
+  expect broken_by("ann", :member, db => db.proposals.remove("help")) == rule
+}
+
+test "history is complete, and isn't forged or rewritten" {
+  rule = "history isn't forged or rewritten"
+  expect broken_by("bo", :member, db => record(edit db, "help", "ann")) == rule
+  expect broken_by("ann", :admin, db => db.history.remove(("help", "0"))) == rule
+  expect broken_by("ann", :member, db => {
+    _ = db.proposals.update("help", it => { it.status = :withdrawn })
+  }) == "every change to a proposal is in its history"
 }
