@@ -1,0 +1,138 @@
+// Works out whether a shortcut can be reached, and what intercepts it if not.
+import /share/keys { spell }
+import ./clash { Binding, clashes, fires }
+import ./rows { Status }
+
+// Who has some keys, or wants them.
+pub type Holder = tool | approved | waiting
+
+// A tool's keys or a proposal. `owner` is the name of the tool or the team.
+pub data Entry {
+  key id: Text,
+  holder: Holder,
+  binding: Binding,
+  purpose: Text,
+  owner: Text,
+  context: Text,
+}
+
+// What an entry does to a shortcut that it clashes with, worst first.
+pub type Effect = swallows_everywhere | swallows_in_places | competes
+
+pub fn effect_on(wanted: Binding, other: Entry) -> Effect? {
+  claim (result is none) == not clashes(wanted, other.binding)
+  claim (result == :competes) == (clashes(wanted, other.binding) and other.holder == :waiting)
+
+  if not clashes(wanted, other.binding) { return none }
+  if other.holder == :waiting { return :competes }
+  if other.binding.applies_in(wanted.path) { :swallows_everywhere } else { :swallows_in_places }
+}
+
+// A shortcut is only called unreachable if there's nowhere that it would work: the other one is
+// listening in every context where it applies.
+pub proof fn unreachable_means_everywhere(wanted: Binding, other: Entry, place: [Text]) {
+  claim if effect_on(wanted, other) == :swallows_everywhere and fires(wanted, place, wanted.keys) {
+    fires(other.binding, place, other.binding.keys)
+  }
+}
+
+pub data Conflict { effect: Effect, other: Entry, explanation: Text }
+
+// Gives the worst first, and a tool before a proposal. An approved shortcut can only be hurt by a
+// tool, and one that was declined or withdrawn by nothing.
+fn obstacles(
+  own_id: Str,
+  status: Status,
+  wanted: Binding,
+  entries: [Entry],
+) -> List<(Effect, Size)> {
+  var found = List<(Effect, Size)>()
+  for position, other in entries {
+    if other.id == own_id or not can_hurt(other.holder, status) { continue }
+    if effect_on(wanted, other) is some(effect) { found.push((effect, position)) }
+  }
+
+  found.sorted_by(((effect, position)) => (Int(effect), Int(entries[position].holder)))
+}
+
+table can_hurt(holder: Holder, status: Status) -> Bool {
+  _     | :waiting  => true
+  :tool | :approved => true
+  _     | _         => false
+}
+
+// How a proposal stands, in the order in which they need an engineer's attention.
+pub type Standing =
+  | intercepted
+  | clear
+  | contested
+  | unreachable
+  | blocked
+  | in_effect
+  | declined
+  | withdrawn
+
+table standing(status: Status, worst: Effect?) -> Standing {
+  :waiting   | none                       => :clear
+  :waiting   | some(:competes)            => :contested
+  :waiting   | some(:swallows_in_places)  => :blocked
+  :waiting   | some(:swallows_everywhere) => :unreachable
+  :approved  | none                       => :in_effect
+  :approved  | _                          => :intercepted
+  :declined  | _                          => :declined
+  :withdrawn | _                          => :withdrawn
+}
+
+// `conflicts` has the worst few of `conflict_count`.
+pub data Verdict { standing: Standing, conflicts: List<Conflict>, conflict_count: Int }
+
+// Judges a shortcut among `entries`, and explains up to `limit` of its conflicts.
+pub fn judge(
+  own_id: Str,
+  status: Status,
+  wanted: Binding,
+  entries: [Entry],
+  limit: Size,
+) -> Verdict {
+  claim if status == :waiting {
+    (result.standing == :clear)
+      == every other in entries { other.id == own_id or not clashes(wanted, other.binding) }
+  }
+
+  found = obstacles(own_id, status, wanted, entries)
+  Verdict {
+    standing: standing(status, found.first().map(worst => worst.0)),
+    conflicts: found[..min(limit, found.size)].map(((effect, position)) => Conflict {
+      effect,
+      other: entries[position],
+      explanation: "{describe(entries[position])} {consequence(wanted, entries[position], effect)}",
+    }),
+    conflict_count: found.size,
+  }
+}
+
+fn describe(entry: Entry) -> Text {
+  verb = match entry.holder {
+    :tool => "takes"
+    :approved => "already has"
+    :waiting => "has asked for"
+  }
+
+  "{entry.owner} {verb} {spell(entry.binding.keys)} for “{entry.purpose}” in {entry.context}."
+}
+
+fn consequence(wanted: Binding, other: Entry, effect: Effect) -> Text {
+  cause = if other.binding.keys.size < wanted.keys.size {
+    "That fires before this sequence is finished"
+  } else if other.binding.keys.size > wanted.keys.size {
+    "These keys are taken as the start of that sequence"
+  } else {
+    "That gets the keys first"
+  }
+
+  match effect {
+    :swallows_everywhere => "{cause}, so this can never be reached."
+    :swallows_in_places => "{cause}, so this can't be reached there."
+    :competes => "Only one of the two can be approved."
+  }
+}
