@@ -37,3 +37,4 @@ Two shortcuts *clash* when one equals or begins the other, and their contexts ar
 - Insert and Caps Lock can be held as modifiers. A modifier that's pressed by itself is a combination of its own, so Insert doesn't clash with Insert+T.
 - Two tools may take the same keys, since someone may use either. One tool can't have the same keys twice in one context. No two tools have the same name, and removing a tool frees all of its keys.
 - Whatever already has some keys keeps them, whether its sequence is the shorter or the longer, and its context the outer or the inner. A waiting proposal is *unreachable* if that happens throughout its context, and *blocked in places* if it only happens in a context inside it. Neither can be approved.
+- A proposal that clashes can still be made, so that it can be discussed. Revising one that was declined or withdrawn puts it back in the queue. Its author can withdraw an approved one, which frees its keys.

@@ -2,8 +2,9 @@
 // user themselves.
 import calls
 import server/backend { User }
+import server/private_rows
 import ./roles { Role }
-import ./rows { Context, Reservation, Tool }
+import ./rows { Context, Event, Proposal, Reservation, Status, Tool }
 import ./state { State }
 
 pub fn is_engineer(user: User) -> Bool { user.role == Role.engineer.rank }
@@ -34,4 +35,69 @@ pub fn tools(db: State, _user: User) -> List<(Text, Tool)> { db.tools.all().to_l
 
 pub fn reservations_of(db: State, _user: User, tool_id: Str) -> List<(Text, Reservation)> {
   db.reservations.all_with_key(it => it.tool, tool_id).to_list()
+}
+
+pub fn reservations_starting(db: State, _user: User, start: Str) -> List<(Text, Reservation)> {
+  db.reservations.all_with_key(it => it.start, start).to_list()
+}
+
+// ## Proposals
+// Everyone who is signed in may see them all.
+
+pub fn proposal(db: State, _user: User, id: Str) -> Proposal {
+  db.proposals.get(id) else fail calls.not_found("That proposal isn't in the register.")
+}
+
+pub fn proposals(db: State, _user: User) -> List<(Text, Proposal)> { db.proposals.all().to_list() }
+
+pub fn proposals_starting(db: State, _user: User, start: Str) -> List<(Text, Proposal)> {
+  db.proposals.all_with_key(it => it.start, start).to_list()
+}
+
+// Gives each event with the id of whoever did it, oldest first. This is the only way to look inside
+// one, and it takes someone who is signed in.
+pub fn history(db: State, _user: User, proposal_id: Str) -> List<(Text, Event)> {
+  db.history.all().under(proposal_id).values().map(stored => {
+    event = stored.read(private_rows.read_as(stored.owner)) else panic("it's read as its owner")
+    (stored.owner, event)
+  })
+}
+
+pub type Action = revise | withdraw | approve | decline | revoke
+
+// Returns the proposal if `user` may do `action` to it. Otherwise the page shows why they may not.
+pub fn proposal_to(action: Action, db: State, user: User, id: Str) -> Proposal {
+  saved = proposal(db, user, id)
+  if refusal(user, saved, action) is some(reason) { fail calls.forbidden(reason) }
+  saved
+}
+
+// The page offers only these.
+pub fn allowed(user: User, saved: Proposal) -> List<Action> {
+  Action.all.filter(action => refusal(user, saved, action) is none)
+}
+
+fn refusal(user: User, saved: Proposal, action: Action) -> Str? {
+  if wrong_person(action, saved.author_id == user.id, is_engineer(user)) is some(reason) {
+    return reason
+  }
+
+  wrong_status(action, saved.status)
+}
+
+table wrong_person(action: Action, by_author: Bool, by_engineer: Bool) -> Str? {
+  :revise or :withdraw            | false | _     => "Only the person who made a proposal can change it."
+  :approve or :decline or :revoke | _     | false => "Only an accessibility engineer can decide on a proposal."
+  _                               | _     | _     => none
+}
+
+table wrong_status(action: Action, status: Status) -> Str? {
+  :revise              | :approved  => "This has been approved. To change it, withdraw it first."
+  :revise              | _          => none
+  :withdraw or :revoke | :approved  => none
+  :revoke              | :waiting   => "This isn't approved."
+  _                    | :waiting   => none
+  _                    | :approved  => "This has already been approved."
+  _                    | :declined  => "This has already been declined."
+  _                    | :withdrawn => "This has been withdrawn."
 }

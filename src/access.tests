@@ -3,6 +3,8 @@ import server/scenarios { anonymous }
 import server/two_worlds
 import ./account { joined, signed_in }
 import ./main { play }
+import ./office { asking }
+import ./proposing
 import ./people { engineer, invited }
 import ./tools { ToolDetails }
 import ./contexts
@@ -40,6 +42,7 @@ const not_for_visitors = """
 const only_for_engineers = """
   /_calls/* except /_calls/session /_calls/sign_out /_calls/reset/* /_calls/account/*
   /_calls/people/* /_calls/contexts/list /_calls/tools/list /_calls/tools/keys_of
+  /_calls/proposals/* /_calls/proposing/* /_calls/history/*
   """
 
 fn with_top_context(scene: fn()) {
@@ -59,6 +62,10 @@ fn set_up_users(name: Str) -> Customer {
   context = eve.send(Server.contexts.add(top, "{name}'s window"))
   tool = eve.send(Server.tools.add(ToolDetails { name: "{name}'s reader", kind: :screen_reader }))
   eve.send(Server.tools.reserve(tool, context, "Insert+{name[..1]}", "Read to {name}"))
+  for author in [copy eve, copy member] {
+    _ = author.send(Server.proposing.propose(asking("Ctrl+{name[..1]}", context, "Greet {name}")))
+  }
+
   Customer {
     people: [eve, copy member],
     staff: [copy admin],

@@ -1,8 +1,12 @@
 // The small register that most scenes start from.
+import calls { Seen }
 import server/scenarios { TestClient }
 import ./account { joined }
 import ./contexts
 import ./people { engineer }
+import ./proposals { Version }
+import ./proposing { Request }
+import ./reach { Standing }
 import ./tools { ToolDetails }
 
 // Eve is an accessibility engineer, and Ann is on a feature team. The desktop contains the editor
@@ -29,4 +33,22 @@ pub fn open_office() -> Office {
 
 pub fn Office.reserve(self, keys: Str, context_id: Str, purpose: Str) {
   @eve.send(Server.tools.reserve(@reader, Text(context_id), keys, purpose))
+}
+
+pub fn asking(keys: Str, context_id: Str, purpose: Str) -> Request {
+  Request { purpose, team: "Writing", context_id: Text(context_id), keys, note: "" }
+}
+
+// Ann proposes a shortcut, for the Writing team. Returns its id.
+pub fn Office.propose(self, keys: Str, context_id: Str, purpose: Str) -> Text {
+  @ann.send(Server.proposing.propose(asking(keys, context_id, purpose)))
+}
+
+// The proposal as someone who looks at it now would see it.
+pub fn Office.seen(self, id: Str) -> Seen<Version> {
+  Seen.of(@ann.send(Server.proposals.one(id)).version)
+}
+
+pub fn Office.standing(self, id: Str) -> Standing {
+  @ann.send(Server.proposals.one(id)).verdict.standing
 }

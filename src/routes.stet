@@ -4,7 +4,10 @@ import server/http
 import ./account
 import ./account_mail
 import ./contexts
+import ./history
 import ./people
+import ./proposals
+import ./proposing
 import ./reset
 import ./state { database }
 import ./tools
@@ -20,7 +23,10 @@ pub fn config() -> http.Config {
 pub fn add(edit router: backend.Router) {
   account.add_routes(edit router)
   contexts.add_routes(edit router)
+  history.add_routes(edit router)
   people.add_routes(edit router)
+  proposals.add_routes(edit router)
+  proposing.add_routes(edit router)
   reset.add_routes(edit router)
   tools.add_routes(edit router)
   backend.add_sign_out(edit router, database)

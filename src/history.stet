@@ -1,0 +1,33 @@
+// What has been done to each proposal, and said about it.
+import unicode
+import server/backend { Tx, User }
+import server/private_rows { Private }
+import ./access
+import ./account
+import ./rows { Deed, Event, Message, Proposal }
+import ./state { State }
+
+pub data ShownEvent { person: Text, deed: Deed, at: Moment }
+
+export query events(user: User, db: State, id: Text) -> List<ShownEvent> {
+  access.history(db, user, id).map(((person_id, event)) => ShownEvent {
+    person: account.name_of(db, person_id),
+    deed: event.deed,
+    at: event.at,
+  })
+}
+
+export mutation comment(user: User, edit db: State, edit tx: Tx, id: Text, message: Message) {
+  _ = access.proposal(db, user, id)
+  record(edit db, edit tx, id, :commented(unicode.trim(message)))
+}
+
+// Saves the next revision of a proposal, along with the deed that led to it.
+pub fn save(edit db: State, edit tx: Tx, id: Str, changed: Proposal, deed: Deed) {
+  db.proposals.put(id, Proposal { ..changed, revision: changed.revision + 1, changed_at: tx.now })
+  record(edit db, edit tx, id, deed)
+}
+
+fn record(edit db: State, edit tx: Tx, proposal_id: Str, deed: Deed) {
+  db.history.insert((proposal_id, tx.new_id()), Private(tx.user_id, Event { deed, at: tx.now }))
+}

@@ -1,0 +1,72 @@
+// What a team member does with their own proposals.
+import calls { Edit, Seen }
+import unicode
+import server/backend { Tx, User }
+import /share/keys { spell }
+import ./access
+import ./history
+import ./inputs
+import ./proposals { Version }
+import ./register
+import ./rows { Name, Note, Proposal, Purpose, Terms }
+import ./state { State }
+
+// A proposal's terms as they are in its form.
+pub data Request { purpose: Purpose, team: Name, context_id: Text?, keys: Text, note: Note }
+
+pub fn request_of(terms: Terms) -> Request {
+  Terms { purpose, team, context_id, keys: sequence, note } = terms
+  Request { purpose, team, context_id, keys: spell(sequence), note }
+}
+
+fn terms_of(db: State, request: Request) -> Terms {
+  Terms {
+    purpose: unicode.trim(request.purpose),
+    team: unicode.trim(request.team),
+    context_id: inputs.context_id(db, request.context_id),
+    keys: inputs.sequence(request.keys),
+    note: unicode.trim(request.note),
+  }
+}
+
+fn in_words(db: State, terms: Terms) -> Text {
+  "{spell(terms.keys)} for “{terms.purpose}” in {register.context_name(db, terms.context_id)}"
+}
+
+// Returns the new proposal's id.
+export mutation propose(user: User, edit db: State, edit tx: Tx, request: Request) -> Text {
+  (id, terms) = (tx.new_id(), terms_of(db, request))
+  proposal = Proposal {
+    author_id: user.id,
+    terms,
+    status: :waiting,
+    revision: 0,
+    changed_at: tx.now,
+  }
+
+  history.save(edit db, edit tx, id, proposal, :proposed(in_words(db, terms)))
+  id
+}
+
+// This also brings back a proposal that was declined or withdrawn.
+export mutation revise(
+  user: User,
+  edit db: State,
+  edit tx: Tx,
+  id: Text,
+  request: Edit<Request>,
+) -> Request {
+  saved = access.proposal_to(:revise, db, user, id)
+  terms = terms_of(db, request.over(request_of(saved.terms)))
+  revised = Proposal { ..saved, terms, status: :waiting }
+  if revised != saved {
+    history.save(edit db, edit tx, id, revised, :revised(in_words(db, terms)))
+  }
+
+  request_of(terms)
+}
+
+export mutation withdraw(user: User, edit db: State, edit tx: Tx, seen: Seen<Version>) {
+  saved = proposals.as_seen(:withdraw, db, user, seen)
+  history.save(edit db, edit tx, seen.value.id, Proposal { ..saved, status: :withdrawn }, :withdrew)
+}
