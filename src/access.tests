@@ -3,7 +3,7 @@ import server/scenarios { anonymous }
 import server/two_worlds
 import ./account { joined, signed_in }
 import ./main { play }
-import ./office { asking }
+import ./office { asking, open_office }
 import ./proposing
 import ./people { engineer, invited }
 import ./tools { ToolDetails }
@@ -25,12 +25,14 @@ test "only an admin can tell what a member's email address is" with scenarios {
   set_time_limit(5m)
   two_worlds.run(play, worlds => {
     (admin, (bo, _)) = (signed_in("admin"), invited("bo"))
+    at = open_office()
     _ = worlds.secretly_either(
       owner: admin,
       outsiders: [bo, anonymous()],
-      () => admin.post_call(Server.people.invite("Ann", "ann@example.com", :member)),
-      () => admin.post_call(Server.people.invite("Ann", "amy@example.com", :member)),
+      () => admin.post_call(Server.people.invite("Al", "al@example.com", :member)),
+      () => admin.post_call(Server.people.invite("Al", "amy@example.com", :member)),
     )
+    _ = bo.send(Server.proposing.propose(asking("F1", at.editor, "Help")))
   })
 }
 

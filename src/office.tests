@@ -3,6 +3,7 @@ import calls { Seen }
 import server/scenarios { TestClient }
 import ./account { joined }
 import ./contexts
+import ./decisions
 import ./people { engineer }
 import ./proposals { Version }
 import ./proposing { Request }
@@ -51,4 +52,13 @@ pub fn Office.seen(self, id: Str) -> Seen<Version> {
 
 pub fn Office.standing(self, id: Str) -> Standing {
   @ann.send(Server.proposals.one(id)).verdict.standing
+}
+
+pub fn Office.approve(self, id: Str) { @eve.send(Server.decisions.approve(@seen(id))) }
+
+// Ann proposes a shortcut, and Eve approves it.
+pub fn Office.settle(self, keys: Str, context_id: Str, purpose: Str) -> Text {
+  id = @propose(keys, context_id, purpose)
+  @approve(id)
+  id
 }

@@ -4,6 +4,7 @@ import server/http
 import ./account
 import ./account_mail
 import ./contexts
+import ./decisions
 import ./history
 import ./people
 import ./proposals
@@ -23,6 +24,7 @@ pub fn config() -> http.Config {
 pub fn add(edit router: backend.Router) {
   account.add_routes(edit router)
   contexts.add_routes(edit router)
+  decisions.add_routes(edit router)
   history.add_routes(edit router)
   people.add_routes(edit router)
   proposals.add_routes(edit router)

@@ -1,0 +1,49 @@
+// What an accessibility engineer decides about a proposal.
+import calls { Seen }
+import unicode
+import server/backend { Tx, User }
+import ./approvals
+import ./history
+import ./proposals { Version }
+import ./register
+import ./rows { Message, Proposal, Terms }
+import ./state { State }
+
+// Changes take effect one at a time, so of two clashing approvals, the second sees the first.
+export mutation approve(user: User, edit db: State, edit tx: Tx, seen: Seen<Version>) {
+  saved = proposals.as_seen(:approve, db, user, seen)
+  check_keys_are_free(db, user, seen.value.id, saved.terms)
+  history.save(edit db, edit tx, seen.value.id, Proposal { ..saved, status: :approved }, :approved)
+}
+
+fn check_keys_are_free(db: State, user: User, id: Str, terms: Terms) {
+  if not approvals.is_reserved(db, terms) and approvals.approved_rival(db, id, terms) is none {
+    return
+  }
+
+  verdict = register.verdict(db, user, id, :waiting, db.binding(terms.keys, terms.context_id))
+  fail calls.invalid("“{terms.purpose}” can't be approved. {verdict.conflicts[0].explanation}")
+}
+
+export mutation decline(
+  user: User,
+  edit db: State,
+  edit tx: Tx,
+  seen: Seen<Version>,
+  reason: Message,
+) {
+  declined = Proposal { ..proposals.as_seen(:decline, db, user, seen), status: :declined }
+  history.save(edit db, edit tx, seen.value.id, declined, :declined(unicode.trim(reason)))
+}
+
+// Takes back an approval, which frees its keys.
+export mutation revoke(
+  user: User,
+  edit db: State,
+  edit tx: Tx,
+  seen: Seen<Version>,
+  reason: Message,
+) {
+  declined = Proposal { ..proposals.as_seen(:revoke, db, user, seen), status: :declined }
+  history.save(edit db, edit tx, seen.value.id, declined, :revoked(unicode.trim(reason)))
+}
