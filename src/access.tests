@@ -1,3 +1,4 @@
+import calls { Seen }
 import server/access_test { Customer }
 import server/scenarios { anonymous }
 import server/two_worlds
@@ -8,6 +9,8 @@ import ./proposing
 import ./people { engineer, invited }
 import ./tools { ToolDetails }
 import ./contexts
+import ./decisions
+import ./proposals
 
 // Everyone works on the same register, so this tests the roles: it fails if someone can use a route
 // that isn't listed for theirs, including one that's added later.
@@ -68,6 +71,8 @@ fn set_up_users(name: Str) -> Customer {
     _ = author.send(Server.proposing.propose(asking("Ctrl+{name[..1]}", context, "Greet {name}")))
   }
 
+  wave = member.send(Server.proposing.propose(asking("Alt+{name[..1]}", context, "Wave to {name}")))
+  eve.send(Server.decisions.approve(Seen.of(eve.send(Server.proposals.one(wave)).version)))
   Customer {
     people: [eve, copy member],
     staff: [copy admin],

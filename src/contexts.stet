@@ -1,8 +1,10 @@
 // The tree of contexts, which accessibility engineers arrange.
-import calls
+import calls { Edit, Seen }
 import unicode
 import server/backend { Tx, User }
+import /share/keys { spell }
 import ./access
+import ./approvals
 import ./rows { Context, Name }
 import ./state { State }
 
@@ -30,6 +32,63 @@ export mutation add(user: User, edit db: State, edit tx: Tx, parent_id: Text?, n
   path.push(id)
   db.contexts.insert(id, Context { name: unicode.trim(name), path })
   id
+}
+
+export mutation rename(user: User, edit db: State, id: Text, name: Edit<Name>) -> Name {
+  access.check_engineer(user, "arrange contexts")
+  saved = access.context(db, id)
+  renamed = Context { ..saved, name: unicode.trim(name.over(saved.name)) }
+  check_name_is_free(db, renamed.name, id)
+  db.contexts.put(id, renamed)
+  renamed.name
+}
+
+// Moves a context, with all that's inside it.
+export mutation move(user: User, edit db: State, seen: Seen<ListedContext>, parent_id: Text?) {
+  moved = as_seen(db, user, seen)
+  parent =
+    access.context(db, parent_id else fail calls.invalid("Choose a context to move it into."))
+  if parent.path.has(seen.value.id) { fail calls.invalid("{moved.name} can't go inside itself.") }
+
+  for (id, context) in access.contexts(db) {
+    depth = context.path.find(seen.value.id) else continue
+    db.contexts.put(id, Context { ..context, path: parent.path + context.path[depth..] })
+  }
+
+  // A refusal undoes the move.
+  check_approvals_are_apart(db, user, seen.value.id)
+}
+
+fn check_approvals_are_apart(db: State, user: User, moved_id: Str) {
+  for (id, proposal) in access.proposals(db, user) {
+    terms = proposal.terms
+    if proposal.status != :approved or not db.path_of(terms.context_id).has(moved_id) { continue }
+    rival = approvals.approved_rival(db, id, terms) else continue
+    pair = "“{terms.purpose}” ({spell(terms.keys)}) and “{rival.purpose}” ({spell(rival.keys)})"
+    fail calls.invalid(
+      "That move would make two approved shortcuts clash: {pair}. Revoke one first."
+    )
+  }
+}
+
+export mutation remove(user: User, edit db: State, seen: Seen<ListedContext>) {
+  (id, saved) = (seen.value.id, as_seen(db, user, seen))
+  if not db.child_ids(id).is_empty() {
+    fail calls.invalid("{saved.name} has other contexts inside it. Move or remove those first.")
+  }
+
+  if db.has_shortcuts_in(id) {
+    fail calls.invalid("{saved.name} can't be removed while a proposal or a tool's keys are in it.")
+  }
+
+  db.contexts.remove(id)
+}
+
+fn as_seen(db: State, user: User, seen: Seen<ListedContext>) -> Context {
+  access.check_engineer(user, "arrange contexts")
+  saved = access.context(db, seen.value.id)
+  seen.check_unchanged(listed(seen.value.id, saved))
+  saved
 }
 
 // Names are unique in the whole tree, so that "in Find bar" is never ambiguous.

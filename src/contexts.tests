@@ -1,7 +1,10 @@
+import tasks
 import test_tabs { css }
 import server/scenarios
 import ./main { play }
+import ./office { Office, open_office }
 import ./people { engineer }
+import ./decisions
 
 test "an engineer starts the tree, and adds a context inside another" with scenarios, test_tabs {
   play(() => {
@@ -18,5 +21,87 @@ test "an engineer starts the tree, and adds a context inside another" with scena
     expect tab.is_visible("There's already a context called Files.")
     expect eve.send(Server.contexts.add(none, "Phone")) fails e
       and e.message == "There's already a top context. Add this one inside it."
+  })
+}
+
+fn seen_context(at: Office, id: Str) -> Seen<ListedContext> {
+  Seen.of(
+    at.eve.send(Server.contexts.list()).first_where(it => it.id == id) else panic("not listed")
+  )
+}
+
+test "an engineer renames a context, moves it and removes it" with scenarios, test_tabs {
+  play(() => {
+    at = open_office()
+    tab = at.eve.open_tab("/contexts?context={at.find_bar}")
+    tab.type("Name", "Search box")
+    tab.click("Rename")
+    expect tab.is_visible("Desktop › Editor › Search box")
+    tab.type("Move it into", "Terminal")
+    tab.click("Move")
+    expect tab.is_visible("Desktop › Terminal › Search box")
+    tab.click("Remove Search box")
+    tab.click("Remove it")
+    expect tab.texts(css("[role=treeitem]")) == ["Desktop", "Editor", "Terminal"]
+  })
+}
+
+test "a move takes along what's inside, and can't make two approved shortcuts clash"
+    with scenarios {
+  play(() => {
+    at = open_office()
+    (clear, save) =
+      (at.settle("Ctrl+K", at.terminal, "Clear"), at.settle("Ctrl+K S", at.find_bar, "Save"))
+    moving = Server.contexts.move(seen_context(at, at.editor), at.terminal)
+    expect at.eve.send(moving) fails e
+      and e.message.contains("clash: “Save” (Ctrl+K then S) and “Clear” (Ctrl+K).")
+    expect seen_context(at, at.editor).value.parent_id == at.desktop
+
+    at.eve.send(Server.decisions.revoke(at.seen(clear), "The editor is moving in."))
+    at.reserve("Ctrl+K", at.terminal, "Read the line")
+    expect at.standing(save) == :in_effect
+    at.eve.send(moving)
+    expect at.standing(save) == :intercepted
+  })
+}
+
+test "a move and an approval at the same moment can't make a clash between them" with scenarios {
+  set_time_limit(2m)
+  play(() => {
+    simulate(only: [], () => {
+      (at, fay) = (open_office(), engineer("fay"))
+      _ = at.settle("Ctrl+K", at.terminal, "Clear")
+      (link, editor) =
+        (at.seen(at.propose("Ctrl+K", at.editor, "Link")), seen_context(at, at.editor))
+      replies = tasks.map_index(2, i => if i == 0 {
+        fay.post_call(Server.decisions.approve(link))
+      } else {
+        at.eve.post_call(Server.contexts.move(editor, at.terminal))
+      })
+
+      expect replies.count(reply => reply.status() == 200) == 1
+      expect replies.count(reply => reply.contains("“Clear”")) == 1
+    })
+  })
+}
+
+test "a context can't go inside itself, or be removed while it's in use" with scenarios {
+  play(() => {
+    at = open_office()
+    (editor, terminal) = (seen_context(at, at.editor), seen_context(at, at.terminal))
+    for inside in [copy at.editor, copy at.find_bar] {
+      expect at.eve.send(Server.contexts.move(editor, inside)) fails e
+        and e.message == "Editor can't go inside itself."
+    }
+
+    expect at.eve.send(Server.contexts.remove(editor)) fails e
+      and e.message.contains("other contexts inside it")
+    _ = at.propose("Ctrl+L", at.terminal, "Clear")
+    expect at.eve.send(Server.contexts.remove(terminal)) fails e
+      and e.message.contains("while a proposal")
+
+    at.eve.send(Server.contexts.remove(seen_context(at, at.find_bar)))
+    expect at.propose("F3", at.find_bar, "Next") fails e
+      and e.message == "That context has been removed. Choose another."
   })
 }

@@ -1,7 +1,10 @@
 // Where engineers arrange the contexts.
+import calls { Seen }
 import extra/tree_view
+import extra/tree_view/movable
 import ../../src/account
-import ../../src/contexts { ListedContext }
+import ../../src/contexts
+import ./context_panel { ContextPanel }
 import ./context_tree { chosen_or_top, outline_of }
 import ./layout { Field, Shell }
 
@@ -17,6 +20,13 @@ view ContextsScreen(edit context: Text = "") at "/contexts" in Shell {
     on.select: @context = value,
   )
 
+  action move(id: Text, parent_id: Text?) {
+    queue if running
+
+    moved = copy (@all.first_where(it => it.id == id) else return)
+    await Server.contexts.move(Seen.of(moved), parent_id)
+  }
+
   <title>"Contexts"</title>
   <main class="flow">
     <hgroup>
@@ -25,8 +35,23 @@ view ContextsScreen(edit context: Text = "") at "/contexts" in Shell {
     </hgroup>
     if @chosen is some(chosen) {
       <div class="with-side arranging">
-        <tree_view.Rows tree={@tree} label="Context tree"/>
-        if @is_engineer { <AddInside parent={chosen} key={chosen.id}/> }
+        if @is_engineer {
+          <div class="stack">
+            <movable.Movable
+              tree={@tree}
+              label="Context tree"
+              into_leaves
+              on.move={move(value.id, value.parent)}
+            />
+            <small class="muted">"Drag a context onto another to move it there."</small>
+          </div>
+          <ContextPanel context={chosen} all={@all} key={chosen.id}/>
+        } else {
+          <tree_view.Rows tree={@tree} label="Context tree"/>
+          <p class="empty">
+            "Accessibility engineers arrange the contexts. Ask one if yours is missing."
+          </p>
+        }
       </div>
     } else if @is_engineer {
       <StartTree/>
@@ -45,18 +70,5 @@ view StartTree() {
       <Field label="Name of the top context" name="name" value="Whole desktop" required/>
       <button class="primary">"Start the tree"</button>
     </div>
-  </form>
-}
-
-view AddInside(parent: ListedContext) {
-  <form
-    class="add-row"
-    on.submit={
-      _ = await Server.contexts.add(parent.id, form)
-      form.reset()
-    }
-  >
-    <Field label="New context inside {parent.name}" name="name" required autocomplete="off"/>
-    <button class="primary">"Add context"</button>
   </form>
 }
