@@ -26,7 +26,7 @@ fn terms_clash(db: State, a: Terms, b: Terms) -> Bool {
 // Tests the proposals that changed, and those in a context that changed. When the server starts on
 // saved rows, `before` is empty, and this tests them all.
 pub fn stay_apart(before: State, after: State) -> Bool {
-  if before.proposals.size() == 0 { return all_apart(after) }
+  if before.proposals.size() == 0 { return clashing_pair(after) is none }
 
   proof changes_are_enough(before, after)
   after.proposals.all_changes(before.proposals, (id, _, _) => is_apart(after, id))
@@ -66,10 +66,15 @@ spec fn has_no_rival(db: State, id: Text) -> Bool {
   }
 }
 
-fn all_apart(db: State) -> Bool {
-  claim result == are_apart(db)
+// Returns the terms of two approved proposals that clash, if there are any.
+pub fn clashing_pair(db: State) -> (Terms, Terms)? {
+  claim (result is none) == are_apart(db)
 
-  db.proposals.all().keys().all(id => is_apart(db, id))
+  ids = db.proposals.all().keys()
+  id = try ids.first_where(it => not is_apart(db, it))
+  terms = db.proposals.get(id)?.terms else panic("it has just been listed")
+  rival = approved_rival(db, id, terms) else panic("it has just been found")
+  (terms, rival)
 }
 
 fn all_apart_in(db: State, context_id: Str) -> Bool {

@@ -56,19 +56,13 @@ export mutation move(user: User, edit db: State, seen: Seen<ListedContext>, pare
   }
 
   // A refusal undoes the move.
-  check_approvals_are_apart(db, user, seen.value.id)
+  check_approvals_are_apart(db)
 }
 
-fn check_approvals_are_apart(db: State, user: User, moved_id: Str) {
-  for (id, proposal) in access.proposals(db, user) {
-    terms = proposal.terms
-    if proposal.status != :approved or not db.path_of(terms.context_id).has(moved_id) { continue }
-    rival = approvals.approved_rival(db, id, terms) else continue
-    pair = "“{terms.purpose}” ({spell(terms.keys)}) and “{rival.purpose}” ({spell(rival.keys)})"
-    fail calls.invalid(
-      "That move would make two approved shortcuts clash: {pair}. Revoke one first."
-    )
-  }
+fn check_approvals_are_apart(db: State) {
+  (one, other) = approvals.clashing_pair(db) else return
+  pair = "“{one.purpose}” ({spell(one.keys)}) and “{other.purpose}” ({spell(other.keys)})"
+  fail calls.invalid("That move would make two approved shortcuts clash: {pair}. Revoke one first.")
 }
 
 export mutation remove(user: User, edit db: State, seen: Seen<ListedContext>) {

@@ -54,7 +54,7 @@ test "a move takes along what's inside, and can't make two approved shortcuts cl
       (at.settle("Ctrl+K", at.terminal, "Clear"), at.settle("Ctrl+K S", at.find_bar, "Save"))
     moving = Server.contexts.move(seen_context(at, at.editor), at.terminal)
     expect at.eve.send(moving) fails e
-      and e.message.contains("clash: “Save” (Ctrl+K then S) and “Clear” (Ctrl+K).")
+      and e.message.contains("clash: “Clear” (Ctrl+K) and “Save” (Ctrl+K then S).")
     expect seen_context(at, at.editor).value.parent_id == at.desktop
 
     at.eve.send(Server.decisions.revoke(at.seen(clear), "The editor is moving in."))

@@ -36,6 +36,7 @@ fn in_words(db: State, terms: Terms) -> Text {
 // Returns the new proposal's id.
 export mutation propose(user: User, edit db: State, edit tx: Tx, request: Request) -> Text {
   (id, terms) = (tx.new_id(), terms_of(db, request))
+  if db.proposals.has(id) { panic("a new id is in use") }
   proposal = Proposal {
     author_id: user.id,
     terms,

@@ -106,7 +106,7 @@ pub State is saved_state.Stored {
     checks.guard_rule("no shortcut loses its context or tool", rules.has_no_orphans(before, after))
     checks.guard_rule("no two approved proposals clash", approvals.stay_apart(before, after))
 
-    // That guard looks only at what changed. This shows that it's enough for every pair.
+    // That guard looks only at what changed. This is proved of every pair, for every change.
     proved require if approvals.are_apart(before) and checks.have_passed() {
       approvals.are_apart(after)
     }
