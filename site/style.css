@@ -22,3 +22,48 @@
 .sign-in-again::backdrop { background: var(--background) }
 fieldset[name=code] { display: contents }
 .arranging { --side: 22rem }
+
+.with-aside { display: grid; grid-template-columns: minmax(0, 1.7fr) minmax(0, 1fr); gap: 2.5rem; align-items: start }
+@media (max-width: 56rem) { .with-aside { grid-template-columns: minmax(0, 1fr) } }
+
+/* Text that someone typed, with their line breaks. */
+.written { white-space: pre-wrap; overflow-wrap: anywhere }
+
+/* Assistive tools have a color of their own, wherever they appear. */
+:root { --tool: light-dark(#8a2a9e, #e2a4f0) }
+.tool-name { display: inline-flex; align-items: center; gap: .35em; color: var(--tool); font-weight: 550 }
+
+/* Key caps */
+kbd.keys { all: unset; position: relative; display: inline-flex; flex-wrap: wrap; align-items: center; gap: .3em .5em }
+.keys .combination { display: inline-flex; flex-wrap: wrap; gap: .2em }
+.keys .then { color: var(--muted-foreground); font-size: .8em }
+.keys kbd {
+  all: unset; box-sizing: border-box; min-width: 1.9em; padding: .15em .5em; text-align: center;
+  font-size: .88em; font-weight: 600; line-height: 1.5; color: var(--foreground); background: var(--card);
+  border: 1px solid color-mix(in srgb, var(--foreground) 28%, transparent); border-bottom-width: .2em; border-radius: .4em;
+}
+.keys .marked kbd { color: var(--mark); border-color: var(--mark); background: color-mix(in srgb, var(--mark) 8%, var(--card)) }
+.showcase > .keys { font-size: clamp(1.2rem, 4vw, 1.9rem) }
+
+/* Verdicts */
+:root { --good: light-dark(#136c34, #6fdc96); --wary: light-dark(#8a5200, #f5bd5c); --bad: light-dark(#b4231c, #ff9a90) }
+.verdict {
+  --mark: var(--muted-foreground);
+  display: flex; gap: .75rem; padding: .9rem 1.1rem; border-radius: var(--radius); color: var(--mark);
+  background: color-mix(in srgb, var(--mark) 9%, var(--background));
+}
+.verdict.success { --mark: var(--good) }
+.verdict.warning { --mark: var(--wary) }
+.verdict.danger { --mark: var(--bad) }
+.verdict.primary { --mark: var(--primary-text) }
+.verdict svg { flex: none; width: 1.4rem; height: 1.4rem }
+.verdict p { color: var(--foreground) }
+
+.conflict { --mark: var(--bad); margin: 0; border: 1px solid var(--border); border-radius: var(--radius) }
+.conflict.competing { --mark: var(--wary) }
+.conflict dl { display: grid; grid-template-columns: min(11rem, 32%) 1fr; gap: .6rem 1rem; align-items: center; padding: 1rem 1.1rem }
+.conflict figcaption { margin: 0; padding: .7rem 1.1rem; border-top: 1px solid var(--border); color: var(--foreground); font-size: .95em }
+
+.history { display: grid; gap: 1rem; margin: 0; padding: 0; list-style: none }
+.history li { display: grid; grid-template-columns: auto minmax(0, 1fr); gap: .7rem; margin: 0 }
+.history time { color: var(--muted-foreground); font-size: .85em; white-space: nowrap }

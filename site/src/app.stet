@@ -6,6 +6,7 @@ import ./layout { Lobby }
 import ./account_screen
 import ./contexts_screen
 import ./people_screen
+import ./proposal_screen
 import ./reset_screens
 import ./sign_in { SignInForm }
 

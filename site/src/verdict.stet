@@ -1,0 +1,89 @@
+// Shows how a proposal stands, and what intercepts it.
+import icons { Icon }
+import ../../share/keys { Combination }
+import ../../src/reach { Conflict, Standing, Verdict }
+import ./key_caps { KeyCaps }
+
+pub table label_of(standing: Standing) -> Str {
+  :intercepted => "Intercepted"
+  :clear       => "Clear"
+  :contested   => "Contested"
+  :unreachable => "Unreachable"
+  :blocked     => "Blocked in places"
+  :in_effect   => "In effect"
+  :declined    => "Declined"
+  :withdrawn   => "Withdrawn"
+}
+
+table meaning_of(standing: Standing) -> Str {
+  :intercepted => "This is approved, but people who use these tools can't reach it."
+  :clear       => "Nothing in the register clashes with these keys."
+  :contested   => "Another proposal wants these keys. The first to be approved gets them."
+  :unreachable => "Something else takes these keys throughout this context, so it can't be approved."
+  :blocked     => "Something else takes these keys in a context inside this one, so it can't be approved."
+  :in_effect   => "This is approved, and nothing intercepts it."
+  :declined    => "An engineer turned this down. Its author can revise it and ask again."
+  :withdrawn   => "Its author took this back, and can revise it to ask again."
+}
+
+table tone_of(standing: Standing) -> Literal {
+  :intercepted or :unreachable or :blocked => "danger"
+  :contested                               => "warning"
+  :clear                                   => "success"
+  :in_effect                               => "primary"
+  :declined or :withdrawn                  => "closed"
+}
+
+// Each standing has its own shape, so that color is never the only sign.
+view StandingIcon(standing: Standing) {
+  match standing {
+    :intercepted => <Icon name={icons.triangle_alert}/>
+    :clear => <Icon name={icons.circle_check}/>
+    :contested => <Icon name={icons.split}/>
+    :unreachable => <Icon name={icons.ban}/>
+    :blocked => <Icon name={icons.circle_minus}/>
+    :in_effect => <Icon name={icons.keyboard}/>
+    :declined => <Icon name={icons.x}/>
+    :withdrawn => <Icon name={icons.undo_2}/>
+  }
+}
+
+pub view StandingBadge(standing: Standing) {
+  <span class="badge {tone_of(standing)}"><StandingIcon standing={standing}/>{label_of(standing)}</span>
+}
+
+// `steps` are the keys that were judged.
+pub view VerdictReport(verdict: Verdict, steps: [Combination]) {
+  <div class="verdict {tone_of(verdict.standing)}" role="status">
+    <StandingIcon standing={verdict.standing}/>
+    <div><strong>{label_of(verdict.standing)}</strong><p>{meaning_of(verdict.standing)}</p></div>
+  </div>
+  for conflict in verdict.conflicts key conflict.other.id {
+    <ConflictDiagram conflict={conflict} steps={steps}/>
+  }
+  if verdict.conflict_count > verdict.conflicts.size {
+    <p class="muted">"It clashes with {verdict.conflict_count - verdict.conflicts.size} more."</p>
+  }
+}
+
+// Lines the two sequences up, and marks the combinations that they share.
+view ConflictDiagram(conflict: Conflict, steps: [Combination]) {
+  other = conflict.other
+  shared = min(steps.size, other.binding.keys.size)
+
+  <figure class="conflict" class.competing={conflict.effect is :competes}>
+    <dl>
+      <dt>"This proposal"</dt>
+      <dd><KeyCaps steps={steps} marked={shared}/></dd>
+      <dt>
+        if other.holder is :tool {
+          <span class="tool-name"><Icon name={icons.accessibility}/>{other.owner}</span>
+        } else {
+          <a href="/proposals/{other.id}">{other.purpose}</a>
+        }
+      </dt>
+      <dd><KeyCaps steps={other.binding.keys} marked={shared}/></dd>
+    </dl>
+    <figcaption>{conflict.explanation}</figcaption>
+  </figure>
+}
