@@ -67,3 +67,13 @@ kbd.keys { all: unset; position: relative; display: inline-flex; flex-wrap: wrap
 .history { display: grid; gap: 1rem; margin: 0; padding: 0; list-style: none }
 .history li { display: grid; grid-template-columns: auto minmax(0, 1fr); gap: .7rem; margin: 0 }
 .history time { color: var(--muted-foreground); font-size: .85em; white-space: nowrap }
+
+/* The list of proposals */
+.tally { display: grid; grid-template-columns: repeat(auto-fit, minmax(10.5rem, 1fr)); gap: .75rem }
+.tally > button { display: grid; justify-content: start; justify-items: start; gap: .3rem; padding: .7rem .9rem; border: 1px solid var(--border); border-radius: var(--radius); background: var(--card) }
+.tally > button:hover { border-color: var(--muted-foreground) }
+.tally > button[aria-pressed=true] { border-color: var(--primary); box-shadow: 0 0 0 1px var(--primary) }
+.tally b { font-size: 1.7rem; line-height: 1.2; font-variant-numeric: tabular-nums }
+.two-lines { display: grid; justify-items: start; padding-block: .2rem }
+.two-lines a { font-weight: 550 }
+.two-lines small { color: var(--muted-foreground) }

@@ -9,6 +9,7 @@ import ./history
 import ./people
 import ./proposals
 import ./proposing
+import ./queue
 import ./reset
 import ./state { database }
 import ./tools
@@ -29,6 +30,7 @@ pub fn add(edit router: backend.Router) {
   people.add_routes(edit router)
   proposals.add_routes(edit router)
   proposing.add_routes(edit router)
+  queue.add_routes(edit router)
   reset.add_routes(edit router)
   tools.add_routes(edit router)
   backend.add_sign_out(edit router, database)

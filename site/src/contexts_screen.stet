@@ -24,6 +24,7 @@ view ContextsScreen(edit context: Text = "") at "/contexts" in Shell {
     queue if running
 
     moved = copy (@all.first_where(it => it.id == id) else return)
+
     // allow(unchecked-edit): A drag is aimed at the tree as it's drawn at that moment.
     await Server.contexts.move(Seen.of(moved), parent_id)
   }

@@ -11,7 +11,10 @@ pub view HistoryList(events: [ShownEvent]) {
       <li>
         <Avatar name={shown.person}/>
         <div>
-          <p><span class="deed"><b>{shown.person}</b>" {verb}"</span>" " <RelativeTime at={shown.at} is_past={true}/></p>
+          <p>
+            <span class="deed"><b>{shown.person}</b>" {verb}"</span>" "
+            <RelativeTime at={shown.at} is_past={true}/>
+          </p>
           if not words.is_empty() { <p class="written">{words}</p> }
         </div>
       </li>
@@ -38,7 +41,12 @@ pub view CommentForm(proposal_id: Str) {
       form.reset()
     }
   >
-    <textarea name="message" aria-label="Your comment" placeholder="Add to the discussion" required></textarea>
+    <textarea
+      name="message"
+      aria-label="Your comment"
+      placeholder="Add to the discussion"
+      required
+    ></textarea>
     <footer><button>"Comment"</button></footer>
   </form>
 }

@@ -32,6 +32,9 @@ pub view Shell(children: view()) in Layout {
       <a class="brand" href="/"><Icon name={icons.keyboard}/>"Shortcut Register"</a>
       <nav aria-label="Main">
         if @me is some(me) {
+          <a href="/proposals" aria-current={if is_in("proposals") { "page" }}>
+            <Icon name={icons.inbox}/>"Proposals"
+          </a>
           <a href="/contexts" aria-current={if is_in("contexts") { "page" }}>
             <Icon name={icons.list_tree}/>"Contexts"
           </a>
@@ -50,7 +53,7 @@ pub view Shell(children: view()) in Layout {
           </a>
           <button class="ghost" on.click={Server.sign_out("/")}>"Sign out"</button>
         } else {
-          <a class="button" href="/contexts">"Sign in to propose"</a>
+          <a class="button" href="/proposals">"Sign in to propose"</a>
         }
       </div>
     </header>

@@ -55,7 +55,12 @@ view Actions(proposal: ShownProposal) {
     skip if running
 
     detail = "The proposals that clash with it can't be approved afterward."
-    if @standing is :contested and not await dialog.confirm("Give it these keys?", detail: detail, accept: "Approve this one") {
+    if @standing is :contested
+        and not await dialog.confirm(
+          "Give it these keys?",
+          detail: detail,
+          accept: "Approve this one",
+        ) {
       return
     }
 
@@ -66,15 +71,24 @@ view Actions(proposal: ShownProposal) {
     skip if running
 
     detail = "Its keys will be free for other teams."
-    if await dialog.confirm("Withdraw this shortcut?", detail: detail, accept: "Withdraw it", is_destructive: true) {
+    if await dialog.confirm(
+      "Withdraw this shortcut?",
+      detail: detail,
+      accept: "Withdraw it",
+      is_destructive: true,
+    ) {
       await Server.proposing.withdraw(@decision.seen)
     }
   }
 
   <div class="row actions" tabindex="-1">
     if proposal.allowed.has(:withdraw) { <button on.click={withdraw()}>"Withdraw"</button> }
-    if proposal.allowed.has(:decline) { <button on.click={@question = :why_decline}>"Decline"</button> }
-    if proposal.allowed.has(:revoke) { <button on.click={@question = :why_revoke}>"Revoke"</button> }
+    if proposal.allowed.has(:decline) {
+      <button on.click={@question = :why_decline}>"Decline"</button>
+    }
+    if proposal.allowed.has(:revoke) {
+      <button on.click={@question = :why_revoke}>"Revoke"</button>
+    }
     if proposal.allowed.has(:approve) and @standing is :clear | :contested {
       <button class="primary" on.click={approve()}>"Approve"</button>
     }
@@ -104,7 +118,9 @@ view ReasonDialog(verb: Str, on.send: Message, on.close) {
   <dialog.Dialog aria-label="{verb} this shortcut" on.close={on.close()}>
     <form on.submit={send(form)}>
       <h2>"{verb} this shortcut"</h2>
-      <label>"Tell the team why" <textarea name="reason" rows="3" required autofocus></textarea></label>
+      <label>
+        "Tell the team why" <textarea name="reason" rows="3" required autofocus></textarea>
+      </label>
       <footer>
         <button type="button" on.click={on.close()}>"Cancel"</button>
         <button class="danger">"{verb} it"</button>

@@ -49,7 +49,9 @@ view StandingIcon(standing: Standing) {
 }
 
 pub view StandingBadge(standing: Standing) {
-  <span class="badge {tone_of(standing)}"><StandingIcon standing={standing}/>{label_of(standing)}</span>
+  <span class="badge {tone_of(standing)}">
+    <StandingIcon standing={standing}/>{label_of(standing)}
+  </span>
 }
 
 // `steps` are the keys that were judged.

@@ -1,0 +1,164 @@
+// Every proposal, with how it stands and what intercepts it.
+import calls
+import fields
+import icons { Icon }
+import extra/data_table { DataTable, FilterOption, Query, column }
+import widgets/toasts
+import ../../share/keys { spell }
+import ../../src/decisions
+import ../../src/queue { Listed }
+import ../../src/reach { Standing, Verdict }
+import ./key_caps { KeyCaps }
+import ./layout { Shell }
+import ./verdict { StandingBadge, label_of }
+
+// What the table sorts, filters and searches by.
+data Row {
+  id: Text,
+  purpose: Text,
+  team: Text,
+  author: Text,
+  keys: Text,
+  context: Text,
+  standing: Standing,
+  obstacle: Text,
+}
+
+Row is fields.Fields
+
+fn row_of(listed: Listed) -> Row {
+  Listed { version, purpose, team, author, context, keys: steps, verdict: judged, .. } = listed
+  obstacle = judged.conflicts.first().map(it => "{it.other.owner} {it.other.purpose}") else ""
+  Row {
+    id: version.id,
+    purpose,
+    team,
+    author,
+    keys: spell(steps),
+    context,
+    standing: judged.standing,
+    obstacle,
+  }
+}
+
+fn columns() -> List<data_table.Column> {
+  standings = Standing.all.map(it => FilterOption { value: it.name, label: label_of(it) })
+  [
+    column("purpose", "Shortcut", cell_class: "wrap", also_shows: ["author"]),
+    column("keys", "Keys"),
+    column("context", "Context", filter: true, cell_class: "wrap"),
+    column("team", "Team", filter: true, cell_class: "wrap"),
+    column("standing", "Standing", options: standings),
+    column("obstacle", "Clashes with", cell_class: "wrap"),
+    data_table.actions_column("Decision", width: 104),
+  ]
+}
+
+view QueueScreen(
+  edit search: Text = "",
+  edit filter: Text = "",
+  edit sort: Text = "",
+  edit page: Int = 1,
+  edit page_size: Int = 25,
+) at "/proposals" in Shell {
+  live all = await Server.queue.list()
+  live by_id = Map.of(@all, listed => (listed.version.id, listed))
+  live rows = @all.map(listed => row_of(listed))
+  live query = Query {
+    search: @search,
+    filter: @filter,
+    sort: @sort,
+    page: @page,
+    page_size: @page_size,
+  }
+
+  live table = data_table.table(
+    @rows,
+    row => row.id,
+    columns(),
+    @query,
+    default_sort: "standing",
+    on.query: (@search, @filter, @sort, @page, @page_size) = value.parts(),
+  )
+
+  <title>"Proposals"</title>
+  <main class="flow">
+    <header>
+      <hgroup>
+        <h1>"Proposals"</h1><p>"What teams have asked for, and whether everyone could reach it."</p>
+      </hgroup>
+    </header>
+    <Tally rows={@rows} query={@query} on.query={@table.show(value)}/>
+    <DataTable table={@table} label="Proposals" empty="Nobody has proposed a shortcut yet.">
+      view cell(row, field) {
+        if @by_id.get(row.id) is some(listed) { <Cell listed={listed} field={field}/> }
+      }
+    </DataTable>
+  </main>
+}
+
+// Counts the open proposals of each standing. Pressing a count filters the table by it.
+view Tally(rows: [Row], query: Query, on.query: Query) {
+  <div class="tally" role="group" aria-label="Filter by standing">
+    for standing in Standing.all.filter(it => it is not :declined | :withdrawn) key standing {
+      is_chosen = query.filter_values("standing").has(standing.name)
+      <button
+        class="plain"
+        aria-pressed={is_chosen}
+        on.click={on.query(query.with_filter("standing", standing.name, not is_chosen))}
+      >
+        <b>"{rows.count(row => row.standing == standing)} "</b>
+        <StandingBadge standing={standing}/>
+      </button>
+    }
+  </div>
+}
+
+view Cell(listed: Listed, field: Str) {
+  match field {
+    "purpose" => <div class="two-lines">
+      <a href="/proposals/{listed.version.id}">{listed.purpose}</a>" "<small>{listed.author}</small>
+    </div>
+    "keys" => <KeyCaps steps={listed.keys}/>
+    "context" => "{listed.context}"
+    "team" => "{listed.team}"
+    "standing" => <StandingBadge standing={listed.verdict.standing}/>
+    "obstacle" => <Obstacle verdict={listed.verdict}/>
+    else => <QuickApproval listed={listed}/>
+  }
+}
+
+view Obstacle(verdict: Verdict) {
+  worst = verdict.conflicts.first() else return
+
+  <div class="two-lines">
+    if worst.other.holder is :tool {
+      <span class="tool-name"><Icon name={icons.accessibility}/>{worst.other.owner}</span>
+    } else {
+      <span>{worst.other.purpose}</span>
+    }
+    " "
+    <small>
+      {spell(worst.other.binding.keys)}
+      if verdict.conflict_count > 1 { ", and {verdict.conflict_count - 1} more" }
+    </small>
+  </div>
+}
+
+// A contested proposal is approved from its own page, which shows its rivals.
+view QuickApproval(listed: Listed) {
+  live decision = calls.deciding_on(listed.version)
+
+  if listed.may_approve and listed.verdict.standing is :clear {
+    <button
+      class="small"
+      aria-label="Approve {listed.purpose}"
+      on.click={
+        await Server.decisions.approve(@decision.seen)
+        toasts.show("“{listed.purpose}” is now in effect.", kind: :success)
+      }
+    >
+      "Approve"
+    </button>
+  }
+}

@@ -1,0 +1,47 @@
+// The list of every proposal, with how each one stands.
+import server/backend { User }
+import /share/keys { Sequence }
+import ./access
+import ./account
+import ./proposals { Version }
+import ./reach { Entry, Verdict }
+import ./register
+import ./rows { start_of }
+import ./state { State }
+
+// The verdict explains only the worst conflict.
+pub data Listed {
+  version: Version,
+  purpose: Text,
+  team: Text,
+  author: Text,
+  context: Text,
+  keys: Sequence,
+  verdict: Verdict,
+  may_approve: Bool,
+}
+
+// Gives the newest first.
+export query list(user: User, db: State) -> List<Listed> {
+  var entries_by_start = Map<Text, List<Entry>>(), listed = List<Listed>()
+  for (id, saved) in access.proposals(db, user).reversed() {
+    (terms, start) = (saved.terms, start_of(saved.terms.keys))
+    if not entries_by_start.has(start) {
+      entries_by_start[start] = register.entries_starting(db, user, start)
+    }
+
+    wanted = db.binding(terms.keys, terms.context_id)
+    listed.push(Listed {
+      version: Version { id, revision: saved.revision },
+      purpose: terms.purpose,
+      team: terms.team,
+      author: account.name_of(db, saved.author_id),
+      context: register.context_name(db, terms.context_id),
+      keys: terms.keys,
+      verdict: reach.judge(id, saved.status, wanted, entries_by_start[start], 1),
+      may_approve: access.allowed(user, saved).has(:approve),
+    })
+  }
+
+  listed
+}
