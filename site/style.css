@@ -24,7 +24,8 @@ fieldset[name=code] { display: contents }
 .arranging { --side: 22rem }
 
 .with-aside { display: grid; grid-template-columns: minmax(0, 1.7fr) minmax(0, 1fr); gap: 2.5rem; align-items: start }
-@media (max-width: 56rem) { .with-aside { grid-template-columns: minmax(0, 1fr) } }
+.with-aside.even { grid-template-columns: minmax(0, 1fr) minmax(0, 1.1fr) }
+@media (max-width: 56rem) { .with-aside, .with-aside.even { grid-template-columns: minmax(0, 1fr) } }
 
 /* Text that someone typed, with their line breaks. */
 .written { white-space: pre-wrap; overflow-wrap: anywhere }
@@ -63,6 +64,9 @@ kbd.keys { all: unset; position: relative; display: inline-flex; flex-wrap: wrap
 .conflict.competing { --mark: var(--wary) }
 .conflict dl { display: grid; grid-template-columns: min(11rem, 32%) 1fr; gap: .6rem 1rem; align-items: center; padding: 1rem 1.1rem }
 .conflict figcaption { margin: 0; padding: .7rem 1.1rem; border-top: 1px solid var(--border); color: var(--foreground); font-size: .95em }
+
+/* An answer about earlier keys fades if the new one is slow to come. */
+.stale { opacity: .4; transition: opacity .2s .3s }
 
 .history { display: grid; gap: 1rem; margin: 0; padding: 0; list-style: none }
 .history li { display: grid; grid-template-columns: auto minmax(0, 1fr); gap: .7rem; margin: 0 }

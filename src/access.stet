@@ -63,6 +63,8 @@ pub fn history(db: State, _user: User, proposal_id: Str) -> List<(Text, Event)> 
   })
 }
 
+pub fn is_author(user: User, saved: Proposal) -> Bool { saved.author_id == user.id }
+
 pub type Action = revise | withdraw | approve | decline | revoke
 
 // Returns the proposal if `user` may do `action` to it. Otherwise the page shows why they may not.
@@ -78,7 +80,7 @@ pub fn allowed(user: User, saved: Proposal) -> List<Action> {
 }
 
 fn refusal(user: User, saved: Proposal, action: Action) -> Str? {
-  if wrong_person(action, saved.author_id == user.id, is_engineer(user)) is some(reason) {
+  if wrong_person(action, is_author(user, saved), is_engineer(user)) is some(reason) {
     return reason
   }
 

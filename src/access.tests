@@ -47,7 +47,7 @@ const not_for_visitors = """
 const only_for_engineers = """
   /_calls/* except /_calls/session /_calls/sign_out /_calls/reset/* /_calls/account/*
   /_calls/people/* /_calls/contexts/list /_calls/tools/list /_calls/tools/keys_of
-  /_calls/proposals/* /_calls/proposing/* /_calls/history/* /_calls/queue/list
+  /_calls/proposals/* /_calls/proposing/* /_calls/history/* /_calls/queue/list /_calls/advice/*
   """
 
 fn with_top_context(scene: fn()) {

@@ -17,7 +17,7 @@ test "a proposal's page shows what intercepts it, and where they overlap"
     expect tab.texts(css(".conflict dt")) == ["This proposal", "Lector"]
     expect tab.texts(css(".conflict dd")) == ["Ctrl + K then S", "Ctrl + K"]
     expect tab.texts(css(".conflict .marked")) == ["Ctrl + K", "Ctrl + K"]
-    expect tab.texts(css(".actions button")) == ["Decline"]
+    expect tab.texts(css(".actions > *")) == ["Decline"]
 
     tab.click("Decline")
     tab.type("Tell the team why", "Lector needs it.")
@@ -31,7 +31,7 @@ test "the author follows a discussion, an approval and a revocation" with scenar
     at = open_office()
     address = "/proposals/{at.propose("Ctrl+K", at.editor, "Link")}"
     (ann, eve) = (at.ann.open_tab(address), at.eve.open_tab(address))
-    expect ann.texts(css(".actions button")) == ["Withdraw"]
+    expect ann.texts(css(".actions > *")) == ["Revise", "Withdraw"]
     ann.type("Your comment", "We ship on Friday.")
     ann.click("Comment")
     eve.set_network(:lost_reply(1), only: "/_calls/decisions/approve")

@@ -7,6 +7,7 @@ import ./account_screen
 import ./contexts_screen
 import ./people_screen
 import ./proposal_screen
+import ./propose_screens
 import ./queue_screen
 import ./reset_screens
 import ./sign_in { SignInForm }

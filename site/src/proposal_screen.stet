@@ -82,6 +82,9 @@ view Actions(proposal: ShownProposal) {
   }
 
   <div class="row actions" tabindex="-1">
+    if proposal.allowed.has(:revise) {
+      <a class="button" href="/proposals/{proposal.version.id}/revise">"Revise"</a>
+    }
     if proposal.allowed.has(:withdraw) { <button on.click={withdraw()}>"Withdraw"</button> }
     if proposal.allowed.has(:decline) {
       <button on.click={@question = :why_decline}>"Decline"</button>
@@ -102,7 +105,7 @@ view Actions(proposal: ShownProposal) {
           :why_decline => await Server.decisions.decline(@decision.seen, value)
           :why_revoke => await Server.decisions.revoke(@decision.seen, value)
         }
-        @question = none
+        if @question == question { @question = none }
       }
     />
   }

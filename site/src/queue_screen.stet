@@ -28,7 +28,7 @@ Row is fields.Fields
 
 fn row_of(listed: Listed) -> Row {
   Listed { version, purpose, team, author, context, keys: steps, verdict: judged, .. } = listed
-  obstacle = judged.conflicts.first().map(it => "{it.other.owner} {it.other.purpose}") else ""
+  obstacle = judged.conflicts.map(it => "{it.other.owner} {it.other.purpose}").join(" ")
   Row {
     id: version.id,
     purpose,
@@ -87,6 +87,7 @@ view QueueScreen(
       <hgroup>
         <h1>"Proposals"</h1><p>"What teams have asked for, and whether everyone could reach it."</p>
       </hgroup>
+      <a class="button primary" href="/propose"><Icon name={icons.plus}/>"Propose a shortcut"</a>
     </header>
     <Tally rows={@rows} query={@query} on.query={@table.show(value)}/>
     <DataTable table={@table} label="Proposals" empty="Nobody has proposed a shortcut yet.">

@@ -1,0 +1,74 @@
+// Helps someone who is writing a proposal.
+import unicode
+import server/backend { User }
+import /share/key_parser
+import /share/keys { Sequence, combine }
+import ./access
+import ./reach { Verdict }
+import ./register
+import ./state { State }
+
+// `alternatives` are similar keys that are clear, if these aren't.
+pub data Judged { keys: Sequence, verdict: Verdict, alternatives: List<Sequence> }
+
+pub type Trial = incomplete(Text) | judged(Judged)
+
+// Says how a proposal with these keys would stand. `own_id` is the one that's being revised, or "".
+export query try_keys(
+  user: User,
+  db: State,
+  own_id: Text,
+  context_id: Text,
+  written: Text,
+) -> Trial {
+  sequence = key_parser.parse(written) catch problem { return :incomplete(problem.reason) }
+  if not db.contexts.has(context_id) {
+    return :incomplete("Choose a context to check these keys in.")
+  }
+
+  verdict = register.verdict(db, user, own_id, :waiting, db.binding(sequence, context_id))
+  var alternatives = if verdict.standing is :clear {
+    List<Sequence>()
+  } else {
+    variations(sequence)
+  }
+
+  alternatives.retain(
+    other => register.verdict(db, user, own_id, :waiting, db.binding(other, context_id)).standing
+      is :clear
+  )
+  alternatives.truncate(3)
+  :judged(Judged { keys: sequence, verdict, alternatives })
+}
+
+// Ctrl+Alt isn't offered, since many keyboards type characters with it.
+const usual_modifiers: List<List<Text>> = [
+  ["Ctrl"],
+  ["Ctrl", "Shift"],
+  ["Alt"],
+  ["Alt", "Shift"],
+  ["Super"],
+  ["Super", "Shift"],
+]
+
+// The same sequence, with other modifiers held for its first key.
+fn variations(sequence: Sequence) -> List<Sequence> {
+  usual_modifiers.filter_map(held => {
+    var steps: List<keys.Combination> = copy sequence
+    steps[0] = try combine(held + [copy sequence[0].key])
+    Sequence.of(steps)
+  })
+}
+
+// `usual` is the team that this person last proposed for, or "".
+pub data Teams { names: List<Text>, usual: Text }
+
+export query teams(user: User, db: State) -> Teams {
+  var names = Map<Text, Text>(), usual = ""
+  for (_, proposal) in access.proposals(db, user) {
+    names[unicode.name_key(proposal.terms.team)] = proposal.terms.team
+    if access.is_author(user, proposal) { usual = proposal.terms.team }
+  }
+
+  Teams { names: names.values().sorted(), usual }
+}

@@ -1,0 +1,77 @@
+// Scenes on the forms for proposing and revising.
+import test_tabs { css, role }
+import server/scenarios { wait }
+import ./decisions
+import ./main { play }
+import ./office { open_office }
+import ./queue
+
+test "keys are checked as they're typed, and free ones are offered" with scenarios, test_tabs {
+  play(() => {
+    at = open_office()
+    at.reserve("Ctrl+K", at.editor, "Next link")
+    _ = at.propose("Alt+K", at.desktop, "Keep")
+    tab = at.ann.open_tab("/proposals")
+    tab.click("Propose a shortcut")
+    expect tab.value("Team") == "Writing"
+    tab.type("What it does", "Save the search")
+    tab.type("Keys", "control+k, s")
+    expect tab.is_visible("Choose a context to check these keys in.")
+    tab.type("Context", "Terminal")
+    tab.click(role(:option, "Terminal"))
+    expect tab.texts(css(".verdict strong")) == ["Clear"]
+    tab.type("Context", "Find bar")
+    tab.click(role(:option, "Find bar"))
+    expect tab.texts(css(".verdict strong")) == ["Unreachable"]
+    expect tab.texts(css(".alternatives button"))
+      == ["Ctrl + Shift + K then S", "Alt + Shift + K then S", "Super + K then S"]
+
+    tab.click("Use Ctrl+Shift+K then S")
+    tab.set_network(:lost_reply(1), only: "/_calls/proposing/propose")
+    tab.click("Send for approval")
+    wait(45s)
+    expect tab.texts(css("h1")) == ["Save the search"]
+      and tab.texts(css(".verdict strong")) == ["Clear"]
+    expect at.ann.send(Server.queue.list()).size == 2
+  })
+}
+
+test "a mistake in the keys is explained, and what was typed stays" with scenarios, test_tabs {
+  play(() => {
+    at = open_office()
+    tab = at.ann.open_tab("/propose?context={at.editor}&keys=F9")
+    expect tab.value("Context") == "Editor" and tab.value("Keys") == "F9"
+    tab.type("What it does", "Peel")
+    tab.type("Team", "Fruit")
+    tab.type("Keys", "Ctrl+Banana")
+    tab.click("Send for approval")
+    expect tab.texts(css(".field-error")) == ["There's no key called “banana”."]
+    expect tab.value("What it does") == "Peel" and tab.value("Team") == "Fruit"
+  })
+}
+
+test "a declined proposal is revised, and doesn't clash with itself" with scenarios, test_tabs {
+  play(() => {
+    at = open_office()
+    link = at.propose("Ctrl+K", at.editor, "Link")
+    tab = at.ann.open_tab("/proposals/{link}")
+    tab.click("Revise")
+    expect tab.value("Context") == "Editor" and tab.texts(css(".verdict strong")) == ["Clear"]
+    at.eve.send(Server.decisions.decline(at.seen(link), "Keep that as a prefix."))
+    tab.type("Keys", "ctrl+k l")
+    tab.click("Send for approval")
+    expect tab.is_visible("Ctrl+K then L for “Link” in Editor") and at.standing(link) == :clear
+  })
+}
+
+test "a revision is refused if the proposal was approved meanwhile" with scenarios, test_tabs {
+  play(() => {
+    at = open_office()
+    link = at.propose("Ctrl+K", at.editor, "Link")
+    tab = at.ann.open_tab("/proposals/{link}/revise")
+    tab.type("Keys", "Tab")
+    at.approve(link)
+    tab.click("Send for approval")
+    expect tab.is_visible("This has been approved. To change it, withdraw it first.")
+  })
+}
