@@ -81,3 +81,9 @@ kbd.keys { all: unset; position: relative; display: inline-flex; flex-wrap: wrap
 .two-lines { display: grid; justify-items: start; padding-block: .2rem }
 .two-lines a { font-weight: 550 }
 .two-lines small { color: var(--muted-foreground) }
+
+.tool-list { display: grid; gap: .25rem }
+.tool-list a { padding: .5rem .75rem; border-radius: var(--radius); color: inherit; font-weight: 550; text-decoration: none }
+.tool-list a:hover, .tool-list a[aria-current] { background: var(--muted) }
+.tool-list a[aria-current] { color: var(--tool) }
+.tool-list small { font-weight: normal }

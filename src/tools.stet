@@ -4,13 +4,24 @@ import unicode
 import server/backend { Tx, User }
 import /share/keys { Sequence, spell }
 import ./access
+import ./clash { clashes }
 import ./inputs
+import ./register
 import ./rows { Name, Purpose, Reservation, Tool, ToolKind, start_of }
 import ./state { State }
 
 pub data ToolDetails { name: Name, kind: ToolKind }
 pub data ListedTool { key id: Text, details: ToolDetails, key_count: Int }
-pub data TakenKeys { key id: Text, keys: Sequence, purpose: Text, context: Text }
+pub data Caught { key id: Text, purpose: Text }
+
+// `caught` has the waiting and approved proposals that these keys intercept.
+pub data TakenKeys {
+  key id: Text,
+  keys: Sequence,
+  purpose: Text,
+  context: Text,
+  caught: List<Caught>,
+}
 
 const engineers_task = "record assistive tools and their keys"
 
@@ -35,7 +46,15 @@ export query keys_of(user: User, db: State, id: Text) -> List<TakenKeys> {
     keys: reservation.keys,
     purpose: reservation.purpose,
     context: access.context(db, reservation.context_id).name,
+    caught: caught_by(db, user, reservation),
   })
+}
+
+fn caught_by(db: State, user: User, taken: Reservation) -> List<Caught> {
+  binding = db.binding(taken.keys, taken.context_id)
+  register.entries_starting(db, user, start_of(taken.keys))
+    .filter(entry => entry.holder != :tool and clashes(binding, entry.binding))
+    .map(entry => Caught { id: entry.id, purpose: entry.purpose })
 }
 
 export mutation add(user: User, edit db: State, edit tx: Tx, details: ToolDetails) -> Text {

@@ -1,3 +1,4 @@
+import test_tabs { css }
 import server/scenarios
 import ./main { play }
 import ./office { open_office }
@@ -34,5 +35,57 @@ test "a team member can't free a tool's keys" with scenarios {
     taken = at.ann.send(Server.tools.keys_of(at.reader))
     expect at.ann.send(Server.tools.release(taken[0].id)) fails e
       and e.message == "Only an accessibility engineer can record assistive tools and their keys."
+  })
+}
+
+test "an engineer adds a tool, records keys, and sees what they intercept"
+    with scenarios, test_tabs {
+  play(() => {
+    at = open_office()
+    grow = at.settle("Super+= G", at.find_bar, "Grow")
+    _ = at.propose("Super+=", at.terminal, "Larger text")
+    tab = at.eve.open_tab("/tools")
+    tab.click("Add a tool")
+    tab.type("Name", "lector")
+    tab.type("Kind", "magnifier")
+    tab.click("Save")
+    expect tab.is_visible("There's already a tool called Lector.")
+    tab.type("Name", "Lens")
+    tab.click("Save")
+
+    tab.type("Keys it takes", "win+=")
+    tab.type("Where", "Editor")
+    tab.type("What for", "Zoom in")
+    tab.click("Record")
+    expect tab.texts(css("tbody tr > *"))[..4] == ["Super + =", "Zoom in", "Editor", "Grow"]
+    expect tab.texts(css(".tool-list a"))
+      == ["Lector Screen reader, 0 shortcuts", "Lens Magnifier, 1 shortcut"]
+    expect at.standing(grow) == :intercepted
+
+    tab.click("Free Super+= in Editor")
+    tab.click("Free them")
+    expect at.standing(grow) == :in_effect
+  })
+}
+
+test "an engineer can edit and remove a tool, and a member can only look"
+    with scenarios, test_tabs {
+  play(() => {
+    at = open_office()
+    at.reserve("Insert+T", at.desktop, "Read the title")
+    ann = at.ann.open_tab("/tools")
+    expect ann.is_visible("Read the title")
+    for control in ["Add a tool", "Edit tool", "Record", "Free Insert+T in Desktop"] {
+      expect not ann.is_visible(control)
+    }
+
+    tab = at.eve.open_tab("/tools")
+    tab.click("Edit tool")
+    tab.type("Name", "Orator")
+    tab.click("Save")
+    expect tab.texts(css(".tool-list a")) == ["Orator Screen reader, 1 shortcut"]
+    tab.click("Remove tool")
+    tab.click("Remove it")
+    expect tab.has_text(css(".empty"), "No tools have been recorded yet")
   })
 }

@@ -11,6 +11,7 @@ import ./propose_screens
 import ./queue_screen
 import ./reset_screens
 import ./sign_in { SignInForm }
+import ./tools_screen
 
 // The page's settings, which an ordinary app leaves as they are.
 const config = site.Config {}

@@ -35,6 +35,9 @@ pub view Shell(children: view()) in Layout {
           <a href="/proposals" aria-current={if is_in("proposals") { "page" }}>
             <Icon name={icons.inbox}/>"Proposals"
           </a>
+          <a href="/tools" aria-current={if is_in("tools") { "page" }}>
+            <Icon name={icons.accessibility}/>"Tools"
+          </a>
           <a href="/contexts" aria-current={if is_in("contexts") { "page" }}>
             <Icon name={icons.list_tree}/>"Contexts"
           </a>

@@ -1,0 +1,130 @@
+// The keys that one tool takes, and the form that records more.
+import fields
+import icons { Icon }
+import extra/data_table { DataTable, column }
+import widgets/combobox
+import widgets/dialog
+import ../../share/keys { spell }
+import ../../src/contexts { ListedContext }
+import ../../src/tools { TakenKeys }
+import ./context_tree { chosen_or_top, options_for }
+import ./key_caps { KeyCaps }
+import ./layout { Field }
+
+pub view ReserveForm(tool_id: Str, all: [ListedContext]) {
+  <form
+    class="card add-row"
+    on.submit={
+      await Server.tools.reserve(tool_id, form)
+      form.reset()
+    }
+  >
+    <Field
+      label="Keys it takes"
+      name="keys"
+      placeholder="Such as Insert+T"
+      autocomplete="off"
+      spellcheck="false"
+      required
+    />
+    <Field label="What for" name="purpose" autocomplete="off" required/>
+    <WhereField all={all}/>
+    <button class="primary">"Record"</button>
+  </form>
+}
+
+// Most of a tool's keys work everywhere, so this starts at the top context.
+view WhereField(all: [ListedContext]) {
+  var typed = ""
+  live top = chosen_or_top(all, "").map(it => combobox.Option { value: it.id, label: it.name })
+
+  <div>
+    <label>
+      "Where"
+      <combobox.SearchableSelect
+        name="context_id"
+        options={options_for(all, @typed)}
+        initial={@top}
+        on.search={@typed = value}
+        required
+      />
+    </label>
+  </div>
+}
+
+// What the table sorts, filters and searches by.
+data Row { id: Text, keys: Text, purpose: Text, context: Text, caught: Text }
+
+Row is fields.Fields
+
+fn row_of(taken: TakenKeys) -> Row {
+  caught = taken.caught.map(it => it.purpose).join(", ")
+  Row {
+    id: taken.id,
+    keys: spell(taken.keys),
+    purpose: taken.purpose,
+    context: taken.context,
+    caught,
+  }
+}
+
+fn columns() -> List<data_table.Column> {
+  [
+    column("keys", "Keys"),
+    column("purpose", "What it does", cell_class: "wrap"),
+    column("context", "Context", filter: true, cell_class: "wrap"),
+    column("caught", "Intercepts", cell_class: "wrap"),
+    data_table.actions_column("Free"),
+  ]
+}
+
+pub view TakenKeysTable(tool_id: Str, is_engineer: Bool) {
+  live all = Server.tools.keys_of(tool_id)
+  live by_id = Map.of(@all else [], taken => (taken.id, taken))
+  live rows = @all.map(loaded => loaded.map(taken => row_of(taken)))
+  live table = data_table.table(@rows, row => row.id, columns(), default_sort: "keys")
+
+  if @all.failure is some(failure) {
+    <p class="alert danger">{failure.message}</p>
+  } else {
+    <DataTable table={@table} label="Taken keys" empty="No keys have been recorded for this tool.">
+      view cell(row, field) {
+        if @by_id.get(row.id) is some(taken) {
+          <Cell taken={taken} field={field} is_engineer={is_engineer}/>
+        }
+      }
+    </DataTable>
+  }
+}
+
+view Cell(taken: TakenKeys, field: Str, is_engineer: Bool) {
+  match field {
+    "keys" => <KeyCaps steps={taken.keys}/>
+    "purpose" => "{taken.purpose}"
+    "context" => "{taken.context}"
+    "caught" => <div class="two-lines">
+      for proposal in taken.caught { <a href="/proposals/{proposal.id}">{proposal.purpose}</a> }
+    </div>
+    else => if is_engineer { <ReleaseButton taken={taken}/> }
+  }
+}
+
+view ReleaseButton(taken: TakenKeys) {
+  <button
+    class="ghost icon small"
+    aria-label="Free {spell(taken.keys)} in {taken.context}"
+    on.click={
+      detail = "Only do this if the tool no longer takes these keys."
+      if await dialog.confirm(
+        "Free {spell(taken.keys)}?",
+        detail: detail,
+        accept: "Free them",
+        is_destructive: true,
+      ) {
+        await Server.tools.release(taken.id)
+      }
+    }
+  >
+    <Icon name={icons.trash_2}/>
+  </button>
+}
