@@ -87,3 +87,10 @@ kbd.keys { all: unset; position: relative; display: inline-flex; flex-wrap: wrap
 .tool-list a:hover, .tool-list a[aria-current] { background: var(--muted) }
 .tool-list a[aria-current] { color: var(--tool) }
 .tool-list small { font-weight: normal }
+
+.side-tree { position: sticky; top: 5rem; max-height: 75vh }
+@media (max-width: 56rem) { .side-tree { position: static; max-height: 11rem; border: 1px solid var(--border); border-radius: var(--radius) } }
+
+.steps { display: grid; grid-template-columns: repeat(auto-fit, minmax(15rem, 1fr)); gap: 1rem; padding: 0; list-style: none; counter-reset: step }
+.steps li { display: grid; align-content: start; gap: .4rem; margin: 0 }
+.steps li::before { counter-increment: step; content: counter(step); font-size: 2rem; font-weight: 700; color: var(--primary-text) }

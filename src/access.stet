@@ -16,14 +16,23 @@ pub fn check_engineer(user: User, task: Str) {
   }
 }
 
-// ## Contexts
-// Anyone may see them, even a visitor.
+// ## What anyone may see
+// Every later function takes a User, so a query for visitors can only call these.
 
 pub fn context(db: State, id: Str) -> Context {
   db.contexts.get(id) else fail calls.not_found("That context isn't in the register.")
 }
 
 pub fn contexts(db: State) -> List<(Text, Context)> { db.contexts.all().to_list() }
+
+pub fn reservations_in(db: State, context_id: Str) -> List<(Text, Reservation)> {
+  db.reservations.all_with_key(it => it.context, context_id).to_list()
+}
+
+pub fn approved_in(db: State, context_id: Str) -> List<(Text, Proposal)> {
+  all = db.proposals.all_with_key(it => it.context, context_id).to_list()
+  all.filter(((_, saved)) => saved.status is :approved)
+}
 
 // ## Tools
 

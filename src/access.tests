@@ -1,11 +1,12 @@
 import calls { Seen }
 import server/access_test { Customer }
-import server/scenarios { anonymous }
+import server/scenarios { Reply, TestClient, anonymous }
 import server/two_worlds
 import ./account { joined, signed_in }
 import ./main { play }
-import ./office { asking, open_office }
-import ./proposing
+import ./office { Office, asking, open_office }
+import ./history
+import ./proposing { Request }
 import ./people { engineer, invited }
 import ./tools { ToolDetails }
 import ./contexts
@@ -19,6 +20,8 @@ test "each role is refused the routes that aren't for it" with scenarios {
   access_test.run(with_top_context, set_up_users, [
     :shared("/*"),
     :shared_reply("/_calls/contexts/list"),  // Anyone can view the keys in effect in a context.
+    :shared_reply("/_calls/in_effect/keys"),
+    :shared_input("/_calls/in_effect/keys", "context_id"),
   ])
 }
 
@@ -39,14 +42,39 @@ test "only an admin can tell what a member's email address is" with scenarios {
   })
 }
 
+test "a visitor can't tell what's waiting, who asked for what, or what was said" with scenarios {
+  set_time_limit(5m)
+  two_worlds.run(play, worlds => {
+    at = open_office()
+    _ = worlds.secretly_either(
+      owner: at.ann,
+      outsiders: [anonymous()],
+      () => work_in_private(at, at.ann, "F2", "Pelican"),
+      () => work_in_private(at, at.eve, "F3", "Ostrich"),
+    )
+  })
+}
+
+// Only the approved shortcut's keys, purpose, team and context are the same each time.
+fn work_in_private(at: Office, author: TestClient, keys: Str, code_name: Str) -> Reply {
+  help = author.send(Server.proposing.propose(Request {
+    ..asking("F1", at.desktop, "Help"),
+    note: code_name,
+  }))
+
+  at.approve(help)
+  author.send(Server.history.comment(help, code_name))
+  author.post_call(Server.proposing.propose(asking(keys, at.desktop, code_name)))
+}
+
 const not_for_visitors = """
   /_calls/* except /_calls/session /_calls/sign_out /_calls/reset/* /_calls/account/join
-  /_calls/account/sign_in /_calls/account/me /_calls/contexts/list
+  /_calls/account/sign_in /_calls/account/me /_calls/contexts/list /_calls/in_effect/keys
   """
 
 const only_for_engineers = """
   /_calls/* except /_calls/session /_calls/sign_out /_calls/reset/* /_calls/account/*
-  /_calls/people/* /_calls/contexts/list /_calls/tools/list /_calls/tools/keys_of
+  /_calls/people/* /_calls/contexts/list /_calls/tools/list /_calls/tools/keys_of /_calls/in_effect/keys
   /_calls/proposals/* /_calls/proposing/* /_calls/history/* /_calls/queue/list /_calls/advice/*
   """
 

@@ -7,6 +7,7 @@ import ./advice
 import ./contexts
 import ./decisions
 import ./history
+import ./in_effect
 import ./people
 import ./proposals
 import ./proposing
@@ -29,6 +30,7 @@ pub fn add(edit router: backend.Router) {
   contexts.add_routes(edit router)
   decisions.add_routes(edit router)
   history.add_routes(edit router)
+  in_effect.add_routes(edit router)
   people.add_routes(edit router)
   proposals.add_routes(edit router)
   proposing.add_routes(edit router)

@@ -5,6 +5,7 @@ import site
 import ./layout { Lobby }
 import ./account_screen
 import ./contexts_screen
+import ./keys_screen
 import ./people_screen
 import ./proposal_screen
 import ./propose_screens

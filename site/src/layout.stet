@@ -31,6 +31,9 @@ pub view Shell(children: view()) in Layout {
     <header>
       <a class="brand" href="/"><Icon name={icons.keyboard}/>"Shortcut Register"</a>
       <nav aria-label="Main">
+        <a href="/" aria-current={if is_in("") { "page" }}>
+          <Icon name={icons.command}/>"Keys"
+        </a>
         if @me is some(me) {
           <a href="/proposals" aria-current={if is_in("proposals") { "page" }}>
             <Icon name={icons.inbox}/>"Proposals"

@@ -8,6 +8,7 @@ import ../../share/keys { spell }
 import ../../src/decisions
 import ../../src/queue { Listed }
 import ../../src/reach { Standing, Verdict }
+import ./entry_labels { Owner }
 import ./key_caps { KeyCaps }
 import ./layout { Shell }
 import ./verdict { StandingBadge, label_of }
@@ -134,7 +135,7 @@ view Obstacle(verdict: Verdict) {
 
   <div class="two-lines">
     if worst.other.holder is :tool {
-      <span class="tool-name"><Icon name={icons.accessibility}/>{worst.other.owner}</span>
+      <Owner entry={worst.other}/>
     } else {
       <span>{worst.other.purpose}</span>
     }

@@ -15,6 +15,7 @@ pub view ReserveForm(tool_id: Str, all: [ListedContext]) {
   <form
     class="card add-row"
     on.submit={
+      // allow(unchecked-edit): This only adds, and the top context is just a suggestion.
       await Server.tools.reserve(tool_id, form)
       form.reset()
     }

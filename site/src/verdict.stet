@@ -2,6 +2,7 @@
 import icons { Icon }
 import ../../share/keys { Combination }
 import ../../src/reach { Conflict, Standing, Verdict }
+import ./entry_labels { Owner }
 import ./key_caps { KeyCaps }
 
 pub table label_of(standing: Standing) -> Str {
@@ -79,7 +80,7 @@ view ConflictDiagram(conflict: Conflict, steps: [Combination]) {
       <dd><KeyCaps steps={steps} marked={shared}/></dd>
       <dt>
         if other.holder is :tool {
-          <span class="tool-name"><Icon name={icons.accessibility}/>{other.owner}</span>
+          <Owner entry={other}/>
         } else {
           <a href="/proposals/{other.id}">{other.purpose}</a>
         }

@@ -1,0 +1,121 @@
+// The keys in effect in a context. This is the first screen, and needs no account.
+import fields
+import icons { Icon }
+import router
+import extra/data_table { DataTable, column }
+import extra/tree_view
+import ../../share/keys { spell }
+import ../../src/contexts
+import ../../src/in_effect { ActiveKeys }
+import ./context_tree { chosen_or_top, outline_of }
+import ./entry_labels { Owner, Purpose }
+import ./key_caps { KeyCaps }
+import ./layout { Shell }
+
+view KeysScreen(context: Text? = none) at "/" in Shell {
+  live all = await Server.contexts.list()
+  live active = await Server.in_effect.keys(context)
+  live chosen = chosen_or_top(@all, context else "")
+  live outline = outline_of(@all)
+  live tree = tree_view.tree(
+    @outline,
+    selected: @chosen?.id,
+    selects_branches: true,
+    on.select: router.push("/?context={value}"),
+  )
+
+  <main class="flow">
+    if @chosen is some(chosen) {
+      <title>"Keys in {chosen.name}"</title>
+      <header>
+        <hgroup><h1>"Keys in {chosen.name}"</h1><p>{summary(@active)}</p></hgroup>
+        <a class="button primary" href="/propose?context={chosen.id}">
+          <Icon name={icons.plus}/>"Propose one here"
+        </a>
+      </header>
+      <div class="with-side">
+        <tree_view.Rows tree={@tree} label="Context tree" class="side-tree"/>
+        <div class="stack" key={chosen.id}>
+          <ActiveTable active={@active}/>
+        </div>
+      </div>
+    } else {
+      <GettingStarted/>
+    }
+  </main>
+}
+
+fn summary(active: [ActiveKeys]) -> Text {
+  taken = active.count(it => it.entry.holder is :tool)
+  intercepted = active.count(it => not it.intercepted_by.is_empty())
+  warning = if intercepted > 0 { " ({intercepted} intercepted)" } else { "" }
+  "{active.size - taken} approved for teams{warning}, and {taken} taken by assistive tools."
+}
+
+view GettingStarted() {
+  <hgroup>
+    <h1>"The register is empty"</h1>
+    <p>"It catches shortcuts that a screen reader or another sequence would swallow."</p>
+  </hgroup>
+  <ol class="steps">
+    <li class="card">
+      <h2>"Name the engineers"</h2>
+      <p>"An admin makes someone an accessibility engineer, under People."</p>
+    </li>
+    <li class="card">
+      <h2>"Map the system"</h2>
+      <p>
+        "That engineer arranges the contexts in a tree, and records the keys that assistive tools take."
+      </p>
+    </li>
+    <li class="card">
+      <h2>"Propose shortcuts"</h2>
+      <p>
+        "Teams see at once whether their keys can be reached. Once approved, they show up here."
+      </p>
+    </li>
+  </ol>
+}
+
+// What the table sorts, filters and searches by.
+data Row { id: Text, keys: Text, purpose: Text, owner: Text, context: Text }
+
+Row is fields.Fields
+
+fn row_of(active: ActiveKeys) -> Row {
+  entry = active.entry
+  Row {
+    id: entry.id,
+    keys: spell(entry.binding.keys),
+    purpose: entry.purpose,
+    owner: entry.owner,
+    context: entry.context,
+  }
+}
+
+view ActiveTable(active: [ActiveKeys]) {
+  live by_id = Map.of(active, it => (it.entry.id, it))
+  live rows = active.map(it => row_of(it))
+  live columns = [
+    column("keys", "Keys"),
+    column("purpose", "What it does", cell_class: "wrap"),
+    column("owner", "Belongs to", filter: true, cell_class: "wrap"),
+    column("context", "Comes from", filter: true, cell_class: "wrap"),
+  ]
+  live table = data_table.table(@rows, row => row.id, @columns, default_sort: "keys")
+
+  <DataTable table={@table} label="Keys in effect here" empty="No keys are in effect here yet.">
+    view cell(row, field) {
+      if @by_id.get(row.id) is some(found) { <Cell active={found} field={field}/> }
+    }
+  </DataTable>
+}
+
+view Cell(active: ActiveKeys, field: Str) {
+  match field {
+    "keys" => <KeyCaps steps={active.entry.binding.keys}/>
+    "purpose" => <Purpose active={active}/>
+    "owner" => <Owner entry={active.entry}/>
+    else => "{active.entry.context}"
+  }
+}

@@ -1,0 +1,41 @@
+import test_tabs { BrowserTab, css, open_tab, role }
+import server/scenarios { becomes_true }
+import ./decisions
+import ./main { play }
+import ./office { open_office }
+
+fn table_rows(tab: BrowserTab) -> List<Text> {
+  tab.texts(css("tbody tr > *")).chunks(4).map(cells => cells.join(" | "))
+}
+
+test "a visitor sees a context's own keys and those from around it, and no others"
+    with scenarios, test_tabs {
+  play(() => {
+    at = open_office()
+    _ = at.settle("F1", at.desktop, "Help")
+    _ = at.settle("F7", at.editor, "Spelling")
+    _ = at.settle("F2", at.terminal, "Rename the tab")
+    at.eve.send(Server.decisions.revoke(at.seen(at.settle("F4", at.editor, "Fold")), "Unused."))
+    waiting = at.propose("F5", at.editor, "Reload")
+    at.reserve("F7", at.find_bar, "List the matches")
+
+    tab = open_tab("/")
+    expect table_rows(tab) == ["F1 | Help | Writing | Desktop"]
+    tab.click(role(:treeitem, "Editor"))
+    expect table_rows(tab) == ["F1 | Help | Writing | Desktop", "F7 | Spelling | Writing | Editor"]
+    tab.click(role(:treeitem, "Find bar"))
+    expect table_rows(tab) == [
+      "F1 | Help | Writing | Desktop",
+      "F7 | List the matches | Lector | Find bar",
+      "F7 | Spelling Intercepted by Lector | Writing | Editor",
+    ]
+    expect tab.is_visible("2 approved for teams (1 intercepted), and 1 taken by assistive tools.")
+
+    at.approve(waiting)
+    expect becomes_true(30s, () => table_rows(tab).has("F5 | Reload | Writing | Editor"))
+  })
+}
+
+test "a new server says how to begin" with scenarios, test_tabs {
+  play(() => { expect open_tab("/").is_visible("The register is empty") })
+}
