@@ -101,6 +101,9 @@ fn set_up_users(name: Str) -> Customer {
 
   wave = member.send(Server.proposing.propose(asking("Alt+{name[..1]}", context, "Wave to {name}")))
   eve.send(Server.decisions.approve(Seen.of(eve.send(Server.proposals.one(wave)).version)))
+  eve.send(
+    Server.decisions.revoke(Seen.of(eve.send(Server.proposals.one(wave)).version), "Unused.")
+  )
   Customer {
     people: [eve, copy member],
     staff: [copy admin],

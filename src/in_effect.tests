@@ -39,3 +39,26 @@ test "a visitor sees a context's own keys and those from around it, and no other
 test "a new server says how to begin" with scenarios, test_tabs {
   play(() => { expect open_tab("/").is_visible("The register is empty") })
 }
+
+test "the keyboard shows who has each key, for each set of modifiers" with scenarios, test_tabs {
+  play(() => {
+    at = open_office()
+    _ = at.settle("Ctrl+K S", at.desktop, "Save all")
+    _ = at.settle("Ctrl+K T", at.desktop, "Theme")
+    _ = at.settle("Ctrl+J", at.desktop, "Join lines")
+    at.reserve("Ctrl+J", at.desktop, "Jump")
+    at.reserve("Insert+Num5", at.desktop, "Read this word")
+
+    tab = open_tab("/")
+    expect tab.texts(role(:tab)) == ["Ctrl 4", "Insert 1"]
+    expect tab.texts(css(".keyboard .held")) == ["Ctrl", "Ctrl"]
+    expect tab.texts(css(".keyboard .team")) == ["K …"]
+    expect tab.texts(css(".keyboard .intercepted")) == ["J"]
+    tab.click("Ctrl+K then S: Save all, Ctrl+K then T: Theme")
+    expect tab.texts(css(".caption p"))
+      == ["Ctrl + K then S Save all Writing", "Ctrl + K then T Theme Writing"]
+
+    tab.click("Insert 1")
+    expect tab.texts(css(".keyboard .tool")) == ["5"] and tab.count(css(".keyboard button")) == 1
+  })
+}

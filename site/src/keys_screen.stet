@@ -10,6 +10,7 @@ import ../../src/in_effect { ActiveKeys }
 import ./context_tree { chosen_or_top, outline_of }
 import ./entry_labels { Owner, Purpose }
 import ./key_caps { KeyCaps }
+import ./keyboard { Keyboard }
 import ./layout { Shell }
 
 view KeysScreen(context: Text? = none) at "/" in Shell {
@@ -36,6 +37,7 @@ view KeysScreen(context: Text? = none) at "/" in Shell {
       <div class="with-side">
         <tree_view.Rows tree={@tree} label="Context tree" class="side-tree"/>
         <div class="stack" key={chosen.id}>
+          if not @active.is_empty() { <Keyboard active={@active}/> }
           <ActiveTable active={@active}/>
         </div>
       </div>
