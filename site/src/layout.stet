@@ -32,7 +32,7 @@ pub view Shell(children: view()) in Layout {
       <a class="brand" href="/"><Icon name={icons.keyboard}/>"Shortcut Register"</a>
       <nav aria-label="Main">
         <a href="/" aria-current={if is_in("") { "page" }}>
-          <Icon name={icons.command}/>"Keys"
+          <Icon name={icons.command}/>"Key map"
         </a>
         if @me is some(me) {
           <a href="/proposals" aria-current={if is_in("proposals") { "page" }}>
