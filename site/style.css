@@ -8,11 +8,14 @@
 
 /* A tree or a list at the side, and the item that's open beside it. */
 .with-side { display: grid; grid-template-columns: var(--side, 15rem) minmax(0, 1fr); gap: 2rem; align-items: start }
+.with-side.arranging { --side: 22rem }
 @media (max-width: 56rem) { .with-side { grid-template-columns: minmax(0, 1fr); gap: 1.25rem } }
+
+label [role=combobox] { width: 100% }
 
 .add-row { display: flex; flex-wrap: wrap; gap: .75rem; align-items: start }
 .add-row > div { flex: 1 1 12rem }
-.add-row > button { margin-top: 1.7rem }
+.add-row > button { min-width: 7rem; margin-top: 1.7rem }
 
 .sign-in { width: 100%; max-width: 24rem; margin-inline: auto }
 .signed-out { visibility: hidden }
@@ -21,7 +24,6 @@
 .sign-in-again > .row { order: -1 }
 .sign-in-again::backdrop { background: var(--background) }
 fieldset[name=code] { display: contents }
-.arranging { --side: 22rem }
 
 .with-aside { display: grid; grid-template-columns: minmax(0, 1.7fr) minmax(0, 1fr); gap: 2.5rem; align-items: start }
 .with-aside.even { grid-template-columns: minmax(0, 1fr) minmax(0, 1.1fr) }
@@ -32,7 +34,8 @@ fieldset[name=code] { display: contents }
 
 /* Assistive tools have a color of their own, wherever they appear. */
 :root { --tool: light-dark(#8a2a9e, #e2a4f0) }
-.tool-name { display: inline-flex; align-items: center; gap: .35em; color: var(--tool); font-weight: 550 }
+.tool-name { display: inline-flex; align-items: baseline; gap: .35em; color: var(--tool); font-weight: 550 }
+.tool-name svg { align-self: center }
 
 /* Key caps */
 kbd.keys { all: unset; position: relative; display: inline-flex; flex-wrap: wrap; align-items: center; gap: .3em .5em }
@@ -63,6 +66,7 @@ kbd.keys { all: unset; position: relative; display: inline-flex; flex-wrap: wrap
 .conflict { --mark: var(--bad); margin: 0; border: 1px solid var(--border); border-radius: var(--radius) }
 .conflict.competing { --mark: var(--wary) }
 .conflict dl { display: grid; grid-template-columns: min(11rem, 32%) 1fr; gap: .6rem 1rem; align-items: center; padding: 1rem 1.1rem }
+.conflict :is(dt, dd) { margin: 0; overflow-wrap: anywhere }
 .conflict figcaption { margin: 0; padding: .7rem 1.1rem; border-top: 1px solid var(--border); color: var(--foreground); font-size: .95em }
 
 /* An answer about earlier keys fades if the new one is slow to come. */
@@ -70,6 +74,7 @@ kbd.keys { all: unset; position: relative; display: inline-flex; flex-wrap: wrap
 
 .history { display: grid; gap: 1rem; margin: 0; padding: 0; list-style: none }
 .history li { display: grid; grid-template-columns: auto minmax(0, 1fr); gap: .7rem; margin: 0 }
+.history p { margin: 0 }
 .history time { color: var(--muted-foreground); font-size: .85em; white-space: nowrap }
 
 /* The list of proposals */

@@ -44,7 +44,7 @@ test "the author follows a discussion, an approval and a revocation" with scenar
     eve.click("Revoke it")
     wait(15s)
     expect ann.texts(css(".deed"))
-      == ["ann proposed", "ann commented", "eve approved it", "eve revoked its approval"]
+      == ["ann proposed it", "ann commented", "eve approved it", "eve revoked its approval"]
   })
 }
 

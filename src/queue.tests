@@ -41,8 +41,16 @@ test "the list shows how each proposal stands, and what intercepts it" with scen
       "Intercepted", "Clear", "Contested", "Contested", "Unreachable", "Blocked in places",
       "In effect", "Withdrawn",
     ]
-    expect column(tab, 6)
-      == ["Lector F7", "", "Next F3", "Again F3", "Link Ctrl+K", "Link Ctrl+K", "", ""]
+    expect column(tab, 6) == [
+      "Lector F7 in Desktop",
+      "",
+      "Next F3 in Editor",
+      "Again F3 in Find bar",
+      "Link Ctrl+K in Editor",
+      "Link Ctrl+K in Editor",
+      "",
+      "",
+    ]
     expect tab.count(css("tbody button")) == 0
 
     tab.click("2 Contested")

@@ -12,9 +12,9 @@ pub view ContextPanel(context: ListedContext, all: [ListedContext]) {
 
   <div class="card stack">
     <div class="row">
-      <hgroup><h2>{context.name}</h2><p><Trail names={trail_to(all, context.id)}/></p></hgroup>
+      <ContextHeading context={context} all={all}/>
       <button
-        class="ghost end"
+        class="ghost"
         aria-label="Remove {context.name}"
         on.click={
           if await dialog.confirm(
@@ -33,6 +33,11 @@ pub view ContextPanel(context: ListedContext, all: [ListedContext]) {
     <Rename context={context}/>
     if context.parent_id is not none { <MoveInto context={context} all={all}/> }
   </div>
+}
+
+pub view ContextHeading(context: ListedContext, all: [ListedContext]) {
+  <hgroup><h2>{context.name}</h2><p><Trail names={trail_to(all, context.id)}/></p></hgroup>
+  <a class="button end" href="/?context={context.id}">"See its keys"</a>
 }
 
 view AddInside(parent: ListedContext) {

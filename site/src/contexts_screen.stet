@@ -4,7 +4,7 @@ import extra/tree_view
 import extra/tree_view/movable
 import ../../src/account
 import ../../src/contexts
-import ./context_panel { ContextPanel }
+import ./context_panel { ContextHeading, ContextPanel }
 import ./context_tree { chosen_or_top, outline_of }
 import ./layout { Field, Shell }
 
@@ -31,10 +31,12 @@ view ContextsScreen(edit context: Text = "") at "/contexts" in Shell {
 
   <title>"Contexts"</title>
   <main class="flow">
-    <hgroup>
-      <h1>"Contexts"</h1>
-      <p>"A shortcut applies in its own context, and in every context inside that one."</p>
-    </hgroup>
+    <header>
+      <hgroup>
+        <h1>"Contexts"</h1>
+        <p>"A shortcut applies in its own context, and in every context inside that one."</p>
+      </hgroup>
+    </header>
     if @chosen is some(chosen) {
       <div class="with-side arranging">
         if @is_engineer {
@@ -50,9 +52,12 @@ view ContextsScreen(edit context: Text = "") at "/contexts" in Shell {
           <ContextPanel context={chosen} all={@all} key={chosen.id}/>
         } else {
           <tree_view.Rows tree={@tree} label="Context tree"/>
-          <p class="empty">
-            "Accessibility engineers arrange the contexts. Ask one if yours is missing."
-          </p>
+          <div class="card stack">
+            <div class="row"><ContextHeading context={chosen} all={@all}/></div>
+            <p class="muted">
+              "Accessibility engineers arrange the contexts. Ask one if yours is missing."
+            </p>
+          </div>
         }
       </div>
     } else if @is_engineer {

@@ -24,7 +24,7 @@ pub view HistoryList(events: [ShownEvent]) {
 
 fn in_words(deed: Deed) -> (Text, Text) {
   match deed {
-    :proposed(terms) => ("proposed", terms)
+    :proposed(terms) => ("proposed it", terms)
     :revised(terms) => ("revised it", terms)
     :approved => ("approved it", "")
     :declined(reason) => ("declined it", reason)
@@ -47,6 +47,6 @@ pub view CommentForm(proposal_id: Str) {
       placeholder="Add to the discussion"
       required
     ></textarea>
-    <footer><button>"Comment"</button></footer>
+    <div class="row"><button class="end">"Comment"</button></div>
   </form>
 }

@@ -19,6 +19,7 @@
 .more { position: absolute; right: 3px; bottom: 1px; line-height: 1 }
 
 .caption { display: grid; gap: .4rem; margin-block: .6rem }
+.caption p { margin: 0 }
 .legend { display: flex; flex-wrap: wrap; gap: .3rem 1.1rem; margin: 0; padding: 0; list-style: none; font-size: .85em; color: var(--muted-foreground) }
 .legend li { display: flex; align-items: center; gap: .4rem; margin-block: 0 }
 .legend .cap { width: 1rem; height: 1rem; border-radius: 4px }

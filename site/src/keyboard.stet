@@ -26,7 +26,7 @@ pub view Keyboard(active: [ActiveKeys]) {
     >
       view label(layer) {
         if layer.is_empty() { "No modifier" } else { {layer.join("+")} }
-        " " <small>"{in_layer(active, layer).size}"</small>
+        " " <span class="badge">"{in_layer(active, layer).size}"</span>
       }
     </tabs.Tabs>
     <tabs.Panel id="layers">

@@ -11,10 +11,12 @@ view PeopleScreen() at "/people" in Shell {
 
   <title>"People"</title>
   <main class="flow">
-    <hgroup>
-      <h1>"People"</h1>
-      <p>"Anyone here can propose a shortcut. Only accessibility engineers can approve one."</p>
-    </hgroup>
+    <header>
+      <hgroup>
+        <h1>"People"</h1>
+        <p>"Anyone here can propose a shortcut. Only accessibility engineers can approve one."</p>
+      </hgroup>
+    </header>
     <div class="columns">
       <ul class="list wide">
         for person in @everyone { <PersonRow person={person}/> }

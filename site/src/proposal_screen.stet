@@ -10,7 +10,7 @@ import ./context_tree { Trail }
 import ./history_list { CommentForm, HistoryList }
 import ./key_caps { KeyCaps }
 import ./layout { Shell }
-import ./verdict { VerdictReport }
+import ./verdict { Conflicts, VerdictBanner }
 
 view ProposalScreen(id: Text) at "/proposals/{id}" in Shell {
   live proposal = await Server.proposals.one(id)
@@ -33,7 +33,8 @@ view ProposalScreen(id: Text) at "/proposals/{id}" in Shell {
           <p class="muted">"in " <Trail names={@proposal.trail}/></p>
           if not @request.note.is_empty() { <p class="written">{@request.note}</p> }
         </div>
-        <VerdictReport verdict={@proposal.verdict} steps={@proposal.keys}/>
+        <VerdictBanner standing={@proposal.verdict.standing}/>
+        <Conflicts verdict={@proposal.verdict} steps={@proposal.keys}/>
       </div>
       <aside class="stack">
         <h2>"History"</h2>

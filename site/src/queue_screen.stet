@@ -141,7 +141,7 @@ view Obstacle(verdict: Verdict) {
     }
     " "
     <small>
-      {spell(worst.other.binding.keys)}
+      "{spell(worst.other.binding.keys)} in {worst.other.context}"
       if verdict.conflict_count > 1 { ", and {verdict.conflict_count - 1} more" }
     </small>
   </div>

@@ -11,7 +11,7 @@ import ../../src/rows { Name }
 import ./context_tree { Trail, options_for, trail_to }
 import ./key_caps { KeyCaps }
 import ./layout { Field }
-import ./verdict { VerdictReport }
+import ./verdict { Conflicts, VerdictBanner }
 
 pub view RequestFields(edit request: Draft<Request>, all: [ListedContext], teams: [Text]) {
   <Field
@@ -83,7 +83,7 @@ pub view LiveCheck(edit request: Draft<Request>, own_id: Str) {
   live latest = Server.advice.try_keys(own_id, chosen_id(@request.context_id), @request.keys.text())
   live shown = calls.keep_previous(@latest)
 
-  <aside class="stack" class.stale={@shown.is_stale}>
+  <aside tabindex="-1" class="stack" class.stale={@shown.is_stale}>
     <h2>"Can it be reached?"</h2>
     if @latest.failure is not none {
       <p class="empty">"The keys can't be checked just now."</p>
@@ -98,10 +98,10 @@ pub view LiveCheck(edit request: Draft<Request>, own_id: Str) {
 
 view Findings(judged: Judged, on.choose: Text) {
   <div class="showcase"><KeyCaps steps={judged.keys}/></div>
-  <VerdictReport verdict={judged.verdict} steps={judged.keys}/>
+  <VerdictBanner standing={judged.verdict.standing}/>
   if not judged.alternatives.is_empty() {
-    <h3>"These are free"</h3>
-    <div class="row alternatives" tabindex="-1">
+    <div class="row alternatives">
+      <span class="muted">"These are free:"</span>
       for other in judged.alternatives key spell(other) {
         <button type="button" aria-label="Use {spell(other)}" on.click={on.choose(spell(other))}>
           <KeyCaps steps={other}/>
@@ -109,4 +109,5 @@ view Findings(judged: Judged, on.choose: Text) {
       }
     </div>
   }
+  <Conflicts verdict={judged.verdict} steps={judged.keys}/>
 }

@@ -55,12 +55,15 @@ pub view StandingBadge(standing: Standing) {
   </span>
 }
 
-// `steps` are the keys that were judged.
-pub view VerdictReport(verdict: Verdict, steps: [Combination]) {
-  <div class="verdict {tone_of(verdict.standing)}" role="status">
-    <StandingIcon standing={verdict.standing}/>
-    <div><strong>{label_of(verdict.standing)}</strong><p>{meaning_of(verdict.standing)}</p></div>
+pub view VerdictBanner(standing: Standing) {
+  <div class="verdict {tone_of(standing)}" role="status">
+    <StandingIcon standing={standing}/>
+    <div><strong>{label_of(standing)}</strong><p>{meaning_of(standing)}</p></div>
   </div>
+}
+
+// `steps` are the keys that were judged.
+pub view Conflicts(verdict: Verdict, steps: [Combination]) {
   for conflict in verdict.conflicts key conflict.other.id {
     <ConflictDiagram conflict={conflict} steps={steps}/>
   }
