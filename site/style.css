@@ -49,6 +49,8 @@ kbd.keys { all: unset; position: relative; display: inline-flex; flex-wrap: wrap
 .keys .marked kbd { color: var(--mark); border-color: var(--mark); background: color-mix(in srgb, var(--mark) 8%, var(--card)) }
 .showcase > .keys { font-size: clamp(1.2rem, 4vw, 1.9rem) }
 
+.listening { color: var(--primary-text); font-weight: 600 }
+
 /* Verdicts */
 :root { --good: light-dark(#136c34, #6fdc96); --wary: light-dark(#8a5200, #f5bd5c); --bad: light-dark(#b4231c, #ff9a90) }
 .verdict {

@@ -75,3 +75,21 @@ test "a revision is refused if the proposal was approved meanwhile" with scenari
     expect tab.is_visible("This has been approved. To change it, withdraw it first.")
   })
 }
+
+test "keys can be pressed in place of written, and Esc or Tab ends that" with scenarios, test_tabs {
+  play(() => {
+    at = open_office()
+    at.reserve("Insert+T", at.desktop, "Read the title")
+    tab = at.ann.open_tab("/propose?context={at.editor}")
+    tab.click("Press them")
+    tab.key_down("Insert")
+    tab.press("t")
+    tab.key_up("Insert")
+    tab.press("ctrl+s")
+    expect tab.has_text(css("#keys-hint"), "Listening")
+    tab.press(each("escape", "tab"))
+    expect not tab.has_text(css("#keys-hint"), "Listening")
+    expect tab.value("Keys") == "Insert+T then Ctrl+S"
+    expect tab.texts(css(".verdict strong")) == ["Unreachable"]
+  })
+}

@@ -10,6 +10,7 @@ import ../../src/proposing { Request }
 import ../../src/rows { Name }
 import ./context_tree { Trail, options_for, trail_to }
 import ./key_caps { KeyCaps }
+import ./keys_field { KeysField }
 import ./layout { Field }
 import ./verdict { Conflicts, VerdictBanner }
 
@@ -21,14 +22,7 @@ pub view RequestFields(edit request: Draft<Request>, all: [ListedContext], teams
     required
   />
   <ContextField context_id={edit @request.context_id} all={all}/>
-  <Field
-    label="Keys"
-    value={edit @request.keys}
-    placeholder="Such as Ctrl+K then S"
-    autocomplete="off"
-    spellcheck="false"
-    required
-  />
+  <KeysField written={edit @request.keys}/>
   <TeamField team={edit @request.team} teams={teams}/>
   <div>
     <label>
