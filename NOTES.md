@@ -39,3 +39,4 @@ Two shortcuts *clash* when one equals or begins the other, and their contexts ar
 - Whatever already has some keys keeps them, whether its sequence is the shorter or the longer, and its context the outer or the inner. A waiting proposal is *unreachable* if that happens throughout its context, and *blocked in places* if it only happens in a context inside it. Neither can be approved.
 - A proposal that clashes can still be made, so that it can be discussed. Revising one that was declined or withdrawn puts it back in the queue. Its author can withdraw an approved one, which frees its keys.
 - Contexts are listed by name. A move is refused if it would make two approved shortcuts clash, but not if it brings one under a tool's keys. A context can only be removed if it has no other contexts, no tool's keys and no proposals, even closed ones.
+- A pasted list of a tool's keys can have 500 lines. One bad line refuses all of it, and keys that are already recorded are left as they are.

@@ -6,6 +6,7 @@ import /share/keys { Sequence, spell }
 import ./access
 import ./clash { clashes }
 import ./inputs
+import ./key_lists
 import ./register
 import ./rows { Name, Purpose, Reservation, Tool, ToolKind, start_of }
 import ./state { State }
@@ -120,6 +121,30 @@ export mutation reserve(
   }
 
   db.reservations.insert(tx.new_id(), reservation)
+}
+
+// Records all of a list, or none of it. It skips keys that are already there, and returns how many
+// were new.
+export mutation reserve_list(
+  user: User,
+  edit db: State,
+  edit tx: Tx,
+  id: Text,
+  context_id: Text?,
+  list: Text,
+) -> Int {
+  access.check_engineer(user, engineers_task)
+  _ = access.tool(db, user, id)
+  chosen_id = inputs.context_id(db, context_id)
+  var added = 0
+  for (sequence, purpose) in key_lists.parse(list) {
+    reservation = Reservation { tool_id: id, context_id: chosen_id, keys: sequence, purpose }
+    if is_recorded(db, reservation) { continue }
+    db.reservations.insert(tx.new_id(), reservation)
+    added += 1
+  }
+
+  added
 }
 
 fn is_recorded(db: State, wanted: Reservation) -> Bool {

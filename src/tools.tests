@@ -89,3 +89,22 @@ test "an engineer can edit and remove a tool, and a member can only look"
     expect tab.has_text(css(".empty"), "No tools have been recorded yet")
   })
 }
+
+test "a pasted list is recorded whole or not at all, without repeats" with scenarios, test_tabs {
+  play(() => {
+    at = open_office()
+    at.reserve("Insert+T", at.desktop, "Read the title")
+    tab = at.eve.open_tab("/tools")
+    tab.click("Paste a list")
+    list = "ins+t: Title\n\nInsert+F12\tTime: now\nInsert+Space H: History"
+    tab.type("Keys, and what they do", "{list}\nInsert+Nope: Nothing")
+    tab.click("Record them all")
+    expect tab.is_visible("Line 5: There's no key called “nope”.")
+    expect at.eve.send(Server.tools.keys_of(at.reader)).size == 1
+
+    tab.type("Keys, and what they do", list)
+    tab.click("Record them all")
+    expect tab.is_visible("Recorded 2 new shortcuts.")
+    expect tab.texts(css("tbody tr > :nth-child(2)")) == ["Time: now", "History", "Read the title"]
+  })
+}

@@ -4,6 +4,7 @@ import icons { Icon }
 import extra/data_table { DataTable, column }
 import widgets/combobox
 import widgets/dialog
+import widgets/toasts
 import ../../share/keys { spell }
 import ../../src/contexts { ListedContext }
 import ../../src/tools { TakenKeys }
@@ -32,6 +33,39 @@ pub view ReserveForm(tool_id: Str, all: [ListedContext]) {
     <WhereField all={all}/>
     <button class="primary">"Record"</button>
   </form>
+}
+
+pub view PasteList(tool_id: Str, all: [ListedContext], on.close) {
+  <dialog.Dialog aria-label="Record many keys" on.close={on.close()}>
+    <form
+      on.submit={
+        // allow(unchecked-edit): This only adds, and the top context is just a suggestion.
+        added = await Server.tools.reserve_list(tool_id, form)
+        toasts.show("Recorded {added.with_noun("new shortcut", "new shortcuts")}.", kind: :success)
+        on.close()
+      }
+    >
+      <h2>"Record many keys"</h2>
+      <p class="muted">"Write one to a line, or paste two columns from a spreadsheet."</p>
+      <div>
+        <label>
+          "Keys, and what they do"
+          <textarea
+            name="list"
+            rows="8"
+            placeholder="Insert+T: Read the title\nInsert+Space then H: Speech history"
+            required
+            autofocus
+          ></textarea>
+        </label>
+      </div>
+      <WhereField all={all}/>
+      <footer>
+        <button type="button" on.click={on.close()}>"Cancel"</button>
+        <button class="primary">"Record them all"</button>
+      </footer>
+    </form>
+  </dialog.Dialog>
 }
 
 // Most of a tool's keys work everywhere, so this starts at the top context.

@@ -5,11 +5,11 @@ import icons { Icon }
 import router
 import widgets/dialog
 import ../../src/account
-import ../../src/contexts
+import ../../src/contexts { ListedContext }
 import ../../src/rows { ToolKind }
 import ../../src/tools { ListedTool, ToolDetails }
 import ./layout { Field, Shell }
-import ./tool_keys { ReserveForm, TakenKeysTable }
+import ./tool_keys { PasteList, ReserveForm, TakenKeysTable }
 
 view ToolsScreen(tool: Text = "") at "/tools" in Shell {
   live all = await Server.tools.list()
@@ -33,7 +33,7 @@ view ToolsScreen(tool: Text = "") at "/tools" in Shell {
       <div class="with-side">
         <ToolList all={@all} chosen_id={chosen.id}/>
         <div class="stack" key={chosen.id}>
-          <ToolHeading tool={chosen} is_engineer={@is_engineer}/>
+          <ToolHeading tool={chosen} all_contexts={@all_contexts} is_engineer={@is_engineer}/>
           if @is_engineer { <ReserveForm tool_id={chosen.id} all={@all_contexts}/> }
           <TakenKeysTable tool_id={chosen.id} is_engineer={@is_engineer}/>
         </div>
@@ -64,9 +64,10 @@ view ToolList(all: [ListedTool], chosen_id: Str) {
   </nav>
 }
 
-view ToolHeading(tool: ListedTool, is_engineer: Bool) {
+view ToolHeading(tool: ListedTool, all_contexts: [ListedContext], is_engineer: Bool) {
   live decision = calls.deciding_on(tool)
   var is_editing = false
+  var is_pasting = false
 
   action remove() {
     skip if running
@@ -86,10 +87,14 @@ view ToolHeading(tool: ListedTool, is_engineer: Bool) {
     <h2>{tool.details.name}</h2>
     <span class="badge">{tool.details.kind.label}</span>
     if is_engineer {
-      <button class="ghost end" on.click={@is_editing = true}>"Edit tool"</button>
+      <button class="ghost end" on.click={@is_pasting = true}>"Paste a list"</button>
+      <button class="ghost" on.click={@is_editing = true}>"Edit tool"</button>
       <button class="ghost" on.click={remove()}>"Remove tool"</button>
     }
   </div>
+  if @is_pasting {
+    <PasteList tool_id={tool.id} all={all_contexts} on.close={@is_pasting = false}/>
+  }
   if @is_editing { <EditTool tool={tool} on.close={@is_editing = false}/> }
 }
 
