@@ -12,6 +12,7 @@ import ./tools { ToolDetails }
 import ./contexts
 import ./decisions
 import ./proposals
+import ./advice
 
 // Everyone works on the same register, so this tests the roles: it fails if someone can use a route
 // that isn't listed for theirs, including one that's added later.
@@ -39,6 +40,8 @@ test "only an admin can tell what a member's email address is" with scenarios {
       () => admin.post_call(Server.people.invite("Al", "amy@example.com", :member)),
     )
     _ = bo.send(Server.proposing.propose(asking("F1", at.editor, "Help")))
+    _ = bo.send(Server.advice.try_keys("", at.editor, "F1"))
+    expect anonymous().send(Server.advice.try_keys("", at.editor, "F1")) fails _
   })
 }
 
@@ -52,6 +55,8 @@ test "a visitor can't tell what's waiting, who asked for what, or what was said"
       () => work_in_private(at, at.ann, "F2", "Pelican"),
       () => work_in_private(at, at.eve, "F3", "Ostrich"),
     )
+    expect anonymous().send(Server.advice.try_keys("", at.desktop, "F2")) fails e
+      and e.kind is :signed_out
   })
 }
 

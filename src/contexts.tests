@@ -1,5 +1,5 @@
 import tasks
-import test_tabs { css }
+import test_tabs { css, role }
 import server/scenarios
 import ./main { play }
 import ./office { Office, open_office }
@@ -68,11 +68,10 @@ test "a move takes along what's inside, and can't make two approved shortcuts cl
 test "a move and an approval at the same moment can't make a clash between them" with scenarios {
   set_time_limit(2m)
   play(() => {
+    (at, fay) = (open_office(), engineer("fay"))
+    _ = at.settle("Ctrl+K", at.terminal, "Clear")
+    (link, editor) = (at.seen(at.propose("Ctrl+K", at.editor, "Link")), seen_context(at, at.editor))
     simulate(only: [], () => {
-      (at, fay) = (open_office(), engineer("fay"))
-      _ = at.settle("Ctrl+K", at.terminal, "Clear")
-      (link, editor) =
-        (at.seen(at.propose("Ctrl+K", at.editor, "Link")), seen_context(at, at.editor))
       replies = tasks.map_index(2, i => if i == 0 {
         fay.post_call(Server.decisions.approve(link))
       } else {
@@ -103,5 +102,19 @@ test "a context can't go inside itself, or be removed while it's in use" with sc
     at.eve.send(Server.contexts.remove(seen_context(at, at.find_bar)))
     expect at.propose("F3", at.find_bar, "Next") fails e
       and e.message == "That context has been removed. Choose another."
+  })
+}
+
+test "a context can be dragged into another, but not by a team member" with scenarios, test_tabs {
+  play(() => {
+    at = open_office()
+    for (person, parent_id) in [(copy at.ann, copy at.editor), (copy at.eve, copy at.terminal)] {
+      tab = person.open_tab("/contexts")
+      tab.drag(role(:treeitem, "Find bar"), role(:treeitem, "Terminal"))
+      expect seen_context(at, at.find_bar).value.parent_id == parent_id
+    }
+
+    expect at.ann.send(Server.contexts.move(seen_context(at, at.find_bar), at.editor)) fails e
+      and e.message == "Only an accessibility engineer can arrange contexts."
   })
 }

@@ -35,15 +35,15 @@ test "of three clashing proposals that are approved at the same moment, just one
     with scenarios {
   set_time_limit(2m)
   play(() => {
+    at = open_office()
+    engineers = [copy at.eve, engineer("fay"), engineer("gus")]
+    ids = [
+      at.propose("Ctrl+K", at.desktop, "Search"),
+      at.propose("Ctrl+K S", at.editor, "Save all"),
+      at.propose("Ctrl+K S", at.find_bar, "Save the search"),
+    ]
+    seen = ids.map(id => at.seen(id))
     simulate(only: [], () => {
-      at = open_office()
-      engineers = [copy at.eve, engineer("fay"), engineer("gus")]
-      ids = [
-        at.propose("Ctrl+K", at.desktop, "Search"),
-        at.propose("Ctrl+K S", at.editor, "Save all"),
-        at.propose("Ctrl+K S", at.find_bar, "Save the search"),
-      ]
-      seen = ids.map(id => at.seen(id))
       replies = tasks.map_index(3, i => engineers[i].post_call(Server.decisions.approve(seen[i])))
       expect replies.count(reply => reply.status() == 200) == 1
       expect replies.count(reply => reply.contains("can't be approved. Writing already has")) == 2
