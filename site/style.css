@@ -4,7 +4,7 @@
 
 :root { --radius: 8px; --font-size: 15px }
 
-.lobby { display: grid; align-content: start; gap: 1.25rem; width: min(26rem, 100% - 2rem); margin: 8vh auto 2rem }
+.lobby { display: grid; align-content: start; gap: 1.25rem; width: min(26rem, 100% - 2rem); margin-inline: auto; padding-block: 8vh 2rem }
 
 /* A tree or a list at the side, and the item that's open beside it. */
 .with-side { display: grid; grid-template-columns: var(--side, 15rem) minmax(0, 1fr); gap: 2rem; align-items: start }
@@ -67,7 +67,7 @@ kbd.keys { all: unset; position: relative; display: inline-flex; flex-wrap: wrap
 
 .conflict { --mark: var(--bad); margin: 0; border: 1px solid var(--border); border-radius: var(--radius) }
 .conflict.competing { --mark: var(--wary) }
-.conflict dl { display: grid; grid-template-columns: min(11rem, 32%) 1fr; gap: .6rem 1rem; align-items: center; padding: 1rem 1.1rem }
+.conflict dl { display: grid; grid-template-columns: min(11rem, 32%) 1fr; gap: .6rem 1rem; align-items: center; margin: 0; padding: 1rem 1.1rem }
 .conflict :is(dt, dd) { margin: 0; overflow-wrap: anywhere }
 .conflict figcaption { margin: 0; padding: .7rem 1.1rem; border-top: 1px solid var(--border); color: var(--foreground); font-size: .95em }
 

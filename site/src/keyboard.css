@@ -9,6 +9,7 @@
   font-size: .72rem; color: var(--ink); background: var(--background);
   border: 1px solid var(--border); border-bottom-width: 3px; border-radius: 6px;
 }
+.with-pad .cap { font-size: .64rem }
 .held { --ink: var(--background); background: var(--foreground); border-color: var(--foreground); font-weight: 600 }
 .team { --ink: var(--primary-text) }
 .tool { --ink: var(--tool) }

@@ -67,7 +67,7 @@ pub view Shell(children: view()) in Layout {
   </div>
 }
 
-// Goes around the screens for signing in, and errors.
+// Goes around the screens for choosing a password.
 pub view Lobby(children: view()) in Shell { <main class="lobby">children()</main> }
 
 fn is_in(section: Str) -> Bool { (router.segments().first() else "") == section }

@@ -87,9 +87,11 @@ view ToolHeading(tool: ListedTool, all_contexts: [ListedContext], is_engineer: B
     <h2>{tool.details.name}</h2>
     <span class="badge">{tool.details.kind.label}</span>
     if is_engineer {
-      <button class="ghost end" on.click={@is_pasting = true}>"Paste a list"</button>
-      <button class="ghost" on.click={@is_editing = true}>"Edit tool"</button>
-      <button class="ghost" on.click={remove()}>"Remove tool"</button>
+      <div class="row end">
+        <button class="ghost" on.click={@is_pasting = true}>"Paste a list"</button>
+        <button class="ghost" on.click={@is_editing = true}>"Edit tool"</button>
+        <button class="ghost" on.click={remove()}>"Remove tool"</button>
+      </div>
     }
   </div>
   if @is_pasting {
