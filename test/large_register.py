@@ -1,0 +1,121 @@
+#!/usr/bin/env python3
+"""Fills the built server with a whole system's shortcuts, approves them all from several threads at
+once, and checks the outcome against the brief's rule. It prints how long each part takes."""
+import concurrent.futures
+import http.client
+import json
+import os
+import random
+import re
+import subprocess
+import time
+import uuid
+
+PASSWORD = "a-long-password"
+
+
+def post(cookie, export, **arguments):
+    connection = http.client.HTTPConnection("127.0.0.1", int(os.environ["PORT"]), timeout=60)
+    headers = {"content-type": "application/json", "cookie": cookie, "origin": os.environ["URL"],
+               "idempotency-key": uuid.uuid4().hex}
+    connection.request("POST", f"/_calls/{export}", json.dumps(arguments), headers)
+    reply = connection.getresponse()
+    reply.body = reply.read()
+    connection.close()
+    return reply
+
+
+def call(cookie, export, **arguments):
+    reply = post(cookie, export, **arguments)
+    assert reply.status == 200, (export, reply.status, reply.body)
+    return json.loads(reply.body)
+
+
+def sign_in(email):
+    reply = post("", "account/sign_in", email=email, password=PASSWORD)
+    assert reply.status == 200, reply.body
+    return "; ".join(line.split(";")[0] for line in reply.headers.get_all("set-cookie"))
+
+
+def wait_for_log(pattern):
+    for _ in range(300):
+        with open("server.log") as log:
+            if found := re.search(pattern, log.read()):
+                return found
+        time.sleep(0.1)
+    raise TimeoutError(pattern)
+
+
+def timed(label, work):
+    start = time.monotonic()
+    result = work()
+    print(f"{label}: {time.monotonic() - start:.2f} s")
+    return result
+
+
+def in_threads(work, items):
+    with concurrent.futures.ThreadPoolExecutor(8) as pool:
+        return list(pool.map(work, items))
+
+
+def add_engineer():
+    call(sign_in("admin@example.com"), "people/invite", name="Eve", email="eve@example.com", role="engineer")
+    call("", "reset/set_password", code=wait_for_log(r"/reset#([\w.-]+)")[1], password=PASSWORD)
+    return sign_in("eve@example.com")
+
+
+def add_contexts(eve, draw):
+    """Returns each context's id, with the ids of itself and those that contain it."""
+    top = call(eve, "contexts/add", name="Desktop")
+    around = {top: {top}}
+    for number in range(300):
+        parent = draw.choice(list(around))
+        # This is about the longest name, since its first character is 18 when it's normalized.
+        child = call(eve, "contexts/add", parent_id=parent, name="\ufdfa" * 57 + str(number))
+        around[child] = around[parent] | {child}
+    return around
+
+
+def draw_request(draw, contexts):
+    steps = [f"Ctrl+{draw.choice('ABCDEFGHIJ')}" for _ in range(draw.randint(1, 3))]
+    return {"purpose": "Act", "team": "Apps", "context_id": draw.choice(contexts),
+            "keys": " ".join(steps), "note": "n" * 2000}
+
+
+def clash(around, a, b):
+    return (a["keys"].startswith(b["keys"]) or b["keys"].startswith(a["keys"])) and (
+        a["context_id"] in around[b["context_id"]] or b["context_id"] in around[a["context_id"]])
+
+
+def check_large_register():
+    eve, draw = add_engineer(), random.Random(1)
+    around = add_contexts(eve, draw)
+
+    # Sorting puts rivals next to each other, so that their approvals race.
+    requests = sorted((draw_request(draw, list(around)) for _ in range(3000)), key=lambda it: it["keys"])
+    ids = timed("proposing", lambda: in_threads(lambda it: call(eve, "proposing/propose", request=it), requests))
+    replies = timed("approving", lambda: in_threads(
+        lambda it: post(eve, "decisions/approve", seen={"id": it, "revision": 1}), ids))
+
+    approved = [request for request, reply in zip(requests, replies) if reply.status == 200]
+    for request, reply in zip(requests, replies):
+        has_rival = any(other is not request and clash(around, request, other) for other in approved)
+        assert b"can't be approved" in reply.body if has_rival else reply.status == 200, reply.body
+
+    listed = timed("listing", lambda: call(eve, "queue/list"))
+    assert sum(it["verdict"]["standing"] == "in_effect" for it in listed) == len(approved)
+    deepest = max(around, key=lambda it: len(around[it]))
+    active = timed("keys in effect", lambda: call("", "in_effect/keys", context_id=deepest))
+    assert len(active) == sum(it["context_id"] in around[deepest] for it in approved)
+    print(f"{len(approved)} of {len(requests)} were approved.")
+
+
+settings = {"DATA": "data", "ADMIN_EMAIL": "admin@example.com", "ADMIN_PASSWORD": PASSWORD, "SMTP": "log"}
+with open("server.log", "w") as output:
+    server = subprocess.Popen([os.environ["PROGRAM"]], env=os.environ | settings, stdout=output, stderr=output)
+try:
+    wait_for_log("listening on")
+    check_large_register()
+finally:
+    server.terminate()
+    server.wait()
