@@ -13,7 +13,7 @@ test "keys are checked as they're typed, and free ones are offered" with scenari
     _ = at.propose("Alt+K", at.desktop, "Keep")
     tab = at.ann.open_tab("/proposals")
     tab.click("Propose a shortcut")
-    expect tab.value("Team") == "Writing"
+    expect tab.value("Team") == "Writing" and at.eve.open_tab("/propose").value("Team") == ""
     tab.type("What it does", "Save the search")
     tab.type("Keys", "control+k, s")
     expect tab.is_visible("Choose a context to check these keys in.")

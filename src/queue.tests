@@ -37,6 +37,7 @@ test "the list shows how each proposal stands, and what intercepts it" with scen
       == ["Spelling", "Wipe", "Again", "Next", "Save search", "Theme", "Link", "Kill"]
     expect column(tab, 2)[..3] == ["F7", "Ctrl + K then C", "F3"]
     expect column(tab, 3)[..3] == ["Editor", "Terminal", "Find bar"]
+    expect column(tab, 4)[0] == "Writing"
     expect column(tab, 5) == [
       "Intercepted", "Clear", "Contested", "Contested", "Unreachable", "Blocked in places",
       "In effect", "Withdrawn",
@@ -65,6 +66,18 @@ test "an engineer approves a clear proposal from the list" with scenarios, test_
     tab.click("Approve Wipe")
     expect tab.is_visible("0 Clear") and tab.is_visible("2 In effect")
     expect tab.is_visible("“Wipe” is now in effect.")
+  })
+}
+
+test "clashes that aren't shown are counted" with scenarios, test_tabs {
+  play(() => {
+    at = open_office()
+    _ = at.propose("G", at.editor, "Go")
+    for letter in "ABCDEFGHIJKLMNOPQRSTUVW".chars { at.reserve("G {letter}", at.desktop, "Jump") }
+    tab = at.ann.open_tab("/proposals")
+    expect column(tab, 6) == ["Lector G then A in Desktop, and 22 more"]
+    tab.click("Go")
+    expect tab.count(css(".conflict")) == 20 and tab.is_visible("It clashes with 3 more.")
   })
 }
 
