@@ -1,14 +1,7 @@
 # Notes
 
 ## Open questions
-The brief leaves these open. Each has the answer that the app gives today.
-
-- **Does "anyone can view the keys in effect" include people who aren't signed in?** Yes. So the names of contexts, tools and teams, and what each approved shortcut does, are public to whoever can reach the server.
-- **Is an admin an accessibility engineer?** No. An admin gives out roles, and can't approve.
-- **What if a tool's key is recorded after a shortcut that clashes with it was approved?** The key is recorded, since the tool takes it whatever the register says. The shortcut stays approved, and is marked as intercepted until someone deals with it.
-- **Is a proposal "clear" if it clashes only with others that are waiting?** It's marked as contested, and may be approved. The others are then blocked.
-- **May an engineer approve a proposal of their own?** Yes. Its history shows that they did.
-- **Who belongs to a team?** The app doesn't know. A team is a name on a proposal, and the proposal belongs to the person who made it.
+There are none.
 
 ## Rules that must always hold
 Two shortcuts *clash* when one equals or begins the other, and their contexts are the same or one contains the other.
@@ -31,12 +24,18 @@ Two shortcuts *clash* when one equals or begins the other, and their contexts ar
 | An admin | The same as a member, and everyone's email address | What a member may, and invite people, disable them and give roles |
 
 ## Other rules
+- The keys in effect can be seen without signing in. So the names of contexts, tools and teams, and what each approved shortcut does, are public to whoever can reach the server.
+- An admin isn't an accessibility engineer. An admin gives out roles, and can't approve.
+- An engineer may approve a proposal of their own. Its history shows that they did.
+- A team is a name on a proposal, and the app doesn't know who is in it. A proposal belongs to the person who made it.
 - There's one top context, and no two contexts have the same name, whatever its case.
 - A shortcut has one to five combinations. Spelling doesn't matter: `shift+control+k` is Ctrl+Shift+K, and Cmd, Win and Meta are all Super.
 - Keys have their names on a US keyboard, so `?` has to be written as Shift+/. Left and right modifiers count as the same key.
 - Insert and Caps Lock can be held as modifiers. A modifier that's pressed by itself is a combination of its own, so Insert doesn't clash with Insert+T.
 - Two tools may take the same keys, since someone may use either. One tool can't have the same keys twice in one context. No two tools have the same name, and removing a tool frees all of its keys.
 - Whatever already has some keys keeps them, whether its sequence is the shorter or the longer, and its context the outer or the inner. A waiting proposal is *unreachable* if that happens throughout its context, and *blocked in places* if it only happens in a context inside it. Neither can be approved.
+- A tool's key is recorded even if a shortcut that clashes with it is already approved, since the tool takes it whatever the register says. The shortcut stays approved, and is marked as intercepted until someone deals with it.
+- A proposal that clashes only with others that are waiting is *contested*, and may be approved. The others are then blocked.
 - A proposal that clashes can still be made, so that it can be discussed. Revising one that was declined or withdrawn puts it back in the queue. Its author can withdraw an approved one, which frees its keys.
 - Contexts are listed by name. A move is refused if it would make two approved shortcuts clash, but not if it brings one under a tool's keys. A context can only be removed if it has no other contexts, no tool's keys and no proposals, even closed ones.
 - A pasted list of a tool's keys can have 500 lines. One bad line refuses all of it, and keys that are already recorded are left as they are.
