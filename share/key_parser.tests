@@ -31,6 +31,39 @@ test "each mistake is explained" {
   expect reason_for("a b c d e f") == "A shortcut can have up to 5 combinations."
 }
 
+test "Left or Right before a modifier is that modifier's side" {
+  expect spell(parse("Left Alt + left Shift + Print Screen")) == "Alt+Shift+PrintScreen"
+  expect spell(parse("Ctrl+Left Shift+K")) == "Ctrl+Shift+K"
+  expect spell(parse("Ctrl+K Right Alt+S")) == "Ctrl+K then Alt+S"
+  expect spell(parse("Left Alt, F")) == "Alt then F"
+  expect spell(parse("Left Right Alt+K")) == "Left then Alt+K"
+}
+
+test "anywhere else, Left and Right are the arrows" {
+  written = each("Left then Ctrl+K", "Left, Ctrl+K", "ArrowLeft Ctrl+K", "← Ctrl+K")
+  expect spell(parse(written)) == "Left then Ctrl+K"
+  expect spell(parse("Left Right")) == "Left then Right"
+  expect spell(parse("Ctrl+Left then Ctrl+Right")) == "Ctrl+Left then Ctrl+Right"
+  expect spell(parse("Left + Alt")) == "Alt+Left"
+  expect spell(parse("Left Insert+T Right Caps Lock"))
+    == "Left then Insert+T then Right then CapsLock"
+}
+
+test "a side is refused if it puts a modifier in a combination twice" {
+  (written, twice) = each(
+    ("Ctrl+Left Ctrl+Right", "Ctrl"),
+    ("Left Win+Cmd+K", "Super"),
+    ("Left Shift + Right Shift", "Shift"),
+    ("Shift+Left Ctrl+Shift+Right", "Shift"),
+    ("Insert+Left Alt+Insert+Right", "Insert"),
+  )
+  expect reason_for(written)
+    == "That names {twice} twice in one combination. If Left or Right is an arrow key, write “then” after it."
+
+  // The side plays no part in this repeat.
+  expect spell(parse("Ctrl+Ctrl+Left Shift+K")) == "Ctrl+Shift+K"
+}
+
 test "whatever is spelled out is read back" (first: (u8, u8), more: List<(u8, u8)>) {
   var steps: List<Combination> = [drawn_combination(first)]
   for draw in more[..min(more.size, max_steps - 1)] { steps.push(drawn_combination(draw)) }

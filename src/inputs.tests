@@ -1,0 +1,55 @@
+// Scenes on how written keys are read, in each place where they can be written.
+import test_tabs { css }
+import server/scenarios
+import /share/keys { spell }
+import ./main { play }
+import ./office { Office, open_office }
+import ./proposals
+import ./proposing { Request }
+import ./tools
+
+fn taken_keys(at: Office) -> List<Text> {
+  at.eve.send(Server.tools.keys_of(at.reader)).map(taken => spell(taken.keys))
+}
+
+fn saved_request(at: Office, id: Str) -> Request { at.ann.send(Server.proposals.one(id)).request }
+
+test "a pasted list that names sides takes the modifiers, and leaves the arrows free"
+    with scenarios, test_tabs {
+  play(() => {
+    at = open_office()
+    list = """
+      Left Alt + left Shift + Print Screen: High contrast
+      Left Alt + left Shift + Num Lock: Mouse keys
+      Right Shift: Filter keys
+      """
+    tab = at.eve.open_tab("/tools")
+    tab.click("Paste a list")
+    tab.type("Keys, and what they do", list)
+    tab.click("Record them all")
+    expect taken_keys(at) == ["Alt+Shift+PrintScreen", "Alt+Shift+NumLock", "Shift"]
+
+    capture = at.propose("Alt+Shift+PrintScreen", at.editor, "Capture")
+    tab.visit("/proposals/{capture}")
+    expect tab.texts(css(".verdict strong")) == ["Unreachable"]
+    expect tab.has_text(css(".conflict"), "High contrast")
+    expect at.approve(capture) fails e and e.message.contains("can't be approved")
+    for arrow in ["Left", "Right"] {
+      expect at.standing(at.propose(arrow, at.editor, "Move")) == :clear
+    }
+  })
+}
+
+test "naming a side doesn't get a proposal past a tool's keys" with scenarios {
+  play(() => {
+    at = open_office()
+    at.reserve("Ctrl+Space", at.desktop, "Start listening")
+    id = at.propose("RIGHT control + Space", at.editor, "Complete the word")
+    was = saved_request(at, id)
+    expect was.keys == "Ctrl+Space" and at.standing(id) == :unreachable
+
+    change = calls.Edit.of(was, Request { ..was, keys: "Left Win+Left" })
+    _ = at.ann.send(Server.proposing.revise(id, change))
+    expect saved_request(at, id).keys == "Super+Left" and at.standing(id) == :clear
+  })
+}
