@@ -70,6 +70,17 @@ test "whatever is spelled out is read back" (first: (u8, u8), more: List<(u8, u8
   expect parse(spell(steps)) == steps
 }
 
+// Drawn sequences seldom put an arrow just before a modifier, or a modifier by itself.
+test "any key that's spelled out before a modifier is read back" {
+  alone = key_names.filter_map(name => combine([name]))
+  with_ctrl = key_names.filter_map(name => combine(["Ctrl", name]))
+  for first in alone + with_ctrl {
+    for second in alone[..modifiers.size] + with_ctrl[..=modifiers.size] {
+      expect parse(spell([first, second])) == [first, second]
+    }
+  }
+}
+
 fn drawn_combination(draw: (u8, u8)) -> Combination {
   var names: List<Text> = [copy key_names[Int(draw.0) % key_names.size]]
   for bit, name in modifiers {
@@ -80,3 +91,96 @@ fn drawn_combination(draw: (u8, u8)) -> Combination {
 }
 
 test "no text makes it panic" (text: Text) { _ = reason_for(text) }
+
+// ## Keys as people write them
+// These start from the keys that someone means, and write them out in a drawn style.
+
+table Spelling | written: Str | means: Str {
+  ctrl         | "Ctrl"       | "Ctrl"
+  control      | "control"    | "Ctrl"
+  alt          | "ALT"        | "Alt"
+  option       | "Option"     | "Alt"
+  opt          | "opt"        | "Alt"
+  shift        | "Shift"      | "Shift"
+  super        | "Super"      | "Super"
+  meta         | "Meta"       | "Super"
+  win          | "WIN"        | "Super"
+  windows      | "Windows"    | "Super"
+  cmd          | "cmd"        | "Super"
+  command      | "Command"    | "Super"
+  caps_lock    | "Caps Lock"  | "CapsLock"
+  caps         | "caps"       | "CapsLock"
+  insert       | "Insert"     | "Insert"
+  ins          | "INS"        | "Insert"
+}
+
+table Side | written: Str {
+  unnamed  | ""
+  left     | "Left "
+  right    | "right "
+  loud     | "RIGHT  "
+}
+
+table Plus | written: Str {
+  tight    | "+"
+  spaced   | " + "
+  uneven   | "+  "
+}
+
+table Gap | written: Str {
+  then    | " then "
+  comma   | ", "
+  both    | ", THEN "
+}
+
+fn Spelling.on(self, side: Side) -> Text {
+  if @means is "CapsLock" | "Insert" { @written } else { "{side.written}{@written}" }
+}
+
+// `main` picks a key that isn't a modifier, and its place among those that are.
+data Writing { held: List<(Spelling, Side)>, main: (u8, u8)?, plus: Plus }
+  where held.size <= 4 and (main is not none or not held.is_empty())
+
+fn Writing.meaning_and_text(self) -> (Combination, Text) {
+  var names = List<Text>(), words = List<Text>()
+  for (spelling, side) in @held {
+    if names.has(spelling.means) { continue }
+    names.push(spelling.means)
+    words.push(spelling.on(side))
+  }
+
+  if @main is some((pick, place)) {
+    others = key_names.filter(name => not modifiers.has(name))
+    name = others[Int(pick) % others.size]
+    names.push(name)
+    words.insert(Int(place) % (words.size + 1), name)
+  }
+
+  (combine(names) else panic("it has at most one main key"), words.join(@plus.written))
+}
+
+test "keys are read as they were meant, whichever sides are named" (
+  first: Writing,
+  more: List<(Gap, Writing)>,
+) {
+  (start, start_text) = first.meaning_and_text()
+  var meant: List<Combination> = [start], written = start_text
+  for (gap, writing) in more[..min(more.size, max_steps - 1)] {
+    (step, text) = writing.meaning_and_text()
+    meant.push(step)
+    written += "{gap.written}{text}"
+  }
+
+  expect parse(written) == meant
+}
+
+test "every spelling of a modifier can have either side, wherever it stands" {
+  for pattern in ["_", "_ + Left", "Right+_", "G _+Right", "Left, _, Right", "_ _ then Tab+_ _+K"] {
+    for spelling in Spelling.all {
+      for side in Side.all {
+        expect parse(pattern.replace("_", spelling.on(side)))
+          == parse(pattern.replace("_", spelling.means))
+      }
+    }
+  }
+}
