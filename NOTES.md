@@ -15,6 +15,8 @@ Two shortcuts *clash* when one equals or begins the other, and their contexts ar
 7. The contexts form one tree, so none is ever inside itself. No shortcut is left without its context or its tool.
 8. Every change to a proposal is in its history, under the name of whoever made it. The history is never rewritten.
 9. A visitor sees no person's name, no discussion, and no proposal that isn't approved.
+10. Naming a modifier's side never changes what a shortcut clashes with.
+11. Any keys that the register writes out as text are read back as the same keys.
 
 | Who | May see | May do |
 |-|-|-|
@@ -30,7 +32,9 @@ Two shortcuts *clash* when one equals or begins the other, and their contexts ar
 - A team is a name on a proposal, and the app doesn't know who is in it. A proposal belongs to the person who made it.
 - There's one top context, and no two contexts have the same name, whatever its case.
 - A shortcut has one to five combinations. Spelling doesn't matter: `shift+control+k` is Ctrl+Shift+K, and Cmd, Win and Meta are all Super.
-- Keys have their names on a US keyboard, so `?` has to be written as Shift+/. Left and right modifiers count as the same key.
+- Keys have their names on a US keyboard, so `?` has to be written as Shift+/.
+- Left or Right, followed by only spaces and then Ctrl, Alt, Shift or Super in any spelling, means that modifier, so `Ctrl+Left Shift+K` is Ctrl+Shift+K. Anywhere else they're the arrows, as `ArrowLeft` and `←` always are.
+- If reading a side names one modifier twice in a combination, as in `Ctrl+Left Ctrl+Right` or `Shift+Left Ctrl+Shift+Right`, the keys are refused, and the message says to write "then" after an arrow key. Any other repeat, as in `Ctrl+Ctrl+K`, counts once.
 - Insert and Caps Lock can be held as modifiers. A modifier that's pressed by itself is a combination of its own, so Insert doesn't clash with Insert+T.
 - Two tools may take the same keys, since someone may use either. One tool can't have the same keys twice in one context. No two tools have the same name, and removing a tool frees all of its keys.
 - Whatever already has some keys keeps them, whether its sequence is the shorter or the longer, and its context the outer or the inner. A waiting proposal is *unreachable* if that happens throughout its context, and *blocked in places* if it only happens in a context inside it. Neither can be approved.

@@ -1,6 +1,6 @@
 // Reads keys as people write them, so that a clash can't hide behind a spelling.
 import unicode
-import ./keys { Combination, Sequence, key_names, max_steps }
+import ./keys { Combination, Sequence, key_names, max_steps, modifiers }
 
 pub data UnreadableKeys { reason: Text }
 
@@ -28,7 +28,31 @@ fn split_steps(text: Str) -> List<Text> {
   var tidy = unicode.trim(text).lower_ascii().words().list().join(" ")
   for name in two_word_names { tidy = tidy.replace(name, name.replace(" ", "")) }
   tidy = tidy.replace(" +", "+").replace("+ ", "+")
-  tidy.words().list().filter(word => word != "then").map(word => without_separator(word))
+  join_sides(tidy.words().list())
+    .filter(word => word != "then")
+    .map(word => without_separator(word))
+}
+
+// The space in "ctrl+left shift+k" doesn't end a combination, so this makes that one word.
+fn join_sides(words: [Str]) -> List<Text> {
+  var joined = List<Text>()
+  for word in words {
+    if joined.last() is some(previous) and names_a_side(previous, word) {
+      joined[joined.size - 1] += " {word}"
+    } else {
+      joined.push(word)
+    }
+  }
+
+  joined
+}
+
+const sided_modifiers: List<Text> = ["Ctrl", "Alt", "Shift", "Super"]
+
+fn names_a_side(before_space: Str, after_space: Str) -> Bool {
+  before_space.split('+').list().last() is some("left" | "right")
+    and key_called(without_separator(after_space).cut('+').0) is some(name)
+    and sided_modifiers.has(name)
 }
 
 // A comma is a key if it stands alone or follows a plus.
@@ -36,17 +60,42 @@ fn without_separator(word: Str) -> Text {
   if word == "," or word.ends_with("+,") { word } else { word.strip_suffix(",") else word }
 }
 
+// A part with a space in it is a side and its modifier, and the side is dropped.
 fn parse_combination(text: Str) -> Combination {
-  names = text.split('+').list().map(word => parse_key(word))
+  parts = text.split('+').list()
+  names = parts.map(part => parse_key(part.cut(' ').1 else part))
+  if repeated_by_a_side(parts, names) is some(name) {
+    fail UnreadableKeys {
+      reason: "That names {name} twice in one combination. If Left or Right is an arrow key, write “then” after it.",
+    }
+  }
+
   keys.combine(names) else fail UnreadableKeys {
     reason: "{names.join("+")} has more than one main key. For a sequence, put a space between them.",
   }
 }
 
+// Someone who writes "Shift+Left Ctrl+Shift+Right" most likely means two steps. A repeat with no
+// side in it or between its mentions, as in "Ctrl+Ctrl+K", is harmless.
+fn repeated_by_a_side(parts: [Str], names: [Text]) -> Text? {
+  for last, name in names {
+    if names[..last].find(name) is some(first)
+        and modifiers.has(name)
+        and parts[first..=last].any(part => part.has(' ')) {
+      return name
+    }
+  }
+
+  none
+}
+
 fn parse_key(word: Str) -> Text {
+  key_called(word) else fail UnreadableKeys { reason: why_not_a_key(word) }
+}
+
+fn key_called(word: Str) -> Text? {
   wanted = usual_name(word) else word
   key_names.first_where(name => name.equals_no_case_ascii(wanted))
-    else fail UnreadableKeys { reason: why_not_a_key(word) }
 }
 
 const shifted_signs = `~!@#$%^&*()_{}|:"<>?`
