@@ -71,7 +71,7 @@ fn parse_combination(text: Str) -> Combination {
   }
 
   keys.combine(names) else fail UnreadableKeys {
-    reason: "{names.join("+")} has more than one main key. For a sequence, put a space between them.",
+    reason: "{names.join("+")} has more than one main key. For a sequence, put “then” between them.",
   }
 }
 

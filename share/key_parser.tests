@@ -27,6 +27,7 @@ test "each mistake is explained" {
   expect reason_for("Ctrl++").starts_with("A + needs a key on each side.")
   expect reason_for("Ctrl+?") == "Write ? as the keys that make it, such as Shift+/"
   expect reason_for("Ctrl+K+S").starts_with("Ctrl+K+S has more than one main key.")
+  expect reason_for("Ctrl+Left+Shift+K").ends_with("For a sequence, put “then” between them.")
   expect reason_for("a b c d e") == ""
   expect reason_for("a b c d e f") == "A shortcut can have up to 5 combinations."
 }
