@@ -65,6 +65,34 @@ test "a side is refused if it puts a modifier in a combination twice" {
   expect spell(parse("Ctrl+Ctrl+Left Shift+K")) == "Ctrl+Shift+K"
 }
 
+test "modifiers with only a space before another combination are refused" {
+  (written, bare) = each(
+    ("Ctrl Space", "Ctrl"),
+    ("Ctrl Shift K", "Ctrl"),
+    ("Ctrl+Shift K", "Ctrl+Shift"),
+    ("Insert T", "Insert"),
+    ("Right Shift K", "Shift"),
+    ("G then Caps Lock T", "CapsLock"),
+    ("Shift Shift K", "Shift"),
+    ("Ctrl Ctrl+K", "Ctrl"),
+    ("Ctrl Left Alt+K", "Ctrl"),
+    ("Ctrl ,", "Ctrl"),
+  )
+  expect reason_for(written)
+    == "There's only a space after {bare}. Use + for keys held together, or “then” for one after another."
+}
+
+test "a modifier can be a step before a comma, before the word then, or before itself" {
+  expect spell(parse(each("Alt then F", "Alt, F"))) == "Alt then F"
+  expect spell(parse("Shift Shift Shift Shift Shift"))
+    == "Shift then Shift then Shift then Shift then Shift"
+  expect spell(parse("Left Shift Right Shift")) == "Shift then Shift"
+  expect spell(parse("Ctrl+Shift shift+control")) == "Ctrl+Shift then Ctrl+Shift"
+}
+
+expect spell(parse("Ctrl + K")) == "Ctrl+K"
+expect spell(parse("G I")) == "G then I"
+
 test "whatever is spelled out is read back" (first: (u8, u8), more: List<(u8, u8)>) {
   var steps: List<Combination> = [drawn_combination(first)]
   for draw in more[..min(more.size, max_steps - 1)] { steps.push(drawn_combination(draw)) }

@@ -6,6 +6,7 @@ import ./main { play }
 import ./office { Office, open_office }
 import ./proposals
 import ./proposing { Request }
+import ./queue
 import ./tools
 
 fn taken_keys(at: Office) -> List<Text> {
@@ -51,5 +52,51 @@ test "naming a side doesn't get a proposal past a tool's keys" with scenarios {
     change = calls.Edit.of(was, Request { ..was, keys: "Left Win+Left" })
     _ = at.ann.send(Server.proposing.revise(id, change))
     expect saved_request(at, id).keys == "Super+Left" and at.standing(id) == :clear
+  })
+}
+
+fn only_a_space_after(bare: Str) -> Text {
+  "There's only a space after {bare}. Use + for keys held together, or “then” for one after another."
+}
+
+test "a space after modifiers is refused as it's typed, when it's sent, and as a tool's keys"
+    with scenarios, test_tabs {
+  play(() => {
+    at = open_office()
+    (written, bare) = each(
+      ("Ctrl Space", "Ctrl"),
+      ("Ctrl Shift K", "Ctrl"),
+      ("Ctrl+Shift K", "Ctrl+Shift"),
+      ("Insert T", "Insert"),
+      ("Right Shift K", "Shift"),
+    )
+    ann = at.ann.open_tab("/propose?context={at.editor}")
+    ann.type("What it does", "Complete the word")
+    ann.type("Team", "Writing")
+    ann.type("Keys", written)
+    expect ann.texts(css("aside .empty")) == [only_a_space_after(bare)]
+    ann.click("Send for approval")
+    expect ann.texts(css(".field-error")) == [only_a_space_after(bare)]
+    expect at.ann.send(Server.queue.list()).is_empty()
+
+    eve = at.eve.open_tab("/tools")
+    eve.type("Keys it takes", written)
+    eve.type("What for", "Start listening")
+    eve.click("Record")
+    expect eve.texts(css(".field-error")) == [only_a_space_after(bare)]
+    expect taken_keys(at).is_empty()
+  })
+}
+
+test "a space after modifiers refuses a whole pasted list, and its line is named"
+    with scenarios, test_tabs {
+  play(() => {
+    at = open_office()
+    tab = at.eve.open_tab("/tools")
+    tab.click("Paste a list")
+    tab.type("Keys, and what they do", "Insert+T: Read the title\nInsert F7: List the links")
+    tab.click("Record them all")
+    expect tab.is_visible("Line 2: {only_a_space_after("Insert")}")
+    expect taken_keys(at).is_empty()
   })
 }
