@@ -160,10 +160,14 @@ table Gap | written: Str {
   then    | " then "
   comma   | ", "
   both    | ", THEN "
+  space   | " "
+  spaces  | "   "
 }
 
+fn Spelling.has_sides(self) -> Bool { @means is not "CapsLock" | "Insert" }
+
 fn Spelling.on(self, side: Side) -> Text {
-  if @means is "CapsLock" | "Insert" { @written } else { "{side.written}{@written}" }
+  if @has_sides() { "{side.written}{@written}" } else { @written }
 }
 
 // `main` picks a key that isn't a modifier, and its place among those that are.
@@ -188,19 +192,48 @@ fn Writing.meaning_and_text(self) -> (Combination, Text) {
   (combine(names) else panic("it has at most one main key"), words.join(@plus.written))
 }
 
-test "keys are read as they were meant, whichever sides are named" (
+// After an arrow and a space, such a start would be read as having a side.
+fn starts_with_sideless_modifier(text: Str) -> Bool {
+  Spelling.all.any(it => it.has_sides() and it.written == text.cut('+').0.trim())
+}
+
+test "keys are read as they were meant, unless a space after modifiers leaves that in doubt" (
   first: Writing,
   more: List<(Gap, Writing)>,
 ) {
   (start, start_text) = first.meaning_and_text()
-  var meant: List<Combination> = [start], written = start_text
+  var meant: List<Combination> = [start], written = start_text, is_in_doubt = false
   for (gap, writing) in more[..min(more.size, max_steps - 1)] {
     (step, text) = writing.meaning_and_text()
+    previous = copy meant[meant.size - 1]
+    if gap is :space | :spaces {
+      if previous != step and previous.names().all(name => modifiers.has(name)) {
+        is_in_doubt = true
+      }
+
+      ends_in_arrow = written.ends_with("Left") or written.ends_with("Right")
+      if ends_in_arrow and starts_with_sideless_modifier(text) { written += " then" }
+    }
+
     meant.push(step)
     written += "{gap.written}{text}"
   }
 
-  expect parse(written) == meant
+  if is_in_doubt {
+    expect reason_for(written).starts_with("There's only a space after")
+  } else {
+    expect parse(written) == meant
+  }
+}
+
+test "a combination that has lost a + is refused, and never read as steps" (draw: (u8, u8)) {
+  names = drawn_combination(draw).names()
+  for at in 1..names.size {
+    for joiner in ["+", " "] {
+      written = "{names[..at].join("+")} {names[at..].join(joiner)}"
+      expect reason_for(written).starts_with("There's only a space after")
+    }
+  }
 }
 
 test "every spelling of a modifier can have either side, wherever it stands" {
