@@ -10,7 +10,7 @@ pub fn parse(text: Str) -> Sequence {
     fail UnreadableKeys { reason: "That's too long to be a shortcut." }
   }
 
-  steps = split_steps(text).map(step => parse_combination(step))
+  steps = parse_steps(split_words(text))
   if steps.is_empty() {
     fail UnreadableKeys { reason: "Enter some keys, such as Ctrl+Shift+K." }
   }
@@ -24,13 +24,11 @@ const two_word_names: List<Text> = [
   "caps lock", "num lock", "scroll lock", "page up", "page down", "print screen",
 ]
 
-fn split_steps(text: Str) -> List<Text> {
+fn split_words(text: Str) -> List<Text> {
   var tidy = unicode.trim(text).lower_ascii().words().list().join(" ")
   for name in two_word_names { tidy = tidy.replace(name, name.replace(" ", "")) }
   tidy = tidy.replace(" +", "+").replace("+ ", "+")
   join_sides(tidy.words().list())
-    .filter(word => word != "then")
-    .map(word => without_separator(word))
 }
 
 // The space in "ctrl+left shift+k" doesn't end a combination, so this makes that one word.
@@ -53,6 +51,34 @@ fn names_a_side(before_space: Str, after_space: Str) -> Bool {
   before_space.split('+').list().last() is some("left" | "right")
     and key_called(without_separator(after_space).cut('+').0) is some(name)
     and sided_modifiers.has(name)
+}
+
+fn parse_steps(words: [Text]) -> List<Combination> {
+  var steps = List<Combination>()
+  var before_space: Combination? = none  // The last step, if only a space has followed it.
+  for word in words {
+    if word == "then" {
+      before_space = none
+      continue
+    }
+
+    written = without_separator(word)
+    step = parse_combination(written)
+    if before_space is some(previous) { check_space_between(previous, step) }
+    before_space = if written == word { step } else { none }
+    steps.push(step)
+  }
+
+  steps
+}
+
+// "Ctrl Space" could be one step or two, but "Shift Shift" can only be two.
+fn check_space_between(previous: Combination, next: Combination) {
+  if modifiers.has(previous.key) and next != previous {
+    fail UnreadableKeys {
+      reason: "There's only a space after {previous.text()}. Use + for keys held together, or “then” for one after another.",
+    }
+  }
 }
 
 // A comma is a key if it stands alone or follows a plus.
