@@ -100,3 +100,36 @@ test "a space after modifiers refuses a whole pasted list, and its line is named
     expect taken_keys(at).is_empty()
   })
 }
+
+test "revising only the note leaves the keys as they were" with scenarios, test_tabs {
+  play(() => {
+    at = open_office()
+    (written, saved) = each(
+      ("Left then Ctrl+K", "Left then Ctrl+K"),
+      ("Left, Ctrl+K", "Left then Ctrl+K"),
+      ("Left Right", "Left then Right"),
+      ("Ctrl+Left then Ctrl+Right", "Ctrl+Left then Ctrl+Right"),
+      ("Ctrl, Space", "Ctrl then Space"),
+      ("Left, Alt+Left, Shift+PrtSc", "Left then Alt+Left then Shift+PrintScreen"),
+    )
+    id = at.propose(written, at.editor, "Move")
+    expect saved_request(at, id).keys == saved
+
+    tab = at.ann.open_tab("/proposals/{id}/revise")
+    tab.type("Note for the engineers (optional)", "Please look again.")
+    tab.click("Send for approval")
+    revised = saved_request(at, id)
+    expect revised.note == "Please look again." and revised.keys == saved
+  })
+}
+
+test "the text of the key caps is read back as the same keys" with scenarios, test_tabs {
+  play(() => {
+    at = open_office()
+    written = "Ctrl+Left then Shift then Ctrl+, then Insert+Space"
+    tab = at.ann.open_tab("/propose?context={at.editor}")
+    tab.type("Keys", written)
+    at.reserve(tab.texts(css(".showcase"))[0], at.desktop, "Read")
+    expect taken_keys(at) == [written]
+  })
+}
