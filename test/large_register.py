@@ -1,6 +1,7 @@
 #!/usr/bin/env python3
 """Fills the built server with a whole system's shortcuts, approves them all from several threads at
-once, and checks the outcome against the brief's rule. It prints how long each part takes."""
+once, and checks the outcome against the brief's rule. Then it pastes the longest list of a tool's
+keys. It prints how long each part takes."""
 import concurrent.futures
 import http.client
 import json
@@ -110,12 +111,28 @@ def check_large_register():
     print(f"{len(approved)} of {len(requests)} were approved.")
 
 
+def check_longest_list():
+    """A list can have 500 lines, and each line's keys can have 400 bytes."""
+    eve = sign_in("eve@example.com")
+    tool = call(eve, "tools/add", details={"name": "Lector", "kind": "screen_reader"})
+    context = call(eve, "contexts/list")[0]["id"]
+    held = "Right Command + Left Control + Right Option + Left Shift + Caps Lock + Ins + "
+    numbers = [f"{number:05}" for number in range(500)]
+    lines = [", ".join(held + digit for digit in number).ljust(400) + ": " + "p" * 100 for number in numbers]
+    timed("pasting", lambda: call(eve, "tools/reserve_list", id=tool, context_id=context, list="\n".join(lines)))
+
+    modifiers = ["Super", "Ctrl", "Alt", "Shift", "CapsLock", "Insert"]
+    assert [it["keys"] for it in call(eve, "tools/keys_of", id=tool)] == [
+        [{"held": modifiers, "key": digit} for digit in number] for number in numbers]
+
+
 settings = {"DATA": "data", "ADMIN_EMAIL": "admin@example.com", "ADMIN_PASSWORD": PASSWORD, "SMTP": "log"}
 with open("server.log", "w") as output:
     server = subprocess.Popen([os.environ["PROGRAM"]], env=os.environ | settings, stdout=output, stderr=output)
 try:
     wait_for_log("listening on")
     check_large_register()
+    check_longest_list()
 finally:
     server.terminate()
     server.wait()
