@@ -4,7 +4,8 @@ import ./keys { Combination, Sequence, key_names, max_steps, modifiers }
 
 pub data UnreadableKeys { reason: Text }
 
-// Combinations are separated by spaces, by a comma and a space, or by "then".
+// Combinations are separated by spaces, by a comma and a space, or by "then". But a space after
+// Left or Right may name a modifier's side, and one after nothing but modifiers may be refused.
 pub fn parse(text: Str) -> Sequence {
   if text.size > 400 {
     fail UnreadableKeys { reason: "That's too long to be a shortcut." }
@@ -74,7 +75,8 @@ fn parse_steps(words: [Text]) -> List<Combination> {
 
 // "Ctrl Space" could be one step or two, but "Shift Shift" can only be two.
 fn check_space_between(previous: Combination, next: Combination) {
-  if modifiers.has(previous.key) and next != previous {
+  is_only_modifiers = modifiers.has(previous.key)
+  if is_only_modifiers and next != previous {
     fail UnreadableKeys {
       reason: "There's only a space after {previous.text()}. Use + for keys held together, or “then” for one after another.",
     }
