@@ -19,25 +19,6 @@ fn hangs_from_parent(db: State, id: Str) -> Bool {
   }
 }
 
-pub fn has_no_orphans(before: State, after: State) -> Bool {
-  State { contexts, tools, reservations, proposals, .. } = after
-  proposals.all_new_values(before.proposals, it => it.terms.context_id, id => contexts.has(id))
-    and reservations.all_new_values(
-      before.reservations,
-      it => it.context_id,
-      id => contexts.has(id),
-    )
-    and reservations.all_new_values(before.reservations, it => it.tool_id, id => tools.has(id))
-    and contexts.all_changes(
-      before.contexts,
-      (id, _, _) => contexts.has(id) or not after.has_shortcuts_in(id),
-    )
-    and tools.all_changes(
-      before.tools,
-      (id, _, _) => tools.has(id) or reservations.count_by(it => it.tool, id) == 0,
-    )
-}
-
 pub fn spares_tools(before: State, after: State) -> Bool {
   after.proposals.all_changes(before.proposals, (_, was, now) => {
     proposal = now else return true

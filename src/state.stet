@@ -7,6 +7,7 @@ import server/store
 import /share/keys { Sequence }
 import ./approvals
 import ./clash { Binding }
+import ./references
 import ./roles { Role }
 import ./rows {
   Context, ContextIndexes, Event, Proposal, ProposalIndexes, Reservation, ReservationIndexes, Tool,
@@ -98,15 +99,25 @@ pub State is saved_state.Stored {
 
     kept_record = tx.keeps_rule("every change to a proposal is in its history", is_recorded)
     proved require kept_record
+
+    // No change needs the guards in `invariants` to stop it. This never runs.
+    if not tx.skips_proof {
+      proved require if references.are_whole(before) { references.are_whole(after) }
+    }
   }
 
   // These say how rows agree with each other, whoever saved them.
   fn invariants(before: State, after: State, edit checks: saved_state.Checks) {
     checks.guard_rule("the contexts form one tree", rules.is_one_tree(before, after))
-    checks.guard_rule("no shortcut loses its context or tool", rules.has_no_orphans(before, after))
+    checks.guard_rule("no shortcut loses its context or tool", references.stay_whole(before, after))
     checks.guard_rule("no two approved proposals clash", approvals.stay_apart(before, after))
 
-    // That guard looks only at what changed. This is proved of every pair, for every change.
+    // Those guards look only at what changed. It's proved that this is enough for all of the rows,
+    // including those that the server starts on.
+    proved require if references.are_whole(before) and checks.have_passed() {
+      references.are_whole(after)
+    }
+
     proved require if approvals.are_apart(before) and checks.have_passed() {
       approvals.are_apart(after)
     }
