@@ -7,6 +7,7 @@ import ./access
 import ./approvals
 import ./rows { Context, Name }
 import ./state { State }
+import ./tree
 
 pub data ListedContext { key id: Text, name: Name, parent_id: Text? }
 
@@ -46,14 +47,11 @@ export mutation rename(user: User, edit db: State, id: Text, name: Edit<Name>) -
 // Moves a context, with all that's inside it.
 export mutation move(user: User, edit db: State, seen: Seen<ListedContext>, parent_id: Text?) {
   moved = as_seen(db, user, seen)
-  parent =
-    access.context(db, parent_id else fail calls.invalid("Choose a context to move it into."))
+  chosen_id = parent_id else fail calls.invalid("Choose a context to move it into.")
+  parent = access.context(db, chosen_id)
   if parent.path.has(seen.value.id) { fail calls.invalid("{moved.name} can't go inside itself.") }
 
-  for (id, context) in access.contexts(db) {
-    depth = context.path.find(seen.value.id) else continue
-    db.contexts.put(id, Context { ..context, path: parent.path + context.path[depth..] })
-  }
+  tree.graft(edit db, seen.value.id, chosen_id)
 
   // A refusal undoes the move.
   check_approvals_are_apart(db)

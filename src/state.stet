@@ -14,6 +14,7 @@ import ./rows {
   UserName,
 }
 import ./rules
+import ./tree
 
 pub type State {
   // By user id. Show these to others, and not email addresses.
@@ -102,18 +103,20 @@ pub State is saved_state.Stored {
 
     // No change needs the guards in `invariants` to stop it. This never runs.
     if not tx.skips_proof {
+      proved require if tree.is_one(before) { tree.is_one(after) }
       proved require if references.are_whole(before) { references.are_whole(after) }
     }
   }
 
   // These say how rows agree with each other, whoever saved them.
   fn invariants(before: State, after: State, edit checks: saved_state.Checks) {
-    checks.guard_rule("the contexts form one tree", rules.is_one_tree(before, after))
+    checks.guard_rule("the contexts form one tree", tree.stays_one(before, after))
     checks.guard_rule("no shortcut loses its context or tool", references.stay_whole(before, after))
     checks.guard_rule("no two approved proposals clash", approvals.stay_apart(before, after))
 
     // Those guards look only at what changed. It's proved that this is enough for all of the rows,
     // including those that the server starts on.
+    proved require if tree.is_one(before) and checks.have_passed() { tree.is_one(after) }
     proved require if references.are_whole(before) and checks.have_passed() {
       references.are_whole(after)
     }

@@ -91,6 +91,20 @@ test "the contexts form one tree" {
   expect broken_by("eve", :engineer, db => db.contexts.remove("desktop")) == rule
 }
 
+test "a context can't move and leave its children behind" {
+  expect broken_by("eve", :engineer, db => {
+    put_context(edit db, "machine")
+    put_context(edit db, "machine/desktop")
+  }) == "the contexts form one tree"
+}
+
+test "the contexts that a server starts on have to form one tree" {
+  var saved = sample()
+  expect tree.stays_one(State {}, saved)
+  put_context(edit saved, each("phone", "desktop/missing/find", "desktop/editor/desktop"))
+  expect not tree.stays_one(State {}, saved)
+}
+
 test "only an engineer changes tools" {
   (rule, role) = ("only an engineer changes tools", each(Role.member, Role.admin))
   expect broken_by("eve", :engineer, db => reserve(edit db, "F8", "editor")) == ""
