@@ -105,6 +105,9 @@ pub State is saved_state.Stored {
     if not tx.skips_proof {
       proved require if tree.is_one(before) { tree.is_one(after) }
       proved require if references.are_whole(before) { references.are_whole(after) }
+      proved require if references.are_whole(before) and approvals.are_apart(before) {
+        approvals.are_apart(after)
+      }
     }
   }
 
