@@ -5,6 +5,7 @@ import ./decisions
 import ./main { play }
 import ./office { open_office }
 import ./queue
+import ./tools
 
 test "keys are checked as they're typed, and free ones are offered" with scenarios, test_tabs {
   play(() => {
@@ -91,5 +92,15 @@ test "keys can be pressed in place of written, and Esc or Tab ends that" with sc
     expect not tab.has_text(css("#keys-hint"), "Listening")
     expect tab.value("Keys") == "Insert+T then Ctrl+S"
     expect tab.texts(css(".verdict strong")) == ["Unreachable"]
+  })
+}
+
+test "a tool's keys aren't left out for having the id of what's being revised" with scenarios {
+  play(() => {
+    at = open_office()
+    at.reserve("F7", at.desktop, "List the links")
+    id = copy at.ann.send(Server.tools.keys_of(at.reader))[0].id
+    expect at.ann.send(Server.advice.try_keys(id, at.editor, "F7")) is :judged(found)
+      and found.verdict.standing == :unreachable
   })
 }

@@ -16,6 +16,9 @@ pub data Entry {
   context: Text,
 }
 
+// A proposal doesn't clash with itself. A tool's keys are never that proposal, whatever their id.
+fn Entry.is_proposal(self, id: Str) -> Bool { @holder != :tool and @id == id }
+
 // What an entry does to a shortcut that it clashes with, worst first.
 pub type Effect = swallows_everywhere | swallows_in_places | competes
 
@@ -48,7 +51,7 @@ fn obstacles(
 ) -> List<(Effect, Size)> {
   var found = List<(Effect, Size)>()
   for position, other in entries {
-    if other.id == own_id or not can_hurt(other.holder, status) { continue }
+    if other.is_proposal(own_id) or not can_hurt(other.holder, status) { continue }
     if effect_on(wanted, other) is some(effect) { found.push((effect, position)) }
   }
 
@@ -95,8 +98,9 @@ pub fn judge(
   limit: Size,
 ) -> Verdict {
   claim if status == :waiting {
-    (result.standing == :clear)
-      == every other in entries { other.id == own_id or not clashes(wanted, other.binding) }
+    (result.standing == :clear) == every other in entries {
+      (other.holder != :tool and other.id == own_id) or not clashes(wanted, other.binding)
+    }
   }
 
   found = obstacles(own_id, status, wanted, entries)
