@@ -4,6 +4,7 @@ import server/backend { User }
 import /share/key_parser
 import /share/keys { Sequence, combine }
 import ./access
+import ./facts
 import ./reach { Verdict }
 import ./register
 import ./state { State }
@@ -21,6 +22,17 @@ export query try_keys(
   context_id: Text,
   written: Text,
 ) -> Trial {
+  claim if key_parser.parse(written) returns meant and db.contexts.has(context_id) {
+    succeeds and result is :judged(judged) and judged.keys == meant
+  }
+
+  claim if succeeds and result is :judged(judged) {
+    facts.is_right(db, own_id, :waiting, db.binding(judged.keys, context_id), judged.verdict)
+      and every other in judged.alternatives {
+        facts.standing(db, own_id, :waiting, db.binding(other, context_id)) == :clear
+      }
+  }
+
   sequence = key_parser.parse(written) catch problem { return :incomplete(problem.reason) }
   if not db.contexts.has(context_id) {
     return :incomplete("Choose a context to check these keys in.")

@@ -5,6 +5,7 @@ import server/backend { User }
 import /share/keys { Sequence }
 import ./access { Action }
 import ./account
+import ./facts
 import ./proposing { Request, request_of }
 import ./reach { Verdict }
 import ./register
@@ -37,6 +38,11 @@ pub data ShownProposal {
 }
 
 export query one(user: User, db: State, id: Text) -> ShownProposal {
+  claim succeeds == db.proposals.has(id)
+  claim if succeeds {
+    result.version.id == id and facts.is_verdict_on(db, id, result.verdict)
+  }
+
   saved = access.proposal(db, user, id)
   wanted = db.binding(saved.terms.keys, saved.terms.context_id)
   ShownProposal {

@@ -3,6 +3,7 @@ import server/backend { User }
 import /share/keys { Sequence }
 import ./access
 import ./account
+import ./facts
 import ./proposals { Version }
 import ./reach { Entry, Verdict }
 import ./register
@@ -23,14 +24,29 @@ pub data Listed {
 
 // Gives the newest first.
 export query list(user: User, db: State) -> List<Listed> {
+  claim succeeds
+    and result.map(it => it.version.id) == db.proposals.entries().map(it => it.0).reversed()
+  claim succeeds and every one in result { facts.is_verdict_on(db, one.version.id, one.verdict) }
+
   var entries_by_start = Map<Text, List<Entry>>(), listed = List<Listed>()
   for (id, saved) in access.proposals(db, user).reversed() {
+    invariant every start, entries in entries_by_start {
+      register.has_all_starting(db, start, entries)
+    }
+
+    invariant every one in listed { facts.is_verdict_on(db, one.version.id, one.verdict) }
+
     (terms, start) = (saved.terms, start_of(saved.terms.keys))
     if not entries_by_start.has(start) {
       entries_by_start[start] = register.entries_starting(db, user, start)
     }
 
     wanted = db.binding(terms.keys, terms.context_id)
+    entries = entries_by_start[start]
+    prove register.has_all_starting(db, start, entries)
+    verdict = reach.judge(id, saved.status, wanted, entries, 1)
+    proof register.same_start_is_enough(db, id, saved.status, wanted, entries, verdict)
+    prove facts.is_verdict_on(db, id, verdict)
     listed.push(Listed {
       version: Version { id, revision: saved.revision },
       purpose: terms.purpose,
@@ -38,7 +54,7 @@ export query list(user: User, db: State) -> List<Listed> {
       author: account.name_of(db, saved.author_id),
       context: register.context_name(db, terms.context_id),
       keys: terms.keys,
-      verdict: reach.judge(id, saved.status, wanted, entries_by_start[start], 1),
+      verdict,
       may_approve: access.allowed(user, saved).has(:approve),
     })
   }

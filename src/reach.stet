@@ -1,6 +1,6 @@
 // Works out whether a shortcut can be reached, and what intercepts it if not.
 import /share/keys { spell }
-import ./clash { Binding, clashes, fires }
+import ./clash { Binding, begins, clashes, fires }
 import ./rows { Status }
 
 // Who has some keys, or wants them.
@@ -25,6 +25,9 @@ pub type Effect = swallows_everywhere | swallows_in_places | competes
 pub fn effect_on(wanted: Binding, other: Entry) -> Effect? {
   claim (result is none) == not clashes(wanted, other.binding)
   claim (result == :competes) == (clashes(wanted, other.binding) and other.holder == :waiting)
+  claim if result is some(:swallows_everywhere | :swallows_in_places) {
+    (result == :swallows_everywhere) == begins(other.binding.path, wanted.path)
+  }
 
   if not clashes(wanted, other.binding) { return none }
   if other.holder == :waiting { return :competes }
@@ -49,8 +52,26 @@ fn obstacles(
   wanted: Binding,
   entries: [Entry],
 ) -> List<(Effect, Size)> {
+  claim every (effect, position) in result {
+    position < entries.size and harm(own_id, status, wanted, entries[position]) == effect
+  }
+
+  claim every other in entries {
+    if harm(own_id, status, wanted, other) is some(effect) {
+      result.size > 0 and Int(result[0].0) <= Int(effect)
+    }
+  }
+
+  claim every i in 1..result.size { Int(result[i - 1].0) <= Int(result[i].0) }
+
   var found = List<(Effect, Size)>()
   for position, other in entries {
+    invariant every i in 0..position {
+      if harm(own_id, status, wanted, entries[i]) is some(effect) {
+        any one in found { one.0 == effect }
+      }
+    }
+
     if other.is_proposal(own_id) or not can_hurt(other.holder, status) { continue }
     if effect_on(wanted, other) is some(effect) { found.push((effect, position)) }
   }
@@ -89,6 +110,37 @@ table standing(status: Status, worst: Effect?) -> Standing {
 // `conflicts` has the worst few of `conflict_count`.
 pub data Verdict { standing: Standing, conflicts: List<Conflict>, conflict_count: Int }
 
+pub spec fn harm(own_id: Text, status: Status, wanted: Binding, other: Entry) -> Effect? {
+  if other.is_proposal(own_id) or not can_hurt(other.holder, status) { return none }
+  effect_on(wanted, other)
+}
+
+// The standing goes by the worst harm that any entry does, and each conflict is with one that does
+// some.
+pub spec fn is_judged(
+  own_id: Text,
+  status: Status,
+  wanted: Binding,
+  entries: [Entry],
+  verdict: Verdict,
+) -> Bool {
+  worst: Effect? = if any other in entries {
+    harm(own_id, status, wanted, other) == :swallows_everywhere
+  } {
+    Effect.swallows_everywhere
+  } else if any other in entries { harm(own_id, status, wanted, other) == :swallows_in_places } {
+    Effect.swallows_in_places
+  } else if any other in entries { harm(own_id, status, wanted, other) == :competes } {
+    Effect.competes
+  } else {
+    none
+  }
+
+  verdict.standing == standing(status, worst) and every conflict in verdict.conflicts {
+    entries.has(conflict.other) and harm(own_id, status, wanted, conflict.other) == conflict.effect
+  }
+}
+
 // Judges a shortcut among `entries`, and explains up to `limit` of its conflicts.
 pub fn judge(
   own_id: Str,
@@ -101,6 +153,14 @@ pub fn judge(
     (result.standing == :clear) == every other in entries {
       (other.holder != :tool and other.id == own_id) or not clashes(wanted, other.binding)
     }
+  }
+
+  claim is_judged(own_id, status, wanted, entries, result)
+  claim result.conflict_count
+    == entries.count(other => harm(own_id, status, wanted, other) is not none)
+  claim result.conflicts.size == min(limit, result.conflict_count)
+  claim every i in 1..result.conflicts.size {
+    Int(result.conflicts[i - 1].effect) <= Int(result.conflicts[i].effect)
   }
 
   found = obstacles(own_id, status, wanted, entries)
