@@ -30,6 +30,20 @@ pub fn reservations_in(db: State, context_id: Str) -> List<(Text, Reservation)> 
 }
 
 pub fn approved_in(db: State, context_id: Str) -> List<(Text, Proposal)> {
+  claim every (id, saved) in result {
+    db.proposals.row(id) == saved
+      and saved.status == :approved
+      and saved.terms.context_id == context_id
+  }
+
+  claim every id: Text {
+    if db.proposals.row(id) is some(saved)
+        and saved.status == :approved
+        and saved.terms.context_id == context_id {
+      any found in result { found.0 == id }
+    }
+  }
+
   all = db.proposals.all_with_key(it => it.context, context_id).to_list()
   all.filter(((_, saved)) => saved.status is :approved)
 }

@@ -2,28 +2,129 @@
 import server/backend { User }
 import ./access
 import ./clash { clashes }
-import ./reach { Entry }
+import ./facts
+import ./reach { Entry, Holder }
+import ./references
 import ./register
 import ./state { State }
+import ./tree
 
 // `intercepted_by` names the tools that take an approved shortcut's keys in this context.
 pub data ActiveKeys { entry: Entry, intercepted_by: List<Text> = [] }
 
 // Gives what applies in a context, from itself and those that contain it. None means the top one.
 export query keys(_user: User?, db: State, context_id: Text?) -> List<ActiveKeys> by anyone {
-  place = if context_id is some(id) { access.context(db, id).path } else { db.child_ids("") }
-  taken = place
-    .flat_map(outer => access.reservations_in(db, outer))
-    .map(((id, row)) => register.tool_entry(db, id, row))
-  approved = place
-    .flat_map(outer => access.approved_in(db, outer))
-    .map(((id, row)) => register.team_entry(db, id, :approved, row.terms))
+  claim if context_id is some(id) { succeeds == db.contexts.has(id) }
+  claim if succeeds {
+    every active in result {
+      active.entry.holder != :waiting and facts.is_saved(db, active.entry)
+    }
+  }
 
+  claim if succeeds and tree.is_one(db) and references.are_whole(db) and context_id is some(id) {
+    shows_what_applies(db, db.path_of(id), result)
+      and every active in result { is_rightly_marked(db, db.path_of(id), active) }
+  }
+
+  place = if context_id is some(id) { access.context(db, id).path } else { db.child_ids("") }
+  prove if tree.is_one(db) and references.are_whole(db) and context_id is not none {
+    every holder: Holder {
+      every id: Text {
+        is_in(db, holder, id, place) == applies(db, holder, id, place)
+      }
+    }
+  } by {
+    if context_id is some(id) { tree.path_has_what_contains_it(db, id) }
+  }
+
+  (taken, approved) = (entries_in(db, :tool, place), entries_in(db, :approved, place))
   taken.map(entry => ActiveKeys { entry })
     + approved.map(entry => ActiveKeys { entry, intercepted_by: interceptors(entry, taken) })
 }
 
+spec fn applies(db: State, holder: Holder, id: Text, place: [Text]) -> Bool {
+  facts.held(db, holder, id) is some(binding) and binding.applies_in(place)
+}
+
+// It has each approved shortcut and each tool's keys that apply there, and nothing else.
+pub spec fn shows_what_applies(db: State, place: [Text], shown: [ActiveKeys]) -> Bool {
+  every holder: Holder {
+    every id: Text {
+      (holder != :waiting and applies(db, holder, id, place))
+        == any active in shown { active.entry.holder == holder and active.entry.id == id }
+    }
+  }
+}
+
+// A shortcut is marked as intercepted just when it clashes with a tool's keys that apply there.
+pub spec fn is_rightly_marked(db: State, place: [Text], active: ActiveKeys) -> Bool {
+  is_intercepted = active.entry.holder == :approved and any id: Text {
+    facts.held(db, :tool, id) is some(taken)
+      and taken.applies_in(place)
+      and clashes(active.entry.binding, taken)
+  }
+
+  active.intercepted_by.is_empty() != is_intercepted
+}
+
+fn entries_in(db: State, holder: Holder, context_ids: [Text]) -> List<Entry> {
+  proved require holder != :waiting
+  claim are_all_in(db, holder, context_ids, result)
+
+  var entries = List<Entry>()
+  for done, context_id in context_ids {
+    invariant are_all_in(db, holder, context_ids[..done], entries)
+
+    entries.append(own_entries(db, holder, context_id))
+  }
+
+  entries
+}
+
+fn own_entries(db: State, holder: Holder, context_id: Str) -> List<Entry> {
+  proved require holder != :waiting
+  claim are_all_in(db, holder, [context_id], result)
+
+  if holder == :tool {
+    access.reservations_in(db, context_id).map(((id, row)) => register.tool_entry(db, id, row))
+  } else {
+    access.approved_in(db, context_id)
+      .map(((id, row)) => register.team_entry(db, id, :approved, row.terms))
+  }
+}
+
+// Whether these are just the shortcuts that this holder has in those contexts.
+spec fn are_all_in(db: State, holder: Holder, context_ids: [Text], entries: [Entry]) -> Bool {
+  (every entry in entries {
+    entry.holder == holder
+      and facts.is_saved(db, entry)
+      and is_in(db, holder, entry.id, context_ids)
+  })
+    and every id: Text {
+      if is_in(db, holder, id, context_ids) {
+        any entry in entries { entry.id == id }
+      }
+    }
+}
+
+spec fn is_in(db: State, holder: Holder, id: Text, context_ids: [Text]) -> Bool {
+  facts.held(db, holder, id) is not none
+    and if holder == :tool {
+      db.reservations.row(id) is some(taken) and context_ids.has(taken.context_id)
+    } else {
+      db.proposals.row(id) is some(proposal) and context_ids.has(proposal.terms.context_id)
+    }
+}
+
 fn interceptors(shortcut: Entry, taken: [Entry]) -> List<Text> {
+  claim every name: Text {
+    result.has(name) == any tool in taken {
+      tool.owner == name and clashes(shortcut.binding, tool.binding)
+    }
+  }
+
+  claim result.is_empty() == every tool in taken { not clashes(shortcut.binding, tool.binding) }
+
   var names = List<Text>()
   for tool in taken {
     if clashes(shortcut.binding, tool.binding) and not names.has(tool.owner) {

@@ -110,6 +110,21 @@ pub proof fn none_is_inside_itself(db: State, id: Text, levels: Int) {
   }
 }
 
+// A context is on another's path exactly when its own path begins that one.
+pub proof fn path_has_what_contains_it(db: State, id: Text) {
+  require is_one(db)
+  claim every outer_id: Text {
+    if db.contexts.row(outer_id) is some(outer) and db.contexts.row(id) is some(inner) {
+      inner.path.has(outer_id) == begins(outer.path, inner.path)
+    }
+  } by {
+    prove follows_parent(db, outer_id)
+    if db.contexts.row(id) is some(inner) and inner.path.find(outer_id) is some(depth) {
+      path_has_ancestors(db, id, inner, depth)
+    }
+  }
+}
+
 // ## The guard
 
 // Tests the contexts that changed, and their children. When the server starts on saved rows,
