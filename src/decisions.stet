@@ -3,20 +3,42 @@ import calls { Seen }
 import unicode
 import server/backend { Tx, User }
 import ./approvals
+import ./facts
 import ./history
 import ./proposals { Version }
 import ./register
+import ./roles { Role }
 import ./rows { Message, Proposal, Terms }
 import ./state { State }
 
 // Changes take effect one at a time, so of two clashing approvals, the second sees the first.
 export mutation approve(user: User, edit db: State, edit tx: Tx, seen: Seen<Version>) {
+  // The rules in state.stet would also be kept by refusing everyone.
+  claim succeeds == is_approvable(old db, user, seen.value)
+  claim if succeeds {
+    db.proposals.row(seen.value.id) is some(approved)
+      and approved.status == :approved
+      and (old db).proposals.row(seen.value.id)?.terms == approved.terms
+  }
+
   saved = proposals.as_seen(:approve, db, user, seen)
   check_keys_are_free(db, user, seen.value.id, saved.terms)
   history.save(edit db, edit tx, seen.value.id, Proposal { ..saved, status: :approved }, :approved)
 }
 
+// An engineer has seen the latest revision of a proposal that's shown as clear or contested.
+pub spec fn is_approvable(db: State, user: User, seen: Version) -> Bool {
+  saved = db.proposals.row(seen.id) else return false
+  wanted = db.binding(saved.terms.keys, saved.terms.context_id)
+  user.role == Role.engineer.rank
+    and saved.revision == seen.revision
+    and facts.standing(db, seen.id, saved.status, wanted) is :clear | :contested
+}
+
 fn check_keys_are_free(db: State, user: User, id: Str, terms: Terms) {
+  spec wanted = db.binding(terms.keys, terms.context_id)
+  claim succeeds == (facts.standing(db, id, :waiting, wanted) is :clear | :contested)
+
   if not approvals.is_reserved(db, terms) and approvals.approved_rival(db, id, terms) is none {
     return
   }

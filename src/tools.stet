@@ -52,6 +52,16 @@ export query keys_of(user: User, db: State, id: Text) -> List<TakenKeys> {
 }
 
 fn caught_by(db: State, user: User, taken: Reservation) -> List<Caught> {
+  claim every id: Text {
+    (any caught in result { caught.id == id })
+      == (db.proposals.row(id) is some(proposal)
+        and proposal.status is :waiting | :approved
+        and clashes(
+          db.binding(taken.keys, taken.context_id),
+          db.binding(proposal.terms.keys, proposal.terms.context_id),
+        ))
+  }
+
   binding = db.binding(taken.keys, taken.context_id)
   register.entries_starting(db, user, start_of(taken.keys))
     .filter(entry => entry.holder != :tool and clashes(binding, entry.binding))
