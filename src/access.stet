@@ -3,8 +3,9 @@
 import calls
 import server/backend { User }
 import server/private_rows
+import ./privacy { published }
 import ./roles { Role }
-import ./rows { Context, Event, Proposal, Reservation, Status, Tool }
+import ./rows { Context, Event, Proposal, Reservation, Status, Terms, Tool }
 import ./state { State }
 
 pub fn is_engineer(user: User) -> Bool { user.role == Role.engineer.rank }
@@ -29,23 +30,30 @@ pub fn reservations_in(db: State, context_id: Str) -> List<(Text, Reservation)> 
   db.reservations.all_with_key(it => it.context, context_id).to_list()
 }
 
-pub fn approved_in(db: State, context_id: Str) -> List<(Text, Proposal)> {
-  claim every (id, saved) in result {
-    db.proposals.row(id) == saved
-      and saved.status == :approved
-      and saved.terms.context_id == context_id
+// Gives only their terms, and leaves out the note, which is for the engineers.
+pub fn approved_in(db: State, context_id: Str) -> List<(Text, Terms)> {
+  claim every (id, terms) in result {
+    published(db, id) == terms and terms.context_id == context_id
   }
 
   claim every id: Text {
-    if db.proposals.row(id) is some(saved)
-        and saved.status == :approved
-        and saved.terms.context_id == context_id {
+    if published(db, id) is some(terms) and terms.context_id == context_id {
       any found in result { found.0 == id }
     }
   }
 
+  claim result.strictly_sorted((a, b) => a.0 < b.0)
+
   all = db.proposals.all_with_key(it => it.context, context_id).to_list()
-  all.filter(((_, saved)) => saved.status is :approved)
+  prove all.strictly_sorted((a, b) => a.0 < b.0)
+  approved = all.filter(((_, saved)) => saved.status is :approved)
+  prove every id: Text {
+    if published(db, id)?.context_id == context_id {
+      any found in approved { found.0 == id }
+    }
+  }
+
+  approved.map(((id, saved)) => (id, Terms { ..saved.terms, note: "" }))
 }
 
 // ## Tools

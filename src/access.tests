@@ -72,6 +72,23 @@ fn work_in_private(at: Office, author: TestClient, keys: Str, code_name: Str) ->
   author.post_call(Server.proposing.propose(asking(keys, at.desktop, code_name)))
 }
 
+test "a visitor can't tell that anything was declined, withdrawn or revoked" with scenarios {
+  set_time_limit(5m)
+  two_worlds.run(play, worlds => {
+    at = open_office()
+    _ = at.settle("F1", at.desktop, "Help")
+    _ = worlds.secretly(owner: at.ann, outsiders: [anonymous()], () => close_three_proposals(at))
+    expect anonymous().send(Server.advice.try_keys("", at.desktop, "F2")) fails e
+      and e.kind is :signed_out
+  })
+}
+
+fn close_three_proposals(at: Office) -> Reply {
+  at.eve.send(Server.decisions.decline(at.seen(at.propose("F1", at.editor, "Pelican")), "Taken."))
+  at.eve.send(Server.decisions.revoke(at.seen(at.settle("F2", at.desktop, "Ostrich")), "Unused."))
+  at.ann.post_call(Server.proposing.withdraw(at.seen(at.propose("F3", at.desktop, "Heron"))))
+}
+
 const not_for_visitors = """
   /_calls/* except /_calls/session /_calls/sign_out /_calls/reset/* /_calls/account/join
   /_calls/account/sign_in /_calls/account/me /_calls/contexts/list /_calls/in_effect/keys

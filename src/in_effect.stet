@@ -3,6 +3,7 @@ import server/backend { User }
 import ./access
 import ./clash { clashes }
 import ./facts
+import ./privacy
 import ./reach { Entry, Holder }
 import ./references
 import ./register
@@ -70,6 +71,8 @@ pub spec fn is_rightly_marked(db: State, place: [Text], active: ActiveKeys) -> B
 fn entries_in(db: State, holder: Holder, context_ids: [Text]) -> List<Entry> {
   proved require holder != :waiting
   claim are_all_in(db, holder, context_ids, result)
+  claim every id in context_ids { own_entries(db, holder, id) returns _ }
+  claim result == context_ids.flat_map(id => own_entries(db, holder, id))
 
   var entries = List<Entry>()
   for done, context_id in context_ids {
@@ -89,7 +92,7 @@ fn own_entries(db: State, holder: Holder, context_id: Str) -> List<Entry> {
     access.reservations_in(db, context_id).map(((id, row)) => register.tool_entry(db, id, row))
   } else {
     access.approved_in(db, context_id)
-      .map(((id, row)) => register.team_entry(db, id, :approved, row.terms))
+      .map(((id, terms)) => register.team_entry(db, id, :approved, terms))
   }
 }
 
@@ -133,4 +136,38 @@ fn interceptors(shortcut: Entry, taken: [Entry]) -> List<Text> {
   }
 
   names
+}
+
+// ## Lemmas for privacy.stet
+
+pub proof fn entries_are_public(one: State, other: State, holder: Holder, place: [Text]) {
+  require privacy.differ_only_in_private(one, other), holder != :waiting
+  claim if entries_in(one, holder, place) returns first
+      and entries_in(other, holder, place) returns second {
+    first == second
+  }
+
+  prove every id in place {
+    if own_entries(one, holder, id) returns first
+        and own_entries(other, holder, id) returns second {
+      first == second
+    }
+  } by {
+    own_entries_are_public(one, other, holder, id)
+  }
+}
+
+proof fn own_entries_are_public(one: State, other: State, holder: Holder, context_id: Text) {
+  require privacy.differ_only_in_private(one, other), holder != :waiting
+  claim if own_entries(one, holder, context_id) returns first
+      and own_entries(other, holder, context_id) returns second {
+    first == second
+  }
+
+  // Both lists are in the order of their ids, so not even their order depends on the other rows.
+  same_members_sorted(
+    access.approved_in(one, context_id),
+    access.approved_in(other, context_id),
+    (a, b) => a.0 < b.0,
+  )
 }
