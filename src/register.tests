@@ -1,144 +1,172 @@
-// Compares the whole server with a slow, plain model of the brief, over generated histories. The
-// model shares no code with the server: it has parents in place of paths, and spells keys as text.
-import calls { Seen }
-import server/scenarios { anonymous }
-import ./contexts
+// Compares the whole server with the plain model, over generated histories.
+import calls { Edit, Seen }
+import server/scenarios { Reply }
+import ./contexts { ListedContext }
 import ./decisions
-import ./in_effect
 import ./main { play }
-import ./office { Office, open_office }
+import ./model { Aid, Keys, Model, Person, Place, Step, picked }
+import ./office { Office, asking, open_office }
+import ./proposals { Version }
+import ./proposing
 import ./queue
-import ./reach { Standing }
+import ./screens
+import ./tools { ListedTool, ToolDetails }
 
-// Each letter is one step of a sequence, so one begins another just when its text does.
-table Keys | written: Str {
-  g        | "G"
-  g_g      | "G G"
-  g_h      | "G H"
-  g_h_g    | "G H G"
+// What people have on their screens. It keeps what has been removed, so that a step can name that.
+data Known {
+  contexts: Map<Text, ListedContext> = Map(),
+  tools: Map<Text, ListedTool> = Map(),
+  reservation_ids: Map<Text, Text> = Map(),
+  versions: Map<Text, Version> = Map(),
 }
 
-type Place = desktop | editor | find_bar | terminal
+// A server and the model, which have taken the same steps.
+data Twins { at: Office, model: Model = Model {}, known: Known = Known {}, steps_taken: Int = 0 }
 
-type Step =
-  | propose(Keys, Place)
-  | reserve(Keys, Place)
-  | approve(u8)
-  | revoke(u8)
-  | move(Place, Place)
-
-type Stage = taken | asked | granted | closed
-
-data Shortcut { id: Text, keys: Keys, place: Place, stage: Stage }
-
-data Model {
-  parents: List<Place?> = [none, Place.desktop, Place.editor, Place.desktop],
-  shortcuts: List<Shortcut> = [],
+fn open_twins() -> Twins {
+  var twins = Twins { at: open_office() }
+  twins.look()
+  expect twins.take_step(:add_tool(:lens))
+  twins
 }
 
-fn Model.contains(self, outer: Place, inner: Place) -> Bool {
-  outer == inner or (@parents[Int(inner)] is some(parent) and @contains(outer, parent))
-}
-
-fn Model.rivals(self, one: Shortcut) -> List<Shortcut> {
-  @shortcuts.filter(other => {
-    (a, b) = (one.keys.written, other.keys.written)
-    other != one
-      and (a.starts_with(b) or b.starts_with(a))
-      and (@contains(one.place, other.place) or @contains(other.place, one.place))
-  })
-}
-
-fn Model.standing(self, one: Shortcut) -> Standing {
-  rivals = @rivals(one)
-  holders = rivals.filter(it => it.stage is :taken | :granted)
-  if one.stage is :closed { return :declined }
-  if one.stage is :granted {
-    return if holders.is_empty() { :in_effect } else { :intercepted }
+fn Twins.look(edit self) {
+  for context in @at.ann.send(Server.contexts.list()) { @known.contexts[context.name] = context }
+  for listed in @at.ann.send(Server.queue.list()) {
+    @known.versions[listed.purpose] = listed.version
   }
 
-  if holders.any(it => @contains(it.place, one.place)) { return :unreachable }
-  if not holders.is_empty() { return :blocked }
-  if rivals.any(it => it.stage is :asked) { :contested } else { :clear }
-}
-
-fn Model.proposals(self) -> List<Shortcut> { @shortcuts.filter(it => it.stage != :taken) }
-
-fn id_of(at: Office, place: Place) -> Text {
-  [at.desktop, at.editor, at.find_bar, at.terminal][Int(place)]
-}
-
-// Each of these takes a step on the server too, which has to refuse it just when the model does.
-
-fn Model.reserve(edit self, at: Office, keys: Keys, place: Place) {
-  taken = Shortcut { id: "", keys, place, stage: :taken }
-  expect (at.reserve(keys.written, id_of(at, place), "Read") fails _) == @shortcuts.has(taken)
-  if not @shortcuts.has(taken) { @shortcuts.push(taken) }
-}
-
-fn Model.decide(edit self, at: Office, pick: u8, stage: Stage) {
-  if @proposals().is_empty() { return }
-  chosen = copy @proposals()[Int(pick) % @proposals().size]
-  (call, is_allowed) = if stage is :granted {
-    (Server.decisions.approve(at.seen(chosen.id)), @standing(chosen) is :clear | :contested)
-  } else {
-    (Server.decisions.revoke(at.seen(chosen.id), "No."), chosen.stage is :granted)
-  }
-
-  expect (at.eve.send(call) fails _) != is_allowed
-  if is_allowed { @shortcuts[@shortcuts.find(chosen) else never].stage = stage }
-}
-
-fn Model.move(edit self, at: Office, place: Place, parent: Place) {
-  var moved = copy self
-  moved.parents[Int(place)] = parent
-  is_allowed = not @contains(place, parent) and @shortcuts.all(one => {
-    one.stage != :granted or moved.rivals(one).all(other => other.stage != :granted)
-  })
-
-  listed = at.eve.send(Server.contexts.list()).filter(it => it.id == id_of(at, place))
-  expect (at.eve.send(Server.contexts.move(Seen.of(listed[0]), id_of(at, parent))) fails _)
-    != is_allowed
-  if is_allowed { self = moved }
-}
-
-fn Model.compare(self, at: Office) {
-  expect at.ann.send(Server.queue.list()).map(it => it.verdict.standing).reversed()
-    == @proposals().map(it => @standing(it))
-  for place in Place.all {
-    here = @shortcuts.filter(it => it.stage is :taken | :granted and @contains(it.place, place))
-    shown = anonymous().send(Server.in_effect.keys(id_of(at, place)))
-    expect shown.size == here.size
-    for one in here.filter(it => it.stage is :granted) {
-      is_intercepted = @rivals(one).any(other => here.has(other))
-      expect shown.any(
-        it => it.entry.id == one.id and it.intercepted_by.is_empty() != is_intercepted
-      )
+  for tool in @at.ann.send(Server.tools.list()) {
+    @known.tools[tool.details.name] = tool
+    for taken in @at.ann.send(Server.tools.keys_of(tool.id)) {
+      @known.reservation_ids[taken.purpose] = taken.id
     }
   }
 }
 
-test "the server agrees with a plain model" (first: [(Keys, Place); 4], steps: List<Step>)
+fn Twins.id_of(self, place: Place) -> Text { @known.contexts[place.label].id }
+
+fn Twins.seen(self, pick: u8) -> Seen<Version>? {
+  Seen.of(@known.versions[(try picked(@model.proposals, pick)).purpose])
+}
+
+// Sends a step to the server. It's none if there's nothing for the step to pick.
+fn Twins.post(self, person: Person, step: Step, purpose: Str) -> Reply? {
+  client = if person is :eve { @at.eve } else { @at.ann }
+  match step {
+    :propose(_, keys, place) =>
+      client.post_call(Server.proposing.propose(asking(keys.written, @id_of(place), purpose)))
+    :revise(pick, keys, place) => {
+      was = try picked(@model.proposals, pick)
+      change = Edit.of(
+        asking(was.keys.written, @id_of(was.place), was.purpose),
+        asking(keys.written, @id_of(place), was.purpose),
+      )
+      client.post_call(Server.proposing.revise(@known.versions[was.purpose].id, change))
+    }
+    :withdraw(pick) => client.post_call(Server.proposing.withdraw(try @seen(pick)))
+    :approve(pick) => client.post_call(Server.decisions.approve(try @seen(pick)))
+    :decline(pick) => client.post_call(Server.decisions.decline(try @seen(pick), "No."))
+    :revoke(pick) => client.post_call(Server.decisions.revoke(try @seen(pick), "No."))
+    :reserve(aid, keys, place) => client.post_call(
+      Server.tools.reserve(@known.tools[aid.label].id, @id_of(place), keys.written, purpose)
+    )
+    :release(pick) => client.post_call(
+      Server.tools.release(@known.reservation_ids[(try picked(@model.taken, pick)).purpose])
+    )
+    :add_tool(aid) =>
+      client.post_call(Server.tools.add(ToolDetails { name: aid.label, kind: :other }))
+    :remove_tool(aid) => client.post_call(Server.tools.remove(Seen.of(@known.tools[aid.label])))
+    :add_context(place, parent) =>
+      client.post_call(Server.contexts.add(parent.map(it => @id_of(it)), place.label))
+    :move(place, parent) =>
+      client.post_call(Server.contexts.move(Seen.of(@known.contexts[place.label]), @id_of(parent)))
+    :remove_context(place) =>
+      client.post_call(Server.contexts.remove(Seen.of(@known.contexts[place.label])))
+  }
+}
+
+// A 500 isn't a refusal: it means that only a guard stopped the change.
+fn is_accepted(reply: Reply?) -> Bool {
+  status = reply?.status() else return false
+  expect status is 200 | 400 | 403 | 404 | 409 | 422
+  status == 200
+}
+
+// The server has to refuse a step from the wrong person, and from the right one just when the model
+// does. Returns whether the step was accepted.
+fn Twins.take_step(edit self, step: Step) -> Bool {
+  @steps_taken += 1
+  (person, purpose) = (@model.whose(step), Text("Act {@steps_taken}"))
+  if step is not :propose(_, _, _) {
+    expect not is_accepted(@post(if person is :eve { :ann } else { :eve }, step, purpose))
+  }
+
+  next = @model.after(step, purpose)
+  expect is_accepted(@post(person, step, purpose)) == (next is not none)
+  @model = next else return false
+  @look()
+  true
+}
+
+fn Twins.compare(self) {
+  (shown, expected) = (screens.shown(@at), screens.expected(@model))
+  expect shown.filter(it => not expected.has(it)) == expected.filter(it => not shown.has(it))
+  expect shown == expected
+}
+
+// Short histories seldom get as far as an approval that something else runs into.
+type History = List<Step> where 20 <= it.size <= 40
+
+test "the server agrees with a plain model" (first: [(Keys, Place, Bool); 4], steps: History)
     with scenarios {
   set_time_limit(5m)
   play(() => {
-    at = open_office()
-    var model = Model {}
-    for step in first.map(((keys, place)) => Step.propose(keys, place)) + steps {
-      match step {
-        :propose(keys, place) => model.shortcuts.push(Shortcut {
-          id: at.propose(keys.written, id_of(at, place), "Act"),
-          keys,
-          place,
-          stage: :asked,
-        })
-        :reserve(keys, place) => model.reserve(at, keys, place)
-        :approve(pick) => model.decide(at, pick, :granted)
-        :revoke(pick) => model.decide(at, pick, :closed)
-        :move(place, parent) => model.move(at, place, parent)
-      }
+    var twins = open_twins()
+    for position, (keys, place, is_approved) in first {
+      expect twins.take_step(:propose(:ann, keys, place))
+      if is_approved { _ = twins.take_step(:approve(u8(position))) }
     }
 
-    model.compare(at)
+    for step in steps {
+      if twins.take_step(step) { twins.compare() }
+    }
+
+    twins.compare()
+  })
+}
+
+// A generated history has proposals from the start, so it can't empty the tree.
+test "they agree as the register is emptied, and started again under another top" with scenarios {
+  history: List<(Step, Bool)> = [
+    (:reserve(:lector, :g, :terminal), true),
+    (:reserve(:lens, :g, :terminal), true),
+    (:release(0), true),
+    (:remove_context(:terminal), false),
+    (:remove_tool(:lens), true),
+    (:reserve(:lens, :g, :terminal), false),
+    (:remove_context(:terminal), true),
+    (:remove_context(:editor), false),
+    (:remove_context(:find_bar), true),
+    (:remove_context(:editor), true),
+    (:add_context(:editor, none), false),
+    (:remove_context(:desktop), true),
+    (:add_context(:editor, Place.desktop), false),
+    (:add_context(:editor, none), true),
+    (:add_context(:desktop, Place.editor), true),
+    (:propose(:eve, :g, :desktop), true),
+    (:revise(0, :g, :terminal), false),
+    (:withdraw(0), true),
+    (:remove_context(:desktop), false),
+    (:revise(0, :g_h, :editor), true),
+    (:remove_context(:desktop), true),
+    (:approve(0), true),
+  ]
+  play(() => {
+    var twins = open_twins()
+    for (step, is_allowed) in history {
+      expect twins.take_step(step) == is_allowed
+      twins.compare()
+    }
   })
 }
