@@ -2,7 +2,7 @@ import tasks
 import test_tabs { css, role }
 import server/scenarios
 import ./main { play }
-import ./office { Office, open_office }
+import ./office { Delay, Office, hold_back, open_office }
 import ./people { engineer }
 import ./decisions
 
@@ -65,17 +65,22 @@ test "a move takes along what's inside, and can't make two approved shortcuts cl
   })
 }
 
-test "a move and an approval at the same moment can't make a clash between them" with scenarios {
+test "a move and an approval at the same moment can't make a clash between them" (
+  delays: [Delay; 2],
+) with scenarios {
   set_time_limit(2m)
   play(() => {
     (at, fay) = (open_office(), engineer("fay"))
     _ = at.settle("Ctrl+K", at.terminal, "Clear")
     (link, editor) = (at.seen(at.propose("Ctrl+K", at.editor, "Link")), seen_context(at, at.editor))
     simulate(only: [], () => {
-      replies = tasks.map_index(2, i => if i == 0 {
-        fay.post_call(Server.decisions.approve(link))
-      } else {
-        at.eve.post_call(Server.contexts.move(editor, at.terminal))
+      replies = tasks.map_index(2, i => {
+        hold_back(delays[i])
+        if i == 0 {
+          fay.post_call(Server.decisions.approve(link))
+        } else {
+          at.eve.post_call(Server.contexts.move(editor, at.terminal))
+        }
       })
 
       expect replies.count(reply => reply.status() == 200) == 1

@@ -3,7 +3,7 @@ import tasks
 import server/scenarios { anonymous }
 import ./account { signed_in }
 import ./main { play }
-import ./office { asking, open_office }
+import ./office { Delay, asking, hold_back, open_office }
 import ./people { engineer, invited }
 import ./tools
 import ./proposing
@@ -31,8 +31,9 @@ test "only an accessibility engineer can decide, and not once they've lost the r
   })
 }
 
-test "of three clashing proposals that are approved at the same moment, just one is"
-    with scenarios {
+test "of three clashing proposals that are approved at the same moment, just one is" (
+  delays: [Delay; 3],
+) with scenarios {
   set_time_limit(2m)
   play(() => {
     at = open_office()
@@ -44,7 +45,11 @@ test "of three clashing proposals that are approved at the same moment, just one
     ]
     seen = ids.map(id => at.seen(id))
     simulate(only: [], () => {
-      replies = tasks.map_index(3, i => engineers[i].post_call(Server.decisions.approve(seen[i])))
+      replies = tasks.map_index(3, i => {
+        hold_back(delays[i])
+        engineers[i].post_call(Server.decisions.approve(seen[i]))
+      })
+
       expect replies.count(reply => reply.status() == 200) == 1
       expect replies.count(reply => reply.contains("can't be approved. Writing already has")) == 2
       expect ids.count(id => at.standing(id) == :in_effect) == 1

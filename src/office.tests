@@ -1,5 +1,6 @@
 // The small register that most scenes start from.
 import calls { Seen }
+import tasks
 import server/scenarios { TestClient }
 import ./account { joined }
 import ./contexts
@@ -61,4 +62,12 @@ pub fn Office.settle(self, keys: Str, context_id: Str, purpose: Str) -> Text {
   id = @propose(keys, context_id, purpose)
   @approve(id)
   id
+}
+
+// How many milliseconds late one caller in a race is. `simulate` tries only about ten orders of a
+// scene, but a test that takes these as a parameter gets another order with each input.
+pub type Delay = Int where 0 <= it <= 2
+
+pub fn hold_back(delay: Delay) {
+  if delay > 0 { _ = tasks.sleep(1ms * delay) }
 }

@@ -13,7 +13,7 @@ import ./screens
 import ./tools { ListedTool, ToolDetails }
 
 // What people have on their screens. It keeps what has been removed, so that a step can name that.
-data Known {
+pub data Known {
   contexts: Map<Text, ListedContext> = Map(),
   tools: Map<Text, ListedTool> = Map(),
   reservation_ids: Map<Text, Text> = Map(),
@@ -21,9 +21,14 @@ data Known {
 }
 
 // A server and the model, which have taken the same steps.
-data Twins { at: Office, model: Model = Model {}, known: Known = Known {}, steps_taken: Int = 0 }
+pub data Twins {
+  at: Office,
+  model: Model = Model {},
+  known: Known = Known {},
+  steps_taken: Int = 0,
+}
 
-fn open_twins() -> Twins {
+pub fn open_twins() -> Twins {
   var twins = Twins { at: open_office() }
   twins.look()
   expect twins.take_step(:add_tool(:lens))
@@ -51,7 +56,7 @@ fn Twins.seen(self, pick: u8) -> Seen<Version>? {
 }
 
 // Sends a step to the server. It's none if there's nothing for the step to pick.
-fn Twins.post(self, person: Person, step: Step, purpose: Str) -> Reply? {
+pub fn Twins.post(self, person: Person, step: Step, purpose: Str) -> Reply? {
   client = if person is :eve { @at.eve } else { @at.ann }
   match step {
     :propose(_, keys, place) =>
@@ -87,7 +92,7 @@ fn Twins.post(self, person: Person, step: Step, purpose: Str) -> Reply? {
 }
 
 // A 500 isn't a refusal: it means that only a guard stopped the change.
-fn is_accepted(reply: Reply?) -> Bool {
+pub fn is_accepted(reply: Reply?) -> Bool {
   status = reply?.status() else return false
   expect status is 200 | 400 | 403 | 404 | 409 | 422
   status == 200
@@ -95,7 +100,7 @@ fn is_accepted(reply: Reply?) -> Bool {
 
 // The server has to refuse a step from the wrong person, and from the right one just when the model
 // does. Returns whether the step was accepted.
-fn Twins.take_step(edit self, step: Step) -> Bool {
+pub fn Twins.take_step(edit self, step: Step) -> Bool {
   @steps_taken += 1
   (person, purpose) = (@model.whose(step), Text("Act {@steps_taken}"))
   if step is not :propose(_, _, _) {
@@ -109,7 +114,7 @@ fn Twins.take_step(edit self, step: Step) -> Bool {
   true
 }
 
-fn Twins.compare(self) {
+pub fn Twins.compare(self) {
   (shown, expected) = (screens.shown(@at), screens.expected(@model))
   expect shown.filter(it => not expected.has(it)) == expected.filter(it => not shown.has(it))
   expect shown == expected

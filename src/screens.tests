@@ -120,7 +120,9 @@ fn expected_proposals(model: Model) -> List<Text> {
     purposes = conflicts.map(it => it.purpose)
     lines.push("{position} is {in_words(one)} by {one.owner}")
     lines.push("{position} is {standing}, with {conflicts.size} conflicts")
-    lines.push("{position} is {standing} for {explained(purposes[..min(purposes.size, max_explained)])}")
+    lines.push(
+      "{position} is {standing} for {explained(purposes[..min(purposes.size, max_explained)])}"
+    )
     lines.push("{position} has the history {one.history.join(", ")}")
   }
 
