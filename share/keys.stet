@@ -24,6 +24,15 @@ fn is_standard(held: [Text], key: Str) -> Bool {
 
 // Takes the keys in any order. It's none if there are none, or if two of them aren't modifiers.
 pub fn combine(names: [Text]) -> Combination? {
+  claim if result is some(made) {
+    every name: Text { presses(made, name) == names.has(name) }
+  }
+
+  claim (result is none)
+    == (names.is_empty()
+      or names.count(name => not modifiers.has(name)) > 1
+      or any name in names { not key_names.has(name) })
+
   var held =
     modifiers.filter(name => names.has(name)) + names.filter(name => not modifiers.has(name))
   key = try held.pop()
@@ -42,3 +51,26 @@ pub type Sequence = List<Combination> where 1 <= it.size <= max_steps
 
 // Gives text such as "Ctrl+K then Ctrl+S", which key_parser reads back.
 pub fn spell(steps: [Combination]) -> Text { steps.map(step => step.text()).join(" then ") }
+
+pub spec fn presses(step: Combination, name: Text) -> Bool {
+  step.key == name or step.held.has(name)
+}
+
+// A clash can't hide behind two forms of the same keystroke.
+pub proof fn has_one_form(one: Combination, other: Combination) {
+  require every name: Text { presses(one, name) == presses(other, name) }
+  claim one == other
+
+  prove presses(one, other.key) and presses(other, one.key)
+  prove one.key == other.key
+  prove every name in modifiers { one.held.has(name) == other.held.has(name) } by {
+    prove presses(one, name) == presses(other, name)
+  }
+
+  filters_agree(modifiers[..modifiers.find(one.key) else modifiers.size], one.held, other.held)
+}
+
+proof fn filters_agree(names: [Text], one: [Text], other: [Text]) {
+  require every name in names { one.has(name) == other.has(name) }
+  claim names.filter(name => one.has(name)) == names.filter(name => other.has(name))
+}
