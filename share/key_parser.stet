@@ -1,4 +1,7 @@
 // Reads keys as people write them, so that a clash can't hide behind a spelling.
+part writing
+part proofs/key_parser
+
 import unicode
 import ./keys { Combination, Sequence, key_names, max_steps, modifiers }
 
@@ -7,11 +10,26 @@ pub data UnreadableKeys { reason: Text }
 // Combinations are separated by spaces, by a comma and a space, or by "then". But a space after
 // Left or Right may name a modifier's side, and one after nothing but modifiers may be refused.
 pub fn parse(text: Str) -> Sequence {
+  claim every pieces: List<List<u8>> {
+    every meant: Sequence {
+      if is_writing(text, pieces, meant) { succeeds and result == meant }
+    }
+  }
+
   if text.size > 400 {
     fail UnreadableKeys { reason: "That's too long to be a shortcut." }
   }
 
-  steps = parse_steps(split_words(text))
+  words = split_words(text)
+  prove every pieces: List<List<u8>> {
+    every meant: Sequence {
+      if is_writing(text, pieces, meant) { are_words_for(words, meant) }
+    }
+  } by {
+    writing_has_words(text, pieces, meant)
+  }
+
+  steps = parse_steps(words)
   if steps.is_empty() {
     fail UnreadableKeys { reason: "Enter some keys, such as Ctrl+Shift+K." }
   }
@@ -26,16 +44,45 @@ const two_word_names: List<Text> = [
 ]
 
 fn split_words(text: Str) -> List<Text> {
-  var tidy = unicode.trim(text).lower_ascii().words().list().join(" ")
-  for name in two_word_names { tidy = tidy.replace(name, name.replace(" ", "")) }
-  tidy = tidy.replace(" +", "+").replace("+ ", "+")
-  join_sides(tidy.words().list())
+  claim if is_tidy(text.lower_ascii())
+      and rejoined(text.lower_ascii().bytes.parts(' ')) is some(words) {
+    result == words
+  }
+
+  proof if is_tidy(text.lower_ascii()) { nothing_to_tidy(text.lower_ascii()) }
+  join_sides(tidied(text).words().list())
+}
+
+fn tidied(text: Str) -> Text {
+  spec lower = text.lower_ascii()
+  claim if is_tidy(lower) { result == lower }
+
+  proof if is_tidy(lower) {
+    nothing_to_tidy(lower)
+    prove is_tidy_at(lower, 0) and is_tidy_at(lower, lower.size - 1)
+    prove ' ' < text[0] < 127 and ' ' < text[text.size - 1] < 127
+  }
+
+  trimmed = unicode.trim(text)
+  prove if is_tidy(lower) { trimmed == text }
+  var tidy = trimmed.lower_ascii().words().list().join(" ")
+  for name in two_word_names {
+    invariant if is_tidy(lower) { tidy == lower }
+
+    tidy = tidy.replace(name, name.replace(" ", ""))
+  }
+
+  tidy.replace(" +", "+").replace("+ ", "+")
 }
 
 // The space in "ctrl+left shift+k" doesn't end a combination, so this makes that one word.
 fn join_sides(words: [Str]) -> List<Text> {
+  claim if rejoined(words) is some(expected) { result == expected }
+
   var joined = List<Text>()
-  for word in words {
+  for done, word in words {
+    invariant if rejoined(words[..done]) is some(expected) { joined == expected }
+
     if joined.last() is some(previous) and names_a_side(previous, word) {
       joined[joined.size - 1] += " {word}"
     } else {
@@ -49,15 +96,34 @@ fn join_sides(words: [Str]) -> List<Text> {
 const sided_modifiers: List<Text> = ["Ctrl", "Alt", "Shift", "Super"]
 
 fn names_a_side(before_space: Str, after_space: Str) -> Bool {
+  claim if is_side_break(before_space, after_space) { result }
+  claim if before_space == "then" or after_space == "then" { not result }
+
   before_space.split('+').list().last() is some("left" | "right")
     and key_called(without_separator(after_space).cut('+').0) is some(name)
     and sided_modifiers.has(name)
 }
 
 fn parse_steps(words: [Text]) -> List<Combination> {
+  claim every meant: Sequence {
+    if are_words_for(words, meant) { succeeds and result == meant }
+  }
+
   var steps = List<Combination>()
   var before_space: Combination? = none  // The last step, if only a space has followed it.
-  for word in words {
+  for done, word in words {
+    invariant every meant: Sequence {
+      if are_words_for(words, meant) {
+        steps == meant[..(done + 1) / 2] and (done % 2 == 1 or before_space is none)
+      }
+    }
+
+    prove every meant: Combination {
+      if means(word, meant) { is_one_step(word) }
+    } by {
+      step_is_well_formed(word, meant)
+    }
+
     if word == "then" {
       before_space = none
       continue
@@ -85,13 +151,24 @@ fn check_space_between(previous: Combination, next: Combination) {
 
 // A comma is a key if it stands alone or follows a plus.
 fn without_separator(word: Str) -> Text {
+  claim if is_one_step(word) { result == word }
+  claim if is_plain(word.bytes.cut('+').0) { result.bytes.cut('+').0 == word.bytes.cut('+').0 }
+
   if word == "," or word.ends_with("+,") { word } else { word.strip_suffix(",") else word }
 }
 
 // A part with a space in it is a side and its modifier, and the side is dropped.
 fn parse_combination(text: Str) -> Combination {
+  claim every step: Combination {
+    if means(text, step) { succeeds and result == step }
+  }
+
   parts = text.split('+').list()
-  names = parts.map(part => parse_key(part.cut(' ').1 else part))
+  names = parse_keys(parts)
+  prove every step: Combination {
+    if means(text, step) { keys.are_keys_of(names, step) }
+  }
+
   if repeated_by_a_side(parts, names) is some(name) {
     fail UnreadableKeys {
       reason: "That names {name} twice in one combination. If Left or Right is an arrow key, write “then” after it.",
@@ -103,9 +180,21 @@ fn parse_combination(text: Str) -> Combination {
   }
 }
 
+fn parse_keys(parts: [Str]) -> List<Text> {
+  claim if every part in parts { key_meant(part) is not none } {
+    succeeds
+      and result.size == parts.size
+      and every i, part in parts { key_meant(part) == result[i] }
+  }
+
+  parts.map(part => parse_key(part.cut(' ').1 else part))
+}
+
 // Someone who writes "Shift+Left Ctrl+Shift+Right" most likely means two steps. A repeat with no
 // side in it or between its mentions, as in "Ctrl+Ctrl+K", is harmless.
 fn repeated_by_a_side(parts: [Str], names: [Text]) -> Text? {
+  claim if names.all_distinct(name => name) { result is none }
+
   for last, name in names {
     if names[..last].find(name) is some(first)
         and modifiers.has(name)
@@ -118,6 +207,8 @@ fn repeated_by_a_side(parts: [Str], names: [Text]) -> Text? {
 }
 
 fn parse_key(word: Str) -> Text {
+  claim if key_named(word) is some(name) { succeeds and result == name }
+
   key_called(word) else fail UnreadableKeys { reason: why_not_a_key(word) }
 }
 

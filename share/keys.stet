@@ -33,6 +33,13 @@ pub fn combine(names: [Text]) -> Combination? {
       or names.count(name => not modifiers.has(name)) > 1
       or any name in names { not key_names.has(name) })
 
+  claim every step: Combination {
+    if are_keys_of(names, step) { result == step }
+  } by {
+    can_be_combined(names, step)
+    if result is some(made) { has_one_form(made, step) }
+  }
+
   var held =
     modifiers.filter(name => names.has(name)) + names.filter(name => not modifiers.has(name))
   key = try held.pop()
@@ -73,4 +80,19 @@ pub proof fn has_one_form(one: Combination, other: Combination) {
 proof fn filters_agree(names: [Text], one: [Text], other: [Text]) {
   require every name in names { one.has(name) == other.has(name) }
   claim names.filter(name => one.has(name)) == names.filter(name => other.has(name))
+}
+
+// Whether these are a combination's keys, each named once.
+pub spec fn are_keys_of(names: [Text], step: Combination) -> Bool {
+  names.all_distinct(name => name) and every name: Text { presses(step, name) == names.has(name) }
+}
+
+proof fn can_be_combined(names: [Text], step: Combination) {
+  require are_keys_of(names, step)
+  claim names.size > 0 and every name in names { key_names.has(name) }
+  claim names.count(name => not modifiers.has(name)) <= 1
+
+  prove presses(step, step.key)
+  prove every name in names { presses(step, name) }
+  prove every name in names { modifiers.has(name) or name == step.key }
 }
