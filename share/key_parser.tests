@@ -16,6 +16,37 @@ expect spell(parse("Ctrl+,, Ctrl+, ,")) == "Ctrl+, then Ctrl+, then ,"
 expect spell(parse("win")) == "Super"
 expect parse("Insert+Shift") == parse("Shift+Insert")
 
+// The proofs take the table of other names as it is, so only this would notice a wrong row.
+test "each other name for a main key is read as that key" {
+  (written, meant) = each(
+    ("Escape", "Esc"),
+    ("Return", "Enter"),
+    ("Spacebar", "Space"),
+    ("Del", "Delete"),
+    ("PgUp", "PageUp"),
+    ("PgDn", "PageDown"),
+    ("PrtSc", "PrintScreen"),
+    ("Page Up", "PageUp"),
+    ("Page Down", "PageDown"),
+    ("Print Screen", "PrintScreen"),
+    ("Num Lock", "NumLock"),
+    ("Scroll Lock", "ScrollLock"),
+    ("ArrowUp", "Up"),
+    ("ArrowDown", "Down"),
+    ("ArrowLeft", "Left"),
+    ("ArrowRight", "Right"),
+    ("↑", "Up"),
+    ("↓", "Down"),
+    ("←", "Left"),
+    ("→", "Right"),
+    ("Comma", ","),
+    ("Period", "."),
+    ("Slash", "/"),
+    ("Minus", "-"),
+  )
+  expect spell(parse("{written}, Right Alt + {written}")) == "{meant} then Alt+{meant}"
+}
+
 fn reason_for(text: Str) -> Text {
   _ = parse(text) catch problem { return problem.reason }
   ""
@@ -30,6 +61,11 @@ test "each mistake is explained" {
   expect reason_for("Ctrl+Left+Shift+K").ends_with("For a sequence, put “then” between them.")
   expect reason_for("a b c d e") == ""
   expect reason_for("a b c d e f") == "A shortcut can have up to 5 combinations."
+}
+
+test "a side that takes the text over 400 bytes gets it refused, and not misread" {
+  expect spell(parse("Left Alt+F".pad_end(400))) == "Alt+F"
+  expect reason_for("Left {"Alt+F".pad_end(396)}") == "That's too long to be a shortcut."
 }
 
 test "Left or Right before a modifier is that modifier's side" {
