@@ -39,6 +39,12 @@ pub data ShownProposal {
 
 export query one(user: User, db: State, id: Text) -> ShownProposal {
   claim succeeds == db.proposals.has(id)
+  claim if succeeds and db.proposals.row(id) is some(shown) {
+    result.version.revision == shown.revision
+      and result.keys == shown.terms.keys
+      and result.request.context_id == shown.terms.context_id
+  }
+
   claim if succeeds {
     result.version.id == id and facts.is_verdict_on(db, id, result.verdict)
   }

@@ -101,6 +101,15 @@ pub State is saved_state.Stored {
     kept_record = tx.keeps_rule("every change to a proposal is in its history", is_recorded)
     proved require kept_record
 
+    // A decision names the revision that was seen, so no two forms of a proposal may share one.
+    is_renumbered = proposals.all_changes(before.proposals, (_, was, now) => match (was, now) {
+      (some(earlier), some(proposal)) => proposal.revision > earlier.revision
+      else => true
+    })
+
+    kept_revisions = tx.keeps_rule("each change to a proposal is a new revision", is_renumbered)
+    proved require kept_revisions
+
     // No change needs the guards in `invariants` to stop it. This never runs.
     if not tx.skips_proof {
       proved require if tree.is_one(before) { tree.is_one(after) }

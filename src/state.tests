@@ -26,7 +26,7 @@ fn put_proposal(edit db: State, id: Str, written: Str, context_id: Str, status: 
     author_id: "ann",
     terms,
     status,
-    revision: 1,
+    revision: (db.proposals.get(id)?.revision else 0) + 1,
     changed_at: Moment.epoch(),
   })
 
@@ -34,7 +34,11 @@ fn put_proposal(edit db: State, id: Str, written: Str, context_id: Str, status: 
 }
 
 fn set_status(edit db: State, id: Str, status: Status, user_id: Str) {
-  expect db.proposals.update(id, proposal => { proposal.status = status })
+  expect db.proposals.update(id, proposal => {
+    proposal.status = status
+    proposal.revision += 1
+  })
+
   record(edit db, id, user_id)
 }
 
@@ -171,4 +175,11 @@ test "history is complete, and isn't forged or rewritten" {
   expect broken_by("ann", :member, db => {
     _ = db.proposals.update("help", it => { it.status = :withdrawn })
   }) == "every change to a proposal is in its history"
+}
+
+test "each change to a proposal is a new revision" {
+  expect broken_by("ann", :member, db => {
+    _ = db.proposals.update("help", it => { it.terms.keys = sequence("F2") })
+    record(edit db, "help", "ann")
+  }) == "each change to a proposal is a new revision"
 }
