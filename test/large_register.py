@@ -1,7 +1,7 @@
 #!/usr/bin/env python3
 """Fills the built server with a whole system's shortcuts, approves them all from several threads at
 once, and checks the outcome against the brief's rule. Then it pastes the longest list of a tool's
-keys. It prints how long each part takes."""
+keys, and piles up what members can add. It prints how long each part takes."""
 import concurrent.futures
 import http.client
 import json
@@ -126,6 +126,14 @@ def check_longest_list():
         [{"held": modifiers, "key": digit} for digit in number] for number in numbers]
 
 
+def check_longest_discussion():
+    """A proposal's page has to open whatever is said on it, since that's where it's revoked."""
+    eve = sign_in("eve@example.com")
+    proposal = call(eve, "queue/list")[0]["version"]["id"]
+    in_threads(lambda _: call(eve, "history/comment", id=proposal, message="\U0001f600" * 2000), range(20_000))
+    timed("reading a history", lambda: call(eve, "history/events", id=proposal))
+
+
 settings = {"DATA": "data", "ADMIN_EMAIL": "admin@example.com", "ADMIN_PASSWORD": PASSWORD, "SMTP": "log"}
 with open("server.log", "w") as output:
     server = subprocess.Popen([os.environ["PROGRAM"]], env=os.environ | settings, stdout=output, stderr=output)
@@ -133,6 +141,7 @@ try:
     wait_for_log("listening on")
     check_large_register()
     check_longest_list()
+    check_longest_discussion()
 finally:
     server.terminate()
     server.wait()
