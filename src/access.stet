@@ -88,6 +88,9 @@ pub fn proposals_starting(db: State, _user: User, start: Str) -> List<(Text, Pro
 // Gives each event with the id of whoever did it, oldest first. This is the only way to look inside
 // one, and it takes someone who is signed in.
 pub fn history(db: State, _user: User, proposal_id: Str) -> List<(Text, Event)> {
+  // A history only grows, so reading all of one would stop its page from opening in the end.
+  claim result.size <= 100
+
   db.history.all().under(proposal_id).values().map(stored => {
     event = stored.read(private_rows.read_as(stored.owner)) else panic("it's read as its owner")
     (stored.owner, event)
