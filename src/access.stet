@@ -3,6 +3,7 @@
 import calls
 import server/backend { User }
 import server/private_rows
+import server/store { Page }
 import ./privacy { published }
 import ./roles { Role }
 import ./rows { Context, Event, Proposal, Reservation, Status, Terms, Tool }
@@ -85,15 +86,15 @@ pub fn proposals_starting(db: State, _user: User, start: Str) -> List<(Text, Pro
   db.proposals.all_with_key(it => it.start, start).to_list()
 }
 
-// Gives each event with the id of whoever did it, oldest first. This is the only way to look inside
-// one, and it takes someone who is signed in.
-pub fn history(db: State, _user: User, proposal_id: Str) -> List<(Text, Event)> {
+// Gives a page of events, newest first, each with the id of whoever did it. This is the only way to
+// look inside one, and it takes someone who is signed in.
+pub fn history(db: State, _user: User, proposal_id: Str, cursor: Str) -> Page<(Text, Event)> {
   // A history only grows, so reading all of one would stop its page from opening in the end.
-  claim result.size <= 100
+  claim result.items.size <= 100
 
-  db.history.all().under(proposal_id).values().map(stored => {
+  db.history.all().under(proposal_id).reversed().page<(Text, Event)>(cursor, 100, (_, stored) => {
     event = stored.read(private_rows.read_as(stored.owner)) else panic("it's read as its owner")
-    (stored.owner, event)
+    some((copy stored.owner, copy event))
   })
 }
 

@@ -66,7 +66,7 @@ test "an approval lasts through a crash, and still stops its rival" with scenari
     (same_call, seen) = (at.eve.with_header("idempotency-key", "first"), at.seen(link))
     _ = simulate(() => same_call.post_call(Server.decisions.approve(seen)))
     same_call.send(Server.decisions.approve(seen))
-    expect at.eve.send(Server.history.events(link)).size == 2
+    expect at.eve.send(Server.history.events(link)).items.size == 2
     expect at.approve(save) fails e and e.message.starts_with("“Save” can't be approved.")
   })
 }

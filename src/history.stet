@@ -9,12 +9,19 @@ import ./state { State }
 
 pub data ShownEvent { person: Text, deed: Deed, at: Moment }
 
-export query events(user: User, db: State, id: Text) -> List<ShownEvent> {
-  access.history(db, user, id).map(((person_id, event)) => ShownEvent {
+// `items` has the oldest first. `earlier` is the cursor for the events before those, if there are any.
+pub data ShownEvents { items: List<ShownEvent>, earlier: Text? }
+
+// The cursor "" gives the latest events.
+export query events(user: User, db: State, id: Text, cursor: Text = "") -> ShownEvents {
+  page = access.history(db, user, id, cursor)
+  items = page.items.reversed().map(((person_id, event)) => ShownEvent {
     person: account.name_of(db, person_id),
     deed: event.deed,
     at: event.at,
   })
+
+  ShownEvents { items, earlier: page.next }
 }
 
 export mutation comment(user: User, edit db: State, edit tx: Tx, id: Text, message: Message) {

@@ -1,6 +1,7 @@
 // Scenes on the screens that show proposals.
 import test_tabs { css }
 import server/scenarios { becomes_true, wait }
+import ./history
 import ./main { play }
 import ./office { open_office }
 import ./people { engineer }
@@ -79,5 +80,30 @@ test "the engineer who loses a race is told who has the keys" with scenarios, te
     refusal = "“Save” can't be approved. Writing already has Ctrl+K for “Link” in Editor."
     expect becomes_true(10s, () => fay.has_text(css("body"), refusal))
     expect at.standing(link) == :in_effect and at.standing(save) == :unreachable
+  })
+}
+
+test "a long history is shown 100 entries at a time, and none is left out"
+    with scenarios, test_tabs {
+  play(() => {
+    at = open_office()
+    id = at.propose("Ctrl+K", at.editor, "Link")
+    remarks = List.filled_by(200, number => Text("Remark {number}"))
+    for remark in remarks { at.ann.send(Server.history.comment(id, remark)) }
+
+    (tab, entries) = (at.eve.open_tab("/proposals/{id}"), css(".history .written"))
+    expect tab.texts(entries) == remarks[100..] and not tab.is_visible("Show the latest entries")
+    tab.click("Show earlier entries")
+    expect tab.texts(entries) == remarks[..100]
+    tab.click("Show earlier entries")
+    expect tab.texts(css(".deed")) == ["ann proposed it"]
+    expect not tab.is_visible("Show earlier entries")
+    tab.click("Show the latest entries")
+    expect tab.texts(entries) == remarks[100..]
+
+    tab.click("Show earlier entries")
+    tab.type("Your comment", "Enough.")
+    tab.click("Comment")
+    expect tab.texts(entries) == remarks[101..] + ["Enough."]
   })
 }

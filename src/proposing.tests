@@ -17,7 +17,7 @@ test "a proposal's standing follows the register, and its author's changes" with
     was = at.ann.send(Server.proposals.one(save)).request
     _ = at.ann.send(Server.proposing.revise(save, Edit.of(was, Request { ..was, keys: "alt+s" })))
     expect at.standing(save) == :clear
-    expect at.eve.send(Server.history.events(save)).map(event => event.deed) == [
+    expect at.eve.send(Server.history.events(save)).items.map(event => event.deed) == [
       :proposed("Ctrl+K then S for “Save the search” in Find bar"),
       :withdrew,
       :revised("Alt+S for “Save the search” in Find bar"),

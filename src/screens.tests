@@ -104,7 +104,7 @@ fn shown_proposals(at: Office) -> List<Text> {
     )
 
     events: List<Text> =
-      at.ann.send(Server.history.events(id)).map(it => "{it.person} {verb(it.deed)}")
+      at.ann.send(Server.history.events(id)).items.map(it => "{it.person} {verb(it.deed)}")
     lines.push("{position} has the history {events.join(", ")}")
   }
 

@@ -1,12 +1,16 @@
 // A proposal's history, and the form that adds a comment to it.
 import avatar { Avatar }
 import widgets/relative_time { RelativeTime }
-import ../../src/history { ShownEvent }
+import ../../src/history { ShownEvents }
 import ../../src/rows { Deed }
 
-pub view HistoryList(events: [ShownEvent]) {
+// `cursor` says which page of the history is shown, and is "" for the latest.
+pub view HistoryList(events: ShownEvents, edit cursor: Text) {
+  if events.earlier is some(earlier) {
+    <button on.click={@cursor = earlier}>"Show earlier entries"</button>
+  }
   <ol class="history">
-    for i, shown in events key i {
+    for i, shown in events.items key i {
       (verb, words) = in_words(shown.deed)
       <li>
         <Avatar name={shown.person}/>
@@ -20,6 +24,7 @@ pub view HistoryList(events: [ShownEvent]) {
       </li>
     }
   </ol>
+  if not @cursor.is_empty() { <button on.click={@cursor = ""}>"Show the latest entries"</button> }
 }
 
 fn in_words(deed: Deed) -> (Text, Text) {
@@ -34,11 +39,12 @@ fn in_words(deed: Deed) -> (Text, Text) {
   }
 }
 
-pub view CommentForm(proposal_id: Str) {
+pub view CommentForm(proposal_id: Str, on.sent) {
   <form
     on.submit={
       await Server.history.comment(proposal_id, form)
       form.reset()
+      await on.sent()
     }
   >
     <textarea

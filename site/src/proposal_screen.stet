@@ -12,9 +12,9 @@ import ./key_caps { KeyCaps }
 import ./layout { Shell }
 import ./verdict { Conflicts, VerdictBanner }
 
-view ProposalScreen(id: Text) at "/proposals/{id}" in Shell {
+view ProposalScreen(id: Text, edit history_page: Text = "") at "/proposals/{id}" in Shell {
   live proposal = await Server.proposals.one(id)
-  live events = await Server.history.events(id)
+  live events = await Server.history.events(id, @history_page)
   live request = @proposal.request
 
   <title>{@request.purpose}</title>
@@ -36,10 +36,10 @@ view ProposalScreen(id: Text) at "/proposals/{id}" in Shell {
         <VerdictBanner standing={@proposal.verdict.standing}/>
         <Conflicts verdict={@proposal.verdict} steps={@proposal.keys}/>
       </div>
-      <aside class="stack">
+      <aside tabindex="-1" class="stack">
         <h2>"History"</h2>
-        <HistoryList events={@events}/>
-        <CommentForm proposal_id={id}/>
+        <HistoryList events={@events} cursor={edit @history_page}/>
+        <CommentForm proposal_id={id} on.sent={@history_page = ""}/>
       </aside>
     </div>
   </main>
