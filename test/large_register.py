@@ -134,6 +134,25 @@ def check_longest_discussion():
     timed("reading a history", lambda: call(eve, "history/events", id=proposal))
 
 
+def propose(eve, keys, context):
+    request = {"purpose": "Act", "team": "Apps", "context_id": context, "keys": keys, "note": "n" * 2000}
+    return call(eve, "proposing/propose", request=request)
+
+
+def check_crowded_key():
+    """Thousands of proposals wait for F9, which starts 500 of a tool's sequences. Eve makes them all,
+    in place of many members."""
+    eve = sign_in("eve@example.com")
+    top = next(it["id"] for it in call(eve, "contexts/list") if it["name"] == "Desktop")
+    crowded = call(eve, "contexts/add", parent_id=top, name="Crowded")
+    in_threads(lambda _: propose(eve, "F9", crowded), range(6000))
+
+    tool = call(eve, "tools/add", details={"name": "Layers", "kind": "other"})
+    lines = [f"F9 {' '.join(f'{number:03}')}: Jump" for number in range(500)]
+    call(eve, "tools/reserve_list", id=tool, context_id=crowded, list="\n".join(lines))
+    assert len(timed("listing a tool's keys", lambda: call(eve, "tools/keys_of", id=tool))) == 500
+
+
 settings = {"DATA": "data", "ADMIN_EMAIL": "admin@example.com", "ADMIN_PASSWORD": PASSWORD, "SMTP": "log"}
 with open("server.log", "w") as output:
     server = subprocess.Popen([os.environ["PROGRAM"]], env=os.environ | settings, stdout=output, stderr=output)
@@ -142,6 +161,7 @@ try:
     check_large_register()
     check_longest_list()
     check_longest_discussion()
+    check_crowded_key()
 finally:
     server.terminate()
     server.wait()
