@@ -42,6 +42,11 @@ export query list(user: User, db: State) -> List<ListedTool> {
 }
 
 export query keys_of(user: User, db: State, id: Text) -> List<TakenKeys> {
+  // Members can make any number of proposals, which mustn't multiply the size of this reply.
+  claim if succeeds {
+    every taken in result { taken.caught.size <= 20 }
+  }
+
   access.reservations_of(db, user, id).map(((reservation_id, reservation)) => TakenKeys {
     id: reservation_id,
     keys: reservation.keys,
