@@ -45,3 +45,4 @@ Two shortcuts *clash* when one equals or begins the other, and their contexts ar
 - Contexts are listed by name. A move is refused if it would make two approved shortcuts clash, but not if it brings one under a tool's keys. A context can only be removed if it has no other contexts, no tool's keys and no proposals, even closed ones.
 - A pasted list of a tool's keys can have 500 lines. One bad line refuses all of it, and the message names that line. Keys that are already recorded are left as they are.
 - A proposal's page explains its 20 worst clashes, and counts the rest. It shows its history 100 entries at a time, starting with the latest 100.
+- Each of a tool's keys names 20 of the proposals that it intercepts, approved ones first, and counts the rest.

@@ -72,7 +72,8 @@ fn shown_tools(at: Office) -> List<Text> {
   at.ann.send(Server.tools.list()).flat_map(tool => {
     lines: List<Text> = at.ann.send(Server.tools.keys_of(tool.id)).map(taken => {
       words = "{taken.purpose}, {spell(taken.keys)} in {taken.context}"
-      "{tool.details.name} takes {words}, catching {in_any_order(taken.caught.map(it => it.purpose))}"
+      caught = "{taken.caught_count}: {explained(taken.caught.map(it => it.purpose))}"
+      "{tool.details.name} takes {words}, catching {caught}"
     })
 
     lines + ["{tool.details.name} has {tool.key_count} keys"]
@@ -84,7 +85,8 @@ fn expected_tools(model: Model) -> List<Text> {
     model.aids.map(aid => "{aid.label} has {model.taken.count(it => it.owner == aid.label)} keys")
   counts + model.taken.map(one => {
     caught = model.rivals(one).filter(it => it.stage != :taken).map(it => it.purpose)
-    Text("{one.owner} takes {in_words(one)}, catching {in_any_order(caught)}")
+    named = explained(caught[..min(caught.size, max_explained)])
+    Text("{one.owner} takes {in_words(one)}, catching {caught.size}: {named}")
   })
 }
 

@@ -7,23 +7,27 @@ import ./access
 import ./clash { clashes }
 import ./inputs
 import ./key_lists
+import ./reach { Entry }
 import ./register
 import ./rows { Name, Purpose, Reservation, Tool, ToolKind, start_of }
 import ./state { State }
 
 pub data ToolDetails { name: Name, kind: ToolKind }
 pub data ListedTool { key id: Text, details: ToolDetails, key_count: Int }
-pub data Caught { key id: Text, purpose: Text }
+pub data Caught { key id: Text, purpose: Text, is_approved: Bool }
 
-// `caught` has the waiting and approved proposals that these keys intercept.
+// These keys intercept `caught_count` waiting and approved proposals. `caught` has the first few,
+// starting with those that are approved.
 pub data TakenKeys {
   key id: Text,
   keys: Sequence,
   purpose: Text,
   context: Text,
   caught: List<Caught>,
+  caught_count: Int,
 }
 
+const max_named = 20
 const engineers_task = "record assistive tools and their keys"
 
 fn details_of(tool: Tool) -> ToolDetails { ToolDetails { name: tool.name, kind: tool.kind } }
@@ -47,16 +51,33 @@ export query keys_of(user: User, db: State, id: Text) -> List<TakenKeys> {
     every taken in result { taken.caught.size <= 20 }
   }
 
-  access.reservations_of(db, user, id).map(((reservation_id, reservation)) => TakenKeys {
-    id: reservation_id,
-    keys: reservation.keys,
-    purpose: reservation.purpose,
-    context: access.context(db, reservation.context_id).name,
-    caught: caught_by(db, user, reservation),
-  })
+  var entries_by_start = Map<Text, List<Entry>>(), all = List<TakenKeys>()
+  for (reservation_id, reservation) in access.reservations_of(db, user, id) {
+    invariant every start, entries in entries_by_start {
+      register.has_all_starting(db, start, entries)
+    }
+
+    start = start_of(reservation.keys)
+    if not entries_by_start.has(start) {
+      entries_by_start[start] = register.entries_starting(db, user, start)
+    }
+
+    caught = caught_by(db, reservation, entries_by_start[start]).sorted_by(it => not it.is_approved)
+    all.push(TakenKeys {
+      id: reservation_id,
+      keys: reservation.keys,
+      purpose: reservation.purpose,
+      context: access.context(db, reservation.context_id).name,
+      caught: caught[..min(caught.size, max_named)],
+      caught_count: caught.size,
+    })
+  }
+
+  all
 }
 
-fn caught_by(db: State, user: User, taken: Reservation) -> List<Caught> {
+fn caught_by(db: State, taken: Reservation, entries: [Entry]) -> List<Caught> {
+  proved require register.has_all_starting(db, start_of(taken.keys), entries)
   claim every id: Text {
     (any caught in result { caught.id == id })
       == (db.proposals.row(id) is some(proposal)
@@ -68,9 +89,13 @@ fn caught_by(db: State, user: User, taken: Reservation) -> List<Caught> {
   }
 
   binding = db.binding(taken.keys, taken.context_id)
-  register.entries_starting(db, user, start_of(taken.keys))
+  entries
     .filter(entry => entry.holder != :tool and clashes(binding, entry.binding))
-    .map(entry => Caught { id: entry.id, purpose: entry.purpose })
+    .map(entry => Caught {
+      id: entry.id,
+      purpose: entry.purpose,
+      is_approved: entry.holder == :approved,
+    })
 }
 
 export mutation add(user: User, edit db: State, edit tx: Tx, details: ToolDetails) -> Text {

@@ -108,3 +108,16 @@ test "a pasted list is recorded whole or not at all, without repeats" with scena
     expect tab.texts(css("tbody tr > :nth-child(2)")) == ["Time: now", "History", "Read the title"]
   })
 }
+
+test "a tool's keys name 20 of the proposals that they catch, approved first, and count the rest"
+    with scenarios, test_tabs {
+  play(() => {
+    at = open_office()
+    for letter in "ABCDEFGHIJKLMNOPQRSTUV".chars { _ = at.propose("G {letter}", at.editor, "Wait") }
+    _ = at.settle("G Z", at.editor, "Settled")
+    at.reserve("G", at.desktop, "Next graphic")
+    tab = at.ann.open_tab("/tools")
+    expect tab.count(css("tbody a")) == 20 and tab.texts(css("tbody a"))[0] == "Settled"
+    expect tab.is_visible("and 3 more")
+  })
+}

@@ -139,6 +139,9 @@ view Cell(taken: TakenKeys, field: Str, is_engineer: Bool) {
     "context" => "{taken.context}"
     "caught" => <div class="two-lines">
       for proposal in taken.caught { <a href="/proposals/{proposal.id}">{proposal.purpose}</a> }
+      if taken.caught_count > taken.caught.size {
+        <small>"and {taken.caught_count - taken.caught.size} more"</small>
+      }
     </div>
     else => if is_engineer { <ReleaseButton taken={taken}/> }
   }
