@@ -10,6 +10,7 @@ import random
 import re
 import subprocess
 import time
+import timeit
 import uuid
 
 PASSWORD = "a-long-password"
@@ -139,13 +140,30 @@ def propose(eve, keys, context):
     return call(eve, "proposing/propose", request=request)
 
 
+def least_time(work):
+    """The best of three, since the machine may be busy."""
+    return min(timeit.repeat(work, number=1, repeat=3))
+
+
 def check_crowded_key():
     """Thousands of proposals wait for F9, which starts 500 of a tool's sequences. Eve makes them all,
     in place of many members."""
     eve = sign_in("eve@example.com")
     top = next(it["id"] for it in call(eve, "contexts/list") if it["name"] == "Desktop")
     crowded = call(eve, "contexts/add", parent_id=top, name="Crowded")
+    for number in range(300):
+        app = {"name": f"App {number}", "parent_id": top}
+        app["id"] = call(eve, "contexts/add", **app)
+        call(eve, "decisions/approve", seen={"id": propose(eve, "F9", app["id"]), "revision": 1})
+
+    def move():
+        call(eve, "contexts/move", seen=app, parent_id=top)
+
+    before = least_time(move)
     in_threads(lambda _: propose(eve, "F9", crowded), range(6000))
+    after = least_time(move)
+    print(f"move: {before:.2f} s, and then {after:.2f} s")
+    assert after < 3 * before + 0.2
 
     tool = call(eve, "tools/add", details={"name": "Layers", "kind": "other"})
     lines = [f"F9 {' '.join(f'{number:03}')}: Jump" for number in range(500)]
