@@ -151,6 +151,7 @@ def check_crowded_key():
     eve = sign_in("eve@example.com")
     top = next(it["id"] for it in call(eve, "contexts/list") if it["name"] == "Desktop")
     crowded = call(eve, "contexts/add", parent_id=top, name="Crowded")
+    spare = call(eve, "contexts/add", parent_id=top, name="Spare")
     for number in range(300):
         app = {"name": f"App {number}", "parent_id": top}
         app["id"] = call(eve, "contexts/add", **app)
@@ -159,11 +160,27 @@ def check_crowded_key():
     def move():
         call(eve, "contexts/move", seen=app, parent_id=top)
 
-    before = least_time(move)
+    def rename():
+        for was, now in [(app["name"], "Renamed"), ("Renamed", app["name"])] * 25:
+            call(eve, "contexts/rename", id=app["id"], name={"was": was, "now": now})
+
+    def decide():
+        for _ in range(50):
+            proposal = propose(eve, "F9", spare)
+            call(eve, "decisions/approve", seen={"id": proposal, "revision": 1})
+            call(eve, "decisions/revoke", seen={"id": proposal, "revision": 2}, reason="No.")
+
+    # Nobody else can save during a change, so what members leave waiting mustn't slow one down.
+    # These are the changes that check for two approved shortcuts that clash.
+    usual_times = {change: least_time(change) for change in [move, rename, decide]}
     in_threads(lambda _: propose(eve, "F9", crowded), range(6000))
-    after = least_time(move)
-    print(f"move: {before:.2f} s, and then {after:.2f} s")
-    assert after < 3 * before + 0.2
+    slowed = []
+    for change, before in usual_times.items():
+        after = least_time(change)
+        print(f"{change.__name__}: {before:.2f} s, and then {after:.2f} s")
+        if after > 3 * before + 0.2:
+            slowed.append(change.__name__)
+    assert not slowed, slowed
 
     tool = call(eve, "tools/add", details={"name": "Layers", "kind": "other"})
     lines = [f"F9 {' '.join(f'{number:03}')}: Jump" for number in range(500)]
