@@ -102,9 +102,9 @@ pub fn approved_rival(db: State, own_id: Str, terms: Terms) -> Terms? {
     }
   }
 
-  same_start = db.proposals.all_with_key(it => it.start, start_of(terms.keys)).to_list()
+  same_start = db.proposals.all_with_key(it => it.approved_start, start_of(terms.keys)).to_list()
   (_, rival) = try same_start.first_where(((id, other)) => {
-    id != own_id and other.status == :approved and terms_clash(db, terms, other.terms)
+    id != own_id and terms_clash(db, terms, other.terms)
   })
 
   rival.terms

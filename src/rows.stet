@@ -91,12 +91,18 @@ pub data Proposal {
   changed_at: Moment,
 }
 
-pub data ProposalIndexes { context: store.Index<Text>, start: store.Index<Text> }
+// `approved_start` lets a change look for a clash without reading all that members leave waiting.
+pub data ProposalIndexes {
+  context: store.Index<Text>,
+  start: store.Index<Text>,
+  approved_start: store.Index<Text>,
+}
 
 pub ProposalIndexes is store.Indexes<Text, Proposal> {
   fn add_keys(edit self, _id: Text, proposal: Proposal) {
     @context.add(proposal.terms.context_id)
     @start.add(start_of(proposal.terms.keys))
+    if proposal.status == :approved { @approved_start.add(start_of(proposal.terms.keys)) }
   }
 }
 
