@@ -2,7 +2,6 @@ import server/scenarios
 import ./history
 import ./main { play }
 import ./office { Office, open_office }
-import ./proposing
 
 // Ann makes a proposal and comments on it, which leaves her one more entry today. Returns its id.
 fn use_all_but_one(at: Office) -> Text {

@@ -9,7 +9,8 @@ import ./state { State }
 
 pub data ShownEvent { person: Text, deed: Deed, at: Moment }
 
-// `items` has the oldest first. `earlier` is the cursor for the events before those, if there are any.
+// `items` has the oldest first. `earlier` is the cursor for the events before those, if there are
+// any.
 pub data ShownEvents { items: List<ShownEvent>, earlier: Text? }
 
 // The cursor "" gives the latest events.

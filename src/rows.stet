@@ -1,4 +1,5 @@
 // The rows that the server saves. A form shows the message that follows each `where`.
+import time
 import unicode
 import server/store
 import /share/keys { Sequence }
@@ -118,3 +119,6 @@ pub type Deed =
   | commented(Message)
 
 pub data Event { deed: Deed, at: Moment }
+
+// How many entries someone added to the histories, on the last day that they added any.
+pub data Usage { day: time.Date, entries: Int }

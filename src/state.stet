@@ -5,13 +5,14 @@ import server/private_rows { Private }
 import server/saved_state
 import server/store
 import /share/keys { Sequence }
+import ./allowance
 import ./approvals
 import ./clash { Binding }
 import ./references
 import ./roles { Role }
 import ./rows {
   Context, ContextIndexes, Event, Proposal, ProposalIndexes, Reservation, ReservationIndexes, Tool,
-  UserName,
+  Usage, UserName,
 }
 import ./rules
 import ./tree
@@ -27,6 +28,7 @@ pub type State {
 
   // By the proposal's id and then the event's. An event's owner is whoever did it.
   pub history: store.Table<(Text, Text), Private<Event>> = store.Table(),
+  pub usage: store.Table<Text, Usage> = store.Table(),  // by user id
 }
 
 pub State is store.Tables
@@ -49,7 +51,7 @@ pub State is saved_state.Stored {
 
   // These say how rows may change. If one is broken, nothing is saved.
   fn rules(before: State, after: State, edit tx: saved_state.Tx) {
-    State { names, contexts, tools, reservations, proposals, history } = after
+    State { names, contexts, tools, reservations, proposals, history, usage } = after
     is_engineer = tx.role == Role.engineer.rank
 
     only_own_name = names.all_changes(before.names, (member_id, _, _) => member_id == tx.user_id)
@@ -109,6 +111,14 @@ pub State is saved_state.Stored {
 
     kept_revisions = tx.keeps_rule("each change to a proposal is a new revision", is_renumbered)
     proved require kept_revisions
+
+    used = allowance.used(after, tx.user_id, tx.now)
+    added = history.size() - before.history.size()
+    is_counted = used == allowance.used(before, tx.user_id, tx.now) + added
+    is_allowed = usage.all_changes(before.usage, (member_id, _, _) => member_id == tx.user_id)
+      and (is_engineer or (is_counted and (added == 0 or used <= 500)))
+    kept_allowance = tx.keeps_rule("only an engineer adds over 500 entries a day", is_allowed)
+    proved require kept_allowance
 
     // No change needs the guards in `invariants` to stop it. This never runs.
     if not tx.skips_proof {

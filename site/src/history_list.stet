@@ -24,7 +24,9 @@ pub view HistoryList(events: ShownEvents, edit cursor: Text) {
       </li>
     }
   </ol>
-  if not @cursor.is_empty() { <button on.click={@cursor = ""}>"Show the latest entries"</button> }
+  if not @cursor.is_empty() {
+    <button on.click={@cursor = ""}>"Show the latest entries"</button>
+  }
 }
 
 fn in_words(deed: Deed) -> (Text, Text) {
