@@ -29,6 +29,7 @@ Two shortcuts *clash* when one equals or begins the other, and their contexts ar
 - The keys in effect can be seen without signing in. So the names of contexts, tools and teams, and what each approved shortcut does, are public to whoever can reach the server.
 - An admin isn't an accessibility engineer. An admin gives out roles, and can't approve.
 - An engineer may approve a proposal of their own. Its history shows that they did.
+- Anyone but an engineer can propose, revise, withdraw and comment 500 times a day in all. The count starts again at midnight UTC.
 - A team is a name on a proposal, and the app doesn't know who is in it. A proposal belongs to the person who made it.
 - There's one top context, and no two contexts have the same name, whatever its case.
 - A shortcut has one to five combinations, written in up to 400 bytes. Spelling doesn't matter: `shift+control+k` is Ctrl+Shift+K, and Cmd, Win and Meta are all Super.

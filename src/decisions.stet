@@ -23,7 +23,7 @@ export mutation approve(user: User, edit db: State, edit tx: Tx, seen: Seen<Vers
 
   saved = proposals.as_seen(:approve, db, user, seen)
   check_keys_are_free(db, user, seen.value.id, saved.terms)
-  history.save(edit db, edit tx, seen.value.id, Proposal { ..saved, status: :approved }, :approved)
+  history.save(edit db, edit tx, user, seen.value.id, Proposal { ..saved, status: :approved }, :approved)
 }
 
 // An engineer has seen the latest revision of a proposal that's shown as clear or contested.
@@ -55,7 +55,7 @@ export mutation decline(
   reason: Message,
 ) {
   declined = Proposal { ..proposals.as_seen(:decline, db, user, seen), status: :declined }
-  history.save(edit db, edit tx, seen.value.id, declined, :declined(unicode.trim(reason)))
+  history.save(edit db, edit tx, user, seen.value.id, declined, :declined(unicode.trim(reason)))
 }
 
 // Takes back an approval, which frees its keys.
@@ -67,5 +67,5 @@ export mutation revoke(
   reason: Message,
 ) {
   declined = Proposal { ..proposals.as_seen(:revoke, db, user, seen), status: :declined }
-  history.save(edit db, edit tx, seen.value.id, declined, :revoked(unicode.trim(reason)))
+  history.save(edit db, edit tx, user, seen.value.id, declined, :revoked(unicode.trim(reason)))
 }

@@ -4,6 +4,7 @@ import server/backend { Tx, User }
 import server/private_rows { Private }
 import ./access
 import ./account
+import ./allowance
 import ./rows { Deed, Event, Message, Proposal }
 import ./state { State }
 
@@ -27,15 +28,16 @@ export query events(user: User, db: State, id: Text, cursor: Text = "") -> Shown
 
 export mutation comment(user: User, edit db: State, edit tx: Tx, id: Text, message: Message) {
   _ = access.proposal(db, user, id)
-  record(edit db, edit tx, id, :commented(unicode.trim(message)))
+  record(edit db, edit tx, user, id, :commented(unicode.trim(message)))
 }
 
 // Saves the next revision of a proposal, along with the deed that led to it.
-pub fn save(edit db: State, edit tx: Tx, id: Str, changed: Proposal, deed: Deed) {
+pub fn save(edit db: State, edit tx: Tx, user: User, id: Str, changed: Proposal, deed: Deed) {
   db.proposals.put(id, Proposal { ..changed, revision: changed.revision + 1, changed_at: tx.now })
-  record(edit db, edit tx, id, deed)
+  record(edit db, edit tx, user, id, deed)
 }
 
-fn record(edit db: State, edit tx: Tx, proposal_id: Str, deed: Deed) {
+fn record(edit db: State, edit tx: Tx, user: User, proposal_id: Str, deed: Deed) {
+  allowance.spend(edit db, user, tx.now)
   db.history.insert((proposal_id, tx.new_id()), Private(tx.user_id, Event { deed, at: tx.now }))
 }

@@ -45,7 +45,7 @@ export mutation propose(user: User, edit db: State, edit tx: Tx, request: Reques
     changed_at: tx.now,
   }
 
-  history.save(edit db, edit tx, id, proposal, :proposed(in_words(db, terms)))
+  history.save(edit db, edit tx, user, id, proposal, :proposed(in_words(db, terms)))
   id
 }
 
@@ -61,7 +61,7 @@ export mutation revise(
   terms = terms_of(db, request.over(request_of(saved.terms)))
   revised = Proposal { ..saved, terms, status: :waiting }
   if revised != saved {
-    history.save(edit db, edit tx, id, revised, :revised(in_words(db, terms)))
+    history.save(edit db, edit tx, user, id, revised, :revised(in_words(db, terms)))
   }
 
   request_of(terms)
@@ -69,5 +69,5 @@ export mutation revise(
 
 export mutation withdraw(user: User, edit db: State, edit tx: Tx, seen: Seen<Version>) {
   saved = proposals.as_seen(:withdraw, db, user, seen)
-  history.save(edit db, edit tx, seen.value.id, Proposal { ..saved, status: :withdrawn }, :withdrew)
+  history.save(edit db, edit tx, user, seen.value.id, Proposal { ..saved, status: :withdrawn }, :withdrew)
 }

@@ -1,5 +1,6 @@
 // These tests break each rule on purpose. The mutations never do, so nothing else would notice if a
 // rule were weakened or removed.
+import time
 import /share/key_parser
 import ./rows { Status, Terms }
 
@@ -43,6 +44,12 @@ fn set_status(edit db: State, id: Str, status: Status, user_id: Str) {
 }
 
 fn record(edit db: State, id: Str, user_id: Str) {
+  record_uncounted(edit db, id, user_id)
+  entries = allowance.used(db, user_id, Moment.epoch()) + 1
+  db.usage.put(user_id, Usage { day: time.date(Moment.epoch()), entries })
+}
+
+fn record_uncounted(edit db: State, id: Str, user_id: Str) {
   event = Private(user_id, Event { deed: :commented("Done"), at: Moment.epoch() })
   db.history.put((id, "{db.history.count_under(id)}"), event)
 }
@@ -182,4 +189,17 @@ test "each change to a proposal is a new revision" {
     _ = db.proposals.update("help", it => { it.terms.keys = sequence("F2") })
     record(edit db, "help", "ann")
   }) == "each change to a proposal is a new revision"
+}
+
+fn record_many(edit db: State, user_id: Str, count: Int) {
+  for _ in 0..count { record(edit db, "help", user_id) }
+}
+
+test "only an engineer adds over 500 entries a day" {
+  (rule, role) = ("only an engineer adds over 500 entries a day", each(Role.member, Role.admin))
+  expect broken_by("bo", role, db => record_many(edit db, "bo", 500)) == ""
+  expect broken_by("bo", role, db => record_many(edit db, "bo", 501)) == rule
+  expect broken_by("eve", :engineer, db => record_many(edit db, "eve", 501)) == ""
+  expect broken_by("bo", role, db => record_uncounted(edit db, "help", "bo")) == rule
+  expect broken_by(each("ann", "bo"), role, db => db.usage.remove("ann")) == rule
 }
