@@ -1,5 +1,5 @@
 import test_tabs { css }
-import server/scenarios
+import server/scenarios { wait }
 import ./main { play }
 import ./office { open_office }
 
@@ -119,5 +119,20 @@ test "a tool's keys name 20 of the proposals that they catch, approved first, an
     tab = at.ann.open_tab("/tools")
     expect tab.count(css("tbody a")) == 20 and tab.texts(css("tbody a"))[0] == "Settled"
     expect tab.is_visible("and 3 more")
+  })
+}
+
+test "the keys that an engineer is typing stay with their tool when another is added"
+    with scenarios, test_tabs {
+  play(() => {
+    at = open_office()
+    tab = at.eve.open_tab("/tools")
+    tab.type("Keys it takes", "Insert+T")
+    _ = at.eve.send(Server.tools.add(ToolDetails { name: "Amplifier", kind: :magnifier }))
+    wait(5s)
+    expect tab.texts(css("main h2")) == ["Lector"]
+    tab.type("What for", "Read the title")
+    tab.click("Record")
+    expect at.eve.send(Server.tools.keys_of(at.reader)).size == 1
   })
 }
