@@ -136,3 +136,31 @@ test "the keys that an engineer is typing stay with their tool when another is a
     expect at.eve.send(Server.tools.keys_of(at.reader)).size == 1
   })
 }
+
+// Tools are listed by name, and these fall on both sides of Lector.
+type ToolName = amplifier | lector | orator | zoom
+
+test "the screen stays on its tool, whatever is added or renamed" (
+  changes: [(Bool, u8, ToolName); 4],
+) with scenarios, test_tabs {
+  set_time_limit(2m)
+  play(() => {
+    at = open_office()
+    tab = at.eve.open_tab("/tools")
+    for (is_new, pick, name) in changes {
+      all = at.eve.send(Server.tools.list())
+      if all.any(it => it.details.name.lower_ascii() == name.name) { continue }
+      (renamed, details) =
+        (all[Int(pick) % all.size], ToolDetails { name: name.name, kind: :other })
+      if is_new {
+        _ = at.eve.send(Server.tools.add(details))
+      } else {
+        _ = at.eve.send(Server.tools.update(renamed.id, Edit.of(renamed.details, details)))
+      }
+
+      wait(2s)
+      expect tab.count(css(".tool-list a")) == all.size + if is_new { 1 } else { 0 }
+      expect tab.attribute(css(".tool-list [aria-current]"), "href") == "/tools?tool={at.reader}"
+    }
+  })
+}
