@@ -15,8 +15,16 @@ view ToolsScreen(tool: Text = "") at "/tools" in Shell {
   live all = await Server.tools.list()
   live all_contexts = await Server.contexts.list()
   live is_engineer = await Server.account.is_engineer()
-  live chosen = @all.get(@all.find_where(it => it.id == tool) else 0)
+  var last_shown = ""
+  live chosen = chosen_or_first(@all, if tool.is_empty() { @last_shown } else { tool })
   var is_adding = false
+
+  // If the address names no tool, this keeps the one that's shown when another comes to sort first.
+  task remember_choice {
+    restart on @chosen
+
+    @last_shown = @chosen?.id else ""
+  }
 
   <title>"Assistive tools"</title>
   <main class="flow">
@@ -45,6 +53,10 @@ view ToolsScreen(tool: Text = "") at "/tools" in Shell {
     }
   </main>
   if @is_adding { <AddTool on.close={@is_adding = false}/> }
+}
+
+fn chosen_or_first(all: [ListedTool], id: Str) -> ListedTool? {
+  all.get(all.find_where(it => it.id == id) else 0)
 }
 
 view ToolList(all: [ListedTool], chosen_id: Str) {
