@@ -164,3 +164,16 @@ test "the screen stays on its tool, whatever is added or renamed" (
     }
   })
 }
+
+test "a tool isn't removed if one of its keys was swapped for another since it was seen"
+    with scenarios {
+  play(() => {
+    at = open_office()
+    at.reserve("Insert+T", at.desktop, "Read the title")
+    stale = copy at.eve.send(Server.tools.list())[0]
+    at.eve.send(Server.tools.release(at.eve.send(Server.tools.keys_of(at.reader))[0].id))
+    at.reserve("F7", at.desktop, "List the links")
+    expect at.eve.send(Server.tools.remove(Seen.of(stale))) fails e
+      and e.code == "changed_elsewhere"
+  })
+}
