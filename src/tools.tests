@@ -177,3 +177,31 @@ test "a tool isn't removed if one of its keys was swapped for another since it w
       and e.code == "changed_elsewhere"
   })
 }
+
+test "a tool is removed just when it has the keys that it had when it was seen" (toggles: [Bool; 4])
+    with scenarios {
+  play(() => {
+    at = open_office()
+    at.reserve("F1", at.desktop, "Help")
+    stale = copy at.eve.send(Server.tools.list())[0]
+    seen_keys = at.eve.send(Server.tools.keys_of(at.reader))
+
+    // Each step frees F1 or F2 if the tool has it, and otherwise records it.
+    for step, is_first in toggles {
+      (written, taken) =
+        (if is_first { "F1" } else { "F2" }, at.eve.send(Server.tools.keys_of(at.reader)))
+      match taken.first_where(it => spell(it.keys) == written) {
+        some(found) => at.eve.send(Server.tools.release(found.id))
+        none => at.reserve(written, at.desktop, "Step {step}")
+      }
+    }
+
+    is_unchanged = at.eve.send(Server.tools.keys_of(at.reader)) == seen_keys
+    removal = Server.tools.remove(Seen.of(stale))
+    if is_unchanged {
+      at.eve.send(removal)
+    } else {
+      expect at.eve.send(removal) fails e and e.code == "changed_elsewhere"
+    }
+  })
+}
