@@ -76,7 +76,7 @@ fn shown_tools(at: Office) -> List<Text> {
       "{tool.details.name} takes {words}, catching {caught}"
     })
 
-    lines + ["{tool.details.name} has {tool.key_count} keys"]
+    lines + ["{tool.details.name} has {tool.key_ids.size} keys"]
   })
 }
 

@@ -13,7 +13,7 @@ import ./rows { Name, Purpose, Reservation, Tool, ToolKind, start_of }
 import ./state { State }
 
 pub data ToolDetails { name: Name, kind: ToolKind }
-pub data ListedTool { key id: Text, details: ToolDetails, key_count: Int }
+pub data ListedTool { key id: Text, details: ToolDetails, key_ids: List<Text> }
 pub data Caught { key id: Text, purpose: Text, is_approved: Bool }
 
 // These keys intercept `caught_count` waiting and approved proposals. `caught` has the first few,
@@ -36,7 +36,7 @@ fn listed(db: State, id: Str, tool: Tool) -> ListedTool {
   ListedTool {
     id,
     details: details_of(tool),
-    key_count: db.reservations.count_by(it => it.tool, id),
+    key_ids: db.reservations.all_with_key(it => it.tool, id).keys(),
   }
 }
 

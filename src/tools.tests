@@ -12,7 +12,7 @@ test "a tool can't take the same keys twice in a context, but another tool can" 
     at.reserve("Insert+T", at.editor, "Read the file's name")
     lens = at.eve.send(Server.tools.add(ToolDetails { name: "Lens", kind: :magnifier }))
     at.eve.send(Server.tools.reserve(lens, at.desktop, "Insert+T", "Follow the title"))
-    expect at.ann.send(Server.tools.list()).map(tool => tool.key_count) == [2, 1]
+    expect at.ann.send(Server.tools.list()).map(tool => tool.key_ids.size) == [2, 1]
   })
 }
 

@@ -69,7 +69,7 @@ view ToolList(all: [ListedTool], chosen_id: Str) {
       >
         {tool.details.name} " "
         <small>
-          "{tool.details.kind.label}, {tool.key_count.with_noun("shortcut", "shortcuts")}"
+          "{tool.details.kind.label}, {tool.key_ids.size.with_noun("shortcut", "shortcuts")}"
         </small>
       </a>
     }
