@@ -47,3 +47,18 @@ test "a proposal is made once, even if it's sent again after a restart" with sce
     expect at.standing(id) == :clear
   })
 }
+
+test "the history shows a change of team or note" with scenarios {
+  play(() => {
+    at = open_office()
+    was = Request { ..asking("Ctrl+K", at.editor, "Link"), note: "Lector's makers agreed." }
+    id = at.ann.send(Server.proposing.propose(was))
+    change = Edit.of(was, Request { ..was, team: "Design", note: "" })
+    _ = at.ann.send(Server.proposing.revise(id, change))
+    expect at.eve.send(Server.history.events(id)).items[1].deed == :revised("""
+      Ctrl+K for “Link” in Editor
+      The team was Writing, and is now Design.
+      The note was: Lector's makers agreed.
+      """)
+  })
+}
