@@ -69,5 +69,12 @@ export mutation revise(
 
 export mutation withdraw(user: User, edit db: State, edit tx: Tx, seen: Seen<Version>) {
   saved = proposals.as_seen(:withdraw, db, user, seen)
-  history.save(edit db, edit tx, user, seen.value.id, Proposal { ..saved, status: :withdrawn }, :withdrew)
+  history.save(
+    edit db,
+    edit tx,
+    user,
+    seen.value.id,
+    Proposal { ..saved, status: :withdrawn },
+    :withdrew,
+  )
 }

@@ -1,6 +1,7 @@
 import server/scenarios { kill, start }
 import ./main { play }
 import ./office { asking, open_office }
+import ./contexts
 
 test "a proposal's standing follows the register, and its author's changes" with scenarios {
   play(() => {
@@ -60,5 +61,49 @@ test "the history shows a change of team or note" with scenarios {
       The team was Writing, and is now Design.
       The note was: Lector's makers agreed.
       """)
+  })
+}
+
+// Gives each field a value that no other revision has, if `changes` picks it.
+fn revised(was: Request, changes: [Bool; 5], number: Int, context_id: Str) -> Request {
+  var now = copy was
+  if changes[0] { now.purpose = "Purpose {number}" }
+  if changes[1] { now.team = "Team {number}" }
+  if changes[2] { now.context_id = Text(context_id) }
+  if changes[3] { now.keys = "F{number + 2}" }
+  if changes[4] {
+    now.note = if was.note.is_empty() or changes[0] { "Note {number}" } else { "" }
+  }
+
+  now
+}
+
+test "whatever a revision replaces can still be read in the history" (revisions: [[Bool; 5]; 3])
+    with scenarios {
+  play(() => {
+    at = open_office()
+    var was = asking("F1", at.editor, "Help")
+    id = at.ann.send(Server.proposing.propose(was))
+    for number, changes in revisions {
+      place = at.eve.send(Server.contexts.add(at.desktop, "Place {number}"))
+      trail = at.eve.send(Server.proposals.one(id)).trail
+      now = at.ann.send(
+        Server.proposing.revise(id, Edit.of(was, revised(was, changes, number, place)))
+      )
+      entries = at.eve.send(Server.history.events(id)).items.map(event => match event.deed {
+        :proposed(words) | :revised(words) => words
+        else => ""
+      })
+
+      // A new field won't compile until it's listed here.
+      Request { purpose, team, context_id, keys, note } = was
+      readable = entries.join("\n")
+      expect purpose == now.purpose or readable.contains(purpose)
+      expect team == now.team or readable.contains(team)
+      expect context_id == now.context_id or readable.contains(trail[trail.size - 1])
+      expect keys == now.keys or readable.contains(keys)
+      expect note == now.note or readable.contains(note)
+      was = now
+    }
   })
 }
