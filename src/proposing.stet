@@ -33,6 +33,17 @@ fn in_words(db: State, terms: Terms) -> Text {
   "{spell(terms.keys)} for “{terms.purpose}” in {register.context_name(db, terms.context_id)}"
 }
 
+// Only the latest team and note are kept with a proposal, so this gives the ones that are replaced.
+fn revision_in_words(db: State, was: Terms, now: Terms) -> Text {
+  var words = in_words(db, now)
+  if now.team != was.team { words += "\nThe team was {was.team}, and is now {now.team}." }
+  if now.note != was.note {
+    words += if was.note.is_empty() { "\nA note was added." } else { "\nThe note was: {was.note}" }
+  }
+
+  words
+}
+
 // Returns the new proposal's id.
 export mutation propose(user: User, edit db: State, edit tx: Tx, request: Request) -> Text {
   (id, terms) = (tx.new_id(), terms_of(db, request))
@@ -61,7 +72,14 @@ export mutation revise(
   terms = terms_of(db, request.over(request_of(saved.terms)))
   revised = Proposal { ..saved, terms, status: :waiting }
   if revised != saved {
-    history.save(edit db, edit tx, user, id, revised, :revised(in_words(db, terms)))
+    history.save(
+      edit db,
+      edit tx,
+      user,
+      id,
+      revised,
+      :revised(revision_in_words(db, saved.terms, terms)),
+    )
   }
 
   request_of(terms)
