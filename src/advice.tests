@@ -104,3 +104,13 @@ test "a tool's keys aren't left out for having the id of what's being revised" w
       and found.verdict.standing == :unreachable
   })
 }
+
+test "Shift+Insert can be pressed as a step" with scenarios, test_tabs {
+  play(() => {
+    tab = open_office().ann.open_tab("/propose")
+    tab.click("Press them")
+    tab.press("shift+Insert")
+    tab.press("t")
+    expect tab.value("Keys") == "Shift+Insert then T"
+  })
+}
