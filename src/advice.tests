@@ -1,6 +1,8 @@
 // Scenes on the forms for proposing and revising.
 import test_tabs { css, role }
 import server/scenarios { wait }
+import /share/key_parser
+import /share/keys { spell }
 import ./decisions
 import ./main { play }
 import ./office { open_office }
@@ -112,5 +114,31 @@ test "Shift+Insert can be pressed as a step" with scenarios, test_tabs {
     tab.press("shift+Insert")
     tab.press("t")
     expect tab.value("Keys") == "Shift+Insert then T"
+  })
+}
+
+type Held = ctrl | alt | shift | meta | insert | caps_lock
+type MainKey = t | f7 | insert | caps_lock
+
+test "pressing keys gives the same sequence as writing them" (steps: [(List<Held>, MainKey); 3])
+    with scenarios, test_tabs {
+  set_time_limit(2m)
+  play(() => {
+    tab = open_office().ann.open_tab("/propose")
+    tab.click("Press them")
+    var written = List<Text>()
+    for (held, main_key) in steps {
+      var names = List<Text>()
+      for name in held.map(it => it.name) + [main_key.name] {
+        if not names.has(name.replace("_", "")) { names.push(name.replace("_", "")) }
+      }
+
+      // People let go in either order.
+      for name in names { tab.key_down(name) }
+      for name in if held.size % 2 == 0 { names.reversed() } else { names } { tab.key_up(name) }
+      written.push(names.join("+"))
+    }
+
+    expect tab.value("Keys") == spell(key_parser.parse(written.join(" then ")))
   })
 }
