@@ -37,6 +37,7 @@ Two shortcuts *clash* when one equals or begins the other, and their contexts ar
 - Left or Right, followed by only spaces and then Ctrl, Alt, Shift or Super in any spelling, means that modifier, so `Ctrl+Left Shift+K` is Ctrl+Shift+K. Anywhere else they're the arrows, as `ArrowLeft` and `←` always are.
 - If reading a side names one modifier twice in a combination, as in `Ctrl+Left Ctrl+Right` or `Shift+Left Ctrl+Shift+Right`, the keys are refused, and the message says to write "then" after an arrow key. Any other repeat, as in `Ctrl+Ctrl+K`, counts once.
 - Insert and Caps Lock can be held as modifiers. A modifier that's pressed by itself is a combination of its own, so Insert doesn't clash with Insert+T.
+- Where keys are pressed and not written, a step of nothing but Ctrl, Alt, Shift or Super isn't heard, since people tap Ctrl to silence a screen reader. Such a step has to be written, as do Esc, Tab and Shift+Tab.
 - A combination of only modifiers, Insert and Caps Lock included, is refused if only spaces separate it from a different combination after it. So `Ctrl Space` is refused, and `Shift Shift` is two presses. The message says to use + for keys held together, or "then" for one after another. Spaces beside a + count for nothing.
 - Two tools may take the same keys, since someone may use either. One tool can't have the same keys twice in one context. No two tools have the same name, and removing a tool frees all of its keys.
 - Whatever already has some keys keeps them, whether its sequence is the shorter or the longer, and its context the outer or the inner. A waiting proposal is *unreachable* if that happens throughout its context, and *blocked in places* if it only happens in a context inside it. Neither can be approved.

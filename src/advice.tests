@@ -107,18 +107,20 @@ test "a tool's keys aren't left out for having the id of what's being revised" w
   })
 }
 
-test "Shift+Insert can be pressed as a step" with scenarios, test_tabs {
+test "Shift+Insert can be pressed as a step, but Ctrl alone isn't heard" with scenarios, test_tabs {
   play(() => {
     tab = open_office().ann.open_tab("/propose")
     tab.click("Press them")
+    tab.press("ctrl")
     tab.press("shift+Insert")
     tab.press("t")
     expect tab.value("Keys") == "Shift+Insert then T"
   })
 }
 
-type Held = ctrl | alt | shift | meta | insert | caps_lock
-type MainKey = t | f7 | insert | caps_lock
+// A test's tab has no Caps Lock key.
+type Held = ctrl | alt | shift | meta | insert
+type MainKey = t | f7 | insert
 
 test "pressing keys gives the same sequence as writing them" (steps: [(List<Held>, MainKey); 3])
     with scenarios, test_tabs {
@@ -130,7 +132,7 @@ test "pressing keys gives the same sequence as writing them" (steps: [(List<Held
     for (held, main_key) in steps {
       var names = List<Text>()
       for name in held.map(it => it.name) + [main_key.name] {
-        if not names.has(name.replace("_", "")) { names.push(name.replace("_", "")) }
+        if not names.has(name) { names.push(name) }
       }
 
       // People let go in either order.

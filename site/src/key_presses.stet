@@ -6,14 +6,17 @@ import ../../share/keys { Combination, combine, modifiers }
 pub fn combination_of(event: KeyEvent, also_held: [Text]) -> Combination? {
   name = key_name(event)
   if modifiers.has(name) { return none }
+  combine(modifiers_down(event, also_held) + [name])
+}
 
-  var names: List<Text> = [name]
+pub fn modifiers_down(event: KeyEvent, also_held: [Text]) -> List<Text> {
+  var names = List<Text>()
   names.extend(also_held)
   if event.meta { names.push("Super") }
   if event.ctrl { names.push("Ctrl") }
   if event.alt { names.push("Alt") }
   if event.shift { names.push("Shift") }
-  combine(names)
+  names
 }
 
 // A letter goes by what's printed on it. Any other key goes by its position, since what it types

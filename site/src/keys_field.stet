@@ -1,8 +1,8 @@
 // A field for a key sequence, which can be written out or pressed.
 import editing { Draft }
 import icons { Icon }
-import ../../share/keys { Combination, max_steps, spell }
-import ./key_presses { combination_of }
+import ../../share/keys { Combination, combine, max_steps, spell }
+import ./key_presses { combination_of, modifiers_down }
 import ./layout { Field }
 
 pub view KeysField(edit written: Draft<Text>) {
@@ -10,8 +10,11 @@ pub view KeysField(edit written: Draft<Text>) {
   var steps = List<Combination>()
   var also_held = List<Text>()
 
+  // Keys such as Shift+Insert, which are a step of their own unless another key joins them.
+  var pending: Combination? = none
+
   fn listen() {
-    (@is_listening, @steps, @also_held) = (true, [], [])
+    (@is_listening, @steps, @also_held, @pending) = (true, [], [], none)
     Window.focus("keys")
   }
 
@@ -25,7 +28,16 @@ pub view KeysField(edit written: Draft<Text>) {
     press.prevent_default()
     if press.repeat { return }
     if press.code is "Insert" | "CapsLock" { @also_held.push(press.code) }
+    is_modifier = press.key is "Control" | "Alt" | "Shift" | "Meta" or @also_held.has(press.code)
+    @pending = if is_modifier { combine(modifiers_down(press, @also_held)) } else { none }
     if step is some(pressed) { add(pressed) }
+  }
+
+  // Ctrl alone isn't heard, since people tap it to silence a screen reader.
+  fn let_go(release: KeyEvent) {
+    if not @is_listening or not @also_held.has(release.code) { return }
+    @also_held.retain(name => name != release.code)
+    if @pending.take() is some(step) { add(step) }
   }
 
   fn add(step: Combination) {
@@ -49,7 +61,7 @@ pub view KeysField(edit written: Draft<Text>) {
         spellcheck="false"
         required
         on.keydown={hear(event)}
-        on.keyup={@also_held.retain(name => name != event.code)}
+        on.keyup={let_go(event)}
         on.blur={@is_listening = false}
       />
       <button type="button" on.click={listen()}><Icon name={icons.circle_dot}/>"Press them"</button>
