@@ -23,7 +23,14 @@ export mutation approve(user: User, edit db: State, edit tx: Tx, seen: Seen<Vers
 
   saved = proposals.as_seen(:approve, db, user, seen)
   check_keys_are_free(db, user, seen.value.id, saved.terms)
-  history.save(edit db, edit tx, user, seen.value.id, Proposal { ..saved, status: :approved }, :approved)
+  history.save(
+    edit db,
+    edit tx,
+    user,
+    seen.value.id,
+    Proposal { ..saved, status: :approved },
+    :approved,
+  )
 }
 
 // An engineer has seen the latest revision of a proposal that's shown as clear or contested.

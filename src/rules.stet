@@ -26,3 +26,10 @@ pub fn respects_authors(before: State, after: State, user_id: Str) -> Bool {
     proposal.author_id == earlier.author_id and (earlier.author_id == user_id or is_decision)
   })
 }
+
+// Nobody decides on a proposal that was withdrawn or declined, until its author asks again.
+pub fn reopens_first(before: State, after: State) -> Bool {
+  after.proposals.all_changes(before.proposals, (_, was, now) => {
+    was?.status is not some(:declined | :withdrawn) or now?.status == :waiting
+  })
+}

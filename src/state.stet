@@ -89,6 +89,10 @@ pub State is saved_state.Stored {
       tx.keeps_rule("a proposal is its author's", rules.respects_authors(before, after, tx.user_id))
     proved require kept_authors
 
+    kept_closed =
+      tx.keeps_rule("a closed proposal is only reopened", rules.reopens_first(before, after))
+    proved require kept_closed
+
     is_honest = history.all_changes(before.history, (_, old_event, new_event) => {
       old_event is none and new_event?.owner == tx.user_id
     })

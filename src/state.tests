@@ -5,7 +5,7 @@ import /share/key_parser
 import ./rows { Status, Terms }
 
 // The desktop contains an editor and a terminal, and a screen reader takes F7 in the terminal.
-// Ann has Ctrl+K approved in each of those two, and has three more proposals waiting.
+// Ann has Ctrl+K approved in each of those two, and has three more waiting and two closed.
 fn sample() -> State {
   var db = State {}
   put_context(edit db, "desktop")
@@ -18,6 +18,8 @@ fn sample() -> State {
   put_proposal(edit db, "longer", "Ctrl+K S", "desktop", :waiting)
   put_proposal(edit db, "spell", "F7", "desktop", :waiting)
   put_proposal(edit db, "help", "F1", "desktop", :waiting)
+  put_proposal(edit db, "refused", "F4", "desktop", :declined)
+  put_proposal(edit db, "dropped", "F5", "desktop", :withdrawn)
   db
 }
 
@@ -173,6 +175,14 @@ test "a proposal is its author's" {
     == rule
   expect broken_by("eve", :engineer, db => set_status(edit db, "link", :withdrawn, "eve")) == rule
   expect broken_by("ann", :member, db => db.proposals.remove("help")) == rule
+}
+
+test "a closed proposal is only reopened" {
+  id = each("refused", "dropped")
+  expect broken_by("ann", :member, db => set_status(edit db, id, :waiting, "ann")) == ""
+  status = each(Status.approved, Status.declined)
+  expect broken_by("eve", :engineer, db => set_status(edit db, id, status, "eve"))
+    == "a closed proposal is only reopened"
 }
 
 test "history is complete, and isn't forged or rewritten" {
