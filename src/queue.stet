@@ -22,11 +22,21 @@ pub data Listed {
   may_approve: Bool,
 }
 
+// An engineer can approve from the list, so a row has to show the revision that it names.
+spec fn shows_its_revision(db: State, listed: Listed) -> Bool {
+  saved = db.proposals.row(listed.version.id) else return false
+  listed.version.revision == saved.revision
+    and listed.keys == saved.terms.keys
+    and listed.purpose == saved.terms.purpose
+    and db.contexts.row(saved.terms.context_id)?.name == listed.context
+}
+
 // Gives the newest first.
 export query list(user: User, db: State) -> List<Listed> {
   claim succeeds
     and result.map(it => it.version.id) == db.proposals.entries().map(it => it.0).reversed()
   claim succeeds and every one in result { facts.is_verdict_on(db, one.version.id, one.verdict) }
+  claim succeeds and every one in result { shows_its_revision(db, one) }
 
   var entries_by_start = Map<Text, List<Entry>>(), listed = List<Listed>()
   for (id, saved) in access.proposals(db, user).reversed() {
@@ -35,6 +45,7 @@ export query list(user: User, db: State) -> List<Listed> {
     }
 
     invariant every one in listed { facts.is_verdict_on(db, one.version.id, one.verdict) }
+    invariant every one in listed { shows_its_revision(db, one) }
 
     (terms, start) = (saved.terms, start_of(saved.terms.keys))
     if not entries_by_start.has(start) {
