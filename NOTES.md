@@ -1,7 +1,15 @@
 # Notes
 
 ## Open questions
-There are none.
+Please settle the first two before a release.
+
+1. **Should a tool's keys block a sequence that has them after its first step?** If a screen reader takes Insert+T, `Ctrl+K then Insert+T` is called clear and can be approved, since SPEC.md's rule only compares how sequences start. But a screen reader is likely to swallow that second step. The alternative is to block such a sequence, or warn about it. Blocking would also refuse `Ctrl+K then H` wherever a tool takes H.
+2. **Should anyone be able to join?** Today a stranger with an email address can, and then sees all that rule 9 hides from visitors. With many accounts, or over many days, they can also get past the daily limit. The list of proposals takes 1 s with 4,000 that wait for the same first combination, and 10 s with 16,000, which is about where a request is stopped. Proposals are never deleted. The alternative is to invite everyone, which is one line in share/joining.stet.
+3. **Is 500 a day the right limit on what a member adds?** SPEC.md sets none. A team that sends in more than that by a script would be stopped until the next day.
+4. **Should names that look alike be refused?** A member can join under an engineer's name, and a history shows only names. `Find bar` with two spaces is another context than with one, and a purpose can be just an invisible character. The alternative is to refuse those, or to show each person's role.
+5. **Should doubtful writing be refused?** A vendor's `H / Shift+H` or `1 - 6` is read as one sequence of three steps, and `Left Insert+T` as two. Shift+H, 2 and Insert+T then stay free. Keys that were misread stay saved, too. The alternative is to require "then" beside a lone sign or arrow.
+6. **Should pressed keys go by position on other keyboards?** Only the letters A to Z go by what's printed, so a French keyboard's comma is heard as M, and Num0 is never Insert. The alternative is to go by what each key types.
+7. **May a visitor learn when an approved shortcut was proposed?** Its id is public, and starts with that time. The alternative is to give visitors another id.
 
 ## Rules that must always hold
 Two shortcuts *clash* when one equals or begins the other, and their contexts are the same or one contains the other.
@@ -10,7 +18,7 @@ Two shortcuts *clash* when one equals or begins the other, and their contexts ar
 2. Only an accessibility engineer approves or declines a proposal, or revokes an approval.
 3. Nothing gets approved while it clashes with a key that an assistive tool takes.
 4. What's approved is what the engineer saw, and it can't be edited while it stays approved.
-5. A proposal is made in its author's own name, and only they can revise or withdraw it. It's never deleted.
+5. A proposal is made in its author's own name, and only they can revise or withdraw it. It's never deleted, and once it's declined or withdrawn, nobody decides on it until they revise it.
 6. Only an accessibility engineer changes the contexts, the assistive tools or their keys.
 7. The contexts form one tree, so none is ever inside itself. No shortcut is left without its context or its tool.
 8. Every change to a proposal is in its history, under the name of whoever made it. The history is never rewritten.

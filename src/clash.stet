@@ -20,7 +20,7 @@ pub fn clashes(a: Binding, b: Binding) -> Bool {
 // A shortcut applies in its own context, and in each one inside that.
 pub fn Binding.applies_in(self, place: [Text]) -> Bool { begins(@path, place) }
 
-// Whether someone who is in `place`, and types `typed`, sets this shortcut off on the way.
+// Whether someone who is in `place`, and types `typed`, sets this shortcut off from the first key.
 pub spec fn fires(binding: Binding, place: [Text], typed: [Combination]) -> Bool {
   binding.path.size <= place.size
     and binding.keys.size <= typed.size
@@ -28,8 +28,8 @@ pub spec fn fires(binding: Binding, place: [Text], typed: [Combination]) -> Bool
     and (every i in 0..binding.keys.size { typed[i] == binding.keys[i] })
 }
 
-// The rule misses nothing: wherever someone is and whatever they type, they never set off two
-// shortcuts that don't clash.
+// Wherever someone is, two shortcuts that don't clash are never both the start of what they type.
+// This says nothing about a shortcut whose keys come later in another's sequence.
 pub proof fn only_clashing_shortcuts_collide(
   a: Binding,
   b: Binding,
