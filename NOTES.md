@@ -1,15 +1,7 @@
 # Notes
 
 ## Open questions
-Please settle the first two before a release.
-
-1. **Should a tool's keys block a sequence that has them after its first step?** If a screen reader takes Insert+T, `Ctrl+K then Insert+T` is called clear and can be approved, since SPEC.md's rule only compares how sequences start. But a screen reader is likely to swallow that second step. The alternative is to block such a sequence, or warn about it. Blocking would also refuse `Ctrl+K then H` wherever a tool takes H.
-2. **Should anyone be able to join?** Today a stranger with an email address can, and then sees all that rule 9 hides from visitors. With many accounts, or over many days, they can also get past the daily limit. The list of proposals takes 1 s with 4,000 that wait for the same first combination, and 10 s with 16,000, which is about where a request is stopped. Proposals are never deleted. The alternative is to invite everyone, which is one line in share/joining.stet.
-3. **Is 500 a day the right limit on what a member adds?** SPEC.md sets none. A team that sends in more than that by a script would be stopped until the next day.
-4. **Should names that look alike be refused?** A member can join under an engineer's name, and a history shows only names. `Find bar` with two spaces is another context than with one, and a purpose can be just an invisible character. The alternative is to refuse those, or to show each person's role.
-5. **Should doubtful writing be refused?** A vendor's `H / Shift+H` or `1 - 6` is read as one sequence of three steps, and `Left Insert+T` as two. Shift+H, 2 and Insert+T then stay free. Keys that were misread stay saved, too. The alternative is to require "then" beside a lone sign or arrow.
-6. **Should pressed keys go by position on other keyboards?** Only the letters A to Z go by what's printed, so a French keyboard's comma is heard as M, and Num0 is never Insert. The alternative is to go by what each key types.
-7. **May a visitor learn when an approved shortcut was proposed?** Its id is public, and starts with that time. The alternative is to give visitors another id.
+There are none.
 
 ## Rules that must always hold
 Two shortcuts *clash* when one equals or begins the other, and their contexts are the same or one contains the other.
@@ -25,16 +17,20 @@ Two shortcuts *clash* when one equals or begins the other, and their contexts ar
 9. A visitor sees no person's name, no discussion, and no proposal that isn't approved.
 10. Naming a modifier's side never changes what a shortcut clashes with.
 11. Any keys that the register writes out as text are read back as the same keys.
+12. Apart from an admin who is set up when the server starts, nobody gets an account without an admin's invitation.
+13. A tool's key never names a proposal that it doesn't catch.
 
 | Who | May see | May do |
 |-|-|-|
-| A visitor | The contexts, and the keys in effect in each | Join |
+| A visitor | The contexts, and the keys in effect in each | Accept an invitation |
 | A team member | Also every proposal, what it clashes with, its history, and the tools | Propose, comment, and revise or withdraw their own |
 | An accessibility engineer | The same as a member | Also approve, decline and revoke, arrange the contexts, and record the tools' keys |
 | An admin | The same as a member, and everyone's email address | What a member may, and invite people, disable them and give roles |
 
 ## Other rules
 - The keys in effect can be seen without signing in. So the names of contexts, tools and teams, and what each approved shortcut does, are public to whoever can reach the server.
+- A visitor can tell when an approved shortcut was proposed, since its id is public and starts with that time.
+- Nobody can join by themselves, and the sign-in page says to ask an admin. Those who already have an account keep it, however they got it.
 - An admin isn't an accessibility engineer. An admin gives out roles, and can't approve.
 - An engineer may approve a proposal of their own. Its history shows that they did.
 - Anyone but an engineer can propose, revise, withdraw and comment 500 times a day in all. The count starts again at midnight UTC.
@@ -44,6 +40,8 @@ Two shortcuts *clash* when one equals or begins the other, and their contexts ar
 - Keys have their names on a US keyboard, so `?` has to be written as Shift+/.
 - Left or Right, followed by only spaces and then Ctrl, Alt, Shift or Super in any spelling, means that modifier, so `Ctrl+Left Shift+K` is Ctrl+Shift+K. Anywhere else they're the arrows, as `ArrowLeft` and `←` always are.
 - If reading a side names one modifier twice in a combination, as in `Ctrl+Left Ctrl+Right` or `Shift+Left Ctrl+Shift+Right`, the keys are refused, and the message says to write "then" after an arrow key. Any other repeat, as in `Ctrl+Ctrl+K`, counts once.
+- Doubtful writing is taken as it stands. `H / Shift+H` and `1 - 6` are each one sequence of three steps, and `Left Insert+T` is two. Keys that were misread stay saved.
+- When keys are pressed, only the letters A to Z go by what's printed on them, and the rest by their place on a US keyboard. So a French keyboard's comma is heard as M, and Num0 is never Insert.
 - Insert and Caps Lock can be held as modifiers. A modifier that's pressed by itself is a combination of its own, so Insert doesn't clash with Insert+T.
 - Where keys are pressed and not written, a step of nothing but Ctrl, Alt, Shift or Super isn't heard, since people tap Ctrl to silence a screen reader. Such a step has to be written, as do Esc, Tab and Shift+Tab.
 - A combination of only modifiers, Insert and Caps Lock included, is refused if only spaces separate it from a different combination after it. So `Ctrl Space` is refused, and `Shift Shift` is two presses. The message says to use + for keys held together, or "then" for one after another. Spaces beside a + count for nothing.
@@ -56,4 +54,5 @@ Two shortcuts *clash* when one equals or begins the other, and their contexts ar
 - Contexts are listed by name. A move is refused if it would make two approved shortcuts clash, but not if it brings one under a tool's keys. A context can only be removed if it has no other contexts, no tool's keys and no proposals, even closed ones.
 - A pasted list of a tool's keys can have 500 lines. One bad line refuses all of it, and the message names that line. Keys that are already recorded are left as they are.
 - A proposal's page explains its 20 worst clashes, and counts the rest. It shows its history 100 entries at a time, starting with the latest 100.
-- Each of a tool's keys names 20 of the proposals that it intercepts, approved ones first, and counts the rest.
+- Each of a tool's keys names 20 of the proposals that it intercepts, approved ones first and otherwise oldest first, and counts the rest.
+- The list of proposals may be slow when thousands wait for the same first combination.
