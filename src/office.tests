@@ -23,14 +23,29 @@ pub data Office {
   reader: Text,
 }
 
-pub fn open_office() -> Office {
+pub fn open_office(
+  desktop_name: Str = "Desktop",
+  editor_name: Str = "Editor",
+  reader_name: Str = "Lector",
+) -> Office {
   eve = engineer("eve")
-  desktop = eve.send(Server.contexts.add(none, "Desktop"))
-  editor = eve.send(Server.contexts.add(desktop, "Editor"))
+  desktop = eve.send(Server.contexts.add(none, desktop_name))
+  editor = eve.send(Server.contexts.add(desktop, editor_name))
   find_bar = eve.send(Server.contexts.add(editor, "Find bar"))
   terminal = eve.send(Server.contexts.add(desktop, "Terminal"))
-  reader = eve.send(Server.tools.add(ToolDetails { name: "Lector", kind: :screen_reader }))
+  reader = eve.send(Server.tools.add(ToolDetails { name: reader_name, kind: :screen_reader }))
   Office { eve, ann: joined("ann"), desktop, editor, find_bar, terminal, reader }
+}
+
+// The same office with a context for web content, whose id comes second, and a screen reader that
+// has some keys.
+pub fn open_reading_room() -> (Office, Text) {
+  at = open_office(desktop_name: "Whole desktop", editor_name: "Text editor", reader_name: "Reader")
+  web = at.eve.send(Server.contexts.add(at.desktop, "Web content"))
+  at.reserve("Insert+T", at.desktop, "Read the title")
+  at.reserve("Insert+Space then T", at.desktop, "Tell the time")
+  at.reserve("H", web, "Next heading")
+  (at, web)
 }
 
 pub fn Office.reserve(self, keys: Str, context_id: Str, purpose: Str) {
