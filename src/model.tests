@@ -8,6 +8,7 @@ pub table Keys | written: Str {
   g_g          | "G then G"
   g_h          | "G then H"
   g_h_g        | "G then H then G"
+  h            | "H"
   h_g          | "H then G"
 }
 
@@ -79,12 +80,28 @@ pub fn Model.contains(self, outer: Place, inner: Place) -> Bool {
   outer == inner or (@parent(inner) is some(parent) and @contains(outer, parent))
 }
 
+fn start_alike(a: Str, b: Str) -> Bool { a.starts_with(b) or b.starts_with(a) }
+
+// The steps of a proposal, counted from 1, at which `other` has or wants the same keys. A tool
+// listens at every step, and another proposal only at the first.
+pub fn disputed_steps(proposal: Shortcut, other: Shortcut) -> List<Int> {
+  steps = proposal.keys.written.split_text(" then ").list()
+  var disputed = List<Int>()
+  for skipped in 0..if other.stage is :taken { steps.size } else { 1 } {
+    if start_alike(steps[skipped..].join(" then "), other.keys.written) {
+      disputed.push(skipped + 1)
+    }
+  }
+
+  disputed
+}
+
 pub fn Model.rivals(self, one: Shortcut) -> List<Shortcut> {
   (@taken + @proposals).filter(other => {
-    (a, b) = (one.keys.written, other.keys.written)
+    steps = if one.stage is :taken { disputed_steps(other, one) } else { disputed_steps(one, other) }
     other.purpose != one.purpose
       and other.stage is :taken | :asked | :granted
-      and (a.starts_with(b) or b.starts_with(a))
+      and not steps.is_empty()
       and (@contains(one.place, other.place) or @contains(other.place, one.place))
   })
 }

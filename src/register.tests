@@ -141,6 +141,24 @@ test "the server agrees with a plain model" (first: [(Keys, Place, Bool); 4], st
   })
 }
 
+// A few generated histories can miss a pair of sequences, so this goes through them all.
+test "they agree on what any keys of a tool do to every sequence" with scenarios {
+  set_time_limit(5m)
+  (taken, place) = (each(Keys.all), each(Place.desktop, Place.find_bar, Place.terminal))
+  play(() => {
+    var twins = open_twins()
+    for keys in Keys.all { expect twins.take_step(:propose(:ann, keys, :editor)) }
+    expect twins.take_step(:reserve(:lector, taken, place))
+    twins.compare()
+    for position in reverse 0..Keys.all.size { _ = twins.take_step(:approve(u8(position))) }
+    twins.compare()
+
+    // This catches some that have been approved.
+    expect twins.take_step(:reserve(:lens, :g, :editor))
+    twins.compare()
+  })
+}
+
 // A generated history has proposals from the start, so it can't empty the tree.
 test "they agree as the register is emptied, and started again under another top" with scenarios {
   history: List<(Step, Bool)> = [
