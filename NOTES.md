@@ -4,11 +4,11 @@
 There are none.
 
 ## Rules that must always hold
-Two shortcuts *clash* when one equals or begins the other, and their contexts are the same or one contains the other.
+Two proposals *clash* when one equals or begins the other, and their contexts are the same or one contains the other. A tool hears every key first, so its keys *intercept* a shortcut when their contexts are the same or one contains the other, and the shortcut, read from any one of its steps to its end, equals, begins or is begun by the tool's keys.
 
 1. Two proposals that clash are never both approved, even if two engineers press Approve at the same moment, and even if a context is moved afterward.
 2. Only an accessibility engineer approves or declines a proposal, or revokes an approval.
-3. Nothing gets approved while it clashes with a key that an assistive tool takes.
+3. Nothing gets approved while a tool intercepts it, at any step.
 4. What's approved is what the engineer saw, and it can't be edited while it stays approved.
 5. A proposal is made in its author's own name, and only they can revise or withdraw it. It's never deleted, and once it's declined or withdrawn, nobody decides on it until they revise it.
 6. Only an accessibility engineer changes the contexts, the assistive tools or their keys.
@@ -47,7 +47,9 @@ Two shortcuts *clash* when one equals or begins the other, and their contexts ar
 - A combination of only modifiers, Insert and Caps Lock included, is refused if only spaces separate it from a different combination after it. So `Ctrl Space` is refused, and `Shift Shift` is two presses. The message says to use + for keys held together, or "then" for one after another. Spaces beside a + count for nothing.
 - Two tools may take the same keys, since someone may use either. One tool can't have the same keys twice in one context. No two tools have the same name, and removing a tool frees all of its keys.
 - Whatever already has some keys keeps them, whether its sequence is the shorter or the longer, and its context the outer or the inner. A waiting proposal is *unreachable* if that happens throughout its context, and *blocked in places* if it only happens in a context inside it. Neither can be approved.
-- A tool's key is recorded even if a shortcut that clashes with it is already approved, since the tool takes it whatever the register says. The shortcut stays approved, and is marked as intercepted until someone deals with it.
+- Each of a tool's keys counts as one clash, however many steps it catches. If the shortcut has several steps, the explanation names the earliest that's caught. The key caps mark the steps that the two share from there.
+- Suggested keys are clear, and change the modifiers of the earliest step that's in dispute with anything, even a waiting proposal. If that isn't enough, as when two steps are caught, none are suggested.
+- A tool's key is recorded even if a shortcut that it intercepts is already approved, since the tool takes it whatever the register says. The shortcut stays approved, and is marked as intercepted until someone deals with it.
 - A proposal that clashes only with others that are waiting is *contested*, and may be approved. The others are then blocked.
 - A proposal that clashes can still be made, so that it can be discussed. Revising one that was declined or withdrawn puts it back in the queue. Its author can withdraw an approved one, which frees its keys.
 - A revision's entry in the history gives the new keys, purpose and context, and any team or note that it replaced.

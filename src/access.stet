@@ -6,7 +6,7 @@ import server/private_rows
 import server/store { Page }
 import ./privacy { published }
 import ./roles { Role }
-import ./rows { Context, Event, Proposal, Reservation, Status, Terms, Tool }
+import ./rows { Context, Event, Proposal, Reservation, Status, Terms, Tool, start_of }
 import ./state { State }
 
 pub fn is_engineer(user: User) -> Bool { user.role == Role.engineer.rank }
@@ -83,7 +83,25 @@ pub fn proposal(db: State, _user: User, id: Str) -> Proposal {
 pub fn proposals(db: State, _user: User) -> List<(Text, Proposal)> { db.proposals.all().to_list() }
 
 pub fn proposals_starting(db: State, _user: User, start: Str) -> List<(Text, Proposal)> {
+  claim every (id, saved) in result { db.proposals.row(id) == saved }
+  claim every id: Text {
+    if db.proposals.row(id) is some(saved) and start_of(saved.terms.keys) == start {
+      any found in result { found.0 == id }
+    }
+  }
+
   db.proposals.all_with_key(it => it.start, start).to_list()
+}
+
+pub fn proposals_with_step(db: State, _user: User, step: Str) -> List<(Text, Proposal)> {
+  claim every (id, saved) in result { db.proposals.row(id) == saved }
+  claim every id: Text {
+    if db.proposals.row(id) is some(saved) and any it in saved.terms.keys { it.text() == step } {
+      any found in result { found.0 == id }
+    }
+  }
+
+  db.proposals.all_with_key(it => it.step, step).to_list()
 }
 
 // Gives a page of events, newest first, each with the id of whoever did it. This is the only way to

@@ -38,15 +38,18 @@ export query try_keys(
     return :incomplete("Choose a context to check these keys in.")
   }
 
-  verdict = register.verdict(db, user, own_id, :waiting, db.binding(sequence, context_id))
+  wanted = db.binding(sequence, context_id)
+  var lookup = register.Lookup()
+  verdict = lookup.verdict(db, user, own_id, :waiting, wanted)
   var alternatives = if verdict.standing is :clear {
     List<Sequence>()
   } else {
-    variations(sequence)
+    step = lookup.first_disputed_step(db, user, own_id, wanted) else panic("it isn't clear")
+    variations(sequence, step)
   }
 
   alternatives.retain(
-    other => register.verdict(db, user, own_id, :waiting, db.binding(other, context_id)).standing
+    other => lookup.verdict(db, user, own_id, :waiting, db.binding(other, context_id)).standing
       is :clear
   )
   alternatives.truncate(3)
@@ -63,11 +66,11 @@ const usual_modifiers: List<List<Text>> = [
   ["Super", "Shift"],
 ]
 
-// The same sequence, with other modifiers held for its first key.
-fn variations(sequence: Sequence) -> List<Sequence> {
+// The same sequence, with other modifiers held at one step.
+fn variations(sequence: Sequence, step: Size) -> List<Sequence> {
   usual_modifiers.filter_map(held => {
     var steps: List<keys.Combination> = copy sequence
-    steps[0] = try combine(held + [copy sequence[0].key])
+    steps[step] = try combine(held + [copy sequence[step].key])
     Sequence.of(steps)
   })
 }

@@ -1,5 +1,5 @@
 // What stands in the way of an approval.
-import ./clash { clashes }
+import ./clash { clashes, intercepts }
 import ./rows { Terms, start_of }
 import ./state { State }
 
@@ -110,17 +110,19 @@ pub fn approved_rival(db: State, own_id: Str, terms: Terms) -> Terms? {
   rival.terms
 }
 
-// Whether these terms clash with keys that a tool takes.
+// Whether a tool's keys intercept these terms, at any step.
 pub fn is_reserved(db: State, terms: Terms) -> Bool {
   claim result == any id: Text {
     db.reservations.row(id) is some(taken)
-      and clashes(
-        db.binding(terms.keys, terms.context_id),
+      and intercepts(
         db.binding(taken.keys, taken.context_id),
+        db.binding(terms.keys, terms.context_id),
       )
   }
 
   wanted = db.binding(terms.keys, terms.context_id)
-  same_start = db.reservations.all_with_key(it => it.start, start_of(terms.keys)).values()
-  same_start.any(taken => clashes(wanted, db.binding(taken.keys, taken.context_id)))
+  terms.keys.any(step => {
+    starting_there = db.reservations.all_with_key(it => it.start, step.text()).values()
+    starting_there.any(taken => intercepts(db.binding(taken.keys, taken.context_id), wanted))
+  })
 }

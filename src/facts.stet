@@ -1,6 +1,6 @@
 // What the saved rows say about a shortcut. The claims on the queries are in these terms, which go
 // through every row, and share none of the code that looks rows up.
-import ./clash { Binding, begins, clashes }
+import ./clash { Binding, begins, clashes, first_catch, intercepts }
 import ./reach { Entry, Holder, Standing, Verdict }
 import ./rows { Status }
 import ./state { State }
@@ -22,11 +22,11 @@ pub spec fn is_saved(db: State, entry: Entry) -> Bool {
   held(db, entry.holder, entry.id) == entry.binding
 }
 
-// Whether that shortcut clashes with `wanted`, and isn't the proposal `own_id` itself.
+// Whether that's a tool's keys that intercept `wanted`, or a proposal other than `own_id` that
+// clashes with it.
 pub spec fn is_rival(db: State, own_id: Text, wanted: Binding, holder: Holder, id: Text) -> Bool {
-  (holder == :tool or id != own_id)
-    and held(db, holder, id) is some(other)
-    and clashes(wanted, other)
+  other = held(db, holder, id) else return false
+  if holder == :tool { intercepts(other, wanted) } else { id != own_id and clashes(wanted, other) }
 }
 
 pub spec fn has_rival(db: State, own_id: Text, wanted: Binding, holder: Holder) -> Bool {
@@ -57,7 +57,8 @@ pub spec fn standing(db: State, own_id: Text, status: Status, wanted: Binding) -
   }
 }
 
-// The standing is right, and each conflict that's explained is with a rival that's in the register.
+// The standing is right, and each conflict that's explained is with a rival that's in the register,
+// at the earliest step that they dispute.
 pub spec fn is_right(
   db: State,
   own_id: Text,
@@ -68,6 +69,11 @@ pub spec fn is_right(
   verdict.standing == standing(db, own_id, status, wanted) and every conflict in verdict.conflicts {
     is_saved(db, conflict.other)
       and is_rival(db, own_id, wanted, conflict.other.holder, conflict.other.id)
+      and if conflict.other.holder == :tool {
+        first_catch(conflict.other.binding, wanted) == conflict.step
+      } else {
+        conflict.step == 0
+      }
   }
 }
 

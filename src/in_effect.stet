@@ -1,7 +1,7 @@
 // The keys that are in effect in a context, which anyone may see.
 import server/backend { User }
 import ./access
-import ./clash { clashes }
+import ./clash { intercepts }
 import ./facts
 import ./privacy
 import ./reach { Entry, Holder }
@@ -57,12 +57,12 @@ pub spec fn shows_what_applies(db: State, place: [Text], shown: [ActiveKeys]) ->
   }
 }
 
-// A shortcut is marked as intercepted just when it clashes with a tool's keys that apply there.
+// A shortcut is marked as intercepted just when a tool's keys that apply there intercept it.
 pub spec fn is_rightly_marked(db: State, place: [Text], active: ActiveKeys) -> Bool {
   is_intercepted = active.entry.holder == :approved and any id: Text {
     facts.held(db, :tool, id) is some(taken)
       and taken.applies_in(place)
-      and clashes(active.entry.binding, taken)
+      and intercepts(taken, active.entry.binding)
   }
 
   active.intercepted_by.is_empty() != is_intercepted
@@ -122,15 +122,15 @@ spec fn is_in(db: State, holder: Holder, id: Text, context_ids: [Text]) -> Bool 
 fn interceptors(shortcut: Entry, taken: [Entry]) -> List<Text> {
   claim every name: Text {
     result.has(name) == any tool in taken {
-      tool.owner == name and clashes(shortcut.binding, tool.binding)
+      tool.owner == name and intercepts(tool.binding, shortcut.binding)
     }
   }
 
-  claim result.is_empty() == every tool in taken { not clashes(shortcut.binding, tool.binding) }
+  claim result.is_empty() == every tool in taken { not intercepts(tool.binding, shortcut.binding) }
 
   var names = List<Text>()
   for tool in taken {
-    if clashes(shortcut.binding, tool.binding) and not names.has(tool.owner) {
+    if intercepts(tool.binding, shortcut.binding) and not names.has(tool.owner) {
       names.push(tool.owner)
     }
   }

@@ -98,7 +98,12 @@ pub fn disputed_steps(proposal: Shortcut, other: Shortcut) -> List<Int> {
 
 pub fn Model.rivals(self, one: Shortcut) -> List<Shortcut> {
   (@taken + @proposals).filter(other => {
-    steps = if one.stage is :taken { disputed_steps(other, one) } else { disputed_steps(one, other) }
+    steps = if one.stage is :taken {
+      disputed_steps(other, one)
+    } else {
+      disputed_steps(one, other)
+    }
+
     other.purpose != one.purpose
       and other.stage is :taken | :asked | :granted
       and not steps.is_empty()

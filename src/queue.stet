@@ -5,9 +5,8 @@ import ./access
 import ./account
 import ./facts
 import ./proposals { Version }
-import ./reach { Entry, Verdict }
+import ./reach { Verdict }
 import ./register
-import ./rows { start_of }
 import ./state { State }
 
 // The verdict explains only the worst conflict.
@@ -38,25 +37,15 @@ export query list(user: User, db: State) -> List<Listed> {
   claim succeeds and every one in result { facts.is_verdict_on(db, one.version.id, one.verdict) }
   claim succeeds and every one in result { shows_its_revision(db, one) }
 
-  var entries_by_start = Map<Text, List<Entry>>(), listed = List<Listed>()
+  var lookup = register.Lookup(), listed = List<Listed>()
   for (id, saved) in access.proposals(db, user).reversed() {
-    invariant every start, entries in entries_by_start {
-      register.has_all_starting(db, start, entries)
-    }
-
+    invariant lookup.is_from(db)
     invariant every one in listed { facts.is_verdict_on(db, one.version.id, one.verdict) }
     invariant every one in listed { shows_its_revision(db, one) }
 
-    (terms, start) = (saved.terms, start_of(saved.terms.keys))
-    if not entries_by_start.has(start) {
-      entries_by_start[start] = register.entries_starting(db, user, start)
-    }
-
+    terms = saved.terms
     wanted = db.binding(terms.keys, terms.context_id)
-    entries = entries_by_start[start]
-    prove register.has_all_starting(db, start, entries)
-    verdict = reach.judge(id, saved.status, wanted, entries, 1)
-    proof register.same_start_is_enough(db, id, saved.status, wanted, entries, verdict)
+    verdict = lookup.verdict(db, user, id, saved.status, wanted, 1)
     prove facts.is_verdict_on(db, id, verdict)
     listed.push(Listed {
       version: Version { id, revision: saved.revision },

@@ -1,6 +1,6 @@
 // Works out whether a shortcut can be reached, and what intercepts it if not.
 import /share/keys { spell }
-import ./clash { Binding, begins, clashes, fires }
+import ./clash { Binding, begins, clashes, fires, first_catch }
 import ./rows { Status }
 
 // Who has some keys, or wants them.
@@ -19,17 +19,24 @@ pub data Entry {
 // A proposal doesn't clash with itself. A tool's keys are never that proposal, whatever their id.
 fn Entry.is_proposal(self, id: Str) -> Bool { @holder != :tool and @id == id }
 
+// The earliest step of `wanted`, counting from 0, that an entry has or wants. Only a tool listens
+// after the first.
+pub fn disputed_step(wanted: Binding, other: Entry) -> Size? {
+  if other.holder == :tool { return first_catch(other.binding, wanted) }
+  if clashes(wanted, other.binding) { 0 } else { none }
+}
+
 // What an entry does to a shortcut that it clashes with, worst first.
 pub type Effect = swallows_everywhere | swallows_in_places | competes
 
 pub fn effect_on(wanted: Binding, other: Entry) -> Effect? {
-  claim (result is none) == not clashes(wanted, other.binding)
+  claim (result is none) == (disputed_step(wanted, other) is none)
   claim (result == :competes) == (clashes(wanted, other.binding) and other.holder == :waiting)
   claim if result is some(:swallows_everywhere | :swallows_in_places) {
     (result == :swallows_everywhere) == begins(other.binding.path, wanted.path)
   }
 
-  if not clashes(wanted, other.binding) { return none }
+  if disputed_step(wanted, other) is none { return none }
   if other.holder == :waiting { return :competes }
   if other.binding.applies_in(wanted.path) { :swallows_everywhere } else { :swallows_in_places }
 }
@@ -42,7 +49,8 @@ pub proof fn unreachable_means_everywhere(wanted: Binding, other: Entry, place: 
   }
 }
 
-pub data Conflict { effect: Effect, other: Entry, explanation: Text }
+// `step` is where the dispute starts, counting from 0.
+pub data Conflict { effect: Effect, other: Entry, step: Size, explanation: Text }
 
 // Gives the worst first, and a tool before a proposal. An approved shortcut can only be hurt by a
 // tool, and one that was declined or withdrawn by nothing.
@@ -50,7 +58,7 @@ fn obstacles(
   own_id: Str,
   status: Status,
   wanted: Binding,
-  entries: [Entry],
+  entries: [read Entry],
 ) -> List<(Effect, Size)> {
   claim every (effect, position) in result {
     position < entries.size and harm(own_id, status, wanted, entries[position]) == effect
@@ -121,7 +129,7 @@ pub spec fn is_judged(
   own_id: Text,
   status: Status,
   wanted: Binding,
-  entries: [Entry],
+  entries: [read Entry],
   verdict: Verdict,
 ) -> Bool {
   worst: Effect? = if any other in entries {
@@ -137,7 +145,9 @@ pub spec fn is_judged(
   }
 
   verdict.standing == standing(status, worst) and every conflict in verdict.conflicts {
-    entries.has(conflict.other) and harm(own_id, status, wanted, conflict.other) == conflict.effect
+    entries.has(conflict.other)
+      and harm(own_id, status, wanted, conflict.other) == conflict.effect
+      and disputed_step(wanted, conflict.other) == conflict.step
   }
 }
 
@@ -146,12 +156,12 @@ pub fn judge(
   own_id: Str,
   status: Status,
   wanted: Binding,
-  entries: [Entry],
+  entries: [read Entry],
   limit: Size,
 ) -> Verdict {
   claim if status == :waiting {
     (result.standing == :clear) == every other in entries {
-      (other.holder != :tool and other.id == own_id) or not clashes(wanted, other.binding)
+      (other.holder != :tool and other.id == own_id) or disputed_step(wanted, other) is none
     }
   }
 
@@ -166,13 +176,33 @@ pub fn judge(
   found = obstacles(own_id, status, wanted, entries)
   Verdict {
     standing: standing(status, found.first().map(worst => worst.0)),
-    conflicts: found[..min(limit, found.size)].map(((effect, position)) => Conflict {
-      effect,
-      other: entries[position],
-      explanation: "{describe(entries[position])} {consequence(wanted, entries[position], effect)}",
-    }),
+    conflicts: found[..min(limit, found.size)].map(
+      ((effect, position)) => conflict_with(wanted, entries[position], effect)
+    ),
     conflict_count: found.size,
   }
+}
+
+// The earliest step of a waiting shortcut that any of `entries` disputes, however little harm that
+// one does.
+pub fn first_disputed_step(own_id: Str, wanted: Binding, entries: [read Entry]) -> Size? {
+  entries
+    .filter_map(other => if other.is_proposal(own_id) {
+      none
+    } else {
+      disputed_step(wanted, other)
+    })
+    .min()
+}
+
+fn conflict_with(wanted: Binding, other: Entry, effect: Effect) -> Conflict {
+  step = disputed_step(wanted, other) else panic("it has an effect")
+  var explanation: Text = "{describe(other)} {consequence(wanted.keys.size - step, other, effect)}"
+  if other.holder == :tool and wanted.keys.size > 1 {
+    explanation += " It's caught at step {step + 1}."
+  }
+
+  Conflict { effect, other, step, explanation }
 }
 
 fn describe(entry: Entry) -> Text {
@@ -185,10 +215,11 @@ fn describe(entry: Entry) -> Text {
   "{entry.owner} {verb} {spell(entry.binding.keys)} for “{entry.purpose}” in {entry.context}."
 }
 
-fn consequence(wanted: Binding, other: Entry, effect: Effect) -> Text {
-  cause = if other.binding.keys.size < wanted.keys.size {
+// `steps_left` counts the shortcut's steps from where the dispute starts.
+fn consequence(steps_left: Int, other: Entry, effect: Effect) -> Text {
+  cause = if other.binding.keys.size < steps_left {
     "That fires before this sequence is finished"
-  } else if other.binding.keys.size > wanted.keys.size {
+  } else if other.binding.keys.size > steps_left {
     "These keys are taken as the start of that sequence"
   } else {
     "That gets the keys first"

@@ -12,7 +12,7 @@ fn entry(holder: Holder, written: Str, place: Str) -> Entry {
 }
 
 // Judges "Ctrl+K then S" in the editor.
-fn verdict(status: Status, entries: [Entry]) -> Verdict {
+fn verdict(status: Status, entries: [read Entry]) -> Verdict {
   judge("own", status, binding("Ctrl+K S", "desktop/editor"), entries, 2)
 }
 
@@ -51,7 +51,7 @@ test "the worst conflicts come first, and the rest are counted" {
 
 test "an explanation says what takes the keys, and how" {
   expect verdict(:waiting, [entry(:tool, "Ctrl+K", "desktop")]).conflicts[0].explanation
-    == "Lector takes Ctrl+K for “Read” in desktop. That fires before this sequence is finished, so this can never be reached."
+    == "Lector takes Ctrl+K for “Read” in desktop. That fires before this sequence is finished, so this can never be reached. It's caught at step 1."
   longer = verdict(:waiting, [entry(:approved, "Ctrl+K S T", "desktop/editor/find")])
   expect longer.conflicts[0].explanation.ends_with(
     "These keys are taken as the start of that sequence, so this can't be reached there."

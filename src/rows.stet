@@ -59,7 +59,7 @@ pub data Tool { name: Name, kind: ToolKind }
 // Keys that a tool takes for itself in a context, before any feature can hear them.
 pub data Reservation { tool_id: Text, context_id: Text, keys: Sequence, purpose: Purpose }
 
-// Shortcuts can only clash if they start with the same combination, which is what `start` has.
+// A tool's keys can only catch a step that they start with, which is what `start` has.
 pub data ReservationIndexes {
   tool: store.Index<Text>,
   context: store.Index<Text>,
@@ -92,18 +92,39 @@ pub data Proposal {
   changed_at: Moment,
 }
 
-// `approved_start` lets a change look for a clash without reading all that members leave waiting.
+// Proposals can only clash if they have the same `start`, and `approved_start` lets a change look
+// for a clash without reading all that members leave waiting. `step` has each of their
+// combinations.
 pub data ProposalIndexes {
   context: store.Index<Text>,
   start: store.Index<Text>,
   approved_start: store.Index<Text>,
+  step: store.Index<Text>,
 }
 
 pub ProposalIndexes is store.Indexes<Text, Proposal> {
   fn add_keys(edit self, _id: Text, proposal: Proposal) {
+    claim every key: Text {
+      is_start = key == start_of(proposal.terms.keys)
+      @context.has(key) == ((old @context).has(key) or key == proposal.terms.context_id)
+        and @start.has(key) == ((old @start).has(key) or is_start)
+        and @approved_start.has(key)
+          == ((old @approved_start).has(key) or (is_start and proposal.status == :approved))
+        and @step.has(key)
+          == ((old @step).has(key) or any step in proposal.terms.keys { step.text() == key })
+    }
+
     @context.add(proposal.terms.context_id)
     @start.add(start_of(proposal.terms.keys))
     if proposal.status == :approved { @approved_start.add(start_of(proposal.terms.keys)) }
+    for done, step in proposal.terms.keys {
+      invariant every key: Text {
+        @step.has(key)
+          == ((old @step).has(key) or any it in proposal.terms.keys[..done] { it.text() == key })
+      }
+
+      @step.add(step.text())
+    }
   }
 }
 

@@ -4,7 +4,7 @@ import /share/keys { spell }
 import ./contexts
 import ./history
 import ./in_effect
-import ./model { Model, Place, Shortcut }
+import ./model { Model, Place, Shortcut, disputed_steps }
 import ./office { Office }
 import ./proposals
 import ./queue
@@ -101,9 +101,8 @@ fn shown_proposals(at: Office) -> List<Text> {
     lines.push("{position} is {verdict.standing.name}, with {verdict.conflict_count} conflicts")
 
     page = at.ann.send(Server.proposals.one(id)).verdict
-    lines.push(
-      "{position} is {page.standing.name} for {explained(page.conflicts.map(it => it.other.purpose))}"
-    )
+    clashes: List<Text> = page.conflicts.map(it => "{it.other.purpose} at step {it.step + 1}")
+    lines.push("{position} is {page.standing.name} for {explained(clashes)}")
 
     events: List<Text> =
       at.ann.send(Server.history.events(id)).items.map(it => "{it.person} {verb(it.deed)}")
@@ -119,11 +118,11 @@ fn expected_proposals(model: Model) -> List<Text> {
     standing = model.standing(one).name
     conflicts =
       model.rivals(one).filter(it => (one.stage, it.stage) is (:asked, _) | (:granted, :taken))
-    purposes = conflicts.map(it => it.purpose)
+    clashes: List<Text> = conflicts.map(it => "{it.purpose} at step {disputed_steps(one, it)[0]}")
     lines.push("{position} is {in_words(one)} by {one.owner}")
     lines.push("{position} is {standing}, with {conflicts.size} conflicts")
     lines.push(
-      "{position} is {standing} for {explained(purposes[..min(purposes.size, max_explained)])}"
+      "{position} is {standing} for {explained(clashes[..min(clashes.size, max_explained)])}"
     )
     lines.push("{position} has the history {one.history.join(", ")}")
   }

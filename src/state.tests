@@ -5,7 +5,7 @@ import /share/key_parser
 import ./rows { Status, Terms }
 
 // The desktop contains an editor and a terminal, and a screen reader takes F7 in the terminal.
-// Ann has Ctrl+K approved in each of those two, and has three more waiting and two closed.
+// Ann has Ctrl+K approved in each of those two, and has four more waiting and two closed.
 fn sample() -> State {
   var db = State {}
   put_context(edit db, "desktop")
@@ -17,6 +17,7 @@ fn sample() -> State {
   put_proposal(edit db, "clear", "Ctrl+K", "terminal", :approved)
   put_proposal(edit db, "longer", "Ctrl+K S", "desktop", :waiting)
   put_proposal(edit db, "spell", "F7", "desktop", :waiting)
+  put_proposal(edit db, "later", "G H F7", "desktop", :waiting)
   put_proposal(edit db, "help", "F1", "desktop", :waiting)
   put_proposal(edit db, "refused", "F4", "desktop", :declined)
   put_proposal(edit db, "dropped", "F5", "desktop", :withdrawn)
@@ -160,6 +161,8 @@ test "nothing is approved over a tool's keys" {
   expect broken_by("eve", :engineer, db => set_status(edit db, "spell", :approved, "eve"))
     == "nothing is approved over a tool's keys"
   expect broken_by("eve", :engineer, db => reserve(edit db, "Ctrl+K", "desktop")) == ""
+  expect broken_by("eve", :engineer, db => set_status(edit db, "later", :approved, "eve"))
+    == "nothing is approved over a tool's keys"
 }
 
 test "what's approved isn't edited" {

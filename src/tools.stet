@@ -4,7 +4,7 @@ import unicode
 import server/backend { Tx, User }
 import /share/keys { Sequence, spell }
 import ./access
-import ./clash { clashes }
+import ./clash { intercepts }
 import ./inputs
 import ./key_lists
 import ./reach { Entry }
@@ -54,12 +54,12 @@ export query keys_of(user: User, db: State, id: Text) -> List<TakenKeys> {
   var entries_by_start = Map<Text, List<Entry>>(), all = List<TakenKeys>()
   for (reservation_id, reservation) in access.reservations_of(db, user, id) {
     invariant every start, entries in entries_by_start {
-      register.has_all_starting(db, start, entries)
+      register.has_proposed_with_step(db, start, entries)
     }
 
     start = start_of(reservation.keys)
     if not entries_by_start.has(start) {
-      entries_by_start[start] = register.entries_starting(db, user, start)
+      entries_by_start[start] = register.proposed_with_step(db, user, start)
     }
 
     caught = caught_by(db, reservation, entries_by_start[start]).sorted_by(it => not it.is_approved)
@@ -77,25 +77,23 @@ export query keys_of(user: User, db: State, id: Text) -> List<TakenKeys> {
 }
 
 fn caught_by(db: State, taken: Reservation, entries: [Entry]) -> List<Caught> {
-  proved require register.has_all_starting(db, start_of(taken.keys), entries)
+  proved require register.has_proposed_with_step(db, start_of(taken.keys), entries)
   claim every id: Text {
     (any caught in result { caught.id == id })
       == (db.proposals.row(id) is some(proposal)
         and proposal.status is :waiting | :approved
-        and clashes(
+        and intercepts(
           db.binding(taken.keys, taken.context_id),
           db.binding(proposal.terms.keys, proposal.terms.context_id),
         ))
   }
 
   binding = db.binding(taken.keys, taken.context_id)
-  entries
-    .filter(entry => entry.holder != :tool and clashes(binding, entry.binding))
-    .map(entry => Caught {
-      id: entry.id,
-      purpose: entry.purpose,
-      is_approved: entry.holder == :approved,
-    })
+  entries.filter(entry => intercepts(binding, entry.binding)).map(entry => Caught {
+    id: entry.id,
+    purpose: entry.purpose,
+    is_approved: entry.holder == :approved,
+  })
 }
 
 export mutation add(user: User, edit db: State, edit tx: Tx, details: ToolDetails) -> Text {

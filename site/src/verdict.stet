@@ -72,15 +72,15 @@ pub view Conflicts(verdict: Verdict, steps: [Combination]) {
   }
 }
 
-// Lines the two sequences up, and marks the combinations that they share.
+// Shows the two sequences, and marks the combinations that they share.
 view ConflictDiagram(conflict: Conflict, steps: [Combination]) {
   other = conflict.other
-  shared = min(steps.size, other.binding.keys.size)
+  shared = min(steps.size - conflict.step, other.binding.keys.size)
 
   <figure class="conflict" class.competing={conflict.effect is :competes}>
     <dl>
       <dt>"This proposal"</dt>
-      <dd><KeyCaps steps={steps} marked={shared}/></dd>
+      <dd><KeyCaps steps={steps} marked={shared} marked_from={conflict.step}/></dd>
       <dt>
         if other.holder is :tool {
           <Owner entry={other}/>
