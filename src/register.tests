@@ -159,6 +159,30 @@ test "they agree on what any keys of a tool do to every sequence" with scenarios
   })
 }
 
+// A history seldom has a key that catches more proposals than it names.
+test "they agree on which proposals a crowded key names" (
+  others: [(Keys, Place, Bool); 12],
+  place: Place,
+) with scenarios {
+  set_time_limit(5m)
+  play(() => {
+    var twins = open_twins()
+    for (keys, other_place, is_approved) in others {
+      for _ in 0..2 { expect twins.take_step(:propose(:ann, :h_g, place)) }
+      expect twins.take_step(:propose(:ann, keys, other_place))
+      if is_approved {
+        _ = twins.take_step(:approve(u8(twins.model.proposals.size - 1)))
+      }
+    }
+
+    for keys in [Keys.g, Keys.h, Keys.h_g] {
+      expect twins.take_step(:reserve(:lector, keys, place))
+    }
+
+    twins.compare()
+  })
+}
+
 // A generated history has proposals from the start, so it can't empty the tree.
 test "they agree as the register is emptied, and started again under another top" with scenarios {
   history: List<(Step, Bool)> = [

@@ -72,7 +72,7 @@ fn shown_tools(at: Office) -> List<Text> {
   at.ann.send(Server.tools.list()).flat_map(tool => {
     lines: List<Text> = at.ann.send(Server.tools.keys_of(tool.id)).map(taken => {
       words = "{taken.purpose}, {spell(taken.keys)} in {taken.context}"
-      caught = "{taken.caught_count}: {explained(taken.caught.map(it => it.purpose))}"
+      caught = "{taken.caught_count}: {taken.caught.map(it => it.purpose).join(", ")}"
       "{tool.details.name} takes {words}, catching {caught}"
     })
 
@@ -84,8 +84,9 @@ fn expected_tools(model: Model) -> List<Text> {
   counts: List<Text> =
     model.aids.map(aid => "{aid.label} has {model.taken.count(it => it.owner == aid.label)} keys")
   counts + model.taken.map(one => {
-    caught = model.rivals(one).filter(it => it.stage != :taken).map(it => it.purpose)
-    named = explained(caught[..min(caught.size, max_explained)])
+    rivals = model.rivals(one)
+    caught = rivals.filter(it => it.stage is :granted) + rivals.filter(it => it.stage is :asked)
+    named = caught[..min(caught.size, 20)].map(it => it.purpose).join(", ")
     Text("{one.owner} takes {in_words(one)}, catching {caught.size}: {named}")
   })
 }

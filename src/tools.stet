@@ -48,7 +48,11 @@ export query list(user: User, db: State) -> List<ListedTool> {
 export query keys_of(user: User, db: State, id: Text) -> List<TakenKeys> {
   // Members can make any number of proposals, which mustn't multiply the size of this reply.
   claim if succeeds {
-    every taken in result { taken.caught.size <= 20 }
+    every taken in result { taken.caught.size == min(taken.caught_count, 20) }
+  }
+
+  claim if succeeds {
+    every taken in result { names_what_it_catches(db, taken) }
   }
 
   var entries_by_start = Map<Text, List<Entry>>(), all = List<TakenKeys>()
@@ -57,36 +61,73 @@ export query keys_of(user: User, db: State, id: Text) -> List<TakenKeys> {
       register.has_proposed_with_step(db, start, entries)
     }
 
+    invariant every taken in all {
+      taken.caught.size == min(taken.caught_count, 20) and names_what_it_catches(db, taken)
+    }
+
     start = start_of(reservation.keys)
     if not entries_by_start.has(start) {
       entries_by_start[start] = register.proposed_with_step(db, user, start)
     }
 
-    caught = caught_by(db, reservation, entries_by_start[start]).sorted_by(it => not it.is_approved)
-    all.push(TakenKeys {
-      id: reservation_id,
-      keys: reservation.keys,
-      purpose: reservation.purpose,
-      context: access.context(db, reservation.context_id).name,
-      caught: caught[..min(caught.size, max_named)],
-      caught_count: caught.size,
-    })
+    all.push(taken_keys(db, reservation_id, reservation, entries_by_start[start]))
   }
 
   all
 }
 
+spec fn catches(db: State, taken: Reservation, id: Text) -> Bool {
+  db.proposals.row(id) is some(proposal)
+    and proposal.status is :waiting | :approved
+    and intercepts(
+      db.binding(taken.keys, taken.context_id),
+      db.binding(proposal.terms.keys, proposal.terms.context_id),
+    )
+}
+
+// It names only proposals that these keys catch. If it leaves one out, it counts more than it
+// names, and if that one is approved, so are all those that it names.
+spec fn names_what_it_catches(db: State, shown: TakenKeys) -> Bool {
+  taken = db.reservations.row(shown.id) else return false
+  shown.keys == taken.keys
+    and (every named in shown.caught { catches(db, taken, named.id) })
+    and every id: Text {
+      if catches(db, taken, id) and every named in shown.caught { named.id != id } {
+        shown.caught_count > shown.caught.size
+          and if is_approved(db, id) {
+            every named in shown.caught { is_approved(db, named.id) }
+          }
+      }
+    }
+}
+
+spec fn is_approved(db: State, id: Text) -> Bool { db.proposals.row(id)?.status == :approved }
+
+fn taken_keys(db: State, id: Str, taken: Reservation, entries: [Entry]) -> TakenKeys {
+  proved require db.reservations.row(id) == taken
+  proved require register.has_proposed_with_step(db, start_of(taken.keys), entries)
+  claim if succeeds {
+    result.caught.size == min(result.caught_count, 20) and names_what_it_catches(db, result)
+  }
+
+  caught = caught_by(db, taken, entries).sorted_by(it => not it.is_approved)
+  TakenKeys {
+    id,
+    keys: taken.keys,
+    purpose: taken.purpose,
+    context: access.context(db, taken.context_id).name,
+    caught: caught[..min(caught.size, max_named)],
+    caught_count: caught.size,
+  }
+}
+
 fn caught_by(db: State, taken: Reservation, entries: [Entry]) -> List<Caught> {
   proved require register.has_proposed_with_step(db, start_of(taken.keys), entries)
   claim every id: Text {
-    (any caught in result { caught.id == id })
-      == (db.proposals.row(id) is some(proposal)
-        and proposal.status is :waiting | :approved
-        and intercepts(
-          db.binding(taken.keys, taken.context_id),
-          db.binding(proposal.terms.keys, proposal.terms.context_id),
-        ))
+    (any caught in result { caught.id == id }) == catches(db, taken, id)
   }
+
+  claim every caught in result { caught.is_approved == is_approved(db, caught.id) }
 
   binding = db.binding(taken.keys, taken.context_id)
   entries.filter(entry => intercepts(binding, entry.binding)).map(entry => Caught {

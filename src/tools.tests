@@ -1,7 +1,7 @@
 import test_tabs { css }
 import server/scenarios { wait }
 import ./main { play }
-import ./office { open_office }
+import ./office { open_office, open_reading_room }
 
 test "a tool can't take the same keys twice in a context, but another tool can" with scenarios {
   play(() => {
@@ -119,6 +119,18 @@ test "a tool's keys name 20 of the proposals that they catch, approved first, an
     tab = at.ann.open_tab("/tools")
     expect tab.count(css("tbody a")) == 20 and tab.texts(css("tbody a"))[0] == "Settled"
     expect tab.is_visible("and 3 more")
+  })
+}
+
+test "a key that catches over 20 doesn't name proposals from another context" with scenarios {
+  play(() => {
+    (at, web) = open_reading_room()
+    for number in 1..=3 { _ = at.settle("G F{number}", at.editor, "In the editor") }
+    waiting =
+      List.filled_by(25, number => at.propose("G {number / 10} {number % 10}", web, "On the web"))
+    at.reserve("G", web, "Next graphic")
+    [_, _, _, taken] = at.ann.send(Server.tools.keys_of(at.reader)) else panic("not listed")
+    expect taken.caught_count == 25 and taken.caught.map(it => it.id) == waiting[..20]
   })
 }
 
