@@ -9,6 +9,10 @@ limits src/main.stet
   may edit ($DATA or data) including $MORE_DATA
   // A change that called this would be left out of the proofs in src/state.stet.
   nobody may use saved_state.Tx.skip_proof
+  // These would add an account without an admin's invitation.
+  nobody may use backend.sign_up, members.add_account, members.sign_up, members.sign_up_and_log_in
+  nobody may use members.sign_up_as_guest, members.sign_up_by_name, members.sign_up_with_identity
+  nobody may use password_reset.invite_by_hand
 
 // The sites that the page may load from or send to. It checks each address against this as it runs (stet doc NEEDS, Pages).
 limits site

@@ -1,10 +1,11 @@
 // Scenes get their users from `joined`, `signed_in` and `join_by_form`, and from people.tests.
-import test_tabs { BrowserTab, open_tab }
+import test_tabs { BrowserTab, css, open_tab }
 import server/scenarios {
-  Checkpoint, Reply, TestClient, anonymous, as_user, becomes_true, checkpoint, last_as_reply,
+  Checkpoint, Reply, TestClient, anonymous, as_user, becomes_true, checkpoint, last_as_reply, wait,
 }
 import ./main { play }
 import ./people { invited }
+import ./reset
 
 // `Server.FILE.NAME(…)` makes the call that the page would. A client's `send` sends it and returns
 // the result, or fails as it would on the page. `post_call` returns the whole reply.
@@ -70,13 +71,36 @@ test "signing in takes the right password, which its owner can change" with scen
   })
 }
 
-test "nobody joins without the code that was mailed to their address" with scenarios {
+test "a call to join is refused, sends no mail and adds no account" with scenarios {
   play(() => {
-    since = checkpoint()
-    _ = post_join("ann", none)
-    code = if anyone_may_join { mailed_code("ann", since) } else { "" }
-    refusal = if anyone_may_join { "That code is wrong" } else { "You need an invitation" }
-    expect post_join("bo", code).contains(refusal)
+    (admin, since) = (signed_in("admin"), checkpoint())
+    joining = Server.account.join("bo", "bo@example.com", "a-password", each(none, some("a-code")))
+    expect anonymous().send(joining) fails e
+      and e.kind is :forbidden
+      and e.message == "You need an invitation to join."
+
+    // Nor is resetting a password a way in.
+    anonymous().send(Server.reset.send_link("bo@example.com"))
+    wait(1m)
+    expect since.outgoing_calls("MAIL").is_empty()
+    expect admin.send(Server.people.list()).map(it => it.email) == ["admin@example.com"]
     expect anonymous().send(Server.account.sign_in("bo@example.com", "a-password")) fails _
+  })
+}
+
+test "a visitor is told to ask an admin, and signs in once they're invited"
+    with scenarios, test_tabs {
+  play(() => {
+    (tab, since) = (open_tab("/proposals"), checkpoint())
+    expect tab.is_visible("The register is by invitation only. To get an account, ask an admin.")
+    expect tab.texts(css("main :is(a, button)")) == ["Sign in", "Forgot your password?"]
+
+    signed_in("admin").send(Server.people.invite("Bo", "bo@example.com", :member))
+    tab.visit("/reset#{mailed_code("bo", since)}")
+    tab.type("Password", "a-password")
+    tab.click("Set password")
+    tab.click("Sign in with it")
+    sign_in_by_form(tab, "bo", "a-password")
+    expect tab.texts(css("h1")) == ["Proposals"] and tab.is_visible("Sign out")
   })
 }

@@ -32,6 +32,8 @@ pub view SignInForm() {
       <button on.click={@is_joining = not @is_joining}>
         if @is_joining { "Back" } else { "Create an account" }
       </button>
+    } else {
+      <p class="muted">"The register is by invitation only. To get an account, ask an admin."</p>
     }
   </div>
 }
