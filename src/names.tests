@@ -1,8 +1,8 @@
-import calls { Seen }
+import calls { Edit, Seen }
 import server/scenarios
 import ./contexts
 import ./main { play }
-import ./office { asking, open_reading_room }
+import ./office { Office, asking, open_office, open_reading_room }
 import ./proposing { Request }
 import ./tools { ToolDetails }
 
@@ -32,5 +32,101 @@ test "U+200B alone isn't a name or a purpose" with scenarios {
     expect at.ann.send(Server.proposing.propose(request)) fails e and e.message == no_name
     expect at.propose("F1", at.editor, unseen) fails e
       and e.message == "Say what it does, in up to 100 characters."
+  })
+}
+
+type Piece =
+  | letter
+  | space
+  | no_break
+  | narrow
+  | figure
+  | tab
+  | u200b
+  | u200c
+  | u200d
+  | u2060
+  | ufeff
+
+table written(piece: Piece) -> Str {
+  :letter   => "x"
+  :space    => " "
+  :no_break => "\u{a0}"
+  :narrow   => "\u{202f}"
+  :figure   => "\u{2007}"
+  :tab      => "\t"
+  :u200b    => "\u{200b}"
+  :u200c    => "\u{200c}"
+  :u200d    => "\u{200d}"
+  :u2060    => "\u{2060}"
+  :ufeff    => "\u{feff}"
+}
+
+fn is_gap(piece: Piece) -> Bool { piece is :space | :no_break | :narrow | :figure | :tab }
+
+fn context_name(at: Office, id: Str) -> Text? {
+  at.ann.send(Server.contexts.list()).first_where(it => it.id == id)?.name
+}
+
+fn tool_name(at: Office, id: Str) -> Text? {
+  at.ann.send(Server.tools.list()).first_where(it => it.id == id)?.details.name
+}
+
+fn tool(name: Str) -> ToolDetails { ToolDetails { name, kind: :screen_reader } }
+
+test "each run of spaces in a context's or a tool's name is saved as one" (pieces: [Piece; 8])
+    with scenarios {
+  var typed = "", saved = ""
+  for i, piece in pieces {
+    typed += written(piece)
+    if not is_gap(piece) {
+      saved += written(piece)
+    } else if i == 0 or not is_gap(pieces[i - 1]) {
+      saved += " "
+    }
+  }
+
+  play(() => {
+    at = open_office()
+    added = at.eve.send(Server.contexts.add(at.desktop, "A{typed}z"))
+    _ = at.eve.send(Server.contexts.rename(at.editor, Edit.of("Editor", "B{typed}z")))
+    expect context_name(at, added) == "A{saved}z" and context_name(at, at.editor) == "B{saved}z"
+    expect at.eve.send(Server.contexts.rename(added, Edit.of("A{saved}z", "b{typed}z"))) fails e
+      and e.message == "There's already a context called B{saved}z."
+
+    lens = at.eve.send(Server.tools.add(tool("A{typed}z")))
+    _ = at.eve.send(Server.tools.update(at.reader, Edit.of(tool("Lector"), tool("B{typed}z"))))
+    expect tool_name(at, lens) == "A{saved}z" and tool_name(at, at.reader) == "B{saved}z"
+    expect at.eve.send(Server.tools.add(tool("b{typed}z"))) fails e
+      and e.message == "There's already a tool called B{saved}z."
+  })
+}
+
+test "a new name or purpose is refused just when there's nothing in it to see" (pieces: [Piece; 3])
+    with scenarios {
+  // The types refuse ordinary blanks before a call is made, so this has U+2060 at its start.
+  typed = "\u{2060}" + pieces.map(piece => written(piece)).filter(it => it != "\t").join("")
+  play(() => {
+    at = open_office()
+    was = asking("F1", at.editor, "Help")
+    (first, second) = (at.propose("F1", at.editor, "Help"), at.propose("F1", at.editor, "Help"))
+    (no_team, no_purpose) = (Request { ..was, team: typed }, Request { ..was, purpose: typed })
+    replies = [
+      at.eve.post_call(Server.contexts.add(at.desktop, typed)),
+      at.eve.post_call(Server.contexts.rename(at.editor, Edit.of("Editor", "\u{200c}{typed}"))),
+      at.eve.post_call(Server.tools.add(tool(typed))),
+      at.eve.post_call(
+        Server.tools.update(at.reader, Edit.of(tool("Lector"), tool("\u{200c}{typed}")))
+      ),
+      at.eve.post_call(Server.tools.reserve(at.reader, at.desktop, "F2", typed)),
+      at.eve.post_call(Server.tools.reserve_list(at.reader, at.desktop, "F3: {typed}")),
+      at.ann.post_call(Server.proposing.propose(no_team)),
+      at.ann.post_call(Server.proposing.propose(no_purpose)),
+      at.ann.post_call(Server.proposing.revise(first, Edit.of(was, no_team))),
+      at.ann.post_call(Server.proposing.revise(second, Edit.of(was, no_purpose))),
+    ]
+    for reply in replies {
+      expect if pieces.has(:letter) { reply.status() == 200 } else { reply.contains("characters.") }
+    }
   })
 }

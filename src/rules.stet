@@ -33,3 +33,23 @@ pub fn reopens_first(before: State, after: State) -> Bool {
     was?.status is not some(:declined | :withdrawn) or now?.status == :waiting
   })
 }
+
+// These two aren't in the types, since saved names that break them have to stay as they are.
+// `is_blank` counts zero-width characters as spaces.
+pub fn adds_nothing_blank(before: State, after: State) -> Bool {
+  State { contexts, tools, reservations, proposals, .. } = after
+  contexts.all_new_values(before.contexts, it => it.name, it => not it.is_blank())
+    and tools.all_new_values(before.tools, it => it.name, it => not it.is_blank())
+    and reservations.all_new_values(before.reservations, it => it.purpose, it => not it.is_blank())
+    and proposals.all_new_values(before.proposals, it => it.terms.team, it => not it.is_blank())
+    and proposals.all_new_values(before.proposals, it => it.terms.purpose, it => not it.is_blank())
+}
+
+pub fn adds_only_single_spaces(before: State, after: State) -> Bool {
+  after.contexts.all_new_values(before.contexts, it => it.name, it => is_single_spaced(it))
+    and after.tools.all_new_values(before.tools, it => it.name, it => is_single_spaced(it))
+}
+
+fn is_single_spaced(name: Str) -> Bool {
+  name.chars.all(c => c == ' ' or not c.is_space()) and not name.contains("  ")
+}

@@ -60,6 +60,15 @@ pub State is saved_state.Stored {
       only_own_name or tx.role >= Role.admin.rank,
     )
 
+    tx.guard_rule(
+      "a new name or purpose doesn't look empty",
+      rules.adds_nothing_blank(before, after),
+    )
+    tx.guard_rule(
+      "a new context's or tool's name has single spaces",
+      rules.adds_only_single_spaces(before, after),
+    )
+
     engineers_arrange = contexts.all_changes(before.contexts, (_, _, _) => is_engineer)
     kept_engineers_arrange = tx.keeps_rule("only an engineer changes contexts", engineers_arrange)
     proved require kept_engineers_arrange

@@ -92,6 +92,31 @@ test "only an admin can set someone else's name" {
     == "only an admin can set someone else's name"
 }
 
+fn put_tool(edit db: State, name: Str) { db.tools.put("reader", Tool { name, kind: :other }) }
+
+test "a new name or purpose doesn't look empty" {
+  (rule, blank) = ("a new name or purpose doesn't look empty", "\u{200b} \u{2060}")
+  expect broken_by("eve", :engineer, db => put_context(edit db, "desktop/{blank}")) == rule
+  expect broken_by("eve", :engineer, db => put_tool(edit db, blank)) == rule
+  expect broken_by("eve", :engineer, db => {
+    _ = db.reservations.update("F7", it => { it.purpose = blank })
+  }) == rule
+
+  is_team = each(true, false)
+  expect broken_by("ann", :member, db => {
+    _ = db.proposals.update("help", it => {
+      if is_team { it.terms.team = blank } else { it.terms.purpose = blank }
+    })
+  }) == rule
+}
+
+test "a new context's or tool's name has single spaces" {
+  (rule, name) = ("a new context's or tool's name has single spaces", each("a  b", "a\u{a0}b"))
+  expect broken_by("eve", :engineer, db => put_context(edit db, "desktop/{name}")) == rule
+  expect broken_by("eve", :engineer, db => put_tool(edit db, name)) == rule
+  expect broken_by("eve", :engineer, db => put_tool(edit db, "a b")) == ""
+}
+
 test "only an engineer changes contexts" {
   expect broken_by("eve", :engineer, db => put_context(edit db, "desktop/files")) == ""
   expect broken_by("bo", each(:member, :admin), db => put_context(edit db, "desktop/files"))
