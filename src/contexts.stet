@@ -5,6 +5,7 @@ import server/backend { Tx, User }
 import /share/keys { spell }
 import ./access
 import ./approvals
+import ./inputs
 import ./rows { Context, Name }
 import ./state { State }
 import ./tree
@@ -28,17 +29,20 @@ export mutation add(user: User, edit db: State, edit tx: Tx, parent_id: Text?, n
   }
 
   var path = if parent_id is some(parent) { access.context(db, parent).path } else { List<Text>() }
-  id = tx.new_id()
-  check_name_is_free(db, name, id)
+  (id, new_name) = (tx.new_id(), inputs.single_spaced_name(name))
+  check_name_is_free(db, new_name, id)
   path.push(id)
-  db.contexts.insert(id, Context { name: unicode.trim(name), path })
+  db.contexts.insert(id, Context { name: new_name, path })
   id
 }
 
 export mutation rename(user: User, edit db: State, id: Text, name: Edit<Name>) -> Name {
   access.check_engineer(user, "arrange contexts")
   saved = access.context(db, id)
-  renamed = Context { ..saved, name: unicode.trim(name.over(saved.name)) }
+  typed = name.over(saved.name)
+  if typed == saved.name { return typed }
+
+  renamed = Context { ..saved, name: inputs.single_spaced_name(typed) }
   check_name_is_free(db, renamed.name, id)
   db.contexts.put(id, renamed)
   renamed.name
@@ -85,7 +89,7 @@ fn as_seen(db: State, user: User, seen: Seen<ListedContext>) -> Context {
 
 // Names are unique in the whole tree, so that "in Find bar" is never ambiguous.
 fn check_name_is_free(db: State, name: Str, own_id: Str) {
-  (id, other) = db.contexts.find(it => it.name, unicode.name_key(unicode.trim(name))) else return
+  (id, other) = db.contexts.find(it => it.name, unicode.name_key(name)) else return
   if id != own_id {
     fail calls.invalid("There's already a context called {other.name}.", field: "name")
   }

@@ -20,7 +20,7 @@ pub fn parse(list: Str) -> List<(Sequence, Purpose)> {
       refuse("Line {index + 1}: {problem.reason}")
     }
 
-    purpose = Purpose.of(unicode.trim(words))
+    purpose = (if words.is_blank() { none } else { Purpose.of(unicode.trim(words)) })
       else refuse("Line {index + 1} has to say what the keys do, in up to 100 characters.")
     found.push((sequence, purpose))
   }

@@ -1,4 +1,5 @@
 import calls { Edit, Seen }
+import test_tabs { css }
 import server/scenarios
 import ./contexts
 import ./main { play }
@@ -32,6 +33,19 @@ test "U+200B alone isn't a name or a purpose" with scenarios {
     expect at.ann.send(Server.proposing.propose(request)) fails e and e.message == no_name
     expect at.propose("F1", at.editor, unseen) fails e
       and e.message == "Say what it does, in up to 100 characters."
+  })
+}
+
+test "a form says which field is empty" with scenarios, test_tabs {
+  play(() => {
+    at = open_office()
+    tab = at.eve.open_tab("/propose?context={at.editor}&keys=F1")
+    tab.type("What it does", "Help")
+    tab.type("Team", "Writing")
+    field = each("What it does", "Team")
+    tab.type(field, "\u{200b}")
+    tab.click("Send for approval")
+    expect tab.count(css(".field-error")) == 1 and tab.attribute(field, "aria-invalid") == "true"
   })
 }
 
@@ -104,7 +118,8 @@ test "each run of spaces in a context's or a tool's name is saved as one" (piece
 
 test "a new name or purpose is refused just when there's nothing in it to see" (pieces: [Piece; 3])
     with scenarios {
-  // The types refuse ordinary blanks before a call is made, so this has U+2060 at its start.
+  // The types refuse ordinary blanks before a call is made, so this has U+2060 at its start. A tab
+  // would end the keys in a pasted line.
   typed = "\u{2060}" + pieces.map(piece => written(piece)).filter(it => it != "\t").join("")
   play(() => {
     at = open_office()

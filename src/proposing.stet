@@ -19,10 +19,12 @@ pub fn request_of(terms: Terms) -> Request {
   Request { purpose, team, context_id, keys: spell(sequence), note }
 }
 
-fn terms_of(db: State, request: Request) -> Terms {
+// A purpose or a team that a revision leaves as it `was` isn't checked again.
+fn terms_of(db: State, request: Request, was: Terms? = none) -> Terms {
+  Request { purpose, team, .. } = request
   Terms {
-    purpose: unicode.trim(request.purpose),
-    team: unicode.trim(request.team),
+    purpose: if was?.purpose == purpose { purpose } else { inputs.purpose(purpose) },
+    team: if was?.team == team { team } else { inputs.name(team, "team") },
     context_id: inputs.context_id(db, request.context_id),
     keys: inputs.sequence(request.keys),
     note: unicode.trim(request.note),
@@ -69,7 +71,7 @@ export mutation revise(
   request: Edit<Request>,
 ) -> Request {
   saved = access.proposal_to(:revise, db, user, id)
-  terms = terms_of(db, request.over(request_of(saved.terms)))
+  terms = terms_of(db, request.over(request_of(saved.terms)), was: saved.terms)
   revised = Proposal { ..saved, terms, status: :waiting }
   if revised != saved {
     history.save(

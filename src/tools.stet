@@ -157,7 +157,8 @@ export mutation update(
 }
 
 fn checked_tool(db: State, own_id: Str, details: ToolDetails) -> Tool {
-  name = unicode.trim(details.name)
+  is_same_name = db.tools.get(own_id)?.name == details.name
+  name = if is_same_name { details.name } else { inputs.single_spaced_name(details.name) }
   for row in db.tools.all() {
     if row.key() != own_id and unicode.name_key(row.value().name) == unicode.name_key(name) {
       fail calls.invalid("There's already a tool called {row.value().name}.", field: "name")
@@ -192,7 +193,7 @@ export mutation reserve(
     tool_id: id,
     context_id: inputs.context_id(db, context_id),
     keys: inputs.sequence(keys),
-    purpose: unicode.trim(purpose),
+    purpose: inputs.purpose(purpose),
   }
 
   if is_recorded(db, reservation) {
