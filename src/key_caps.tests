@@ -1,5 +1,7 @@
 import test_tabs { BrowserTab, css }
 import server/scenarios
+import /share/key_parser
+import /share/keys { combine, key_names, modifiers, spell }
 import ./main { play }
 import ./office { open_office }
 
@@ -22,5 +24,20 @@ test "key caps show each +, and have it just once for a screen reader" with scen
     expect in_sight(tab) == "Ctrl + Space then Insert + T"
     expect tab.texts(css(".showcase .keys")) == ["Ctrl + Space then Insert + T"]
     expect tab.count(css(".keys :is([aria-hidden], [aria-label])")) == 0
+  })
+}
+
+test "someone who types what the key caps show gets the same keys" (steps: [([Bool; 6], u8); 3])
+    with scenarios, test_tabs {
+  set_time_limit(2m)
+  sequence = steps.map(((is_held, pick)) => {
+    held = modifiers.filter(name => is_held[modifiers.find(name) else never])
+    combine(held + [copy key_names[Int(pick) % key_names.size]]) else never
+  })
+
+  play(() => {
+    at = open_office()
+    tab = at.ann.open_tab("/proposals/{at.propose(spell(sequence), at.editor, "Act")}")
+    expect key_parser.parse(in_sight(tab)) == sequence
   })
 }
