@@ -40,6 +40,7 @@ Two proposals *clash* when one equals or begins the other, and their contexts ar
 - A new name or purpose of only spaces and zero-width characters (U+200B to U+200D, U+2060 and U+FEFF) is refused as empty.
 - Saved names and purposes stay as they are, even when something else about a tool or a proposal is edited.
 - A shortcut has one to five combinations, written in up to 400 bytes. Spelling doesn't matter: `shift+control+k` is Ctrl+Shift+K, and Cmd, Win and Meta are all Super.
+- Key caps show a + between keys that are held together, which a screen reader gets once.
 - Keys have their names on a US keyboard, so `?` has to be written as Shift+/.
 - Left or Right, followed by only spaces and then Ctrl, Alt, Shift or Super in any spelling, means that modifier, so `Ctrl+Left Shift+K` is Ctrl+Shift+K. Anywhere else they're the arrows, as `ArrowLeft` and `←` always are.
 - If reading a side names one modifier twice in a combination, as in `Ctrl+Left Ctrl+Right` or `Shift+Left Ctrl+Shift+Right`, the keys are refused, and the message says to write "then" after an arrow key. Any other repeat, as in `Ctrl+Ctrl+K`, counts once.

@@ -38,9 +38,9 @@ fieldset[name=code] { display: contents }
 .tool-name svg { align-self: center }
 
 /* Key caps */
-kbd.keys { all: unset; position: relative; display: inline-flex; flex-wrap: wrap; align-items: center; gap: .3em .5em }
-.keys .combination { display: inline-flex; flex-wrap: wrap; gap: .2em }
-.keys .then { color: var(--muted-foreground); font-size: .8em }
+kbd.keys { all: unset; display: inline-flex; flex-wrap: wrap; align-items: center; gap: .3em .5em }
+.keys .combination { display: inline-flex; flex-wrap: wrap; align-items: center; gap: .2em }
+.keys :is(.plus, .then) { color: var(--muted-foreground); font-size: .8em }
 .keys kbd {
   all: unset; box-sizing: border-box; min-width: 1.9em; padding: .15em .5em; text-align: center;
   font-size: .88em; font-weight: 600; line-height: 1.5; color: var(--foreground); background: var(--card);

@@ -8,7 +8,7 @@ pub view KeyCaps(steps: [Combination], marked: Int = 0, marked_from: Int = 0) {
       if i > 0 { <span class="then">" then "</span> }
       <span class="combination" class.marked={marked_from <= i < marked_from + marked}>
         for j, name in step.names() key j {
-          if j > 0 { <span class="sr-only">"+"</span> }
+          if j > 0 { <span class="plus">"+"</span> }
           <kbd>{name}</kbd>
         }
       </span>
