@@ -3,49 +3,11 @@
 once, and checks the outcome against the brief's rule. Then it pastes the longest list of a tool's
 keys, and piles up what members can add. It prints how long each part takes."""
 import concurrent.futures
-import http.client
-import json
-import os
 import random
-import re
-import subprocess
 import time
 import timeit
-import uuid
 
-PASSWORD = "a-long-password"
-
-
-def post(cookie, export, **arguments):
-    connection = http.client.HTTPConnection("127.0.0.1", int(os.environ["PORT"]), timeout=60)
-    headers = {"content-type": "application/json", "cookie": cookie, "origin": os.environ["URL"],
-               "idempotency-key": uuid.uuid4().hex}
-    connection.request("POST", f"/_calls/{export}", json.dumps(arguments), headers)
-    reply = connection.getresponse()
-    reply.body = reply.read()
-    connection.close()
-    return reply
-
-
-def call(cookie, export, **arguments):
-    reply = post(cookie, export, **arguments)
-    assert reply.status == 200, (export, reply.status, reply.body)
-    return json.loads(reply.body)
-
-
-def sign_in(email):
-    reply = post("", "account/sign_in", email=email, password=PASSWORD)
-    assert reply.status == 200, reply.body
-    return "; ".join(line.split(";")[0] for line in reply.headers.get_all("set-cookie"))
-
-
-def wait_for_log(pattern):
-    for _ in range(300):
-        with open("server.log") as log:
-            if found := re.search(pattern, log.read()):
-                return found
-        time.sleep(0.1)
-    raise TimeoutError(pattern)
+from built_server import PASSWORD, call, post, running, sign_in, wait_for_log
 
 
 def timed(label, work):
@@ -188,15 +150,8 @@ def check_crowded_key():
     assert len(timed("listing a tool's keys", lambda: call(eve, "tools/keys_of", id=tool))) == 500
 
 
-settings = {"DATA": "data", "ADMIN_EMAIL": "admin@example.com", "ADMIN_PASSWORD": PASSWORD, "SMTP": "log"}
-with open("server.log", "w") as output:
-    server = subprocess.Popen([os.environ["PROGRAM"]], env=os.environ | settings, stdout=output, stderr=output)
-try:
-    wait_for_log("listening on")
+with running():
     check_large_register()
     check_longest_list()
     check_longest_discussion()
     check_crowded_key()
-finally:
-    server.terminate()
-    server.wait()

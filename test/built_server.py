@@ -1,0 +1,57 @@
+"""What the scripts share: starting the built server, and calling it as the page would."""
+import contextlib
+import http.client
+import json
+import os
+import re
+import subprocess
+import time
+import uuid
+
+PASSWORD = "a-long-password"
+
+
+def post(cookie, export, **arguments):
+    connection = http.client.HTTPConnection("127.0.0.1", int(os.environ["PORT"]), timeout=60)
+    headers = {"content-type": "application/json", "cookie": cookie, "origin": os.environ["URL"],
+               "idempotency-key": uuid.uuid4().hex}
+    connection.request("POST", f"/_calls/{export}", json.dumps(arguments), headers)
+    reply = connection.getresponse()
+    reply.body = reply.read()
+    connection.close()
+    return reply
+
+
+def call(cookie, export, **arguments):
+    reply = post(cookie, export, **arguments)
+    assert reply.status == 200, (export, reply.status, reply.body)
+    return json.loads(reply.body)
+
+
+def sign_in(email):
+    reply = post("", "account/sign_in", email=email, password=PASSWORD)
+    assert reply.status == 200, reply.body
+    return "; ".join(line.split(";")[0] for line in reply.headers.get_all("set-cookie"))
+
+
+def wait_for_log(pattern):
+    for _ in range(300):
+        with open("server.log") as log:
+            if found := re.search(pattern, log.read()):
+                return found
+        time.sleep(0.1)
+    raise TimeoutError(pattern)
+
+
+@contextlib.contextmanager
+def running():
+    """Serves the folder data/, and logs to server.log."""
+    settings = {"DATA": "data", "ADMIN_EMAIL": "admin@example.com", "ADMIN_PASSWORD": PASSWORD, "SMTP": "log"}
+    with open("server.log", "w") as output:
+        server = subprocess.Popen([os.environ["PROGRAM"]], env=os.environ | settings, stdout=output, stderr=output)
+    try:
+        wait_for_log("listening on")
+        yield
+    finally:
+        server.terminate()
+        server.wait()
