@@ -149,6 +149,14 @@ def check_crowded_key():
     call(eve, "tools/reserve_list", id=tool, context_id=crowded, list="\n".join(lines))
     assert len(timed("listing a tool's keys", lambda: call(eve, "tools/keys_of", id=tool))) == 500
 
+    # Each of those 500 also catches these, at their last step.
+    late = in_threads(lambda number: propose(eve, f"F8 {' '.join(f'{number:03}')} F9", crowded), range(1000))
+    taken = timed("listing them with later steps", lambda: call(eve, "tools/keys_of", id=tool))
+    assert [(it["caught_count"], len(it["caught"])) for it in taken] == [(7000, 20)] * 500
+    verdicts = {it["version"]["id"]: it["verdict"] for it in timed("listing", lambda: call(eve, "queue/list"))}
+    assert {(verdicts[it]["conflict_count"], verdicts[it]["conflicts"][0]["step"]) for it in late} == {(500, 4)}
+    assert post(eve, "decisions/approve", seen={"id": late[0], "revision": 1}).body.count(b"at step 5") == 1
+
 
 with running():
     check_large_register()
