@@ -36,7 +36,7 @@ Two proposals *clash* when one equals or begins the other, and their contexts ar
 - Anyone but an engineer can propose, revise, withdraw and comment 500 times a day in all. The count starts again at midnight UTC.
 - A team is a name on a proposal, and the app doesn't know who is in it. A proposal belongs to the person who made it.
 - There's one top context, and no two contexts have the same name, whatever its case.
-- When a context or a tool is named or renamed, each run of spaces, no-break ones and tabs included, is saved as one ordinary space. Then the name has to be unlike the others as they're saved.
+- When a context or a tool is named or renamed, each run of spaces, no-break ones and tabs included, is saved as one ordinary space. Then the name has to be unlike the others as they're saved. Other look-alikes are allowed.
 - A new name or purpose of only spaces and zero-width characters (U+200B to U+200D, U+2060 and U+FEFF) is refused as empty.
 - Saved names and purposes stay as they are, even when something else about a tool or a proposal is edited.
 - A shortcut has one to five combinations, written in up to 400 bytes. Spelling doesn't matter: `shift+control+k` is Ctrl+Shift+K, and Cmd, Win and Meta are all Super.
