@@ -88,6 +88,14 @@ pub proof fn only_intercepting_keys_swallow(
 ) {
   require fires(wanted, place, typed), step < wanted.keys.size
   claim if fires(taken, place, typed[step..]) { intercepts(taken, wanted) }
+
+  if fires(taken, place, typed[step..]) {
+    prove every i in 0..min(taken.keys.size, wanted.keys.size - step) {
+      taken.keys[i] == wanted.keys[step + i]
+    }
+
+    prove catches_at(taken, wanted, step)
+  }
 }
 
 // That's no false alarm either: in the inner context, typing the shortcut sets off the tool's keys,
