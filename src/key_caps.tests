@@ -1,7 +1,7 @@
 import test_tabs { BrowserTab, css }
 import server/scenarios
 import /share/key_parser
-import /share/keys { combine, key_names, modifiers, spell }
+import /share/keys { Combination, combine, key_names, max_steps, modifiers, spell }
 import ./main { play }
 import ./office { open_office }
 
@@ -27,17 +27,21 @@ test "key caps show each +, and have it just once for a screen reader" with scen
   })
 }
 
-test "someone who types what the key caps show gets the same keys" (steps: [([Bool; 6], u8); 3])
-    with scenarios, test_tabs {
+// Opening Chromium is slow, so one scene goes through every key and every set of modifiers.
+test "someone who types what the key caps show gets the same keys" with scenarios, test_tabs {
   set_time_limit(2m)
-  sequence = steps.map(((is_held, pick)) => {
-    held = modifiers.filter(name => is_held[modifiers.find(name) else never])
-    combine(held + [copy key_names[Int(pick) % key_names.size]]) else never
-  })
+  var steps = List<Combination>()
+  for number, key in key_names {
+    held = modifiers.filter(name => (number >> (modifiers.find(name) else never)) % 2 == 1)
+    steps.push(combine(held + [copy key]) else never)
+  }
 
   play(() => {
     at = open_office()
-    tab = at.ann.open_tab("/proposals/{at.propose(spell(sequence), at.editor, "Act")}")
-    expect key_parser.parse(in_sight(tab)) == sequence
+    tab = at.ann.open_tab("/proposals")
+    for sequence in steps.chunks(max_steps) {
+      tab.visit("/proposals/{at.propose(spell(sequence), at.editor, "Act")}")
+      expect key_parser.parse(in_sight(tab)) == sequence
+    }
   })
 }
