@@ -19,11 +19,14 @@ Two proposals *clash* when one equals or begins the other, and their contexts ar
 11. Any keys that the register writes out as text are read back as the same keys.
 12. Apart from an admin who is set up when the server starts, nobody gets an account without an admin's invitation.
 13. A tool's key never names a proposal that it doesn't catch.
+14. If the register hasn't changed since a list was checked, sending it gives each new proposal just the keys, context and standing that the check showed.
+15. A list or a group takes effect whole or not at all, even at the same moment as another.
+16. Acting on many never does what acting on them one by one would refuse.
 
 | Who | May see | May do |
 |-|-|-|
 | A visitor | The contexts, and the keys in effect in each | Accept an invitation |
-| A team member | Also every proposal, what it clashes with, its history, and the tools | Propose, comment, and revise or withdraw their own |
+| A team member | Also every proposal, what it clashes with, its history, and the tools | Propose, singly or by a list, comment, and revise or withdraw their own |
 | An accessibility engineer | The same as a member | Also approve, decline and revoke, arrange the contexts, and record the tools' keys |
 | An admin | The same as a member, and everyone's email address | What a member may, and invite people, disable them and give roles |
 
@@ -33,13 +36,15 @@ Two proposals *clash* when one equals or begins the other, and their contexts ar
 - Nobody can join by themselves, and the sign-in page says to ask an admin. Those who already have an account keep it, however they got it.
 - An admin isn't an accessibility engineer. An admin gives out roles, and can't approve.
 - An engineer may approve a proposal of their own. Its history shows that they did.
-- Anyone but an engineer can propose, revise, withdraw and comment 500 times a day in all. The count starts again at midnight UTC.
+- Anyone but an engineer can propose, revise, withdraw and comment 500 times a day in all. Each proposal that a list adds or a group withdraws counts as one. If they don't all fit, none is saved, and the message says how many are left today. The count starts again at midnight UTC.
 - A team is a name on a proposal, and the app doesn't know who is in it. A proposal belongs to the person who made it.
 - There's one top context, and no two contexts have the same name, whatever its case.
 - When a context or a tool is named or renamed, each run of spaces, no-break ones and tabs included, is saved as one ordinary space. Then the name has to be unlike the others as they're saved. Other look-alikes are allowed.
 - A new name or purpose of only spaces and zero-width characters (U+200B to U+200D, U+2060 and U+FEFF) is refused as empty.
 - Saved names and purposes stay as they are, even when something else about a tool or a proposal is edited.
 - A shortcut has one to five combinations, written in up to 400 bytes. Spelling doesn't matter: `shift+control+k` is Ctrl+Shift+K, and Cmd, Win and Meta are all Super.
+- `Up Arrow`, `Down Arrow`, `Left Arrow`, `Right Arrow` and `Numpad 0` to `Numpad 9` are each one key, in any case, with or without the space. So `Left Arrow Alt` is two steps, and so is `Left ArrowUp`.
+- In keys, a no-break space (U+00A0, U+2007 or U+202F) counts as a space.
 - Key caps show a + between keys that are held together, which a screen reader gets once.
 - Keys have their names on a US keyboard, so `?` has to be written as Shift+/.
 - Left or Right, followed by only spaces and then Ctrl, Alt, Shift or Super in any spelling, means that modifier, so `Ctrl+Left Shift+K` is Ctrl+Shift+K. Anywhere else they're the arrows, as `ArrowLeft` and `←` always are.
@@ -62,3 +67,19 @@ Two proposals *clash* when one equals or begins the other, and their contexts ar
 - A proposal's page explains its 20 worst clashes, and counts the rest. It shows its history 100 entries at a time, starting with the latest 100.
 - Each of a tool's keys names 20 of the proposals that it intercepts, approved ones first and otherwise oldest first, and counts the rest.
 - The list of proposals may be slow when thousands wait for the same first combination.
+
+### A team's pasted list
+- A list has one team, one default context, one optional note, and up to 500 lines that aren't blank. Blank lines are ignored, but keep their numbers.
+- A line has keys, a purpose and optionally a context's name, separated by tabs. Spaces around a cell, and empty cells at the end, are ignored. If one cell is left, it's `keys: purpose`, cut at the first colon. Quotation marks are ordinary text.
+- A context's name matches in any case. If none matches, it's tried again with each run of spaces as one ordinary space, since that's how names are saved.
+- A line is *bad* if the single form would refuse it, its context doesn't exist, or it has a fourth cell. One bad line refuses the whole list, and the message explains the first and counts the rest. Clashes don't refuse it.
+- A line is *skipped* if a waiting or approved proposal, or an earlier line that isn't bad, has the same keys and context, and the same purpose and team in any case. If both do, it's said to repeat the proposal.
+- A check saves nothing. It shows each new line's standing as it would be once they're all sent, and its worst clash. It's hidden when the form is edited, and doesn't follow later changes to the register. A list can be sent without one.
+- Each new line becomes an ordinary proposal in the sender's name, with the list's note. Sending leads to the list of proposals, filtered by that team in whatever case it has been written.
+
+### Deciding on many
+- Anyone can tick up to 500 proposals. An engineer can approve them, or decline them with one reason, and an author can withdraw their own, even approved ones. Revoking is one at a time. A confirmation gives the count, and each history gets the entry that the single action would give it.
+- "Select all" replaces the ticks with the rows that match at that moment, on every page, or with the first 500 in the order shown. A row that was already ticked stays as it was when it was ticked.
+- Changing the search or the filters clears the ticks, and sorting and paging don't. A ticked proposal that stops matching stays in the group, and the page says so and offers to untick it.
+- The whole group is refused if any one would be refused alone, has changed since it was ticked, or is named twice. A comment isn't a change. An approval is also refused if two in the group that are waiting clash, and both are at fault.
+- A refusal names up to 20 proposals at fault, each with why, and counts the rest. The ticks stay. Unticking and ticking a changed proposal accepts it as it now is.
