@@ -50,7 +50,17 @@ fn split_words(text: Str) -> List<Text> {
   }
 
   proof if is_tidy(text.lower_ascii()) { nothing_to_tidy(text.lower_ascii()) }
-  join_sides(tidied(text).words().list())
+  join_names(tidied(text).words().list())
+}
+
+const no_break_spaces: List<Text> = ["\u{a0}", "\u{2007}", "\u{202f}"]
+
+fn with_plain_spaces(text: Str) -> Text {
+  claim if every c in text.bytes { c < 127 } { result == text }
+
+  var plain: Text = text
+  for space in no_break_spaces { plain = plain.replace(space, " ") }
+  plain
 }
 
 fn tidied(text: Str) -> Text {
@@ -65,7 +75,7 @@ fn tidied(text: Str) -> Text {
 
   trimmed = unicode.trim(text)
   prove if is_tidy(lower) { trimmed == text }
-  var tidy = trimmed.lower_ascii().words().list().join(" ")
+  var tidy = with_plain_spaces(trimmed).lower_ascii().words().list().join(" ")
   for name in two_word_names {
     invariant if is_tidy(lower) { tidy == lower }
 
@@ -75,8 +85,9 @@ fn tidied(text: Str) -> Text {
   tidy.replace(" +", "+").replace("+ ", "+")
 }
 
-// The space in "ctrl+left shift+k" doesn't end a combination, so this makes that one word.
-fn join_sides(words: [Str]) -> List<Text> {
+// The space in "ctrl+left shift+k" or "alt+up arrow" doesn't end a combination, so this makes each
+// of those one word.
+fn join_names(words: [Str]) -> List<Text> {
   claim if rejoined(words) is some(expected) { result == expected }
 
   var joined = List<Text>()
@@ -85,6 +96,8 @@ fn join_sides(words: [Str]) -> List<Text> {
 
     if joined.last() is some(previous) and names_a_side(previous, word) {
       joined[joined.size - 1] += " {word}"
+    } else if joined.last() is some(previous) and splits_a_name(previous, word) {
+      joined[joined.size - 1] += word
     } else {
       joined.push(word)
     }
@@ -102,6 +115,18 @@ fn names_a_side(before_space: Str, after_space: Str) -> Bool {
   before_space.split('+').list().last() is some("left" | "right")
     and key_called(without_separator(after_space).cut('+').0) is some(name)
     and sided_modifiers.has(name)
+}
+
+// These can't go in `two_word_names`, which would also match the start of "left arrowup".
+fn splits_a_name(before_space: Str, after_space: Str) -> Bool {
+  claim if before_space == "then" or after_space == "then" { not result }
+
+  second = without_separator(after_space)
+  match (before_space.split('+').list().last(), second.cut('+').0) {
+    (some("up" | "down" | "left" | "right"), "arrow") => true
+    (some("numpad"), digit) => digit.size == 1 and digit[0].is_digit()
+    else => false
+  }
 }
 
 fn parse_steps(words: [Text]) -> List<Combination> {
@@ -233,25 +258,35 @@ fn why_not_a_key(word: Str) -> Text {
 }
 
 table usual_name(word: Str) -> Str? {
-  "control"           => "Ctrl"
-  "option" or "opt"   => "Alt"
+  "control"                           => "Ctrl"
+  "option" or "opt"                   => "Alt"
   "meta" or "win" or "windows" or "cmd" or "command" => "Super"
-  "caps"              => "CapsLock"
-  "ins"               => "Insert"
-  "escape"            => "Esc"
-  "return"            => "Enter"
-  "spacebar"          => "Space"
-  "del"               => "Delete"
-  "pgup"              => "PageUp"
-  "pgdn"              => "PageDown"
-  "prtsc"             => "PrintScreen"
-  "arrowup" or "↑"    => "Up"
-  "arrowdown" or "↓"  => "Down"
-  "arrowleft" or "←"  => "Left"
-  "arrowright" or "→" => "Right"
-  "comma"             => ","
-  "period"            => "."
-  "slash"             => "/"
-  "minus"             => "-"
-  else                => none
+  "caps"                              => "CapsLock"
+  "ins"                               => "Insert"
+  "escape"                            => "Esc"
+  "return"                            => "Enter"
+  "spacebar"                          => "Space"
+  "del"                               => "Delete"
+  "pgup"                              => "PageUp"
+  "pgdn"                              => "PageDown"
+  "prtsc"                             => "PrintScreen"
+  "arrowup" or "uparrow" or "↑"       => "Up"
+  "arrowdown" or "downarrow" or "↓"   => "Down"
+  "arrowleft" or "leftarrow" or "←"   => "Left"
+  "arrowright" or "rightarrow" or "→" => "Right"
+  "numpad0"                           => "Num0"
+  "numpad1"                           => "Num1"
+  "numpad2"                           => "Num2"
+  "numpad3"                           => "Num3"
+  "numpad4"                           => "Num4"
+  "numpad5"                           => "Num5"
+  "numpad6"                           => "Num6"
+  "numpad7"                           => "Num7"
+  "numpad8"                           => "Num8"
+  "numpad9"                           => "Num9"
+  "comma"                             => ","
+  "period"                            => "."
+  "slash"                             => "/"
+  "minus"                             => "-"
+  else                                => none
 }

@@ -47,6 +47,51 @@ test "each other name for a main key is read as that key" {
   expect spell(parse("{written}, Right Alt + {written}")) == "{meant} then Alt+{meant}"
 }
 
+test "arrows and the number pad's digits are read in any case, with or without the space" {
+  var names: List<(Text, Text, Text)> = []
+  for arrow in ["Up", "Down", "Left", "Right"] { names.push((arrow, "Arrow", arrow)) }
+  for digit in 0..=9 { names.push(("Numpad", "{digit}", "Num{digit}")) }
+  space = each("", " ", "  ", "\u{a0}")
+  for (first, second, meant) in names {
+    name: Text = "{first}{space}{second}"
+    for written in [copy name, name.lower_ascii(), name.upper_ascii()] {
+      for pattern in [
+        "_", "Ctrl + _", "_+Left Alt", "_, _ then G _", "_ _ 5", "Up _", "Shift+_ G",
+      ] {
+        expect parse(pattern.replace("_", written)) == parse(pattern.replace("_", meant))
+      }
+    }
+  }
+}
+
+test "an arrow that's named in full is never a side" {
+  expect spell(parse(each("Left Arrow Alt", "LeftArrow Alt"))) == "Left then Alt"
+  expect spell(parse("Ctrl+Left Arrow Ctrl+Right Arrow")) == "Ctrl+Left then Ctrl+Right"
+  expect spell(parse("Left Alt+F")) == "Alt+F"
+}
+
+test "a word that only starts with arrow is still a step of its own" {
+  (first, second) =
+    (each("Up", "Down", "Left", "Right", "Page Up", "Ctrl+Page Down"), each("Up", "Left"))
+  expect parse("{first} Arrow{second}") == parse("{first} then {second}")
+}
+
+test "half of a name is refused" {
+  expect reason_for(each("Arrow", "Up, Arrow", "Up then Arrow", "Up+Arrow", "Page Up Arrow"))
+    == "There's no key called “arrow”."
+  expect reason_for(each("Numpad", "Numpad 10", "Numpad A", "Numpad, 5"))
+    == "There's no key called “numpad”."
+}
+
+test "a no-break space counts as a space" {
+  space = each("\u{a0}", "\u{2007}", "\u{202f}")
+  for written in ["Ctrl+K then S", " Left Alt + Page Down,  G I "] {
+    expect parse(written.replace(" ", space)) == parse(written)
+  }
+
+  expect reason_for("Ctrl{space}Space").starts_with("There's only a space after Ctrl.")
+}
+
 fn reason_for(text: Str) -> Text {
   _ = parse(text) catch problem { return problem.reason }
   ""

@@ -133,3 +133,34 @@ test "the text of the key caps is read back as the same keys" with scenarios, te
     expect taken_keys(at) == [written]
   })
 }
+
+test "the form reads arrows, the number pad and no-break spaces as lists write them"
+    with scenarios, test_tabs {
+  play(() => {
+    at = open_office()
+    tab = at.ann.open_tab("/propose?context={at.editor}")
+    for (written, meant) in [
+      ("Ctrl+Numpad 5", "Ctrl+Num5"),
+      ("ctrl+numpad5", "Ctrl+Num5"),
+      ("upArrow", "Up"),
+      ("Left Arrow Alt", "Left then Alt"),
+      ("Left Alt+F", "Alt+F"),
+      ("Ctrl+K\u{a0}then\u{a0}S", "Ctrl+K then S"),
+    ] {
+      tab.type("Keys", written)
+      expect tab.texts(css(".showcase")) == [meant.replace("+", " + ")]
+      expect saved_request(at, at.propose(written, at.editor, "Move")).keys == meant
+    }
+
+    expect at.propose("Ctrl\u{a0}Space", at.editor, "Complete") fails e
+      and e.message == only_a_space_after("Ctrl")
+  })
+}
+
+test "so does a tool's pasted list" with scenarios {
+  play(() => {
+    at = open_office()
+    _ = at.eve.send(Server.tools.reserve_list(at.reader, at.desktop, "Insert+Down Arrow: Read on"))
+    expect taken_keys(at) == ["Insert+Down"]
+  })
+}

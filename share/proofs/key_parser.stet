@@ -185,7 +185,7 @@ proof fn plus_keeps_form(one: [u8], other: [u8]) {
 
 // ## Splitting it at its spaces, and joining each side to its modifier again
 
-// What `join_sides` makes of some words. It's none unless each space is beside "then", or after a
+// What `join_names` makes of some words. It's none unless each space is beside "then", or after a
 // side.
 spec fn rejoined(words: [[u8]]) -> [[u8]]? {
   claim if result is some(joined) { (joined.size > 0) == (words.size > 0) }
