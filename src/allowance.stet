@@ -15,6 +15,16 @@ pub fn used(db: State, user_id: Str, now: Moment) -> Int {
   if usage.day == time.date(now) { usage.entries } else { 0 }
 }
 
+// Refuses a list or a group whose entries wouldn't all fit.
+pub fn check_room(db: State, user: User, now: Moment, count: Int) {
+  left = daily_entries - used(db, user.id, now)
+  if count > left and not access.is_engineer(user) {
+    fail calls.forbidden(
+      "That takes {count} of your {daily_entries} proposals, changes and comments a day, and you have {left} left today. The count starts again at midnight UTC."
+    )
+  }
+}
+
 // Counts one more entry, or refuses it.
 pub fn spend(edit db: State, user: User, now: Moment) {
   if access.is_engineer(user) { return }

@@ -29,9 +29,11 @@ pub fn purpose(typed: Purpose) -> Purpose {
 }
 
 // A context's or a tool's new name, which mustn't differ from another's by its spaces alone.
+pub fn single_spaced_name(typed: Name) -> Name { single_spaced(name(typed, "name")) }
+
 // `unicode.words` would also put a space in place of U+FEFF, which shows as nothing.
-pub fn single_spaced_name(typed: Name) -> Name {
-  words = unicode.split_where(name(typed, "name"), c => c.is_space()).map(word => Text(word))
+pub fn single_spaced(text: Str) -> Text {
+  words = unicode.split_where(text, c => c.is_space()).map(word => Text(word))
   words.filter(word => not word.is_empty()).join(" ")
 }
 

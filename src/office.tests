@@ -5,9 +5,12 @@ import server/scenarios { TestClient }
 import ./account { joined }
 import ./contexts
 import ./decisions
+import ./list_lines { Pasted }
+import ./lists { Sent }
 import ./people { engineer }
 import ./proposals { Version }
 import ./proposing { Request }
+import ./queue { Listed }
 import ./reach { Standing }
 import ./tools { ToolDetails }
 
@@ -78,6 +81,47 @@ pub fn Office.settle(self, keys: Str, context_id: Str, purpose: Str) -> Text {
   @approve(id)
   id
 }
+
+// ## Lists
+
+// Where the scenes on lists and groups start. Reader takes H in Web content, and Eve has proposed
+// and approved the team Shell's Super+L, which is called Lock.
+pub fn open_mail_room() -> Office {
+  at = open_office(desktop_name: "Whole desktop", editor_name: "Text editor", reader_name: "Reader")
+  at.reserve("H", at.eve.send(Server.contexts.add(at.desktop, "Web content")), "Next heading")
+  lock = Request { ..asking("Super+L", at.desktop, "Lock"), team: "Shell" }
+  at.approve(at.eve.send(Server.proposing.propose(lock)))
+  at
+}
+
+pub const list_a = """
+  Ctrl+S: Save
+  Ctrl+K\tInsert a link\t
+
+  Ctrl+K then Ctrl+C\tComment out\ttext EDITOR
+  H\tHelp\tWhole desktop
+  Super+L then X\tLeave
+  control+s: SAVE
+  Alt + Left Arrow\tBack\tWeb content
+  """
+
+// Up to 1,000 lines that clash with nothing, whose purposes are Act 0, Act 1 and so on.
+pub fn clear_lines(count: Int) -> Text {
+  List.filled_by(count, n => Text("F9 {n / 100} {n / 10 % 10} {n % 10}: Act {n}")).join("\n")
+}
+
+// The editor is the default context.
+pub fn Office.pasted(self, list: Str, team: Str = "Writing") -> Pasted {
+  Pasted { list, team, context_id: copy @editor, note: "" }
+}
+
+// Ann sends a list.
+pub fn Office.send_list(self, list: Str) -> Sent { @ann.send(Server.lists.send(@pasted(list))) }
+
+// Every proposal, oldest first.
+pub fn Office.listed(self) -> List<Listed> { @ann.send(Server.queue.list()).reversed() }
+
+// ## Races
 
 // How many milliseconds late one caller in a race is. `simulate` tries only about ten orders of a
 // scene, but a test that takes these as a parameter gets another order with each input.

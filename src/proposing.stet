@@ -20,7 +20,7 @@ pub fn request_of(terms: Terms) -> Request {
 }
 
 // A purpose or a team that a revision leaves as it `was` isn't checked again.
-fn terms_of(db: State, request: Request, was: Terms? = none) -> Terms {
+pub fn terms_of(db: State, request: Request, was: Terms? = none) -> Terms {
   Request { purpose, team, .. } = request
   Terms {
     purpose: if was?.purpose == purpose { purpose } else { inputs.purpose(purpose) },
@@ -48,7 +48,13 @@ fn revision_in_words(db: State, was: Terms, now: Terms) -> Text {
 
 // Returns the new proposal's id.
 export mutation propose(user: User, edit db: State, edit tx: Tx, request: Request) -> Text {
-  (id, terms) = (tx.new_id(), terms_of(db, request))
+  terms = terms_of(db, request)
+  add(edit db, edit tx, user, terms)
+}
+
+// Saves a new proposal, and returns its id.
+pub fn add(edit db: State, edit tx: Tx, user: User, terms: Terms) -> Text {
+  id = tx.new_id()
   if db.proposals.has(id) { panic("a new id is in use") }
   proposal = Proposal {
     author_id: user.id,

@@ -8,6 +8,7 @@ import ./contexts
 import ./decisions
 import ./history
 import ./in_effect
+import ./lists
 import ./people
 import ./proposals
 import ./proposing
@@ -31,6 +32,7 @@ pub fn add(edit router: backend.Router) {
   decisions.add_routes(edit router)
   history.add_routes(edit router)
   in_effect.add_routes(edit router)
+  lists.add_routes(edit router)
   people.add_routes(edit router)
   proposals.add_routes(edit router)
   proposing.add_routes(edit router)

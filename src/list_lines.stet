@@ -1,0 +1,114 @@
+// Reads the lines of a team's pasted list. Checking a list and sending it both start from here.
+import calls
+import unicode
+import server/backend { User }
+import /share/keys { Sequence }
+import ./access
+import ./inputs
+import ./proposing { Request }
+import ./rows { Name, Note, Purpose, Terms, start_of }
+import ./state { State }
+
+const max_lines = 500
+
+// A list as it is in its form. `context_id` is for the lines that name no context.
+pub data Pasted { list: Text, team: Name, context_id: Text?, note: Note }
+
+// What a skipped line repeats.
+pub type Original = line(Int) | proposal(id: Text, purpose: Text)
+
+pub type Reading = bad(Text) | skipped(Original) | new(Terms)
+
+// `number` counts from 1, and blank lines count too.
+pub data Line { number: Int, reading: Reading }
+
+// Gives each line that isn't blank. It fails for what's wrong with the list as a whole.
+pub fn read_all(db: State, user: User, pasted: Pasted) -> List<Line> {
+  _ = inputs.name(pasted.team, "team")
+  _ = inputs.context_id(db, pasted.context_id)
+
+  var lines = List<Line>(), originals = Originals {}
+  for index, text in pasted.list.lines() {
+    if text.is_blank() { continue }
+    if lines.size == max_lines {
+      fail calls.invalid("Paste up to {max_lines} lines at a time.", field: "list")
+    }
+
+    number = index + 1
+    terms = terms_in(db, pasted, text) catch refusal {
+      lines.push(Line { number, reading: :bad(refusal.message) })
+      continue
+    }
+
+    original = originals.find_or_add(db, user, terms, number)
+    lines.push(Line { number, reading: if original is some(it) { :skipped(it) } else { :new(terms) } })
+  }
+
+  lines
+}
+
+// Fills in the single form from a line, so that both refuse the same things.
+fn terms_in(db: State, pasted: Pasted, line: Str) -> Terms {
+  cells = cells_of(line)
+  if cells.size == 1 { refuse("Put a tab or a colon between the keys and what they do.") }
+  if cells.size > 3 { refuse("There's a fourth cell. Give only keys, a purpose and a context.") }
+
+  proposing.terms_of(db, Request {
+    keys: cells[0],
+    purpose: Purpose.of(cells[1]) else refuse("Say what it does, in up to 100 characters."),
+    context_id: if cells.size == 3 { context_called(db, cells[2]) } else { pasted.context_id },
+    team: pasted.team,
+    note: pasted.note,
+  })
+}
+
+// Neither a tab nor a colon is a key.
+fn cells_of(line: Str) -> List<Text> {
+  var cells = line.split('\t').list()
+  while cells.last() is some(last) and last.is_blank() { _ = cells.pop() }
+  if cells is [only] and only.cut(':') is (keys, some(purpose)) { cells = [keys, purpose] }
+  cells.map(cell => Text(unicode.trim(cell)))
+}
+
+// Names are saved with single spaces, apart from some old ones.
+fn context_called(db: State, name: Str) -> Text {
+  for spelling in [Text(name), inputs.single_spaced(name)] {
+    if db.contexts.find(it => it.name, unicode.name_key(spelling)) is some((id, _)) { return id }
+  }
+
+  refuse("There's no context called “{name}”.")
+}
+
+fn refuse(reason: Str) -> never { fail calls.invalid(reason) }
+
+// Two shortcuts repeat each other if these are equal.
+data Likeness { keys: Sequence, context_id: Text, purpose: Text, team: Text }
+
+fn likeness(terms: Terms) -> Likeness {
+  Likeness {
+    keys: terms.keys,
+    context_id: terms.context_id,
+    purpose: unicode.name_key(terms.purpose),
+    team: unicode.name_key(terms.team),
+  }
+}
+
+// The new lines so far, and the waiting and approved proposals that have one of these `starts`.
+// Thousands may have the same start, so those are only read once for the whole list.
+type Originals { starts: Set<Text> = Set(), known: Map<Likeness, Original> = Map() }
+
+// Returns what a line repeats. If that's nothing, later lines may repeat it.
+fn Originals.find_or_add(edit self, db: State, user: User, terms: Terms, number: Int) -> Original? {
+  start = start_of(terms.keys)
+  if @starts.add(start) {
+    for (id, saved) in access.proposals_starting(db, user, start) {
+      if saved.status is :waiting | :approved {
+        _ = @known.get_or_insert(likeness(saved.terms), :proposal(id, saved.terms.purpose))
+      }
+    }
+  }
+
+  if @known.get(likeness(terms)) is some(original) { return original }
+  @known[likeness(terms)] = :line(number)
+  none
+}

@@ -1,0 +1,132 @@
+import tasks
+import server/scenarios { anonymous, wait }
+import /share/keys { spell }
+import ./account { joined }
+import ./contexts
+import ./history
+import ./main { play }
+import ./office { Delay, Office, clear_lines, hold_back, list_a, open_mail_room }
+import ./proposals
+import ./queue
+
+// The proposals that came after Lock.
+fn added(at: Office) -> List<Text> {
+  at.listed()[1..]
+    .map(it => "{it.purpose}: {spell(it.keys)} in {it.context}, {it.verdict.standing.name}")
+}
+
+const sent_a: List<Text> = [
+  "Save: Ctrl+S in Text editor, clear",
+  "Insert a link: Ctrl+K in Text editor, contested",
+  "Comment out: Ctrl+K then Ctrl+C in Text editor, contested",
+  "Help: H in Whole desktop, blocked",
+  "Leave: Super+L then X in Text editor, unreachable",
+  "Back: Alt+Left in Web content, clear",
+]
+
+pub const five_lines =
+  "Ctrl Space: Complete\nF2\tRename\tNowhere\nF3\nF4\tGo\tText editor\textra\nF5: Reload"
+
+test "each new line becomes an ordinary proposal, and a second sending adds none" with scenarios {
+  play(() => {
+    at = open_mail_room()
+    sent = at.ann.send(Server.lists.send(Pasted { ..at.pasted(list_a), note: " From our sheet. " }))
+    expect added(at) == sent_a and sent.skipped == 1
+    expect at.listed()[1..].map(it => it.version.id) == sent.ids
+    for id in sent.ids {
+      shown = at.eve.send(Server.proposals.one(id))
+      expect (shown.author, shown.request.team, shown.request.note)
+        == ("ann", "Writing", "From our sheet.")
+      expect at.eve.send(Server.history.events(id)).items is [event]
+        and event.person == "ann"
+        and event.deed is :proposed(words)
+        and words.contains(shown.request.purpose)
+    }
+
+    expect at.eve.send(Server.lists.send(at.pasted(list_a, team: " WRITING")))
+      == Sent { ids: [], skipped: 7 }
+    expect added(at) == sent_a
+  })
+}
+
+test "a bad line, or a bad field, refuses the whole list" with scenarios {
+  play(() => {
+    at = open_mail_room()
+    expect at.send_list(five_lines) fails e
+      and e.field == "list"
+      and e.message.starts_with(
+        "Nothing was sent, since 4 lines are bad. Line 1: There's only a space"
+      )
+    expect at.send_list("F5: Reload\n\nF6: ") fails e
+      and e.message
+        == "Nothing was sent, since 1 line is bad. Line 3: Say what it does, in up to 100 characters."
+    expect at.ann.send(Server.lists.send(at.pasted(list_a, team: "\u{200b}"))) fails e
+      and e.field == "team"
+    expect at.ann.send(Server.lists.send(Pasted {
+      ..at.pasted(list_a),
+      context_id: "gone",
+    })) fails e and e.field == "context_id"
+
+    expect anonymous().send(Server.lists.send(at.pasted(list_a))) fails e and e.kind is :signed_out
+    expect added(at).is_empty()
+  })
+}
+
+test "a list can have 500 lines that aren't blank, and no more" with scenarios {
+  set_time_limit(2m)
+  play(() => {
+    at = open_mail_room()
+    expect at.eve.send(Server.lists.send(at.pasted(clear_lines(501)))) fails e
+      and e.message == "Paste up to 500 lines at a time."
+    expect added(at).is_empty()
+    expect at.send_list(clear_lines(500).replace("\n", "\r\n \t\r\n")).ids.size == 500
+  })
+}
+
+test "a list has to fit in what's left of the day's limit, and skipped lines are free"
+    with scenarios {
+  set_time_limit(2m)
+  play(() => {
+    (at, bo) = (open_mail_room(), joined("bo"))
+    _ = at.send_list(clear_lines(495))
+    expect at.send_list(list_a) fails e and e.message.contains("you have 5 left today")
+    expect added(at).size == 495
+    expect at.send_list(clear_lines(500)).ids.size == 5
+    expect at.send_list(clear_lines(500)).skipped == 500
+
+    _ = bo.send(Server.lists.send(at.pasted(clear_lines(494), team: "Media")))
+    expect bo.send(Server.lists.send(at.pasted(list_a))).ids.size == 6
+    expect at.send_list("F1: Help") fails e and e.message.contains("you have 0 left today")
+    wait(15h)
+    expect at.send_list("F1: Help").ids.size == 1
+  })
+}
+
+test "two members who send a list at the same moment add it once" (delays: [Delay; 2])
+    with scenarios {
+  set_time_limit(2m)
+  play(() => {
+    at = open_mail_room()
+    members = [copy at.ann, joined("bo")]
+    simulate(only: [], () => {
+      counts = tasks.map_index(2, i => {
+        hold_back(delays[i])
+        members[i].send(Server.lists.send(at.pasted(list_a))).ids.size
+      })
+
+      expect counts.sorted() == [0, 6] and added(at) == sent_a
+    })
+  })
+}
+
+test "a crash leaves all of a list or none of it" with scenarios {
+  set_time_limit(2m)
+  play(() => {
+    at = open_mail_room()
+    same_call = at.ann.with_header("idempotency-key", "first")
+    _ = simulate(() => same_call.post_call(Server.lists.send(at.pasted(list_a))))
+    expect added(at).is_empty() or added(at) == sent_a
+    expect same_call.send(Server.lists.send(at.pasted(list_a))).ids.size == 6
+    expect added(at) == sent_a
+  })
+}
