@@ -42,6 +42,7 @@ test "only an admin can tell what a member's email address is" with scenarios {
     )
     _ = bo.send(Server.proposing.propose(asking("F1", at.editor, "Help")))
     _ = bo.send(Server.advice.try_keys("", at.editor, "F1"))
+    _ = bo.send(Server.lists.check(at.pasted("F1: Help\nF2: Rename")))
     _ = bo.send(Server.lists.send(at.pasted("F1: Help\nF2: Rename")))
     expect anonymous().send(Server.advice.try_keys("", at.editor, "F1")) fails _
   })

@@ -1,11 +1,86 @@
 // A team's whole list of shortcuts, which is pasted from a spreadsheet.
 import calls
 import server/backend { Tx, User }
+import /share/keys { Sequence }
 import ./allowance
-import ./list_lines { Line, Pasted }
+import ./list_lines { Line, Original, Pasted }
 import ./proposing
-import ./rows { Terms }
+import ./reach { Verdict }
+import ./register
+import ./rows { Proposal, Terms }
 import ./state { State }
+
+// ## Checking
+
+// What a new line would become. The verdict explains only the worst conflict, and if that's with
+// another line of the list, `rival_line` is its number.
+pub data Preview {
+  keys: Sequence,
+  purpose: Text,
+  context: Text,
+  verdict: Verdict,
+  rival_line: Int?,
+}
+
+pub type Finding = bad(Text) | skipped(Original) | new(Preview)
+pub data CheckedLine { number: Int, finding: Finding }
+
+// Judges the new lines in a copy of the register that has them all, just as the queue would.
+export query check(user: User, db: State, pasted: Pasted) -> List<CheckedLine> {
+  lines = list_lines.read_all(db, user, pasted)
+  trial = with_stand_ins(db, user, lines)
+  var lookup = register.Lookup(), checked = List<CheckedLine>()
+  for line in lines {
+    finding: Finding = match line.reading {
+      :bad(reason) => :bad(reason)
+      :skipped(original) => :skipped(original)
+      :new(terms) => {
+        wanted = trial.binding(terms.keys, terms.context_id)
+        verdict = lookup.verdict(trial, user, stand_in_id(line.number), :waiting, wanted, 1)
+        :new(preview(db, terms, verdict))
+      }
+    }
+
+    checked.push(CheckedLine { number: line.number, finding })
+  }
+
+  checked
+}
+
+// The copy shares its rows with the register, and is never saved.
+fn with_stand_ins(db: State, user: User, lines: [Line]) -> State {
+  var trial = copy db
+  for line in lines {
+    :new(terms) = line.reading else continue
+    trial.proposals.insert(stand_in_id(line.number), Proposal {
+      author_id: user.id,
+      terms,
+      status: :waiting,
+      revision: 1,
+      changed_at: Moment.epoch(),
+    })
+  }
+
+  trial
+}
+
+// Like the ids that sending would give, these sort after the saved ones and in the order of their
+// lines. That decides which of two equally bad clashes is shown.
+fn stand_in_id(number: Int) -> Text { "line {number.zero_pad(9)}" }
+
+fn line_with_id(id: Str) -> Int? { (try id.strip_prefix("line ")).to_int() }
+
+fn preview(db: State, terms: Terms, verdict: Verdict) -> Preview {
+  Preview {
+    keys: terms.keys,
+    purpose: terms.purpose,
+    context: register.context_name(db, terms.context_id),
+    verdict,
+    rival_line: if verdict.conflicts is [worst] { line_with_id(worst.other.id) } else { none },
+  }
+}
+
+// ## Sending
 
 // `ids` are those of the new proposals, in the order of their lines.
 pub data Sent { ids: List<Text>, skipped: Int }

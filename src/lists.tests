@@ -130,3 +130,118 @@ test "a crash leaves all of a list or none of it" with scenarios {
     expect added(at) == sent_a
   })
 }
+
+// ## Checking
+
+// What Ann is told of each line.
+pub fn findings(at: Office, list: Str, team: Str = "Writing") -> List<Text> {
+  at.ann.send(Server.lists.check(at.pasted(list, team)))
+    .map(line => "{line.number} {in_words(line.finding)}")
+}
+
+fn in_words(finding: Finding) -> Text {
+  match finding {
+    :bad(reason) => "is bad: {reason}"
+    :skipped(:line(number)) => "repeats line {number}"
+    :skipped(:proposal(_, purpose)) => "repeats {purpose}"
+    :new(shown) => {
+      var words: Text = "is {spell(shown.keys)} in {shown.context}, {shown.verdict.standing.name}"
+      for worst in shown.verdict.conflicts {
+        words += ", by {worst.other.owner}'s {worst.other.purpose} of {shown.verdict.conflict_count}"
+      }
+
+      if shown.rival_line is some(number) { words += " on line {number}" }
+      words
+    }
+  }
+}
+
+pub const checked_a: List<Text> = [
+  "1 is Ctrl+S in Text editor, clear",
+  "2 is Ctrl+K in Text editor, contested, by Writing's Comment out of 1 on line 4",
+  "4 is Ctrl+K then Ctrl+C in Text editor, contested, by Writing's Insert a link of 1 on line 2",
+  "5 is H in Whole desktop, blocked, by Reader's Next heading of 1",
+  "6 is Super+L then X in Text editor, unreachable, by Shell's Lock of 1",
+  "7 repeats line 1",
+  "8 is Alt+Left in Web content, clear",
+]
+
+test "a check says what each line would become, and saves nothing" with scenarios {
+  play(() => {
+    at = open_mail_room()
+    expect findings(at, list_a) == checked_a and added(at).is_empty()
+    expect at.send_list(list_a).ids.size == 6
+    expect findings(at, list_a) == [
+      "1 repeats Save", "2 repeats Insert a link", "4 repeats Comment out", "5 repeats Help",
+      "6 repeats Leave", "7 repeats Save", "8 repeats Back",
+    ]
+
+    for_shell = findings(at, list_a, team: "Shell")
+    expect for_shell.filter(it => it.contains("repeats")) == ["7 repeats line 1"]
+    expect for_shell[..2] == [
+      "1 is Ctrl+S in Text editor, contested, by Writing's Save of 1",
+      "2 is Ctrl+K in Text editor, contested, by Writing's Insert a link of 3",
+    ]
+    expect added(at) == sent_a
+  })
+}
+
+test "a check says why each bad line is bad, and is refused to a visitor" with scenarios {
+  play(() => {
+    at = open_mail_room()
+    expect findings(at, five_lines) == [
+      "1 is bad: There's only a space after Ctrl. Use + for keys held together, or “then” for one after another.",
+      "2 is bad: There's no context called “Nowhere”.",
+      "3 is bad: Put a tab or a colon between the keys and what they do.",
+      "4 is bad: There's a fourth cell. Give only keys, a purpose and a context.",
+      "5 is F5 in Text editor, clear",
+    ]
+    expect anonymous().send(Server.lists.check(at.pasted(list_a))) fails e and e.kind is :signed_out
+    expect findings(at, clear_lines(501)) fails e
+      and e.message == "Paste up to 500 lines at a time."
+  })
+}
+
+test "spaces around a cell, and empty cells at the end, make no difference" with scenarios {
+  play(() => {
+    at = open_mail_room()
+    for line in [
+      "F1:Go: on",
+      " F1 :  go: ON \t \t\t\t",
+      "\u{a0}F1\u{a0}\t\u{a0}Go: on\u{a0}\t\u{a0}\t\u{200b}",
+      "F1\tGo: on\t text\u{a0}Editor \t\t\r",
+    ] {
+      expect findings(at, "F1\tGo: on\n{line}\n")
+        == ["1 is F1 in Text editor, clear", "2 repeats line 1"]
+    }
+
+    no_purpose = "Say what it does, in up to 100 characters."
+    for (line, reason) in [
+      ("\tF1\tGo", "There's no context called “Go”."),
+      ("\tGo", "Enter some keys, such as Ctrl+Shift+K."),
+      ("F1\t\u{200b}\tText editor", no_purpose),
+      ("F1: {"é".repeat(101)}", no_purpose),
+      ("F1\tGo\t\textra", "There's a fourth cell. Give only keys, a purpose and a context."),
+    ] {
+      expect findings(at, line) == ["1 is bad: {reason}"]
+    }
+
+    expect findings(at, "F1:  {"é".repeat(100)} ") == ["1 is F1 in Text editor, clear"]
+  })
+}
+
+test "a line is only skipped if its keys, context, purpose and team all match" with scenarios {
+  play(() => {
+    at = open_mail_room()
+    list = "Win+L\tLOCK\tWhole desktop\nWin+L: Lock\nWin+L\tLeave\tWhole desktop\nWin+L X\tLock\tWhole desktop"
+    expect findings(at, list, team: "shell").map(it => it.contains("repeats Lock"))
+      == [true, false, false, false]
+    expect findings(at, list).all(it => it.contains("unreachable"))
+  })
+}
+
+test "no text makes a check panic" (cells: List<List<Text>>) with scenarios {
+  play(() => {
+    _ = findings(open_mail_room(), cells.map(line => line.join("\t")).join("\nF1\t"))
+  })
+}
