@@ -79,6 +79,10 @@ kbd.keys { all: unset; display: inline-flex; flex-wrap: wrap; align-items: cente
 .history p { margin: 0 }
 .history time { color: var(--muted-foreground); font-size: .85em; white-space: nowrap }
 
+/* A long pasted list scrolls, so that the form's buttons stay near. */
+form.pasting { max-width: none }
+textarea.pasted { min-height: 14rem; max-height: 50vh; tab-size: 12 }
+
 /* The list of proposals */
 .tally { display: grid; grid-template-columns: repeat(auto-fit, minmax(10.5rem, 1fr)); gap: .75rem }
 .tally > button { display: grid; justify-content: start; justify-items: start; gap: .3rem; padding: .7rem .9rem; border: 1px solid var(--border); border-radius: var(--radius); background: var(--card) }

@@ -87,3 +87,14 @@ export query teams(user: User, db: State) -> Teams {
 
   Teams { names: names.values().sorted(), usual }
 }
+
+// Each way that a team's name has been written, whatever its case.
+export query spellings(user: User, db: State, team: Text) -> List<Text> {
+  wanted = unicode.name_key(team)
+  var found = Set<Text>()
+  for (_, proposal) in access.proposals(db, user) {
+    if unicode.name_key(proposal.terms.team) == wanted { _ = found.add(proposal.terms.team) }
+  }
+
+  found.into_list()
+}

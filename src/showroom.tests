@@ -124,7 +124,7 @@ test "no screen is wider than a phone" with scenarios, test_tabs {
     tab = room.priya.open_tab("/proposals/{room.ids["Go to the inbox"]}")
     tab.resize(390, 800)
     expect not tab.overflows_horizontally(css("html"))
-    for address in ["/", "/proposals", "/propose", "/tools", "/contexts"] {
+    for address in ["/", "/proposals", "/propose", "/paste", "/tools", "/contexts"] {
       tab.visit(address)
       expect not tab.overflows_horizontally(css("html"))
     }

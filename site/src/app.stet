@@ -6,6 +6,7 @@ import ./layout { Shell }
 import ./account_screen
 import ./contexts_screen
 import ./keys_screen
+import ./paste_screen
 import ./people_screen
 import ./proposal_screen
 import ./propose_screens

@@ -88,6 +88,7 @@ view QueueScreen(
       <hgroup>
         <h1>"Proposals"</h1><p>"What teams have asked for, and whether everyone could reach it."</p>
       </hgroup>
+      <a class="button" href="/paste"><Icon name={icons.clipboard_list}/>"Paste a list"</a>
       <a class="button primary" href="/propose"><Icon name={icons.plus}/>"Propose a shortcut"</a>
     </header>
     <Tally rows={@rows} query={@query} on.query={@table.show(value)}/>

@@ -7,7 +7,7 @@ import ../../share/keys { spell }
 import ../../src/advice { Judged }
 import ../../src/contexts { ListedContext }
 import ../../src/proposing { Request }
-import ../../src/rows { Name }
+import ../../src/rows { Name, Note }
 import ./context_tree { Trail, options_for, trail_to }
 import ./key_caps { KeyCaps }
 import ./keys_field { KeysField }
@@ -21,25 +21,29 @@ pub view RequestFields(edit request: Draft<Request>, all: [ListedContext], teams
     placeholder="Such as Insert a link"
     required
   />
-  <ContextField context_id={edit @request.context_id} all={all}/>
+  <ContextField label="Context" context_id={edit @request.context_id} all={all}/>
   <KeysField written={edit @request.keys}/>
   <TeamField team={edit @request.team} teams={teams}/>
+  <NoteField note={edit @request.note}/>
+}
+
+pub view NoteField(edit note: Draft<Note>) {
   <div>
     <label>
-      "Note for the engineers (optional)" <textarea rows="3" value={edit @request.note}></textarea>
+      "Note for the engineers (optional)" <textarea rows="3" value={edit @note}></textarea>
     </label>
   </div>
 }
 
 fn chosen_id(context_id: Draft<Text?>) -> Text { context_id.value() else "" }
 
-view ContextField(edit context_id: Draft<Text?>, all: [ListedContext]) {
+pub view ContextField(label: Str, edit context_id: Draft<Text?>, all: [ListedContext]) {
   var typed = ""
   live chosen = options_for(all, "").first_where(option => option.value == chosen_id(@context_id))
 
   <div>
     <label>
-      "Context"
+      {label}
       <combobox.SelectField
         value={edit @context_id}
         options={options_for(all, @typed)}
@@ -54,7 +58,7 @@ view ContextField(edit context_id: Draft<Text?>, all: [ListedContext]) {
 }
 
 // It suggests the teams that are known, so that each keeps one spelling.
-view TeamField(edit team: Draft<Name>, teams: [Text]) {
+pub view TeamField(edit team: Draft<Name>, teams: [Text]) {
   <div>
     <label>
       "Team"
