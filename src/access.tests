@@ -14,6 +14,7 @@ import ./decisions
 import ./proposals
 import ./advice
 import ./lists
+import ./groups
 
 // Everyone works on the same register, so this tests the roles: it fails if someone can use a route
 // that isn't listed for theirs, including one that's added later.
@@ -43,7 +44,8 @@ test "only an admin can tell what a member's email address is" with scenarios {
     _ = bo.send(Server.proposing.propose(asking("F1", at.editor, "Help")))
     _ = bo.send(Server.advice.try_keys("", at.editor, "F1"))
     _ = bo.send(Server.lists.check(at.pasted("F1: Help\nF2: Rename")))
-    _ = bo.send(Server.lists.send(at.pasted("F1: Help\nF2: Rename")))
+    sent = bo.send(Server.lists.send(at.pasted("F1: Help\nF2: Rename")))
+    bo.send(Server.groups.withdraw([at.seen(sent.ids[0]).value]))
     expect anonymous().send(Server.advice.try_keys("", at.editor, "F1")) fails _
   })
 }
@@ -101,7 +103,7 @@ const only_for_engineers = """
   /_calls/* except /_calls/session /_calls/sign_out /_calls/reset/* /_calls/account/*
   /_calls/people/* /_calls/contexts/list /_calls/tools/list /_calls/tools/keys_of /_calls/in_effect/keys
   /_calls/proposals/* /_calls/proposing/* /_calls/history/* /_calls/queue/list /_calls/advice/*
-  /_calls/lists/*
+  /_calls/lists/* /_calls/groups/withdraw
   """
 
 fn with_top_context(scene: fn()) {

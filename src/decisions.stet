@@ -46,12 +46,19 @@ fn check_keys_are_free(db: State, user: User, id: Str, terms: Terms) {
   spec wanted = db.binding(terms.keys, terms.context_id)
   claim succeeds == (facts.standing(db, id, :waiting, wanted) is :clear | :contested)
 
-  if not approvals.is_reserved(db, terms) and approvals.approved_rival(db, id, terms) is none {
-    return
+  if not are_keys_free(db, id, terms) {
+    fail calls.invalid("“{terms.purpose}” can't be approved. {worst_obstacle(db, user, id, terms)}")
   }
+}
 
+pub fn are_keys_free(db: State, id: Str, terms: Terms) -> Bool {
+  not approvals.is_reserved(db, terms) and approvals.approved_rival(db, id, terms) is none
+}
+
+// Explains why a waiting proposal's keys aren't free.
+pub fn worst_obstacle(db: State, user: User, id: Str, terms: Terms) -> Text {
   verdict = register.verdict(db, user, id, :waiting, db.binding(terms.keys, terms.context_id))
-  fail calls.invalid("“{terms.purpose}” can't be approved. {verdict.conflicts[0].explanation}")
+  verdict.conflicts[0].explanation
 }
 
 export mutation decline(

@@ -6,6 +6,7 @@ import ./account_mail
 import ./advice
 import ./contexts
 import ./decisions
+import ./groups
 import ./history
 import ./in_effect
 import ./lists
@@ -30,6 +31,7 @@ pub fn add(edit router: backend.Router) {
   advice.add_routes(edit router)
   contexts.add_routes(edit router)
   decisions.add_routes(edit router)
+  groups.add_routes(edit router)
   history.add_routes(edit router)
   in_effect.add_routes(edit router)
   lists.add_routes(edit router)
