@@ -89,6 +89,10 @@ textarea.pasted { min-height: 14rem; max-height: 50vh; tab-size: 12 }
 .tally > button:hover { border-color: var(--muted-foreground) }
 .tally > button[aria-pressed=true] { border-color: var(--primary); box-shadow: 0 0 0 1px var(--primary) }
 .tally b { font-size: 1.7rem; line-height: 1.2; font-variant-numeric: tabular-nums }
+.tickable { display: flex; align-items: center; gap: .75rem }
+.tickable > input { flex: none }
+.refusal { display: grid; gap: .4rem; overflow-wrap: anywhere }
+.refusal ul { margin: 0 }
 .two-lines { display: grid; justify-items: start; padding-block: .2rem }
 .two-lines a { font-weight: 550 }
 .two-lines small { color: var(--muted-foreground) }

@@ -5,11 +5,11 @@ import ../../src/decisions
 import ../../src/history
 import ../../src/proposals { ShownProposal }
 import ../../src/proposing
-import ../../src/rows { Message }
 import ./context_tree { Trail }
 import ./history_list { CommentForm, HistoryList }
 import ./key_caps { KeyCaps }
 import ./layout { Shell }
+import ./reason_dialog { ReasonDialog }
 import ./verdict { Conflicts, VerdictBanner }
 
 view ProposalScreen(id: Text, edit history_page: Text = "") at "/proposals/{id}" in Shell {
@@ -98,8 +98,10 @@ view Actions(proposal: ShownProposal) {
     }
   </div>
   if @question is some(question) {
+    verb = if question is :why_decline { "Decline" } else { "Revoke" }
     <ReasonDialog
-      verb={if question is :why_decline { "Decline" } else { "Revoke" }}
+      title="{verb} this shortcut"
+      accept="{verb} it"
       on.close={@question = none}
       on.send={
         match question {
@@ -110,25 +112,4 @@ view Actions(proposal: ShownProposal) {
       }
     />
   }
-}
-
-view ReasonDialog(verb: Str, on.send: Message, on.close) {
-  action send(reason: Message) {
-    skip if running
-
-    await on.send(reason)
-  }
-
-  <dialog.Dialog aria-label="{verb} this shortcut" on.close={on.close()}>
-    <form on.submit={send(form)}>
-      <h2>"{verb} this shortcut"</h2>
-      <label>
-        "Tell the team why" <textarea name="reason" rows="3" required autofocus></textarea>
-      </label>
-      <footer>
-        <button type="button" on.click={on.close()}>"Cancel"</button>
-        <button class="danger">"{verb} it"</button>
-      </footer>
-    </form>
-  </dialog.Dialog>
 }

@@ -2,15 +2,18 @@
 import calls
 import fields
 import icons { Icon }
-import extra/data_table { DataTable, FilterOption, Query, column }
+import extra/data_table { FilterOption, Query, column }
 import widgets/toasts
 import ../../share/keys { spell }
+import ../../src/account
 import ../../src/decisions
 import ../../src/queue { Listed }
 import ../../src/reach { Standing, Verdict }
 import ./entry_labels { Owner }
+import ./group_bar { GroupBar }
 import ./key_caps { KeyCaps }
 import ./layout { Shell }
+import ./ticks { TickBox, ticking }
 import ./verdict { StandingBadge, label_of }
 
 // What the table sorts, filters and searches by.
@@ -63,6 +66,7 @@ view QueueScreen(
   edit page_size: Int = 25,
 ) at "/proposals" in Shell {
   live all = await Server.queue.list()
+  live is_engineer = await Server.account.is_engineer()
   live by_id = Map.of(@all, listed => (listed.version.id, listed))
   live rows = @all.map(listed => row_of(listed))
   live query = Query {
@@ -82,6 +86,9 @@ view QueueScreen(
     on.query: (@search, @filter, @sort, @page, @page_size) = value.parts(),
   )
 
+  live ticks = ticking(@table.shown_query.search, @table.shown_query.filter)
+  live matching = @table.matching_rows().map(row => copy @by_id[row.id].version)
+
   <title>"Proposals"</title>
   <main class="flow">
     <header>
@@ -92,11 +99,18 @@ view QueueScreen(
       <a class="button primary" href="/propose"><Icon name={icons.plus}/>"Propose a shortcut"</a>
     </header>
     <Tally rows={@rows} query={@query} on.query={@table.show(value)}/>
-    <DataTable table={@table} label="Proposals" empty="Nobody has proposed a shortcut yet.">
-      view cell(row, field) {
-        if @by_id.get(row.id) is some(listed) { <Cell listed={listed} field={field}/> }
+    <div class="stack">
+      <data_table.Toolbar table={@table}/>
+      if not @all.is_empty() {
+        <GroupBar ticks={@ticks} matching={@matching} is_engineer={@is_engineer}/>
       }
-    </DataTable>
+      <data_table.Table table={@table} label="Proposals" empty="Nobody has proposed a shortcut yet.">
+        view cell(row, field) {
+          if @by_id.get(row.id) is some(listed) { <Cell listed={listed} field={field} ticks={@ticks}/> }
+        }
+      </data_table.Table>
+      <data_table.Footer table={@table}/>
+    </div>
   </main>
 }
 
@@ -117,10 +131,16 @@ view Tally(rows: [Row], query: Query, on.query: Query) {
   </div>
 }
 
-view Cell(listed: Listed, field: Str) {
+view Cell(listed: Listed, field: Str, ticks: ticking) {
   match field {
-    "purpose" => <div class="two-lines">
-      <a href="/proposals/{listed.version.id}">{listed.purpose}</a>" "<small>{listed.author}</small>
+    "purpose" => <div class="tickable">
+      <TickBox ticks={ticks} listed={listed}/>
+      <div class="two-lines">
+        <a href="/proposals/{listed.version.id}">{listed.purpose}</a>" "<small>{listed.author}</small>
+        if ticks.version_of(listed.version.id) is some(ticked) and ticked != listed.version {
+          " " <span class="badge warning">"Changed since ticked"</span>
+        }
+      </div>
     </div>
     "keys" => <KeyCaps steps={listed.keys}/>
     "context" => "{listed.context}"
