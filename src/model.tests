@@ -27,6 +27,19 @@ pub table Aid | label: Str {
 // Eve is an accessibility engineer, and Ann isn't.
 pub type Person = ann | eve
 
+pub table Wording | written: Str {
+  cut             | "Cut"
+  loud_cut        | "CUT"
+  join            | "Join"
+}
+
+// A line of a pasted list, which needn't name a place.
+pub data Line { keys: Keys, wording: Wording, place: Place? }
+
+pub type Lines = List<Line> where it.size <= 6
+pub type Picks = List<u8> where 1 <= it.size <= 3
+pub type Decision = approve | decline | withdraw
+
 // A u8 picks one of the proposals, or for `release`, one of the tools' keys.
 pub type Step =
   | propose(Person, Keys, Place)
@@ -35,6 +48,8 @@ pub type Step =
   | approve(u8)
   | decline(u8)
   | revoke(u8)
+  | send_list(Person, Lines, Place)
+  | group(Decision, Picks)
   | reserve(Aid, Keys, Place)
   | release(u8)
   | add_tool(Aid)
@@ -45,8 +60,10 @@ pub type Step =
 
 pub type Stage = taken | asked | granted | declined | withdrawn
 
-// No two have the same purpose. `owner` is the tool or the author.
+// No two have the same purpose and `position`, which is among the proposals. `owner` is the tool or
+// the author.
 pub data Shortcut {
+  position: Int? = none,
   purpose: Text,
   owner: Text,
   keys: Keys,
@@ -104,7 +121,7 @@ pub fn Model.rivals(self, one: Shortcut) -> List<Shortcut> {
       disputed_steps(one, other)
     }
 
-    other.purpose != one.purpose
+    (other.purpose, other.position) != (one.purpose, one.position)
       and other.stage is :taken | :asked | :granted
       and not steps.is_empty()
       and (@contains(one.place, other.place) or @contains(other.place, one.place))
@@ -129,10 +146,20 @@ pub fn picked(shortcuts: [Shortcut], pick: u8) -> Shortcut? {
   if shortcuts.is_empty() { none } else { shortcuts[Int(pick) % shortcuts.size] }
 }
 
+// The step that takes a group's decision on just one proposal.
+pub fn alone(decision: Decision, pick: u8) -> Step {
+  match decision {
+    :approve => :approve(pick)
+    :decline => :decline(pick)
+    :withdraw => :withdraw(pick)
+  }
+}
+
 // The one who may take a step.
 pub fn Model.whose(self, step: Step) -> Person {
   match step {
-    :propose(author, _, _) => author
+    :propose(author, _, _) | :send_list(author, _, _) => author
+    :group(decision, picks) => @whose(alone(decision, picks[0]))
     :revise(pick, _, _) | :withdraw(pick) if picked(@proposals, pick)?.owner == "ann" => :ann
     else => :eve
   }
@@ -144,6 +171,7 @@ pub fn Model.after(self, step: Step, purpose: Str) -> Model? {
   person = @whose(step).name
   match step {
     :propose(_, keys, place) if @has(place) => next.proposals.push(Shortcut {
+      position: @proposals.size,
       purpose,
       owner: person,
       keys,
@@ -151,6 +179,16 @@ pub fn Model.after(self, step: Step, purpose: Str) -> Model? {
       stage: :asked,
       history: ["{person} proposed"],
     })
+    :send_list(author, lines, usual) if @has(usual) => for line in lines {
+      place = line.place else usual
+      if not next.has_open(line.keys, place, line.wording.written) {
+        next = try next.after(:propose(author, line.keys, place), line.wording.written)
+      }
+    }
+    :group(decision, picks) => for pick in picks {
+      if @whose(alone(decision, pick)) != @whose(step) { return none }
+      next = try next.after(alone(decision, pick), purpose)
+    }
     :revise(pick, _, _) | :withdraw(pick) | :approve(pick) | :decline(pick) | :revoke(pick) => {
       was = try picked(@proposals, pick)
       (now, deed) = try @changed(was, step)
@@ -204,6 +242,14 @@ fn Model.changed(self, was: Shortcut, step: Step) -> (Shortcut, Text)? {
     (:revoke(_), :granted) => (Shortcut { ..was, stage: :declined }, "revoked")
     else => none
   }
+}
+
+// Every proposal is for the same team.
+fn Model.has_open(self, keys: Keys, place: Place, purpose: Str) -> Bool {
+  @proposals.any(it => {
+    it.stage is :asked | :granted
+      and (it.keys, it.place, it.purpose.lower_ascii()) == (keys, place, purpose.lower_ascii())
+  })
 }
 
 fn Model.has_clashing_approvals(self) -> Bool {

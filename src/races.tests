@@ -3,7 +3,7 @@
 import tasks
 import server/scenarios
 import ./main { play }
-import ./model { Model, Step, picked }
+import ./model { Line, Model, Place, Step, picked }
 import ./office { Delay, hold_back }
 import ./register { Twins, is_accepted, open_twins }
 import ./screens
@@ -52,6 +52,8 @@ fn is_out_of_date(seen: Model, now: Model, step: Step) -> Bool {
   match step {
     :withdraw(pick) | :approve(pick) | :decline(pick) | :revoke(pick) =>
       picked(seen.proposals, pick) != picked(now.proposals, pick)
+    :group(_, picks) =>
+      picks.any(pick => picked(seen.proposals, pick) != picked(now.proposals, pick))
     :revise(pick, _, _) => {
       (was, is_now) = (picked(seen.proposals, pick), picked(now.proposals, pick))
       (was?.keys, was?.place) != (is_now?.keys, is_now?.place)
@@ -64,7 +66,7 @@ fn is_out_of_date(seen: Model, now: Model, step: Step) -> Bool {
 }
 
 // Proposal 0 is approved. 1, 2 and 3 clash with each other, and with 0 if the editor moves into the
-// terminal. 4 clashes with them all. Nothing is in the find bar.
+// terminal. 4 clashes with them all, and 5 and 6 with none. Nothing is in the find bar.
 const opening: List<Step> = [
   :propose(:ann, :g, :terminal),
   :approve(0),
@@ -72,6 +74,13 @@ const opening: List<Step> = [
   :propose(:ann, :g_h, :editor),
   :propose(:ann, :g_h_g, :editor),
   :propose(:ann, :g, :desktop),
+  :propose(:ann, :h, :editor),
+  :propose(:ann, :h_g, :terminal),
+]
+
+const pasted: List<Line> = [
+  Line { keys: :g_g, wording: :cut, place: none },
+  Line { keys: :h, wording: :join, place: Place.find_bar },
 ]
 
 const races: List<List<Step>> = [
@@ -84,6 +93,13 @@ const races: List<List<Step>> = [
   [:move(:editor, :terminal), :move(:terminal, :find_bar), :move(:find_bar, :desktop)],
   [:remove_context(:find_bar), :propose(:ann, :h_g, :find_bar), :move(:terminal, :find_bar)],
   [:remove_tool(:lens), :reserve(:lens, :g, :find_bar), :remove_context(:find_bar)],
+  [:group(:approve, [5, 1]), :group(:approve, [6, 2]), :group(:withdraw, [0, 6])],
+  [:group(:approve, [6, 5]), :group(:decline, [3, 5]), :reserve(:lens, :h, :find_bar)],
+  [
+    :send_list(:ann, pasted, :editor),
+    :send_list(:eve, pasted, :editor),
+    :remove_context(:find_bar),
+  ],
 ]
 
 test "three steps that touch the same rows take effect in some order" (pick: u8, delays: [Delay; 3])

@@ -3,8 +3,11 @@ import calls { Edit, Seen }
 import server/scenarios { Reply }
 import ./contexts { ListedContext }
 import ./decisions
+import ./groups { Group }
+import ./list_lines { Pasted }
+import ./lists
 import ./main { play }
-import ./model { Aid, Keys, Model, Person, Place, Step, picked }
+import ./model { Aid, Decision, Keys, Line, Lines, Model, Picks, Person, Place, Step, picked }
 import ./office { Office, asking, open_office }
 import ./proposals { Version }
 import ./proposing
@@ -17,7 +20,7 @@ pub data Known {
   contexts: Map<Text, ListedContext> = Map(),
   tools: Map<Text, ListedTool> = Map(),
   reservation_ids: Map<Text, Text> = Map(),
-  versions: Map<Text, Version> = Map(),
+  versions: List<Version> = [],
 }
 
 // A server and the model, which have taken the same steps.
@@ -37,10 +40,7 @@ pub fn open_twins() -> Twins {
 
 fn Twins.look(edit self) {
   for context in @at.ann.send(Server.contexts.list()) { @known.contexts[context.name] = context }
-  for listed in @at.ann.send(Server.queue.list()) {
-    @known.versions[listed.purpose] = listed.version
-  }
-
+  @known.versions = @at.listed().map(listed => copy listed.version)
   for tool in @at.ann.send(Server.tools.list()) {
     @known.tools[tool.details.name] = tool
     for taken in @at.ann.send(Server.tools.keys_of(tool.id)) {
@@ -51,8 +51,16 @@ fn Twins.look(edit self) {
 
 fn Twins.id_of(self, place: Place) -> Text { @known.contexts[place.label].id }
 
-fn Twins.seen(self, pick: u8) -> Seen<Version>? {
-  Seen.of(@known.versions[(try picked(@model.proposals, pick)).purpose])
+fn Twins.version(self, pick: u8) -> Version? {
+  @known.versions[try (try picked(@model.proposals, pick)).position]
+}
+
+fn Twins.seen(self, pick: u8) -> Seen<Version>? { Seen.of(try @version(pick)) }
+
+fn Twins.pasted(self, lines: [Line], usual: Place) -> Pasted {
+  texts: List<Text> =
+    lines.map(it => "{it.keys.written}\t{it.wording.written}\t{it.place?.label else ""}")
+  Pasted { ..@at.pasted(texts.join("\n")), context_id: @id_of(usual) }
 }
 
 // Sends a step to the server. It's none if there's nothing for the step to pick.
@@ -67,12 +75,21 @@ pub fn Twins.post(self, person: Person, step: Step, purpose: Str) -> Reply? {
         asking(was.keys.written, @id_of(was.place), was.purpose),
         asking(keys.written, @id_of(place), was.purpose),
       )
-      client.post_call(Server.proposing.revise(@known.versions[was.purpose].id, change))
+      client.post_call(Server.proposing.revise((try @version(pick)).id, change))
     }
     :withdraw(pick) => client.post_call(Server.proposing.withdraw(try @seen(pick)))
     :approve(pick) => client.post_call(Server.decisions.approve(try @seen(pick)))
     :decline(pick) => client.post_call(Server.decisions.decline(try @seen(pick), "No."))
     :revoke(pick) => client.post_call(Server.decisions.revoke(try @seen(pick), "No."))
+    :send_list(_, lines, usual) => client.post_call(Server.lists.send(@pasted(lines, usual)))
+    :group(decision, picks) => {
+      group = try Group.of(picks.filter_map(pick => @version(pick)))
+      match decision {
+        :approve => client.post_call(Server.groups.approve(group))
+        :decline => client.post_call(Server.groups.decline(group, "No."))
+        :withdraw => client.post_call(Server.groups.withdraw(group))
+      }
+    }
     :reserve(aid, keys, place) => client.post_call(
       Server.tools.reserve(@known.tools[aid.label].id, @id_of(place), keys.written, purpose)
     )
@@ -103,7 +120,7 @@ pub fn is_accepted(reply: Reply?) -> Bool {
 pub fn Twins.take_step(edit self, step: Step) -> Bool {
   @steps_taken += 1
   (person, purpose) = (@model.whose(step), Text("Act {@steps_taken}"))
-  if step is not :propose(_, _, _) {
+  if step is not :propose(_, _, _) | :send_list(_, _, _) {
     expect not is_accepted(@post(if person is :eve { :ann } else { :eve }, step, purpose))
   }
 
@@ -139,6 +156,46 @@ test "the server agrees with a plain model" (first: [(Keys, Place, Bool); 4], st
 
     twins.compare()
   })
+}
+
+// The rounds leave approved and closed proposals for the later lists to run into.
+test "they agree on lists and groups, and a list is sent just as it was checked" (
+  taken: (Keys, Place),
+  rounds: [([Line; 5], Place, [(Decision, Picks); 3]); 3],
+) with scenarios {
+  set_time_limit(5m)
+  play(() => {
+    var twins = open_twins()
+    expect twins.take_step(:reserve(:lector, taken.0, taken.1))
+    for (lines, usual, groups) in rounds {
+      twins.check_and_send(lines.map(line => copy line), usual)
+      for (decision, picks) in groups { _ = twins.take_step(:group(decision, picks)) }
+      twins.compare()
+    }
+  })
+}
+
+fn Twins.check_and_send(edit self, lines: Lines, usual: Place) {
+  previews = @at.ann.send(Server.lists.check(@pasted(lines, usual))).filter_map(line => {
+    if line.finding is :new(preview) { some((line.number, copy preview)) } else { none }
+  })
+
+  earlier = @model.proposals.size
+  expect @take_step(:send_list(:ann, lines, usual))
+  added = @at.listed()[earlier..]
+  expect added.size == previews.size
+  for i, (_, shown) in previews {
+    sent = added[i]
+    expect (shown.keys, shown.purpose, shown.context) == (sent.keys, sent.purpose, sent.context)
+    expect shown.verdict.standing == sent.verdict.standing
+    expect shown.verdict.conflict_count == sent.verdict.conflict_count
+    expect shown.verdict.conflicts.map(it => it.explanation)
+      == sent.verdict.conflicts.map(it => it.explanation)
+
+    rival =
+      added.find_where(other => sent.verdict.conflicts.any(it => it.other.id == other.version.id))
+    expect shown.rival_line == rival.map(at => previews[at].0)
+  }
 }
 
 // A few generated histories can miss a pair of sequences, so this goes through them all.
