@@ -1,7 +1,8 @@
 #!/usr/bin/env python3
 """Fills the built server with a whole system's shortcuts, approves them all from several threads at
 once, and checks the outcome against the brief's rule. Then it pastes the longest list of a tool's
-keys, and piles up what members can add. It prints how long each part takes."""
+keys, piles up what members can add, and tries the largest lists and groups on top of all that. It
+prints how long each part takes."""
 import concurrent.futures
 import random
 import time
@@ -158,8 +159,41 @@ def check_crowded_key():
     assert post(eve, "decisions/approve", seen={"id": late[0], "revision": 1}).body.count(b"at step 5") == 1
 
 
+def send_longest_list(eve, context, start):
+    """Checks and sends 500 of the longest lines, with the longest note. They all start with the same
+    keys, and don't clash with each other. Returns what the check showed, and the new group."""
+    wide = "\U0001f600"
+    lines = [f"{start}, {', '.join(f'{number:03}')}".ljust(400)
+             + f"\t{wide * 100}\t{context['name']}" for number in range(500)]
+    pasted = {"list": "\n".join(lines), "team": wide * 60, "context_id": context["id"], "note": wide * 2000}
+    checked = timed("checking a list", lambda: call(eve, "lists/check", pasted=pasted))
+    ids = timed("sending it", lambda: call(eve, "lists/send", pasted=pasted))["ids"]
+    assert timed("sending it again", lambda: call(eve, "lists/send", pasted=pasted)) == {"ids": [], "skipped": 500}
+    return [line["finding"]["new"]["verdict"] for line in checked], [{"id": it, "revision": 1} for it in ids]
+
+
+def check_largest_groups():
+    eve = sign_in("eve@example.com")
+    contexts = {it["name"]: it for it in call(eve, "contexts/list")}
+
+    verdicts, group = send_longest_list(eve, contexts["Crowded"], "F9")
+    assert [(it["standing"], it["conflict_count"]) for it in verdicts] == [("unreachable", 6001)] * 500
+    refusal = timed("refusing a group", lambda: post(eve, "groups/approve", group=group))
+    assert refusal.status == 400 and b"And 480 more." in refusal.body, refusal.body
+    timed("declining it", lambda: call(eve, "groups/decline", group=group, reason="\U0001f600" * 2000))
+
+    # An approval is compared with each approved shortcut that starts as it does.
+    for number in range(4):
+        verdicts, group = send_longest_list(eve, contexts[f"App {number}"], "F10")
+        assert [it["standing"] for it in verdicts] == ["clear"] * 500
+        timed("approving it", lambda: call(eve, "groups/approve", group=group))
+    assert len(call("", "in_effect/keys", context_id=contexts["App 3"]["id"])) >= 500
+    timed("withdrawing it", lambda: call(eve, "groups/withdraw", group=[it | {"revision": 2} for it in group]))
+
+
 with running():
     check_large_register()
     check_longest_list()
     check_longest_discussion()
     check_crowded_key()
+    check_largest_groups()
