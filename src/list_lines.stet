@@ -41,7 +41,10 @@ pub fn read_all(db: State, user: User, pasted: Pasted) -> List<Line> {
     }
 
     original = originals.find_or_add(db, user, terms, number)
-    lines.push(Line { number, reading: if original is some(it) { :skipped(it) } else { :new(terms) } })
+    lines.push(Line {
+      number,
+      reading: if original is some(it) { :skipped(it) } else { :new(terms) },
+    })
   }
 
   lines
@@ -50,8 +53,13 @@ pub fn read_all(db: State, user: User, pasted: Pasted) -> List<Line> {
 // Fills in the single form from a line, so that both refuse the same things.
 fn terms_in(db: State, pasted: Pasted, line: Str) -> Terms {
   cells = cells_of(line)
-  if cells.size == 1 { refuse("Put a tab or a colon between the keys and what they do.") }
-  if cells.size > 3 { refuse("There's a fourth cell. Give only keys, a purpose and a context.") }
+  if cells.size == 1 {
+    refuse("Put a tab or a colon between the keys and what they do.")
+  }
+
+  if cells.size > 3 {
+    refuse("There's a fourth cell. Give only keys, a purpose and a context.")
+  }
 
   proposing.terms_of(db, Request {
     keys: cells[0],

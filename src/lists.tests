@@ -2,12 +2,10 @@ import tasks
 import server/scenarios { anonymous, wait }
 import /share/keys { spell }
 import ./account { joined }
-import ./contexts
 import ./history
 import ./main { play }
 import ./office { Delay, Office, clear_lines, hold_back, list_a, open_mail_room }
 import ./proposals
-import ./queue
 
 // The proposals that came after Lock.
 fn added(at: Office) -> List<Text> {

@@ -11,7 +11,6 @@ import ./model { Aid, Decision, Keys, Line, Lines, Model, Picks, Person, Place, 
 import ./office { Office, asking, open_office }
 import ./proposals { Version }
 import ./proposing
-import ./queue
 import ./screens
 import ./tools { ListedTool, ToolDetails }
 

@@ -127,7 +127,9 @@ view Refusal(message: Str) {
   <div class="alert danger refusal" role="alert">
     <strong>{summary}</strong>
     if faults is some(lines) {
-      <ul>for i, line in lines.lines() key i { <li>{line}</li> }</ul>
+      <ul>
+        for i, line in lines.lines() key i { <li>{line}</li> }
+      </ul>
     }
   </div>
 }

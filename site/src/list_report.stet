@@ -8,7 +8,14 @@ import ./key_caps { KeyCaps }
 import ./verdict { StandingBadge, label_of }
 
 // What the table sorts, filters and searches by. For a line that isn't new, `purpose` is its text.
-data Row { number: Int, keys: Text = "", purpose: Text, context: Text = "", outcome: Text, detail: Text }
+data Row {
+  number: Int,
+  keys: Text = "",
+  purpose: Text,
+  context: Text = "",
+  outcome: Text,
+  detail: Text,
+}
 
 Row is fields.Fields
 
@@ -16,9 +23,18 @@ fn row_of(line: CheckedLine, text: Str) -> Row {
   number = line.number
   match line.finding {
     :bad(reason) => Row { number, purpose: text, outcome: "Bad", detail: reason }
-    :skipped(:line(earlier)) => Row { number, purpose: text, outcome: "Skipped", detail: "Repeats line {earlier}." }
-    :skipped(:proposal(_, purpose)) =>
-      Row { number, purpose: text, outcome: "Skipped", detail: "Repeats the proposal “{purpose}”." }
+    :skipped(:line(earlier)) => Row {
+      number,
+      purpose: text,
+      outcome: "Skipped",
+      detail: "Repeats line {earlier}.",
+    }
+    :skipped(:proposal(_, purpose)) => Row {
+      number,
+      purpose: text,
+      outcome: "Skipped",
+      detail: "Repeats the proposal “{purpose}”.",
+    }
     :new(preview) => Row {
       number,
       keys: spell(preview.keys),
@@ -32,7 +48,12 @@ fn row_of(line: CheckedLine, text: Str) -> Row {
 
 fn worst_clash(preview: Preview) -> Text {
   worst = preview.verdict.conflicts.first() else return ""
-  source: Text = if preview.rival_line is some(number) { "Clashes with line {number}. " } else { "" }
+  source: Text = if preview.rival_line is some(number) {
+    "Clashes with line {number}. "
+  } else {
+    ""
+  }
+
   others = preview.verdict.conflict_count - 1
   rest: Text = if others > 0 { " It clashes with {others} more." } else { "" }
   "{source}{worst.explanation}{rest}"

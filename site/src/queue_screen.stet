@@ -104,9 +104,15 @@ view QueueScreen(
       if not @all.is_empty() {
         <GroupBar ticks={@ticks} matching={@matching} is_engineer={@is_engineer}/>
       }
-      <data_table.Table table={@table} label="Proposals" empty="Nobody has proposed a shortcut yet.">
+      <data_table.Table
+        table={@table}
+        label="Proposals"
+        empty="Nobody has proposed a shortcut yet."
+      >
         view cell(row, field) {
-          if @by_id.get(row.id) is some(listed) { <Cell listed={listed} field={field} ticks={@ticks}/> }
+          if @by_id.get(row.id) is some(listed) {
+            <Cell listed={listed} field={field} ticks={@ticks}/>
+          }
         }
       </data_table.Table>
       <data_table.Footer table={@table}/>
@@ -136,7 +142,8 @@ view Cell(listed: Listed, field: Str, ticks: ticking) {
     "purpose" => <div class="tickable">
       <TickBox ticks={ticks} listed={listed}/>
       <div class="two-lines">
-        <a href="/proposals/{listed.version.id}">{listed.purpose}</a>" "<small>{listed.author}</small>
+        <a href="/proposals/{listed.version.id}">{listed.purpose}</a>" "
+        <small>{listed.author}</small>
         if ticks.version_of(listed.version.id) is some(ticked) and ticked != listed.version {
           " " <span class="badge warning">"Changed since ticked"</span>
         }

@@ -13,7 +13,8 @@ pub view ReasonDialog(title: Str, accept: Str, suggested: Str = "", on.send: Mes
     <form on.submit={send(form)}>
       <h2>{title}</h2>
       <label>
-        "Tell the team why" <textarea name="reason" rows="3" value={suggested} required autofocus></textarea>
+        "Tell the team why"
+        <textarea name="reason" rows="3" value={suggested} required autofocus></textarea>
       </label>
       <footer>
         <button type="button" on.click={on.close()}>"Cancel"</button>
