@@ -102,12 +102,16 @@ pub fn approved_rival(db: State, own_id: Str, terms: Terms) -> Terms? {
     }
   }
 
-  same_start = db.proposals.all_with_key(it => it.approved_start, start_of(terms.keys)).to_list()
-  (_, rival) = try same_start.first_where(((id, other)) => {
-    id != own_id and terms_clash(db, terms, other.terms)
-  })
+  // A group asks this for each of its proposals, so the rows aren't copied.
+  wanted = db.binding(terms.keys, terms.context_id)
+  for row in db.proposals.all_with_key(it => it.approved_start, start_of(terms.keys)) {
+    other = row.value().terms
+    if row.key() != own_id and clashes(wanted, db.binding(other.keys, other.context_id)) {
+      return other
+    }
+  }
 
-  rival.terms
+  none
 }
 
 // Whether a tool's keys intercept these terms, at any step.
