@@ -17,34 +17,35 @@ pub data Pasted { list: Text, team: Name, context_id: Text?, note: Note }
 // What a skipped line repeats.
 pub type Original = line(Int) | proposal(id: Text, purpose: Text)
 
-pub type Reading = bad(Text) | skipped(Original) | new(Terms)
+// A line's `number` counts from 1, and blank lines count too.
+pub data NewLine { number: Int, terms: Terms }
+pub data SkippedLine { number: Int, original: Original }
+pub data BadLine { number: Int, reason: Text }
 
-// `number` counts from 1, and blank lines count too.
-pub data Line { number: Int, reading: Reading }
+pub data Lines { new: List<NewLine> = [], skipped: List<SkippedLine> = [], bad: List<BadLine> = [] }
 
 // Gives each line that isn't blank. It fails for what's wrong with the list as a whole.
-pub fn read_all(db: State, user: User, pasted: Pasted) -> List<Line> {
+pub fn read_all(db: State, user: User, pasted: Pasted) -> Lines {
   _ = inputs.name(pasted.team, "team")
   _ = inputs.context_id(db, pasted.context_id)
+  texts = pasted.list.lines()
+  if texts.count(text => not text.is_blank()) > max_lines {
+    fail calls.invalid("Paste up to {max_lines} lines at a time.", field: "list")
+  }
 
-  var lines = List<Line>(), originals = Originals {}
-  for index, text in pasted.list.lines() {
+  var lines = Lines {}, originals = Originals {}
+  for index, text in texts {
     if text.is_blank() { continue }
-    if lines.size == max_lines {
-      fail calls.invalid("Paste up to {max_lines} lines at a time.", field: "list")
-    }
-
     number = index + 1
     terms = terms_in(db, pasted, text) catch refusal {
-      lines.push(Line { number, reading: :bad(refusal.message) })
+      lines.bad.push(BadLine { number, reason: refusal.message })
       continue
     }
 
-    original = originals.find_or_add(db, user, terms, number)
-    lines.push(Line {
-      number,
-      reading: if original is some(it) { :skipped(it) } else { :new(terms) },
-    })
+    match originals.find_or_add(db, user, terms, number) {
+      some(original) => lines.skipped.push(SkippedLine { number, original })
+      none => lines.new.push(NewLine { number, terms })
+    }
   }
 
   lines

@@ -133,25 +133,25 @@ test "a crash leaves all of a list or none of it" with scenarios {
 
 // What Ann is told of each line.
 pub fn findings(at: Office, list: Str, team: Str = "Writing") -> List<Text> {
-  at.ann.send(Server.lists.check(at.pasted(list, team)))
-    .map(line => "{line.number} {in_words(line.finding)}")
+  checked = at.ann.send(Server.lists.check(at.pasted(list, team)))
+  lines = checked.new.map(line => (line.number, in_words(line)))
+    + checked.bad.map(line => (line.number, Text("is bad: {line.reason}")))
+    + checked.skipped.map(line => match line.original {
+      :line(number) => (line.number, Text("repeats line {number}"))
+      :proposal(_, purpose) => (line.number, Text("repeats {purpose}"))
+    })
+
+  lines.sorted().map(((number, words)) => "{number} {words}")
 }
 
-fn in_words(finding: Finding) -> Text {
-  match finding {
-    :bad(reason) => "is bad: {reason}"
-    :skipped(:line(number)) => "repeats line {number}"
-    :skipped(:proposal(_, purpose)) => "repeats {purpose}"
-    :new(shown) => {
-      var words: Text = "is {spell(shown.keys)} in {shown.context}, {shown.verdict.standing.name}"
-      for worst in shown.verdict.conflicts {
-        words += ", by {worst.other.owner}'s {worst.other.purpose} of {shown.verdict.conflict_count}"
-      }
-
-      if shown.rival_line is some(number) { words += " on line {number}" }
-      words
-    }
+fn in_words(shown: Preview) -> Text {
+  var words: Text = "is {spell(shown.keys)} in {shown.context}, {shown.verdict.standing.name}"
+  for worst in shown.verdict.conflicts {
+    words += ", by {worst.other.owner}'s {worst.other.purpose} of {shown.verdict.conflict_count}"
   }
+
+  if shown.rival_line is some(number) { words += " on line {number}" }
+  words
 }
 
 pub const checked_a: List<Text> = [

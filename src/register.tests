@@ -175,15 +175,12 @@ test "they agree on lists and groups, and a list is sent just as it was checked"
 }
 
 fn Twins.check_and_send(edit self, lines: Lines, usual: Place) {
-  previews = @at.ann.send(Server.lists.check(@pasted(lines, usual))).filter_map(line => {
-    if line.finding is :new(preview) { some((line.number, copy preview)) } else { none }
-  })
-
+  previews = @at.ann.send(Server.lists.check(@pasted(lines, usual))).new
   earlier = @model.proposals.size
   expect @take_step(:send_list(:ann, lines, usual))
   added = @at.listed()[earlier..]
   expect added.size == previews.size
-  for i, (_, shown) in previews {
+  for i, shown in previews {
     sent = added[i]
     expect (shown.keys, shown.purpose, shown.context) == (sent.keys, sent.purpose, sent.context)
     expect shown.verdict.standing == sent.verdict.standing
@@ -193,7 +190,7 @@ fn Twins.check_and_send(edit self, lines: Lines, usual: Place) {
 
     rival =
       added.find_where(other => sent.verdict.conflicts.any(it => it.other.id == other.version.id))
-    expect shown.rival_line == rival.map(at => previews[at].0)
+    expect shown.rival_line == rival.map(at => previews[at].number)
   }
 }
 

@@ -169,7 +169,7 @@ def send_longest_list(eve, context, start):
     checked = timed("checking a list", lambda: call(eve, "lists/check", pasted=pasted))
     ids = timed("sending it", lambda: call(eve, "lists/send", pasted=pasted))["ids"]
     assert timed("sending it again", lambda: call(eve, "lists/send", pasted=pasted)) == {"ids": [], "skipped": 500}
-    return [line["finding"]["new"]["verdict"] for line in checked], [{"id": it, "revision": 1} for it in ids]
+    return [line["verdict"] for line in checked["new"]], [{"id": it, "revision": 1} for it in ids]
 
 
 def check_largest_groups():

@@ -3,7 +3,8 @@ import fields
 import icons { Icon }
 import extra/data_table { DataTable, column }
 import ../../share/keys { spell }
-import ../../src/lists { CheckedLine, Finding, Preview }
+import ../../src/list_lines { Original }
+import ../../src/lists { Checked, Preview }
 import ./key_caps { KeyCaps }
 import ./verdict { StandingBadge, label_of }
 
@@ -19,30 +20,36 @@ data Row {
 
 Row is fields.Fields
 
-fn row_of(line: CheckedLine, text: Str) -> Row {
-  number = line.number
-  match line.finding {
-    :bad(reason) => Row { number, purpose: text, outcome: "Bad", detail: reason }
-    :skipped(:line(earlier)) => Row {
-      number,
-      purpose: text,
-      outcome: "Skipped",
-      detail: "Repeats line {earlier}.",
-    }
-    :skipped(:proposal(_, purpose)) => Row {
-      number,
-      purpose: text,
-      outcome: "Skipped",
-      detail: "Repeats the proposal “{purpose}”.",
-    }
-    :new(preview) => Row {
-      number,
-      keys: spell(preview.keys),
-      purpose: preview.purpose,
-      context: preview.context,
-      outcome: label_of(preview.verdict.standing),
-      detail: worst_clash(preview),
-    }
+fn rows_of(checked: Checked, list: Str) -> List<Row> {
+  texts = list.lines()
+  bad = checked.bad.map(line => Row {
+    number: line.number,
+    purpose: texts[line.number - 1],
+    outcome: "Bad",
+    detail: line.reason,
+  })
+
+  skipped = checked.skipped.map(line => Row {
+    number: line.number,
+    purpose: texts[line.number - 1],
+    outcome: "Skipped",
+    detail: what_it_repeats(line.original),
+  })
+
+  bad + skipped + checked.new.map(preview => Row {
+    number: preview.number,
+    keys: spell(preview.keys),
+    purpose: preview.purpose,
+    context: preview.context,
+    outcome: label_of(preview.verdict.standing),
+    detail: worst_clash(preview),
+  })
+}
+
+fn what_it_repeats(original: Original) -> Text {
+  match original {
+    :line(number) => "Repeats line {number}."
+    :proposal(_, purpose) => "Repeats the proposal “{purpose}”."
   }
 }
 
@@ -71,50 +78,46 @@ fn columns() -> List<data_table.Column> {
 }
 
 // `list` is the text that was checked.
-pub view ListReport(list: Str, lines: [CheckedLine], ...section) {
-  live by_number = Map.of(lines, line => (line.number, line.finding))
-  live texts = list.lines().map(text => Text(text))
-  live rows = lines.map(line => row_of(line, @texts[line.number - 1]))
+pub view ListReport(list: Str, checked: Checked, ...section) {
+  live previews = Map.of(checked.new, preview => (preview.number, preview))
+  live originals = Map.of(checked.skipped, line => (line.number, line.original))
+  live rows = rows_of(checked, list)
   live table = data_table.table(@rows, row => "{row.number}", columns(), default_sort: "number")
 
   <section class="stack" tabindex="-1" aria-labelledby="report-totals" ...>
     <hgroup>
-      <h2 id="report-totals">{totals(lines)}</h2>
+      <h2 id="report-totals">{totals(checked)}</h2>
       <p>
-        if lines.any(line => line.finding is :bad(_)) {
-          "The list can't be sent until its bad lines are corrected."
-        } else {
+        if checked.bad.is_empty() {
           "This is how the new lines would stand once they're all sent. Clashes don't stop that."
+        } else {
+          "The list can't be sent until its bad lines are corrected."
         }
       </p>
     </hgroup>
     <DataTable table={@table} label="Checked lines" empty="Every line is blank.">
       view cell(row, field) {
-        if @by_number.get(row.number) is some(finding) {
-          match (field, finding) {
-            ("keys", :new(preview)) => <KeyCaps steps={preview.keys}/>
-            ("outcome", _) => <Outcome finding={finding}/>
-            ("detail", :skipped(:proposal(id, _))) => <a href="/proposals/{id}">{row.detail}</a>
-            else => "{@table.cell_text(row, field)}"
-          }
+        found: read Preview? = @previews.get(row.number)
+        match (field, found, @originals.get(row.number)) {
+          ("keys", some(preview), _) => <KeyCaps steps={preview.keys}/>
+          ("outcome", some(preview), _) => <StandingBadge standing={preview.verdict.standing}/>
+          ("outcome", _, some(_)) => <span class="badge">
+            <Icon name={icons.skip_forward}/>{row.outcome}
+          </span>
+          ("outcome", _, _) => <span class="badge danger">
+            <Icon name={icons.circle_x}/>{row.outcome}
+          </span>
+          ("detail", _, some(:proposal(id, _))) => <a href="/proposals/{id}">{row.detail}</a>
+          else => "{@table.cell_text(row, field)}"
         }
       }
     </DataTable>
   </section>
 }
 
-fn totals(lines: [CheckedLine]) -> Text {
-  bad = lines.count(line => line.finding is :bad(_))
-  skipped = lines.count(line => line.finding is :skipped(_))
-  clear = lines.count(line => line.finding is :new(preview) and preview.verdict.standing is :clear)
-  new = lines.size - bad - skipped
-  "{lines.size.with_noun("line", "lines")}: {new} new ({clear} clear), {skipped} skipped, {bad} bad"
-}
-
-view Outcome(finding: Finding) {
-  match finding {
-    :bad(_) => <span class="badge danger"><Icon name={icons.circle_x}/>"Bad"</span>
-    :skipped(_) => <span class="badge"><Icon name={icons.skip_forward}/>"Skipped"</span>
-    :new(preview) => <StandingBadge standing={preview.verdict.standing}/>
-  }
+fn totals(checked: Checked) -> Text {
+  Checked { new, skipped, bad } = checked
+  lines = (new.size + skipped.size + bad.size).with_noun("line", "lines")
+  clear = new.count(preview => preview.verdict.standing is :clear)
+  "{lines}: {new.size} new ({clear} clear), {skipped.size} skipped, {bad.size} bad"
 }

@@ -6,7 +6,7 @@ import widgets/toasts
 import ../../src/advice
 import ../../src/contexts
 import ../../src/list_lines { Pasted }
-import ../../src/lists { CheckedLine }
+import ../../src/lists { Checked }
 import ./layout { Shell }
 import ./list_report { ListReport }
 import ./request_fields { ContextField, NoteField, TeamField }
@@ -21,15 +21,15 @@ view PasteScreen() at "/paste" in Shell {
     if not @teams.usual.is_empty() { new.team.set(@teams.usual) }
   })
 
-  var last_check: (Pasted, List<CheckedLine>)? = none
+  var last_check: (Pasted, Checked)? = none
 
   action submit(pasted: Pasted, intent: Intent) {
     skip if running
 
     @last_check = none
     if intent is :check {
-      lines = await Server.lists.check(pasted)
-      @last_check = (pasted, lines)
+      checked = await Server.lists.check(pasted)
+      @last_check = (pasted, checked)
       Window.focus("report")
       return
     }
@@ -67,9 +67,9 @@ view PasteScreen() at "/paste" in Shell {
           <button name="intent" value="send" class="primary">"Send for approval"</button>
         </footer>
       </form>
-      if @last_check is some((pasted, lines)) {
+      if @last_check is some((pasted, checked)) {
         if @draft.value() == pasted {
-          <ListReport id="report" list={pasted.list} lines={lines}/>
+          <ListReport id="report" list={pasted.list} checked={checked}/>
         } else {
           <p class="empty">"The form has changed since it was checked."</p>
         }
