@@ -33,8 +33,18 @@ export mutation comment(user: User, edit db: State, edit tx: Tx, id: Text, messa
 
 // Saves the next revision of a proposal, along with the deed that led to it.
 pub fn save(edit db: State, edit tx: Tx, user: User, id: Str, changed: Proposal, deed: Deed) {
+  claim if succeeds { keeps_up(old db, db) }
+
   db.proposals.put(id, Proposal { ..changed, revision: changed.revision + 1, changed_at: tx.now })
   record(edit db, edit tx, user, id, deed)
+}
+
+// What's true after any number of saves, which the loops for lists and groups rest on.
+pub spec fn keeps_up(before: State, after: State) -> Bool {
+  every id: Text {
+    (was, now) = (before.history.count_in(:under(id)), after.history.count_in(:under(id)))
+    if after.proposals.row(id) == before.proposals.row(id) { now >= was } else { now > was }
+  }
 }
 
 fn record(edit db: State, edit tx: Tx, user: User, proposal_id: Str, deed: Deed) {
