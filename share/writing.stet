@@ -1,5 +1,5 @@
 // What the parser's claim says: if text names some keys in this way, those are the keys that it
-// reads. Commas between steps, extra spaces, arrow signs and names of two words are only tested.
+// reads. Commas between steps, other spaces, arrow signs and names of two words are only tested.
 part of key_parser
 
 // In any mix of capitals, the text is those pieces with " then " between them, and each piece means
