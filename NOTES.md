@@ -1,7 +1,7 @@
 # Notes
 
 ## Open questions
-There are none.
+- **Should undoing a withdrawal bring back an approval?** The ticket puts a proposal back "as it was", but for one that was approved, its author would then be approving it, with keys that were freed and may since have been taken. Rule 2 forbids that, and rules 1 and 3 might too. So it comes back *waiting*, as it would if it were revised, and an engineer has to approve it again. To have the approval come back, the owner would have to relax rules 2 and 5.
 
 ## Rules that must always hold
 Two proposals *clash* when one equals or begins the other, and their contexts are the same or one contains the other. A tool hears every key first, so its keys *intercept* a shortcut when their contexts are the same or one contains the other, and the shortcut, read from any one of its steps to its end, equals, begins or is begun by the tool's keys.
@@ -10,7 +10,7 @@ Two proposals *clash* when one equals or begins the other, and their contexts ar
 2. Only an accessibility engineer approves or declines a proposal, or revokes an approval.
 3. Nothing gets approved while a tool intercepts it, at any step.
 4. What's approved is what the engineer saw, and it can't be edited while it stays approved.
-5. A proposal is made in its author's own name, and only they can revise or withdraw it. It's never deleted, and once it's declined or withdrawn, nobody decides on it until they revise it.
+5. A proposal is made in its author's own name, and only they can revise or withdraw it. It's never deleted, and once it's declined or withdrawn, nobody decides on it until they revise it or undo the withdrawal.
 6. Only an accessibility engineer changes the contexts, the assistive tools or their keys.
 7. The contexts form one tree, so none is ever inside itself. No shortcut is left without its context or its tool.
 8. Every change to a proposal is in its history, under the name of whoever made it. The history is never rewritten.
@@ -22,11 +22,13 @@ Two proposals *clash* when one equals or begins the other, and their contexts ar
 14. If the register hasn't changed since a list was checked, sending it gives each new proposal just the keys, context and standing that the check showed.
 15. A list or a group takes effect whole or not at all, even at the same moment as another.
 16. Acting on many never does what acting on them one by one would refuse.
+17. Undoing a withdrawal never changes a proposal's keys, context, purpose, team or note.
+18. Only its author can undo a proposal's withdrawal, and the withdrawal stays in its history.
 
 | Who | May see | May do |
 |-|-|-|
 | A visitor | The contexts, and the keys in effect in each | Accept an invitation |
-| A team member | Also every proposal, what it clashes with, its history, and the tools | Propose, singly or by a list, comment, and revise or withdraw their own |
+| A team member | Also every proposal, what it clashes with, its history, and the tools | Propose, singly or by a list, comment, revise or withdraw their own, and undo those withdrawals |
 | An accessibility engineer | The same as a member | Also approve, decline and revoke, arrange the contexts, and record the tools' keys |
 | An admin | The same as a member, and everyone's email address | What a member may, and invite people, disable them and give roles |
 
@@ -36,7 +38,7 @@ Two proposals *clash* when one equals or begins the other, and their contexts ar
 - Nobody can join by themselves, and the sign-in page says to ask an admin. Those who already have an account keep it, however they got it.
 - An admin isn't an accessibility engineer. An admin gives out roles, and can't approve.
 - An engineer may approve a proposal of their own. Its history shows that they did.
-- Anyone but an engineer can propose, revise, withdraw and comment 500 times a day in all. Each proposal that a list adds or a group withdraws counts as one. If they don't all fit, none is saved, and the message says how many are left today. The count starts again at midnight UTC.
+- Anyone but an engineer can propose, revise, withdraw, undo a withdrawal and comment 500 times a day in all. Each proposal that a list adds or a group changes counts as one. If they don't all fit, none is saved, and the message says how many are left today. The count starts again at midnight UTC.
 - A team is a name on a proposal, and the app doesn't know who is in it. A proposal belongs to the person who made it.
 - There's one top context, and no two contexts have the same name, whatever its case.
 - When a context or a tool is named or renamed, each run of spaces, no-break ones and tabs included, is saved as one ordinary space. Then the name has to be unlike the others as they're saved. Other look-alikes are allowed.
@@ -78,8 +80,14 @@ Two proposals *clash* when one equals or begins the other, and their contexts ar
 - Each new line becomes an ordinary proposal in the sender's name, with the list's note. Sending leads to the list of proposals, filtered by that team in whatever case it has been written.
 
 ### Deciding on many
-- Anyone can tick up to 500 proposals. An engineer can approve them, or decline them with one reason, and an author can withdraw their own, even approved ones. Revoking is one at a time. A confirmation gives the count, and each history gets the entry that the single action would give it.
+- Anyone can tick up to 500 proposals. An engineer can approve them, or decline them with one reason, and an author can withdraw their own, even approved ones, or undo their withdrawal. Revoking is one at a time. A confirmation gives the count, and each history gets the entry that the single action would give it.
 - "Select all" replaces the ticks with the rows that match at that moment, on every page, or with the first 500 in the order shown. A row that was already ticked stays as it was when it was ticked.
 - Changing the search or the filters clears the ticks, and sorting and paging don't. A ticked proposal that stops matching stays in the group, and the page says so and offers to untick it.
 - The whole group is refused if any one would be refused alone, has changed since it was ticked, or is named twice. A comment isn't a change. An approval is also refused if two in the group that are waiting clash, and both are at fault.
 - A refusal names up to 20 proposals at fault, each with why, and counts the rest. The ticks stay. Unticking and ticking a changed proposal accepts it as it now is.
+
+### Undoing a withdrawal
+- Its author can undo a withdrawal at any time, with nothing to type. It's the same proposal, with its address and its discussion, and its history gets one entry that says so. On its own page, this takes one press and no confirmation.
+- It comes back waiting, even if it had been approved, and even if its author is an engineer. The page says that an approval has to be given again.
+- No clash stops it, whether with a waiting proposal, an approved one, a tool's keys or another in its group. It then stands as any waiting proposal with those keys would. Nor does a proposal that repeats it.
+- It's refused if the proposal isn't withdrawn, or has changed since it was shown or ticked. A declined proposal has to be revised.
