@@ -118,7 +118,7 @@ pub fn history(db: State, _user: User, proposal_id: Str, cursor: Str) -> Page<(T
 
 pub fn is_author(user: User, saved: Proposal) -> Bool { saved.author_id == user.id }
 
-pub type Action = revise | withdraw | approve | decline | revoke
+pub type Action = revise | withdraw | undo_withdrawal | approve | decline | revoke
 
 // Returns the proposal if `user` may do `action` to it. Otherwise the page shows why they may not.
 pub fn proposal_to(action: Action, db: State, user: User, id: Str) -> Proposal {
@@ -141,14 +141,17 @@ fn refusal(user: User, saved: Proposal, action: Action) -> Str? {
 }
 
 table wrong_person(action: Action, by_author: Bool, by_engineer: Bool) -> Str? {
-  :revise or :withdraw            | false | _     => "Only the person who made a proposal can change it."
-  :approve or :decline or :revoke | _     | false => "Only an accessibility engineer can decide on a proposal."
-  _                               | _     | _     => none
+  :revise or :withdraw or :undo_withdrawal | false | _     => "Only the person who made a proposal can change it."
+  :approve or :decline or :revoke          | _     | false => "Only an accessibility engineer can decide on a proposal."
+  _                                        | _     | _     => none
 }
 
 table wrong_status(action: Action, status: Status) -> Str? {
   :revise              | :approved  => "This has been approved. To change it, withdraw it first."
   :revise              | _          => none
+  :undo_withdrawal     | :withdrawn => none
+  :undo_withdrawal     | :declined  => "This was declined, and not withdrawn. To ask again, revise it."
+  :undo_withdrawal     | _          => "This isn't withdrawn."
   :withdraw or :revoke | :approved  => none
   :revoke              | :waiting   => "This isn't approved."
   _                    | :waiting   => none

@@ -76,7 +76,7 @@ spec fn is_allowed_alone(action: Action, db: State, user: User, seen: Version) -
     :approve => decisions.is_approvable(db, user, seen)
     :decline => user.role == Role.engineer.rank and saved.status == :waiting
     :withdraw => saved.author_id == user.id and saved.status is :waiting | :approved
-    :revise | :revoke => false
+    :revise | :undo_withdrawal | :revoke => false
   }
 }
 

@@ -104,3 +104,10 @@ export mutation withdraw(user: User, edit db: State, edit tx: Tx, seen: Seen<Ver
     :withdrew,
   )
 }
+
+// One that was approved comes back waiting too, since only an engineer can approve. So nothing that
+// has taken its keys meanwhile needs to stop it.
+export mutation undo_withdrawal(user: User, edit db: State, edit tx: Tx, seen: Seen<Version>) {
+  reopened = Proposal { ..proposals.as_seen(:undo_withdrawal, db, user, seen), status: :waiting }
+  history.save(edit db, edit tx, user, seen.value.id, reopened, :undid_withdrawal)
+}

@@ -138,6 +138,7 @@ pub type Deed =
   | revoked(Message)
   | withdrew
   | commented(Message)
+  | undid_withdrawal
 
 pub data Event { deed: Deed, at: Moment }
 

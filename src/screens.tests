@@ -139,11 +139,12 @@ fn explained(purposes: [Text]) -> Text {
 }
 
 table verb(deed: Deed) -> Str {
-  :proposed(_)  => "proposed"
-  :revised(_)   => "revised"
-  :approved     => "approved"
-  :declined(_)  => "declined"
-  :revoked(_)   => "revoked"
-  :withdrew     => "withdrew"
-  :commented(_) => "commented"
+  :proposed(_)      => "proposed"
+  :revised(_)       => "revised"
+  :approved         => "approved"
+  :declined(_)      => "declined"
+  :revoked(_)       => "revoked"
+  :withdrew         => "withdrew"
+  :undid_withdrawal => "undid"
+  :commented(_)     => "commented"
 }

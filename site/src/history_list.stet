@@ -37,6 +37,7 @@ fn in_words(deed: Deed) -> (Text, Text) {
     :declined(reason) => ("declined it", reason)
     :revoked(reason) => ("revoked its approval", reason)
     :withdrew => ("withdrew it", "")
+    :undid_withdrawal => ("undid the withdrawal", "")
     :commented(message) => ("commented", message)
   }
 }

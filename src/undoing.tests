@@ -1,0 +1,150 @@
+// Scenes on undoing a withdrawal.
+import calls { Edit, Seen }
+import tasks
+import server/scenarios { anonymous, kill, start, wait }
+import ./account { joined, signed_in }
+import ./decisions
+import ./groups { later_deeds, standings, ticked }
+import ./history
+import ./in_effect
+import ./main { play }
+import ./office { Delay, Office, asking, hold_back, open_office }
+import ./proposals { Version }
+import ./proposing { Request }
+
+const all_three: [Str; 3] = ["Save", "Link", "Back"]
+
+fn save_request(at: Office) -> Request {
+  Request { ..asking("Ctrl+S", at.editor, "Save"), note: "As everywhere" }
+}
+
+// Ann has proposed Save, Link and Back, and has then withdrawn those that are named.
+fn with_withdrawn(purposes: [Str]) -> Office {
+  at = open_office(desktop_name: "Whole desktop", editor_name: "Text editor")
+  _ = at.ann.send(Server.proposing.propose(save_request(at)))
+  _ = at.propose("Ctrl+K", at.editor, "Link")
+  _ = at.propose("Alt+Left", at.editor, "Back")
+  if not purposes.is_empty() { at.ann.send(Server.groups.withdraw(ticked(at, purposes))) }
+  at
+}
+
+fn version_of(at: Office, purpose: Str) -> Version { ticked(at, [purpose])[0] }
+
+fn undo(at: Office, purpose: Str) {
+  at.ann.send(Server.proposing.undo_withdrawal(Seen.of(version_of(at, purpose))))
+}
+
+// Ann revises Save to Ctrl+D, and withdraws it again.
+fn revise_and_withdraw(at: Office) {
+  (id, was) = (version_of(at, "Save").id, save_request(at))
+  _ = at.ann.send(Server.proposing.revise(id, Edit.of(was, Request { ..was, keys: "Ctrl+D" })))
+  at.ann.send(Server.proposing.withdraw(at.seen(id)))
+}
+
+// ## One at a time
+
+test "an undo keeps the terms and the discussion, even days later and after a restart"
+    with scenarios {
+  play(() => {
+    at = with_withdrawn(["Save"])
+    id = version_of(at, "Save").id
+    at.eve.send(Server.history.comment(id, "A pity."))
+    kill()
+    start([])
+    wait(72h)
+    undo(at, "Save")
+    expect at.ann.send(Server.proposals.one(id)).request == save_request(at)
+    expect later_deeds(at, "Save")
+      == [("ann", :withdrew), ("eve", :commented("A pity.")), ("ann", :undid_withdrawal)]
+    expect at.standing(id) == :clear
+  })
+}
+
+test "a waiting proposal that has since asked for the keys doesn't stop an undo" with scenarios {
+  play(() => {
+    at = with_withdrawn(["Link"])
+    _ = joined("bo").send(Server.proposing.propose(asking("Ctrl+K then Ctrl+C", at.editor, "Copy")))
+    undo(at, "Link")
+    expect standings(at, ["Link", "Copy"]) == [:contested, :contested]
+  })
+}
+
+test "an undo doesn't bring back an approval, even for an engineer" with scenarios {
+  play(() => {
+    at = open_office()
+    author = if each(true, false) { at.eve } else { at.ann }
+    id = author.send(Server.proposing.propose(save_request(at)))
+    at.approve(id)
+    author.send(Server.proposing.withdraw(at.seen(id)))
+    author.send(Server.proposing.undo_withdrawal(at.seen(id)))
+    expect at.standing(id) == :clear
+    expect anonymous().send(Server.in_effect.keys(at.editor)).is_empty()
+    at.approve(id)
+    expect at.standing(id) == :in_effect
+  })
+}
+
+test "an approved shortcut or a tool that has taken the freed keys keeps them" with scenarios {
+  play(() => {
+    at = with_withdrawn([])
+    at.eve.send(Server.groups.approve(ticked(at, ["Save", "Link"])))
+    at.ann.send(Server.groups.withdraw(ticked(at, ["Save", "Link"])))
+    _ = at.settle("Ctrl+S", at.desktop, "Search")
+    at.reserve("Ctrl+K", at.find_bar, "Next link")
+    for purpose in ["Save", "Link"] {
+      undo(at, purpose)
+      expect at.approve(version_of(at, purpose).id) fails e and e.kind is :invalid
+    }
+
+    expect standings(at, ["Save", "Link", "Search"]) == [:unreachable, :blocked, :in_effect]
+  })
+}
+
+test "only its author can undo a withdrawal" with scenarios {
+  play(() => {
+    at = with_withdrawn(["Save"])
+    alone = Server.proposing.undo_withdrawal(Seen.of(version_of(at, "Save")))
+    refusal = "Only the person who made a proposal can change it."
+    for person in [joined("bo"), copy at.eve, signed_in("admin")] {
+      expect person.send(alone) fails e and e.message == refusal
+    }
+
+    expect anonymous().send(alone) fails e and e.kind is :signed_out
+    expect later_deeds(at, "Save") == [("ann", :withdrew)]
+  })
+}
+
+test "an undo is refused unless the proposal is withdrawn, and is as it was shown" with scenarios {
+  play(() => {
+    at = with_withdrawn(["Save"])
+    shown = Seen.of(version_of(at, "Save"))
+    revise_and_withdraw(at)
+    expect at.ann.send(Server.proposing.undo_withdrawal(shown)) fails e
+      and e.code == "changed_elsewhere"
+
+    at.eve.send(Server.decisions.decline(Seen.of(version_of(at, "Link")), "No."))
+    expect undo(at, "Link") fails e
+      and e.message == "This was declined, and not withdrawn. To ask again, revise it."
+    expect undo(at, "Back") fails e and e.message == "This isn't withdrawn."
+    at.approve(version_of(at, "Back").id)
+    expect undo(at, "Back") fails e and e.message == "This isn't withdrawn."
+    expect standings(at, all_three) == [:withdrawn, :declined, :in_effect]
+  })
+}
+
+test "of two undos at the same moment, just one succeeds" (delays: [Delay; 2]) with scenarios {
+  set_time_limit(2m)
+  play(() => {
+    at = with_withdrawn(["Save"])
+    call = Server.proposing.undo_withdrawal(Seen.of(version_of(at, "Save")))
+    simulate(only: [], () => {
+      statuses = tasks.map_index(2, i => {
+        hold_back(delays[i])
+        at.ann.post_call(call).status()
+      })
+
+      expect statuses.sorted() == [200, 403]
+      expect later_deeds(at, "Save") == [("ann", :withdrew), ("ann", :undid_withdrawal)]
+    })
+  })
+}
