@@ -1,6 +1,7 @@
 // Scenes on undoing a withdrawal.
 import calls { Edit, Seen }
 import tasks
+import test_tabs { css }
 import server/scenarios { anonymous, kill, start, wait }
 import ./account { joined, signed_in }
 import ./decisions
@@ -146,5 +147,77 @@ test "of two undos at the same moment, just one succeeds" (delays: [Delay; 2]) w
       expect statuses.sorted() == [200, 403]
       expect later_deeds(at, "Save") == [("ann", :withdrew), ("ann", :undid_withdrawal)]
     })
+  })
+}
+
+// ## On a proposal's page
+
+test "an author undoes a withdrawal with one press, and an engineer can then approve it"
+    with scenarios, test_tabs {
+  play(() => {
+    at = with_withdrawn([])
+    id = version_of(at, "Save").id
+    tab = at.ann.open_tab("/proposals/{id}")
+    tab.click("Withdraw")
+    tab.click("Withdraw it")
+    expect tab.texts(css(".actions > *")) == ["Revise", "Undo withdrawal"]
+
+    tab.click("Undo withdrawal")
+    expect tab.address() == "/proposals/{id}" and tab.is_visible("As everywhere")
+    expect tab.texts(css(".verdict strong")) == ["Clear"]
+    expect tab.texts(css(".deed"))
+      == ["ann proposed it", "ann withdrew it", "ann undid the withdrawal"]
+    expect tab.texts(css(".actions > *")) == ["Revise", "Withdraw"]
+    expect tab.is_focused(css(".actions"))
+    expect at.listed().size == 3
+    at.approve(id)
+    expect at.standing(id) == :in_effect
+  })
+}
+
+test "the page says that an approval isn't back, and who has the keys now"
+    with scenarios, test_tabs {
+  play(() => {
+    at = open_office()
+    id = at.settle("Ctrl+S", at.editor, "Save")
+    at.ann.send(Server.proposing.withdraw(at.seen(id)))
+    _ = at.settle("Ctrl+S", at.desktop, "Search")
+    tab = at.ann.open_tab("/proposals/{id}")
+    tab.click("Undo withdrawal")
+    expect tab.is_visible("It's back in the queue. Any earlier approval has to be given again.")
+    expect tab.texts(css(".verdict strong")) == ["Unreachable"]
+    expect tab.texts(css(".conflict dt")) == ["This proposal", "Search"]
+  })
+}
+
+test "only the author of a withdrawn proposal sees the button" with scenarios, test_tabs {
+  play(() => {
+    at = with_withdrawn(["Save"])
+    for person in [joined("bo"), copy at.eve, signed_in("admin")] {
+      tab = person.open_tab("/proposals/{version_of(at, "Save").id}")
+      expect tab.texts(css(".verdict strong")) == ["Withdrawn"]
+      expect tab.count(css(".actions > *")) == 0
+    }
+
+    link = version_of(at, "Link")
+    at.eve.send(Server.decisions.decline(Seen.of(link), "No."))
+    expect at.ann.open_tab("/proposals/{link.id}").texts(css(".actions > *")) == ["Revise"]
+  })
+}
+
+test "a press is stopped if the proposal has changed since its page was shown"
+    with scenarios, test_tabs {
+  play(() => {
+    at = with_withdrawn(["Save"])
+    tab = at.ann.open_tab("/proposals/{version_of(at, "Save").id}")
+    revise_and_withdraw(at)
+    wait(2s)
+    tab.click("Undo withdrawal")
+    expect tab.has_text(css("body"), "changed") and standings(at, ["Save"]) == [:withdrawn]
+
+    wait(2s)
+    tab.click("Undo withdrawal")
+    expect tab.texts(css(".verdict strong")) == ["Clear"]
+    expect tab.texts(css(".showcase .keys")) == ["Ctrl + D"]
   })
 }

@@ -1,6 +1,7 @@
 // One proposal: how it stands, what can be done with it, and its history.
 import calls
 import widgets/dialog
+import widgets/toasts
 import ../../src/decisions
 import ../../src/history
 import ../../src/proposals { ShownProposal }
@@ -82,11 +83,21 @@ view Actions(proposal: ShownProposal) {
     }
   }
 
+  action undo_withdrawal() {
+    skip if running
+
+    await Server.proposing.undo_withdrawal(@decision.seen)
+    toasts.show("It's back in the queue. Any earlier approval has to be given again.", kind: :success)
+  }
+
   <div class="row actions" tabindex="-1">
     if proposal.allowed.has(:revise) {
       <a class="button" href="/proposals/{proposal.version.id}/revise">"Revise"</a>
     }
     if proposal.allowed.has(:withdraw) { <button on.click={withdraw()}>"Withdraw"</button> }
+    if proposal.allowed.has(:undo_withdrawal) {
+      <button on.click={undo_withdrawal()}>"Undo withdrawal"</button>
+    }
     if proposal.allowed.has(:decline) {
       <button on.click={@question = :why_decline}>"Decline"</button>
     }

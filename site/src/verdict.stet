@@ -24,7 +24,7 @@ table meaning_of(standing: Standing) -> Str {
   :blocked     => "Something else takes these keys in a context inside this one, so it can't be approved."
   :in_effect   => "This is approved, and nothing intercepts it."
   :declined    => "An engineer turned this down. Its author can revise it and ask again."
-  :withdrawn   => "Its author took this back, and can revise it to ask again."
+  :withdrawn   => "Its author took this back, and can undo that or revise it to ask again."
 }
 
 table tone_of(standing: Standing) -> Literal {
