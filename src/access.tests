@@ -46,6 +46,7 @@ test "only an admin can tell what a member's email address is" with scenarios {
     _ = bo.send(Server.lists.check(at.pasted("F1: Help\nF2: Rename")))
     sent = bo.send(Server.lists.send(at.pasted("F1: Help\nF2: Rename")))
     bo.send(Server.groups.withdraw([at.seen(sent.ids[0]).value]))
+    bo.send(Server.groups.undo_withdrawal([at.seen(sent.ids[0]).value]))
     expect anonymous().send(Server.advice.try_keys("", at.editor, "F1")) fails _
   })
 }
@@ -103,7 +104,7 @@ const only_for_engineers = """
   /_calls/* except /_calls/session /_calls/sign_out /_calls/reset/* /_calls/account/*
   /_calls/people/* /_calls/contexts/list /_calls/tools/list /_calls/tools/keys_of /_calls/in_effect/keys
   /_calls/proposals/* /_calls/proposing/* /_calls/history/* /_calls/queue/list /_calls/advice/*
-  /_calls/lists/* /_calls/groups/withdraw
+  /_calls/lists/* /_calls/groups/withdraw /_calls/groups/undo_withdrawal
   """
 
 fn with_top_context(scene: fn()) {

@@ -64,6 +64,14 @@ export mutation withdraw(user: User, edit db: State, edit tx: Tx, group: Group) 
   }
 }
 
+export mutation undo_withdrawal(user: User, edit db: State, edit tx: Tx, group: Group) {
+  check_none_is_at_fault(:undo_withdrawal, db, user, group)
+  allowance.check_room(db, user, tx.now, group.size)
+  for version in group {
+    proposing.undo_withdrawal(user, edit db, edit tx, Seen.of(version))
+  }
+}
+
 // ## What the claims say
 
 spec fn are_all_allowed(action: Action, db: State, user: User, group: [Version]) -> Bool {
@@ -76,7 +84,8 @@ spec fn is_allowed_alone(action: Action, db: State, user: User, seen: Version) -
     :approve => decisions.is_approvable(db, user, seen)
     :decline => user.role == Role.engineer.rank and saved.status == :waiting
     :withdraw => saved.author_id == user.id and saved.status is :waiting | :approved
-    :revise | :undo_withdrawal | :revoke => false
+    :undo_withdrawal => saved.author_id == user.id and saved.status == :withdrawn
+    :revise | :revoke => false
   }
 }
 
@@ -119,7 +128,7 @@ type Fault = refused(Text) | changed | keys_are_taken | clashes_with(Text)
 
 // The message has a line for each proposal that it names.
 fn check_none_is_at_fault(action: Action, db: State, user: User, group: [Version]) {
-  proved require action is :approve | :decline | :withdraw
+  proved require action is :approve | :decline | :withdraw | :undo_withdrawal
   claim succeeds
     == (are_all_allowed(action, db, user, group) and if action == :approve { are_apart(db, group) })
 
@@ -187,7 +196,7 @@ fn fault_of(
   version: Version,
   waiting: [(Text, Binding)],
 ) -> Fault? {
-  proved require action is :approve | :decline | :withdraw
+  proved require action is :approve | :decline | :withdraw | :undo_withdrawal
   proved require every (id, binding) in waiting { facts.held(db, :waiting, id) == binding }
   claim (result is none) == is_faultless(action, db, user, version, waiting)
 

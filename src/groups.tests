@@ -33,7 +33,7 @@ pub fn later_deeds(at: Office, purpose: Str) -> List<(Text, Deed)> {
 }
 
 // The purposes of the proposals that a refusal says are at fault.
-fn named(message: Str) -> List<Text> {
+pub fn named(message: Str) -> List<Text> {
   message.lines().filter_map(line => some(Text((try line.strip_prefix("“")).cut_text("”").0)))
 }
 

@@ -5,11 +5,11 @@ import test_tabs { css }
 import server/scenarios { anonymous, kill, start, wait }
 import ./account { joined, signed_in }
 import ./decisions
-import ./groups { later_deeds, standings, ticked }
+import ./groups { later_deeds, named, standings, ticked }
 import ./history
 import ./in_effect
 import ./main { play }
-import ./office { Delay, Office, asking, hold_back, open_office }
+import ./office { Delay, Office, asking, clear_lines, hold_back, open_office }
 import ./proposals { Version }
 import ./proposing { Request }
 
@@ -101,16 +101,19 @@ test "an approved shortcut or a tool that has taken the freed keys keeps them" w
   })
 }
 
-test "only its author can undo a withdrawal" with scenarios {
+test "only its author can undo a withdrawal, alone or in a group" with scenarios {
   play(() => {
     at = with_withdrawn(["Save"])
     alone = Server.proposing.undo_withdrawal(Seen.of(version_of(at, "Save")))
+    together = Server.groups.undo_withdrawal(ticked(at, ["Save"]))
     refusal = "Only the person who made a proposal can change it."
     for person in [joined("bo"), copy at.eve, signed_in("admin")] {
       expect person.send(alone) fails e and e.message == refusal
+      expect person.send(together) fails e and e.message.ends_with(refusal)
     }
 
     expect anonymous().send(alone) fails e and e.kind is :signed_out
+    expect anonymous().send(together) fails e and e.kind is :signed_out
     expect later_deeds(at, "Save") == [("ann", :withdrew)]
   })
 }
@@ -147,6 +150,78 @@ test "of two undos at the same moment, just one succeeds" (delays: [Delay; 2]) w
       expect statuses.sorted() == [200, 403]
       expect later_deeds(at, "Save") == [("ann", :withdrew), ("ann", :undid_withdrawal)]
     })
+  })
+}
+
+// ## In a group
+
+fn undo_group(at: Office, purposes: [Str]) {
+  at.ann.send(Server.groups.undo_withdrawal(ticked(at, purposes)))
+}
+
+test "a group is refused whole, and the refusal names each that isn't withdrawn" with scenarios {
+  play(() => {
+    at = with_withdrawn(["Save"])
+    at.eve.send(Server.decisions.decline(Seen.of(version_of(at, "Link")), "No."))
+    before = at.listed()
+    expect undo_group(at, all_three) fails e and e.message == """
+      Nothing was done, because of 2 proposals.
+      “Link” (Ctrl+K in Text editor): This was declined, and not withdrawn. To ask again, revise it.
+      “Back” (Alt+Left in Text editor): This isn't withdrawn.
+      """
+    expect at.listed() == before and standings(at, ["Save"]) == [:withdrawn]
+  })
+}
+
+test "someone else's proposal stops a group, even beside the caller's own" with scenarios {
+  play(() => {
+    at = with_withdrawn(["Save"])
+    id = at.eve.send(Server.proposing.propose(asking("F1", at.editor, "Help")))
+    at.eve.send(Server.proposing.withdraw(at.seen(id)))
+    expect at.eve.send(Server.groups.undo_withdrawal(ticked(at, ["Help", "Save"]))) fails e
+      and named(e.message) == ["Save"]
+    expect standings(at, ["Help", "Save"]) == [:withdrawn, :withdrawn]
+  })
+}
+
+test "two that were each approved for the same keys come back contested" with scenarios {
+  play(() => {
+    at = open_office()
+    for purpose in ["Save", "Search"] {
+      at.ann.send(Server.proposing.withdraw(at.seen(at.settle("Ctrl+S", at.editor, purpose))))
+    }
+
+    undo_group(at, ["Save", "Search"])
+    expect standings(at, ["Save", "Search"]) == [:contested, :contested]
+  })
+}
+
+test "each undo counts toward the day's limit, and they all have to fit" with scenarios {
+  set_time_limit(2m)
+  play(() => {
+    at = with_withdrawn(all_three)
+    _ = at.send_list(clear_lines(492))
+    expect undo_group(at, all_three) fails e and e.message.contains("you have 2 left today")
+    expect standings(at, all_three) == [:withdrawn, :withdrawn, :withdrawn]
+    undo_group(at, ["Save", "Link"])
+    expect undo_group(at, ["Back"]) fails e and e.message.contains("you have 0 left today")
+    expect undo(at, "Back") fails e and e.message.starts_with("You've made 500")
+    expect standings(at, all_three) == [:clear, :clear, :withdrawn]
+  })
+}
+
+test "a crash leaves all of a group undone or none of it" with scenarios {
+  set_time_limit(2m)
+  play(() => {
+    at = with_withdrawn(["Save", "Back"])
+    same_call = at.ann.with_header("idempotency-key", "first")
+    undoing = Server.groups.undo_withdrawal(ticked(at, ["Save", "Back"]))
+    _ = simulate(() => same_call.post_call(undoing))
+    expect standings(at, ["Save"]) == standings(at, ["Back"])
+    same_call.send(undoing)
+    for purpose in ["Save", "Back"] {
+      expect later_deeds(at, purpose) == [("ann", :withdrew), ("ann", :undid_withdrawal)]
+    }
   })
 }
 
