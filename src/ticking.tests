@@ -15,7 +15,7 @@ fn tick(tab: BrowserTab, purposes: [Str]) {
 }
 
 fn status(tab: BrowserTab) -> Text { tab.texts(css("#group [role=status]"))[0] }
-fn faults(tab: BrowserTab) -> List<Text> { tab.texts(css("#group [role=alert] li")) }
+pub fn faults(tab: BrowserTab) -> List<Text> { tab.texts(css("#group [role=alert] li")) }
 
 fn approve(tab: BrowserTab, count: Str) {
   tab.click("Approve ticked")
@@ -108,12 +108,13 @@ test "the search and the filters clear the ticks, and sorting and paging don't"
   })
 }
 
-test "a member can only withdraw, and only their own" with scenarios, test_tabs {
+test "a member can't decide on a group, and can only withdraw their own" with scenarios, test_tabs {
   play(() => {
     at = with_list_a()
     tab = at.ann.open_tab("/proposals")
     tick(tab, ["Save", "Lock", "Back"])
-    expect tab.texts(css("#group button")) == ["Select all", "Untick all", "Withdraw ticked"]
+    expect tab.texts(css("#group button"))
+      == ["Select all", "Untick all", "Withdraw ticked", "Undo withdrawal"]
     tab.click("Withdraw ticked")
     tab.click("Withdraw 3 proposals")
     expect faults(tab)
@@ -131,7 +132,7 @@ test "a member can only withdraw, and only their own" with scenarios, test_tabs 
 }
 
 // Presses Tab, or Shift+Tab, until a control has the focus, and then presses `key`.
-fn reach(tab: BrowserTab, target: Str, key: Str, by: Str = "tab") {
+pub fn reach(tab: BrowserTab, target: Str, key: Str, by: Str = "tab") {
   for _ in 0..60 {
     if tab.is_focused(target) { return tab.press(key) }
     tab.press(by)

@@ -8,10 +8,12 @@ import ./decisions
 import ./groups { later_deeds, named, standings, ticked }
 import ./history
 import ./in_effect
+import ./lists { findings }
 import ./main { play }
 import ./office { Delay, Office, asking, clear_lines, hold_back, open_office }
 import ./proposals { Version }
 import ./proposing { Request }
+import ./ticking { faults, reach }
 
 const all_three: [Str; 3] = ["Save", "Link", "Back"]
 
@@ -294,5 +296,53 @@ test "a press is stopped if the proposal has changed since its page was shown"
     tab.click("Undo withdrawal")
     expect tab.texts(css(".verdict strong")) == ["Clear"]
     expect tab.texts(css(".showcase .keys")) == ["Ctrl + D"]
+  })
+}
+
+// ## In the list of proposals
+
+test "after a restart, the withdrawn ones are found and put back by keyboard alone"
+    with scenarios, test_tabs {
+  play(() => {
+    at = with_withdrawn(all_three)
+    _ = at.propose("F1", at.editor, "Help")
+    kill()
+    start([])
+    tab = at.ann.open_tab("/proposals")
+    reach(tab, "Filter by Standing", "enter")
+    reach(tab, "Withdrawn", "space")
+    tab.press("escape")
+    reach(tab, "Select all", "enter")
+    reach(tab, "Undo withdrawal", "enter")
+    expect tab.is_visible("Undo the withdrawal of 3 proposals?")
+    expect tab.has_text(css("dialog"), "Any earlier approval has to be given again.")
+    reach(tab, "Put back 3 proposals", "enter")
+    expect tab.is_visible("Undid the withdrawal of 3 proposals.") and tab.is_focused(css("#group"))
+    expect standings(at, all_three) == [:clear, :clear, :clear]
+    expect findings(at, "Ctrl+S: Save") == ["1 repeats Save"]
+  })
+}
+
+test "one that has changed since it was ticked is refused, until it's ticked again"
+    with scenarios, test_tabs {
+  play(() => {
+    at = with_withdrawn(["Save"])
+    tab = at.ann.open_tab("/proposals")
+    tab.click("Tick Save")
+    revise_and_withdraw(at)
+    wait(2s)
+    tab.click("Undo withdrawal")
+    tab.click("Put back 1 proposal")
+    expect faults(tab) is [fault]
+      and fault.starts_with("“Save” (Ctrl+D in Text editor): It has changed since it was ticked.")
+
+    for _ in 0..2 { tab.click("Tick Save") }
+    tab.click("Undo withdrawal")
+    tab.click("Cancel")
+    expect standings(at, ["Save"]) == [:withdrawn]
+    tab.click("Undo withdrawal")
+    tab.click("Put back 1 proposal")
+    expect standings(at, ["Save"]) == [:clear]
+    expect at.ann.send(Server.proposals.one(version_of(at, "Save").id)).request.keys == "Ctrl+D"
   })
 }

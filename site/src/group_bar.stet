@@ -8,7 +8,7 @@ import ../../src/rows { Message }
 import ./reason_dialog { ReasonDialog }
 import ./ticks { ticking }
 
-type Act = approve | decline(Message) | withdraw
+type Act = approve | decline(Message) | withdraw | undo_withdrawal
 
 // `matching` has the rows that the search and the filters match, on every page.
 pub view GroupBar(ticks: ticking, matching: [Version], is_engineer: Bool) {
@@ -64,6 +64,18 @@ pub view GroupBar(ticks: ticking, matching: [Version], is_engineer: Bool) {
     }
   }
 
+  action undo_withdrawal() {
+    skip if running
+
+    if await dialog.confirm(
+      "Undo the withdrawal of {@counted}?",
+      detail: "They'll be back in the queue. Any earlier approval has to be given again.",
+      accept: "Put back {@counted}",
+    ) {
+      await act(:undo_withdrawal)
+    }
+  }
+
   <div class="stack" id="group" role="group" aria-label="Ticked proposals" tabindex="-1">
     <div class="row">
       <button on.click={ticks.tick_only(matching)}>"Select all"</button>
@@ -72,6 +84,7 @@ pub view GroupBar(ticks: ticking, matching: [Version], is_engineer: Bool) {
         <button class="ghost" on.click={ticks.clear()}>"Untick all"</button>
         <div class="row end">
           <button on.click={withdraw()}>"Withdraw ticked"</button>
+          <button on.click={undo_withdrawal()}>"Undo withdrawal"</button>
           if is_engineer {
             <button on.click={@is_asking_why = true}>"Decline ticked"</button>
             <button class="primary" on.click={approve()}>"Approve ticked"</button>
@@ -102,7 +115,7 @@ pub view GroupBar(ticks: ticking, matching: [Version], is_engineer: Bool) {
   </div>
 }
 
-// Returns the word for what was done.
+// Returns the words for what was done.
 fn send(chosen: Act, group: Group) -> Text {
   match chosen {
     :approve => {
@@ -116,6 +129,10 @@ fn send(chosen: Act, group: Group) -> Text {
     :withdraw => {
       await Server.groups.withdraw(group)
       "Withdrew"
+    }
+    :undo_withdrawal => {
+      await Server.groups.undo_withdrawal(group)
+      "Undid the withdrawal of"
     }
   }
 }
