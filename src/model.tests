@@ -38,13 +38,14 @@ pub data Line { keys: Keys, wording: Wording, place: Place? }
 
 pub type Lines = List<Line> where it.size <= 6
 pub type Picks = List<u8> where 1 <= it.size <= 3
-pub type Decision = approve | decline | withdraw
+pub type Decision = approve | decline | withdraw | undo
 
 // A u8 picks one of the proposals, or for `release`, one of the tools' keys.
 pub type Step =
   | propose(Person, Keys, Place)
   | revise(u8, Keys, Place)
   | withdraw(u8)
+  | undo(u8)
   | approve(u8)
   | decline(u8)
   | revoke(u8)
@@ -152,6 +153,7 @@ pub fn alone(decision: Decision, pick: u8) -> Step {
     :approve => :approve(pick)
     :decline => :decline(pick)
     :withdraw => :withdraw(pick)
+    :undo => :undo(pick)
   }
 }
 
@@ -160,7 +162,7 @@ pub fn Model.whose(self, step: Step) -> Person {
   match step {
     :propose(author, _, _) | :send_list(author, _, _) => author
     :group(decision, picks) => @whose(alone(decision, picks[0]))
-    :revise(pick, _, _) | :withdraw(pick) if picked(@proposals, pick)?.owner == "ann" => :ann
+    :revise(pick, _, _) | :withdraw(pick) | :undo(pick) if picked(@proposals, pick)?.owner == "ann" => :ann
     else => :eve
   }
 }
@@ -189,7 +191,7 @@ pub fn Model.after(self, step: Step, purpose: Str) -> Model? {
       if @whose(alone(decision, pick)) != @whose(step) { return none }
       next = try next.after(alone(decision, pick), purpose)
     }
-    :revise(pick, _, _) | :withdraw(pick) | :approve(pick) | :decline(pick) | :revoke(pick) => {
+    :revise(pick, _, _) | :withdraw(pick) | :undo(pick) | :approve(pick) | :decline(pick) | :revoke(pick) => {
       was = try picked(@proposals, pick)
       (now, deed) = try @changed(was, step)
       if now != was {
@@ -236,6 +238,7 @@ fn Model.changed(self, was: Shortcut, step: Step) -> (Shortcut, Text)? {
     (:revise(_, keys, place), :asked | :declined | :withdrawn) if @has(place) =>
       (Shortcut { ..was, keys, place, stage: :asked }, "revised")
     (:withdraw(_), :asked | :granted) => (Shortcut { ..was, stage: :withdrawn }, "withdrew")
+    (:undo(_), :withdrawn) => (Shortcut { ..was, stage: :asked }, "undid")
     (:approve(_), :asked) if @standing(was) is :clear | :contested =>
       (Shortcut { ..was, stage: :granted }, "approved")
     (:decline(_), :asked) => (Shortcut { ..was, stage: :declined }, "declined")

@@ -50,7 +50,7 @@ fn replayed(seen: Model, steps: [Step], order: [Int], accepted: [Bool]) -> Model
 
 fn is_out_of_date(seen: Model, now: Model, step: Step) -> Bool {
   match step {
-    :withdraw(pick) | :approve(pick) | :decline(pick) | :revoke(pick) =>
+    :withdraw(pick) | :undo(pick) | :approve(pick) | :decline(pick) | :revoke(pick) =>
       picked(seen.proposals, pick) != picked(now.proposals, pick)
     :group(_, picks) =>
       picks.any(pick => picked(seen.proposals, pick) != picked(now.proposals, pick))
@@ -66,7 +66,8 @@ fn is_out_of_date(seen: Model, now: Model, step: Step) -> Bool {
 }
 
 // Proposal 0 is approved. 1, 2 and 3 clash with each other, and with 0 if the editor moves into the
-// terminal. 4 clashes with them all, and 5 and 6 with none. Nothing is in the find bar.
+// terminal. 4 clashes with them all, and 5 and 6 with none. 7 and 8 are withdrawn, and 7 had
+// been approved for the keys that 5 wants. Nothing is in the find bar.
 const opening: List<Step> = [
   :propose(:ann, :g, :terminal),
   :approve(0),
@@ -76,6 +77,10 @@ const opening: List<Step> = [
   :propose(:ann, :g, :desktop),
   :propose(:ann, :h, :editor),
   :propose(:ann, :h_g, :terminal),
+  :propose(:ann, :h, :editor),
+  :approve(7),
+  :propose(:ann, :g_g, :editor),
+  :group(:withdraw, [7, 8]),
 ]
 
 const pasted: List<Line> = [
@@ -95,6 +100,8 @@ const races: List<List<Step>> = [
   [:remove_tool(:lens), :reserve(:lens, :g, :find_bar), :remove_context(:find_bar)],
   [:group(:approve, [5, 1]), :group(:approve, [6, 2]), :group(:withdraw, [0, 6])],
   [:group(:approve, [6, 5]), :group(:decline, [3, 5]), :reserve(:lens, :h, :find_bar)],
+  [:undo(7), :approve(5), :revise(7, :h_g, :editor)],
+  [:group(:undo, [7, 8]), :group(:undo, [8]), :undo(7)],
   [
     :send_list(:ann, pasted, :editor),
     :send_list(:eve, pasted, :editor),

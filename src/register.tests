@@ -77,6 +77,7 @@ pub fn Twins.post(self, person: Person, step: Step, purpose: Str) -> Reply? {
       client.post_call(Server.proposing.revise((try @version(pick)).id, change))
     }
     :withdraw(pick) => client.post_call(Server.proposing.withdraw(try @seen(pick)))
+    :undo(pick) => client.post_call(Server.proposing.undo_withdrawal(try @seen(pick)))
     :approve(pick) => client.post_call(Server.decisions.approve(try @seen(pick)))
     :decline(pick) => client.post_call(Server.decisions.decline(try @seen(pick), "No."))
     :revoke(pick) => client.post_call(Server.decisions.revoke(try @seen(pick), "No."))
@@ -87,6 +88,7 @@ pub fn Twins.post(self, person: Person, step: Step, purpose: Str) -> Reply? {
         :approve => client.post_call(Server.groups.approve(group))
         :decline => client.post_call(Server.groups.decline(group, "No."))
         :withdraw => client.post_call(Server.groups.withdraw(group))
+        :undo => client.post_call(Server.groups.undo_withdrawal(group))
       }
     }
     :reserve(aid, keys, place) => client.post_call(
@@ -171,6 +173,29 @@ test "they agree on lists and groups, and a list is sent just as it was checked"
       for (decision, picks) in groups { _ = twins.take_step(:group(decision, picks)) }
       twins.compare()
     }
+  })
+}
+
+// A history seldom undoes a withdrawal after others have taken the keys that it freed.
+test "they agree on undoing withdrawals, whatever has happened since" (
+  proposed: [(Keys, Place); 6],
+  meanwhile: [Step; 3],
+  picks: Picks,
+) with scenarios {
+  set_time_limit(5m)
+  play(() => {
+    var twins = open_twins()
+    for position, (keys, place) in proposed {
+      expect twins.take_step(:propose(:ann, keys, place))
+      _ = twins.take_step(:approve(u8(position)))
+      if position == 2 { expect twins.take_step(:group(:withdraw, [0, 1, 2])) }
+    }
+
+    for step in meanwhile { _ = twins.take_step(step) }
+    _ = twins.take_step(:group(:undo, picks.map(pick => pick % 4)))
+    twins.compare()
+    for position in 0..4 { _ = twins.take_step(:undo(u8(position))) }
+    twins.compare()
   })
 }
 
