@@ -3,6 +3,7 @@ import contextlib
 import http.client
 import json
 import os
+import pathlib
 import re
 import subprocess
 import time
@@ -41,6 +42,12 @@ def wait_for_log(pattern):
                 return found
         time.sleep(0.1)
     raise TimeoutError(pattern)
+
+
+def unpack_sample(script):
+    """Fills the folder data/ from the archive that has the script's name."""
+    pathlib.Path("data").mkdir(mode=0o700)
+    subprocess.run(["tar", "-xzf", pathlib.Path(script).with_suffix(".tar.gz"), "-C", "data"], check=True)
 
 
 @contextlib.contextmanager

@@ -2,10 +2,7 @@
 """Starts the built server on data that the program saved at commit a2613ac, which today's would
 refuse to save: Ann joined by herself, her Ctrl+K then Insert+T is approved though Reader takes
 Insert+T, and some names have two spaces or are just U+200B."""
-import pathlib
-import subprocess
-
-from built_server import call, running, sign_in
+from built_server import call, running, sign_in, unpack_sample
 
 UNSEEN = "\u200b"
 
@@ -47,8 +44,7 @@ def check_names(ann, eve):
     assert call(ann, "proposing/revise", id=blank, request={"was": was, "now": now}) == now
 
 
-pathlib.Path("data").mkdir(mode=0o700)
-subprocess.run(["tar", "-xzf", pathlib.Path(__file__).with_suffix(".tar.gz"), "-C", "data"], check=True)
+unpack_sample(__file__)
 with running():
     people = sign_in("ann@example.com"), sign_in("eve@example.com")
     check_approval(*people)

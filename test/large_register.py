@@ -190,6 +190,13 @@ def check_largest_groups():
     assert len(call("", "in_effect/keys", context_id=contexts["App 3"]["id"])) >= 500
     timed("withdrawing it", lambda: call(eve, "groups/withdraw", group=[it | {"revision": 2} for it in group]))
 
+    withdrawn = [it | {"revision": 3} for it in group]
+    timed("undoing that", lambda: call(eve, "groups/undo_withdrawal", group=withdrawn))
+    standings = {it["version"]["id"]: it["verdict"]["standing"] for it in call(eve, "queue/list")}
+    assert [standings[it["id"]] for it in group] == ["clear"] * 500
+    refusal = timed("refusing to undo it again", lambda: post(eve, "groups/undo_withdrawal", group=withdrawn))
+    assert refusal.status == 400 and b"And 480 more." in refusal.body, refusal.body
+
 
 with running():
     check_large_register()
