@@ -162,7 +162,8 @@ pub fn Model.whose(self, step: Step) -> Person {
   match step {
     :propose(author, _, _) | :send_list(author, _, _) => author
     :group(decision, picks) => @whose(alone(decision, picks[0]))
-    :revise(pick, _, _) | :withdraw(pick) | :undo(pick) if picked(@proposals, pick)?.owner == "ann" => :ann
+    :revise(pick, _, _) | :withdraw(pick) | :undo(pick)
+      if picked(@proposals, pick)?.owner == "ann" => :ann
     else => :eve
   }
 }
@@ -191,7 +192,12 @@ pub fn Model.after(self, step: Step, purpose: Str) -> Model? {
       if @whose(alone(decision, pick)) != @whose(step) { return none }
       next = try next.after(alone(decision, pick), purpose)
     }
-    :revise(pick, _, _) | :withdraw(pick) | :undo(pick) | :approve(pick) | :decline(pick) | :revoke(pick) => {
+    :revise(pick, _, _)
+        | :withdraw(pick)
+        | :undo(pick)
+        | :approve(pick)
+        | :decline(pick)
+        | :revoke(pick) => {
       was = try picked(@proposals, pick)
       (now, deed) = try @changed(was, step)
       if now != was {

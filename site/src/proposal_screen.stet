@@ -87,7 +87,10 @@ view Actions(proposal: ShownProposal) {
     skip if running
 
     await Server.proposing.undo_withdrawal(@decision.seen)
-    toasts.show("It's back in the queue. Any earlier approval has to be given again.", kind: :success)
+    toasts.show(
+      "It's back in the queue. Any earlier approval has to be given again.",
+      kind: :success,
+    )
   }
 
   <div class="row actions" tabindex="-1">
