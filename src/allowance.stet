@@ -4,6 +4,7 @@ import calls
 import time
 import server/backend { User }
 import ./access
+import ./roles { Role }
 import ./rows { Usage }
 import ./state { State }
 
@@ -13,6 +14,10 @@ const daily_entries = 500
 pub fn used(db: State, user_id: Str, now: Moment) -> Int {
   usage = db.usage.get(user_id) else return 0
   if usage.day == time.date(now) { usage.entries } else { 0 }
+}
+
+pub spec fn has_room(db: State, user: User, now: Moment, count: Int) -> Bool {
+  user.role == Role.engineer.rank or used(db, user.id, now) + count <= 500
 }
 
 // Refuses a list or a group whose entries wouldn't all fit.

@@ -65,9 +65,17 @@ export mutation withdraw(user: User, edit db: State, edit tx: Tx, group: Group) 
 }
 
 export mutation undo_withdrawal(user: User, edit db: State, edit tx: Tx, group: Group) {
+  spec do_all_fit = allowance.has_room(old db, user, old tx.now, group.size)
+  claim succeeds == (are_all_allowed(:undo_withdrawal, old db, user, group) and do_all_fit)
+  claim if succeeds { are_just_these_made(:waiting, old db, db, group) }
+
   check_none_is_at_fault(:undo_withdrawal, db, user, group)
   allowance.check_room(db, user, tx.now, group.size)
-  for version in group {
+  for done, version in group {
+    invariant are_just_these_made(:waiting, old db, db, group[..done])
+    invariant history.keeps_up(old db, db)
+    invariant allowance.has_room(db, user, tx.now, group.size - done)
+
     proposing.undo_withdrawal(user, edit db, edit tx, Seen.of(version))
   }
 }
@@ -84,7 +92,7 @@ spec fn is_allowed_alone(action: Action, db: State, user: User, seen: Version) -
     :approve => decisions.is_approvable(db, user, seen)
     :decline => user.role == Role.engineer.rank and saved.status == :waiting
     :withdraw => saved.author_id == user.id and saved.status is :waiting | :approved
-    :undo_withdrawal => saved.author_id == user.id and saved.status == :withdrawn
+    :undo_withdrawal => proposing.is_undoable(db, user, seen)
     :revise | :revoke => false
   }
 }

@@ -4,6 +4,7 @@ import unicode
 import server/backend { Tx, User }
 import /share/keys { spell }
 import ./access
+import ./allowance
 import ./history
 import ./inputs
 import ./proposals { Version }
@@ -108,6 +109,25 @@ export mutation withdraw(user: User, edit db: State, edit tx: Tx, seen: Seen<Ver
 // One that was approved comes back waiting too, since only an engineer can approve. So nothing that
 // has taken its keys meanwhile needs to stop it.
 export mutation undo_withdrawal(user: User, edit db: State, edit tx: Tx, seen: Seen<Version>) {
+  claim succeeds
+    == (is_undoable(old db, user, seen.value) and allowance.has_room(old db, user, old tx.now, 1))
+  claim if succeeds {
+    db.proposals.row(seen.value.id) is some(now)
+      and now.status == :waiting
+      and (old db).proposals.row(seen.value.id)?.terms == now.terms
+  }
+
+  // Whatever has its keys now keeps them.
+  claim every id: Text {
+    id == seen.value.id or db.proposals.row(id) == (old db).proposals.row(id)
+  }
+
   reopened = Proposal { ..proposals.as_seen(:undo_withdrawal, db, user, seen), status: :waiting }
   history.save(edit db, edit tx, user, seen.value.id, reopened, :undid_withdrawal)
+}
+
+// Its author has seen the latest revision of a proposal that's withdrawn.
+pub spec fn is_undoable(db: State, user: User, seen: Version) -> Bool {
+  saved = db.proposals.row(seen.id) else return false
+  saved.author_id == user.id and saved.revision == seen.revision and saved.status == :withdrawn
 }
