@@ -1,7 +1,7 @@
 # Notes
 
 ## Open questions
-- **Should undoing a withdrawal bring back an approval?** The ticket puts a proposal back "as it was", but for one that was approved, its author would then be approving it, with keys that were freed and may since have been taken. Rule 2 forbids that, and rules 1 and 3 might too. So it comes back *waiting*, as it would if it were revised, and an engineer has to approve it again. To have the approval come back, the owner would have to relax rules 2 and 5.
+There are none.
 
 ## Rules that must always hold
 Two proposals *clash* when one equals or begins the other, and their contexts are the same or one contains the other. A tool hears every key first, so its keys *intercept* a shortcut when their contexts are the same or one contains the other, and the shortcut, read from any one of its steps to its end, equals, begins or is begun by the tool's keys.
@@ -88,6 +88,6 @@ Two proposals *clash* when one equals or begins the other, and their contexts ar
 
 ### Undoing a withdrawal
 - Its author can undo a withdrawal at any time, with nothing to type. It's the same proposal, with its address and its discussion, and its history gets one entry that says so. On its own page, this takes one press and no confirmation.
-- It comes back waiting, even if it had been approved, and even if its author is an engineer. The page says that an approval has to be given again.
+- It comes back waiting, even if it had been approved, and even if its author is an engineer. The owner has confirmed that. The page says that an approval has to be given again.
 - No clash stops it, whether with a waiting proposal, an approved one, a tool's keys or another in its group. It then stands as any waiting proposal with those keys would. Nor does a proposal that repeats it.
 - It's refused if the proposal isn't withdrawn, or has changed since it was shown or ticked. A declined proposal has to be revised.
