@@ -35,13 +35,21 @@ def sign_in(email):
     return "; ".join(line.split(";")[0] for line in reply.headers.get_all("set-cookie"))
 
 
-def wait_for_log(pattern):
+def wait_for_log(pattern, start=0):
     for _ in range(300):
         with open("server.log") as log:
-            if found := re.search(pattern, log.read()):
+            if found := re.search(pattern, log.read()[start:]):
                 return found
         time.sleep(0.1)
     raise TimeoutError(pattern)
+
+
+def add_person(name, role):
+    """Has the admin invite them, and signs them in."""
+    email, earlier = f"{name.lower()}@example.com", len(pathlib.Path("server.log").read_text())
+    call(sign_in("admin@example.com"), "people/invite", name=name, email=email, role=role)
+    call("", "reset/set_password", code=wait_for_log(r"/reset#([\w.-]+)", earlier)[1], password=PASSWORD)
+    return sign_in(email)
 
 
 def unpack_sample(script):

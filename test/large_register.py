@@ -8,7 +8,7 @@ import random
 import time
 import timeit
 
-from built_server import PASSWORD, call, post, running, sign_in, wait_for_log
+from built_server import add_person, call, post, running, sign_in
 
 
 def timed(label, work):
@@ -21,12 +21,6 @@ def timed(label, work):
 def in_threads(work, items):
     with concurrent.futures.ThreadPoolExecutor(8) as pool:
         return list(pool.map(work, items))
-
-
-def add_engineer():
-    call(sign_in("admin@example.com"), "people/invite", name="Eve", email="eve@example.com", role="engineer")
-    call("", "reset/set_password", code=wait_for_log(r"/reset#([\w.-]+)")[1], password=PASSWORD)
-    return sign_in("eve@example.com")
 
 
 def add_contexts(eve, draw):
@@ -53,7 +47,7 @@ def clash(around, a, b):
 
 
 def check_large_register():
-    eve, draw = add_engineer(), random.Random(1)
+    eve, draw = add_person("Eve", "engineer"), random.Random(1)
     around = add_contexts(eve, draw)
 
     # Sorting puts rivals next to each other, so that their approvals race.
