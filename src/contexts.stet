@@ -50,6 +50,8 @@ export mutation rename(user: User, edit db: State, id: Text, name: Edit<Name>) -
 
 // Moves a context, with all that's inside it.
 export mutation move(user: User, edit db: State, seen: Seen<ListedContext>, parent_id: Text?) {
+  claim if succeeds and state.is_sound(old db) { approvals.are_apart(db) }
+
   moved = as_seen(db, user, seen)
   chosen_id = parent_id else fail calls.invalid("Choose a context to move it into.")
   parent = access.context(db, chosen_id)
@@ -58,13 +60,45 @@ export mutation move(user: User, edit db: State, seen: Seen<ListedContext>, pare
   tree.graft(edit db, seen.value.id, chosen_id)
 
   // A refusal undoes the move.
-  check_approvals_are_apart(db)
+  check_approvals_are_apart(db, user, seen.value.id)
+  prove every id: Text {
+    db.contexts.row(id)?.path == (old db).contexts.row(id)?.path
+      or approvals.is_apart_outward(db, id)
+  }
+
+  proof approvals.changes_are_enough(old db, db)
 }
 
-fn check_approvals_are_apart(db: State) {
-  (one, other) = approvals.clashing_pair(db) else return
-  pair = "“{one.purpose}” ({spell(one.keys)}) and “{other.purpose}” ({spell(other.keys)})"
-  fail calls.invalid("That move would make two approved shortcuts clash: {pair}. Revoke one first.")
+// A move can only bring about a clash between what has moved and what now contains it.
+fn check_approvals_are_apart(db: State, user: User, moved_id: Str) {
+  claim if fails { not approvals.are_apart(db) }
+  claim if succeeds {
+    every id: Text {
+      if db.contexts.row(id) is some(context) and context.path.has(moved_id) {
+        approvals.is_apart_outward(db, id)
+      }
+    }
+  }
+
+  all = access.contexts(db)
+  for done, (id, context) in all {
+    invariant every (earlier_id, earlier) in all[..done] {
+      if earlier.path.has(moved_id) { approvals.is_apart_outward(db, earlier_id) }
+    }
+
+    if context.path.has(moved_id) and approvals.clash_outward(db, id) is some((inner, outer)) {
+      (older, newer) = (min(inner, outer), max(inner, outer))
+      pair = "{in_words(db, user, older)} and {in_words(db, user, newer)}"
+      fail calls.invalid(
+        "That move would make two approved shortcuts clash: {pair}. Revoke one first."
+      )
+    }
+  }
+}
+
+fn in_words(db: State, user: User, proposal_id: Str) -> Text {
+  terms = access.proposal(db, user, proposal_id).terms
+  "“{terms.purpose}” ({spell(terms.keys)})"
 }
 
 export mutation remove(user: User, edit db: State, seen: Seen<ListedContext>) {

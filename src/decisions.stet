@@ -52,7 +52,7 @@ fn check_keys_are_free(db: State, user: User, id: Str, terms: Terms) {
 }
 
 pub fn are_keys_free(db: State, id: Str, terms: Terms) -> Bool {
-  not approvals.is_reserved(db, terms) and approvals.approved_rival(db, id, terms) is none
+  not approvals.is_reserved(db, terms) and not approvals.has_approved_rival(db, id, terms)
 }
 
 // Explains why a waiting proposal's keys aren't free.

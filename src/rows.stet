@@ -3,6 +3,7 @@ import time
 import unicode
 import server/store
 import /share/keys { Sequence }
+import ./headings
 
 pub type UserName = Text
   where not it.is_blank() and it.char_count() <= 100, "Enter a name of up to 100 characters."
@@ -92,31 +93,57 @@ pub data Proposal {
   changed_at: Moment,
 }
 
-// Proposals can only clash if they have the same `start`, and `approved_start` lets a change look
-// for a clash without reading all that members leave waiting. `step` has each of their
-// combinations.
+// Stands for every context, in place of one's id.
+pub const anywhere = ""
+
+// Proposals can only clash if they have the same `start`. `step` has each of their combinations.
+// `approved` lets a change look for a clash without reading what members leave waiting. It has each
+// of an approved proposal's headings, both with its context's id and with `anywhere`.
 pub data ProposalIndexes {
   context: store.Index<Text>,
   start: store.Index<Text>,
-  approved_start: store.Index<Text>,
+  approved: store.Index<(Text, Text)>,
   step: store.Index<Text>,
+}
+
+pub spec fn is_approved_in(proposal: Proposal, scope: Text) -> Bool {
+  proposal.status == :approved and (scope == anywhere or scope == proposal.terms.context_id)
 }
 
 pub ProposalIndexes is store.Indexes<Text, Proposal> {
   fn add_keys(edit self, _id: Text, proposal: Proposal) {
     claim every key: Text {
-      is_start = key == start_of(proposal.terms.keys)
       @context.has(key) == ((old @context).has(key) or key == proposal.terms.context_id)
-        and @start.has(key) == ((old @start).has(key) or is_start)
-        and @approved_start.has(key)
-          == ((old @approved_start).has(key) or (is_start and proposal.status == :approved))
+        and @start.has(key) == ((old @start).has(key) or key == start_of(proposal.terms.keys))
         and @step.has(key)
           == ((old @step).has(key) or any step in proposal.terms.keys { step.text() == key })
     }
 
+    claim every key: (Text, Text) {
+      is_heading = any step in 0..proposal.terms.keys.size {
+        headings.own(proposal.terms.keys, step) == key.1
+      }
+
+      @approved.has(key)
+        == ((old @approved).has(key) or (is_approved_in(proposal, key.0) and is_heading))
+    }
+
     @context.add(proposal.terms.context_id)
     @start.add(start_of(proposal.terms.keys))
-    if proposal.status == :approved { @approved_start.add(start_of(proposal.terms.keys)) }
+    if proposal.status == :approved {
+      for step in 0..proposal.terms.keys.size {
+        invariant every key: (Text, Text) {
+          is_heading = any it in 0..step { headings.own(proposal.terms.keys, it) == key.1 }
+          @approved.has(key)
+            == ((old @approved).has(key) or (is_approved_in(proposal, key.0) and is_heading))
+        }
+
+        heading = headings.own(proposal.terms.keys, step)
+        @approved.add((proposal.terms.context_id, heading))
+        @approved.add((anywhere, heading))
+      }
+    }
+
     for done, step in proposal.terms.keys {
       invariant every key: Text {
         @step.has(key)

@@ -137,9 +137,7 @@ pub State is saved_state.Stored {
     if not tx.skips_proof {
       proved require if tree.is_one(before) { tree.is_one(after) }
       proved require if references.are_whole(before) { references.are_whole(after) }
-      proved require if references.are_whole(before) and approvals.are_apart(before) {
-        approvals.are_apart(after)
-      }
+      proved require if is_sound(before) { approvals.are_apart(after) }
     }
   }
 
@@ -156,11 +154,16 @@ pub State is saved_state.Stored {
       references.are_whole(after)
     }
 
-    proved require if approvals.are_apart(before) and checks.have_passed() {
-      approvals.are_apart(after)
-    }
+    proved require if is_sound(before) and checks.have_passed() { approvals.are_apart(after) }
   }
 }
+
+// An empty register has all three, and the claims above say that each is then kept.
+pub spec fn is_sound(db: State) -> Bool {
+  tree.is_one(db) and references.are_whole(db) and approvals.are_apart(db)
+}
+
+pub proof fn starts_sound() { claim is_sound(State {}) }
 
 pub fn State.path_of(self, context_id: Str) -> List<Text> {
   @contexts.get(context_id)?.path else []

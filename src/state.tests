@@ -182,6 +182,15 @@ test "no two approved proposals clash, by an approval or by a move" {
   expect broken_by("eve", :engineer, db => put_context(edit db, "desktop/editor/terminal")) == rule
 }
 
+test "the approved proposals that a server starts on can't clash" {
+  var saved = sample()
+  expect approvals.stay_apart(State {}, saved)
+  (written, context_id) =
+    each(("Ctrl+K", "editor"), ("Ctrl+K S", "desktop"), ("Ctrl+K S", "editor"))
+  put_proposal(edit saved, "rival", written, context_id, :approved)
+  expect not approvals.stay_apart(State {}, saved)
+}
+
 test "nothing is approved over a tool's keys" {
   expect broken_by("eve", :engineer, db => set_status(edit db, "spell", :approved, "eve"))
     == "nothing is approved over a tool's keys"

@@ -176,7 +176,7 @@ def check_largest_groups():
     assert refusal.status == 400 and b"And 480 more." in refusal.body, refusal.body
     timed("declining it", lambda: call(eve, "groups/decline", group=group, reason="\U0001f600" * 2000))
 
-    # An approval is compared with each approved shortcut that starts as it does.
+    # Each app gets the same 500, which all start alike.
     for number in range(4):
         verdicts, group = send_longest_list(eve, contexts[f"App {number}"], "F10")
         assert [it["standing"] for it in verdicts] == ["clear"] * 500
