@@ -1,4 +1,9 @@
+import test_tabs { css }
+import server/scenarios
 import /share/keys { combine, key_names, spell }
+import ./main { play }
+import ./office { Office, open_writing_room }
+import ./tools
 
 // A line is cut at its colon or tab before the parser sees it, which no proof covers.
 test "every key that's spelled out is read back from a pasted line" {
@@ -14,4 +19,51 @@ test "every key that's spelled out is read back from a pasted line" {
 test "a list can have 500 lines, and no more" {
   expect parse("F1: Help\n\n".repeat(500)).size == 500
   expect parse("F1: Help\n".repeat(501)) fails e and e.message == "Paste up to 500 lines at a time."
+}
+
+// Where Lector's keys are recorded, and what for.
+fn recorded(at: Office) -> List<Text> {
+  at.ann.send(Server.tools.keys_of(at.reader))
+    .map(it => "{spell(it.keys)} | {it.purpose} | {it.context}")
+}
+
+test "a line's third cell names its context" with scenarios, test_tabs {
+  play(() => {
+    (at, web) = open_writing_room()
+    tab = at.eve.open_tab("/tools")
+    list = "H\tNext heading\tweb content\nInsert+T\tRead the title\t\nInsert+F: Say the font"
+    for toast in ["Recorded 3 new shortcuts.", "Recorded 0 new shortcuts."] {
+      tab.click("Paste a list")
+      tab.paste("Keys, and what they do", list)
+      tab.click("Record them all")
+      expect tab.is_visible(toast)
+      expect recorded(at) == [
+        "H | Next heading | Web content",
+        "Insert+T | Read the title | Whole desktop",
+        "Insert+F | Say the font | Whole desktop",
+      ]
+    }
+
+    expect at.standing(at.propose("H", at.editor, "Help")) == :clear
+    expect at.standing(at.propose("H", web, "Home")) == :unreachable
+    tab.click("Paste a list")
+    expect tab.has_text(css("dialog"), "A third column can name a line's context.")
+  })
+}
+
+test "an unknown context or a fourth cell refuses the whole list" with scenarios {
+  (line, refusal) = each(
+    ("L\tNext list\tNowhere", "Line 2: There's no context called “Nowhere”."),
+    (
+      "L\tNext list\tWeb content\tBrowse mode",
+      "Line 2: There's a fourth cell. Give only keys, a purpose and a context.",
+    ),
+  )
+  play(() => {
+    (at, _) = open_writing_room()
+    expect at.eve.send(
+      Server.tools.reserve_list(at.reader, at.desktop, "K\tNext link\n{line}")
+    ) fails e and e.message == refusal
+    expect recorded(at).is_empty()
+  })
 }

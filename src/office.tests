@@ -40,11 +40,15 @@ pub fn open_office(
   Office { eve, ann: joined("ann"), desktop, editor, find_bar, terminal, reader }
 }
 
-// The same office with a context for web content, whose id comes second, and a screen reader that
-// has some keys.
+// The same office with a context for web content, whose id comes second.
+pub fn open_writing_room(reader_name: Str = "Lector") -> (Office, Text) {
+  at = open_office(desktop_name: "Whole desktop", editor_name: "Text editor", reader_name: reader_name)
+  (at, at.eve.send(Server.contexts.add(at.desktop, "Web content")))
+}
+
+// The same again, with a screen reader that has some keys.
 pub fn open_reading_room() -> (Office, Text) {
-  at = open_office(desktop_name: "Whole desktop", editor_name: "Text editor", reader_name: "Reader")
-  web = at.eve.send(Server.contexts.add(at.desktop, "Web content"))
+  (at, web) = open_writing_room(reader_name: "Reader")
   at.reserve("Insert+T", at.desktop, "Read the title")
   at.reserve("Insert+Space then T", at.desktop, "Tell the time")
   at.reserve("H", web, "Next heading")
