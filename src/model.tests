@@ -52,6 +52,7 @@ pub type Step =
   | send_list(Person, Lines, Place)
   | group(Decision, Picks)
   | reserve(Aid, Keys, Place)
+  | reserve_list(Aid, Lines, Place)
   | release(u8)
   | add_tool(Aid)
   | remove_tool(Aid)
@@ -208,11 +209,14 @@ pub fn Model.after(self, step: Step, purpose: Str) -> Model? {
       }
     }
     :reserve(aid, keys, place) if @aids.has(aid) and @has(place) => {
-      if @taken.any(it => it.owner == aid.label and it.keys == keys and it.place == place) {
-        return none
-      }
-
+      if @is_taken(aid, keys, place) { return none }
       next.taken.push(Shortcut { purpose, owner: aid.label, keys, place, stage: :taken })
+    }
+    :reserve_list(aid, lines, usual) if @aids.has(aid) and @has(usual) => for i, line in lines {
+      place = line.place else usual
+      if not next.is_taken(aid, line.keys, place) {
+        next = try next.after(:reserve(aid, line.keys, place), "{purpose}, line {i + 1}")
+      }
     }
     :release(pick) => {
       freed = try picked(@taken, pick)
@@ -251,6 +255,10 @@ fn Model.changed(self, was: Shortcut, step: Step) -> (Shortcut, Text)? {
     (:revoke(_), :granted) => (Shortcut { ..was, stage: :declined }, "revoked")
     else => none
   }
+}
+
+fn Model.is_taken(self, aid: Aid, keys: Keys, place: Place) -> Bool {
+  @taken.any(it => it.owner == aid.label and it.keys == keys and it.place == place)
 }
 
 // Every proposal is for the same team.

@@ -62,6 +62,22 @@ fn Twins.pasted(self, lines: [Line], usual: Place) -> Pasted {
   Pasted { ..@at.pasted(texts.join("\n")), context_id: @id_of(usual) }
 }
 
+// Each of a tool's keys needs a purpose of its own, so a line's wording picks how it's laid out.
+fn tools_list(lines: [Line], purpose: Str) -> Text {
+  var text = ""
+  for i, line in lines {
+    (written, words) = (line.keys.written, Text("{purpose}, line {i + 1}"))
+    text += match (line.wording, line.place?.label) {
+      (:cut, label) => "{written}\t{words}\t{label else ""}\n"
+      (:loud_cut, label) => " {written} \t {words} \t {(label else "").upper_ascii()} \t\t\r\n\n"
+      (:join, some(label)) => "{written}\t{words}\t{label.replace(" ", "\u{a0} ")}\n"
+      (:join, none) => "{written}: {words}\n"
+    }
+  }
+
+  text
+}
+
 // Sends a step to the server. It's none if there's nothing for the step to pick.
 pub fn Twins.post(self, person: Person, step: Step, purpose: Str) -> Reply? {
   client = if person is :eve { @at.eve } else { @at.ann }
@@ -93,6 +109,13 @@ pub fn Twins.post(self, person: Person, step: Step, purpose: Str) -> Reply? {
     }
     :reserve(aid, keys, place) => client.post_call(
       Server.tools.reserve(@known.tools[aid.label].id, @id_of(place), keys.written, purpose)
+    )
+    :reserve_list(aid, lines, usual) => client.post_call(
+      Server.tools.reserve_list(
+        @known.tools[aid.label].id,
+        @id_of(usual),
+        tools_list(lines, purpose),
+      )
     )
     :release(pick) => client.post_call(
       Server.tools.release(@known.reservation_ids[(try picked(@model.taken, pick)).purpose])
@@ -171,6 +194,22 @@ test "they agree on lists and groups, and a list is sent just as it was checked"
     for (lines, usual, groups) in rounds {
       twins.check_and_send(lines.map(line => copy line), usual)
       for (decision, picks) in groups { _ = twins.take_step(:group(decision, picks)) }
+      twins.compare()
+    }
+  })
+}
+
+// With the find bar removed, some lists name a context that isn't there.
+test "they agree on where each line of a tool's list is recorded" (
+  has_find_bar: Bool,
+  lists: [(Aid, [Line; 4], Place); 3],
+) with scenarios {
+  set_time_limit(5m)
+  play(() => {
+    var twins = open_twins()
+    if not has_find_bar { expect twins.take_step(:remove_context(:find_bar)) }
+    for (aid, lines, usual) in lists {
+      _ = twins.take_step(:reserve_list(aid, lines.map(line => copy line), usual))
       twins.compare()
     }
   })
