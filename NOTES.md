@@ -24,6 +24,7 @@ Two proposals *clash* when one equals or begins the other, and their contexts ar
 16. Acting on many never does what acting on them one by one would refuse.
 17. Undoing a withdrawal never changes a proposal's keys, context, purpose, team or note.
 18. Only its author can undo a proposal's withdrawal, and the withdrawal stays in its history.
+19. A tool's key is never recorded in a context other than the one that its line names.
 
 | Who | May see | May do |
 |-|-|-|
@@ -65,7 +66,7 @@ Two proposals *clash* when one equals or begins the other, and their contexts ar
 - A proposal that clashes can still be made, so that it can be discussed. Revising one that was declined or withdrawn puts it back in the queue. Its author can withdraw an approved one, which frees its keys.
 - A revision's entry in the history gives the new keys, purpose and context, and any team or note that it replaced.
 - Contexts are listed by name. A move is refused if it would make two approved shortcuts clash, but not if it brings one under a tool's keys. The refusal names one such pair, the older first. A context can only be removed if it has no other contexts, no tool's keys and no proposals, even closed ones.
-- A pasted list of a tool's keys can have 500 lines. One bad line refuses all of it, and the message names that line. Keys that are already recorded are left as they are.
+- A pasted list of a tool's keys can have 500 lines. One bad line refuses all of it, and the message names that line. Keys that are already recorded are left as they are. Its cells are read as a team's are, below, so a third names that line's context, and an unknown context or a fourth cell makes the line bad. A line that names none goes to the context under Where.
 - A proposal's page explains its 20 worst clashes, and counts the rest. It shows its history 100 entries at a time, starting with the latest 100.
 - Each of a tool's keys names 20 of the proposals that it intercepts, approved ones first and otherwise oldest first, and counts the rest.
 - The list of proposals may be slow when thousands wait for the same first combination.

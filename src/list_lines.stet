@@ -4,6 +4,7 @@ import unicode
 import server/backend { User }
 import /share/keys { Sequence }
 import ./access
+import ./cells
 import ./inputs
 import ./proposing { Request }
 import ./rows { Name, Note, Purpose, Terms, start_of }
@@ -27,7 +28,7 @@ pub data Lines { new: List<NewLine> = [], skipped: List<SkippedLine> = [], bad: 
 // Gives each line that isn't blank. It fails for what's wrong with the list as a whole.
 pub fn read_all(db: State, user: User, pasted: Pasted) -> Lines {
   _ = inputs.name(pasted.team, "team")
-  _ = inputs.context_id(db, pasted.context_id)
+  default_id = inputs.context_id(db, pasted.context_id)
   texts = pasted.list.lines()
   if texts.count(text => not text.is_blank()) > max_lines {
     fail calls.invalid("Paste up to {max_lines} lines at a time.", field: "list")
@@ -37,7 +38,7 @@ pub fn read_all(db: State, user: User, pasted: Pasted) -> Lines {
   for index, text in texts {
     if text.is_blank() { continue }
     number = index + 1
-    terms = terms_in(db, pasted, text) catch refusal {
+    terms = terms_in(db, pasted, default_id, text) catch refusal {
       lines.bad.push(BadLine { number, reason: refusal.message })
       continue
     }
@@ -52,40 +53,16 @@ pub fn read_all(db: State, user: User, pasted: Pasted) -> Lines {
 }
 
 // Fills in the single form from a line, so that both refuse the same things.
-fn terms_in(db: State, pasted: Pasted, line: Str) -> Terms {
-  cells = cells_of(line)
-  if cells.size == 1 {
-    refuse("Put a tab or a colon between the keys and what they do.")
-  }
-
-  if cells.size > 3 {
-    refuse("There's a fourth cell. Give only keys, a purpose and a context.")
-  }
-
+fn terms_in(db: State, pasted: Pasted, default_id: Str, text: Str) -> Terms {
+  line = cells.of(text)
+  words = line.purpose else refuse("Put a tab or a colon between the keys and what they do.")
   proposing.terms_of(db, Request {
-    keys: cells[0],
-    purpose: Purpose.of(cells[1]) else refuse("Say what it does, in up to 100 characters."),
-    context_id: if cells.size == 3 { context_called(db, cells[2]) } else { pasted.context_id },
+    keys: line.keys,
+    purpose: Purpose.of(words) else refuse("Say what it does, in up to 100 characters."),
+    context_id: line.context_id(db, default_id),
     team: pasted.team,
     note: pasted.note,
   })
-}
-
-// Neither a tab nor a colon is a key.
-fn cells_of(line: Str) -> List<Text> {
-  var cells = line.split('\t').list()
-  while cells.last() is some(last) and last.is_blank() { _ = cells.pop() }
-  if cells is [only] and only.cut(':') is (keys, some(purpose)) { cells = [keys, purpose] }
-  cells.map(cell => Text(unicode.trim(cell)))
-}
-
-// Names are saved with single spaces, apart from some old ones.
-fn context_called(db: State, name: Str) -> Text {
-  for spelling in [Text(name), inputs.single_spaced(name)] {
-    if db.contexts.find(it => it.name, unicode.name_key(spelling)) is some((id, _)) { return id }
-  }
-
-  refuse("There's no context called “{name}”.")
 }
 
 fn refuse(reason: Str) -> never { fail calls.invalid(reason) }

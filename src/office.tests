@@ -42,7 +42,11 @@ pub fn open_office(
 
 // The same office with a context for web content, whose id comes second.
 pub fn open_writing_room(reader_name: Str = "Lector") -> (Office, Text) {
-  at = open_office(desktop_name: "Whole desktop", editor_name: "Text editor", reader_name: reader_name)
+  at = open_office(
+    desktop_name: "Whole desktop",
+    editor_name: "Text editor",
+    reader_name: reader_name,
+  )
   (at, at.eve.send(Server.contexts.add(at.desktop, "Web content")))
 }
 

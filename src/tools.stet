@@ -203,8 +203,8 @@ export mutation reserve(
   db.reservations.insert(tx.new_id(), reservation)
 }
 
-// Records all of a list, or none of it. It skips keys that are already there, and returns how many
-// were new.
+// Records all of a list, or none of it. `context_id` is for the lines that name no context. It
+// skips keys that are already there, and returns how many were new.
 export mutation reserve_list(
   user: User,
   edit db: State,
@@ -217,8 +217,14 @@ export mutation reserve_list(
   _ = access.tool(db, user, id)
   chosen_id = inputs.context_id(db, context_id)
   var added = 0
-  for (sequence, purpose) in key_lists.parse(list) {
-    reservation = Reservation { tool_id: id, context_id: chosen_id, keys: sequence, purpose }
+  for line in key_lists.parse(db, list, chosen_id) {
+    reservation = Reservation {
+      tool_id: id,
+      context_id: line.context_id,
+      keys: line.keys,
+      purpose: line.purpose,
+    }
+
     if is_recorded(db, reservation) { continue }
     db.reservations.insert(tx.new_id(), reservation)
     added += 1

@@ -46,7 +46,9 @@ pub view PasteList(tool_id: Str, all: [ListedContext], on.close) {
       }
     >
       <h2>"Record many keys"</h2>
-      <p class="muted">"Write one to a line, or paste two columns from a spreadsheet."</p>
+      <p class="muted">
+        "Write one to a line, or paste two columns from a spreadsheet. A third column can name a line's context. Lines without one go to the context under Where."
+      </p>
       <div>
         <label>
           "Keys, and what they do"
