@@ -1,8 +1,9 @@
 // Scenes on searching the tables that show keys.
-import test_tabs { BrowserTab, css, open_tab }
+import test_tabs { BrowserTab, css, open_tab, role }
 import server/scenarios
 import ./main { play }
 import ./office { open_writing_room }
+import ./tools
 
 // Searches, and gives one column of the rows that are found.
 fn found(tab: BrowserTab, search: Str, column: Int) -> List<Text> {
@@ -35,9 +36,9 @@ test "Select all ticks the proposals that a search for keys finds, and filters s
     _ = at.propose("Ctrl+V", at.editor, "Paste")
     tab = at.eve.open_tab("/proposals")
     expect found(tab, "Cmd+V", 1) == ["Mute ann", "Clipboard history ann"]
-    tab.click("Select all 2")
+    tab.click("Select all")
     expect tab.is_checked("Tick Mute") and tab.is_checked("Tick Clipboard history")
-    expect tab.is_visible("2 ticked")
+    expect tab.is_visible("2 ticked.")
 
     _ = at.propose("Super+V", web, "Read aloud")
     tab.visit("/proposals?search=Cmd%2BV")
@@ -53,5 +54,66 @@ test "a tool's keys are found by another spelling" with scenarios, test_tabs {
     at.reserve("Ctrl+Alt+Down", at.desktop, "Next row")
     at.reserve("Ctrl+Alt+Up", at.desktop, "Previous row")
     expect found(at.ann.open_tab("/tools"), "Alt+Control+Down Arrow", 2) == ["Next row"]
+  })
+}
+
+// ## Any keys, in any table
+
+// Each has the register's spelling, and then two others.
+table Step | usual: Str      | other: Str               | third: Str {
+  lock     | "Super+L"       | "win+l"                  | "L + Command"
+  kill     | "Ctrl+K"        | "Control+K"              | "Left Ctrl+k"
+  delete   | "Ctrl+Shift+K"  | "shift+control+k"        | "K+Right\u{a0}Shift+CTRL"
+  next     | "Ctrl+Alt+Down" | "Alt+Control+Down Arrow" | "option+ctrl+↓"
+}
+
+type Steps = List<Step> where 1 <= it.size <= 3
+type Spelling = usual | other | third
+
+fn written(steps: [Step], spelling: Spelling) -> Text {
+  match spelling {
+    :usual => steps.map(step => step.usual).join(" then ")
+    :other => steps.map(step => step.other).join(", ")
+    :third => steps.map(step => step.third).join(" THEN ")
+  }
+}
+
+// A row is also found if its keys' text has each word of the search.
+fn should_find(row: [Step], sought: [Step], search: Str) -> Bool {
+  text = written(row, :usual).lower_ascii()
+  row.starts_with(sought) or search.lower_ascii().words().list().all(word => text.contains(word))
+}
+
+test "each table finds just the rows that begin with the keys, or have the words" (
+  drawn: [Steps; 6],
+  searches: [(u8, u8, Spelling); 4],
+) with scenarios, test_tabs {
+  set_time_limit(5m)
+  rows = Set.of(drawn).into_list()
+  play(() => {
+    (at, _) = open_writing_room()
+    list = List.filled_by(rows.size, i => Text("{written(rows[i], :usual)}: #{i}")).join("\n")
+    _ = at.eve.send(Server.tools.reserve_list(at.reader, at.desktop, list))
+    _ = at.send_list(list)
+    tab = at.ann.open_tab("/paste")
+    tab.paste("Shortcuts, one to a line", list)
+    tab.type("Default context", "Terminal")
+    tab.click(role(:option, "Terminal"))
+    tab.click("Check the list")
+
+    for (address, column) in [("", 3), ("/", 2), ("/tools", 2), ("/proposals", 1)] {
+      if not address.is_empty() { tab.visit(address) }
+      for (pick, length, spelling) in searches {
+        row = rows[Int(pick) % rows.size]
+        sought = row[..=Int(length) % row.size]
+        search = written(sought, spelling)
+        var expected = List<Text>()
+        for i, steps in rows {
+          if should_find(steps, sought, search) { expected.push("#{i}") }
+        }
+
+        expect found(tab, search, column).map(cell => Text(cell.cut(' ').0)).sorted() == expected
+      }
+    }
   })
 }
