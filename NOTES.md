@@ -25,6 +25,7 @@ Two proposals *clash* when one equals or begins the other, and their contexts ar
 17. Undoing a withdrawal never changes a proposal's keys, context, purpose, team or note.
 18. Only its author can undo a proposal's withdrawal, and the withdrawal stays in its history.
 19. A tool's key is never recorded in a context other than the one that its line names.
+20. A search for keys finds the rows that have them, however they're spelled.
 
 | Who | May see | May do |
 |-|-|-|
@@ -69,6 +70,7 @@ Two proposals *clash* when one equals or begins the other, and their contexts ar
 - A pasted list of a tool's keys can have 500 lines. One bad line refuses all of it, and the message names that line. Keys that are already recorded are left as they are. Its cells are read as a team's are, below, so a third names that line's context, and an unknown context or a fourth cell makes the line bad. A line that names none goes to the context under Where.
 - A proposal's page explains its 20 worst clashes, and counts the rest. It shows its history 100 entries at a time, starting with the latest 100.
 - Each of a tool's keys names 20 of the proposals that it intercepts, approved ones first and otherwise oldest first, and counts the rest.
+- In the key map, the list of proposals, a tool's keys and a check's new lines, a search that can be read as keys also finds each row whose keys equal them or begin with them. That goes by whole steps, so `Win+V` finds Super+V then M, but `Win` doesn't. Any search also finds the rows whose text has all of its words, and filters apply to both.
 - The list of proposals may be slow when thousands wait for the same first combination.
 
 ### A team's pasted list

@@ -43,7 +43,7 @@ test "Select all ticks the proposals that a search for keys finds, and filters s
     _ = at.propose("Super+V", web, "Read aloud")
     tab.visit("/proposals?search=Cmd%2BV")
     expect tab.count(css("tbody a")) == 3
-    tab.click(css(".tally button", text: "1 Clear"))
+    tab.click(css(".tally button", text: "2 Clear"))
     expect tab.texts(css("tbody a")) == ["Read aloud"]
   })
 }

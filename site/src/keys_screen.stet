@@ -2,7 +2,7 @@
 import fields
 import icons { Icon }
 import router
-import extra/data_table { DataTable, column }
+import extra/data_table { DataTable, Query, column }
 import extra/tree_view
 import ../../share/keys { spell }
 import ../../src/contexts
@@ -10,6 +10,7 @@ import ../../src/in_effect { ActiveKeys }
 import ./context_tree { chosen_or_top, outline_of }
 import ./entry_labels { Owner, Purpose }
 import ./key_caps { KeyCaps }
+import ./key_search { Sought }
 import ./keyboard { Keyboard }
 import ./layout { Shell }
 
@@ -80,11 +81,11 @@ view GettingStarted() {
 }
 
 // What the table sorts, filters and searches by.
-data Row { id: Text, keys: Text, purpose: Text, owner: Text, context: Text }
+data Row { id: Text, keys: Text, purpose: Text, owner: Text, context: Text, found_by: Text }
 
 Row is fields.Fields
 
-fn row_of(active: ActiveKeys) -> Row {
+fn row_of(active: ActiveKeys, sought: Sought?) -> Row {
   entry = active.entry
   Row {
     id: entry.id,
@@ -92,19 +93,22 @@ fn row_of(active: ActiveKeys) -> Row {
     purpose: entry.purpose,
     owner: entry.owner,
     context: entry.context,
+    found_by: key_search.found_by(sought, entry.binding.keys),
   }
 }
 
 view ActiveTable(active: [ActiveKeys]) {
+  var query = Query {}
+  live sought = key_search.sought_by(@query.search)
   live by_id = Map.of(active, it => (it.entry.id, it))
-  live rows = active.map(it => row_of(it))
+  live rows = active.map(it => row_of(it, @sought))
   live columns = [
-    column("keys", "Keys"),
+    key_search.column(),
     column("purpose", "What it does", cell_class: "wrap"),
     column("owner", "Belongs to", filter: true, cell_class: "wrap"),
     column("context", "Comes from", filter: true, cell_class: "wrap"),
   ]
-  live table = data_table.table(@rows, row => row.id, @columns, default_sort: "keys")
+  live table = data_table.table(@rows, row => row.id, @columns, @query, default_sort: "keys", on.query: @query = value)
 
   <DataTable table={@table} label="Keys in effect here" empty="No keys are in effect here yet.">
     view cell(row, field) {

@@ -1,11 +1,12 @@
 // What a check has found in a pasted list.
 import fields
 import icons { Icon }
-import extra/data_table { DataTable, column }
+import extra/data_table { DataTable, Query, column }
 import ../../share/keys { spell }
 import ../../src/list_lines { Original }
 import ../../src/lists { Checked, Preview }
 import ./key_caps { KeyCaps }
+import ./key_search { Sought }
 import ./verdict { StandingBadge, label_of }
 
 // What the table sorts, filters and searches by. For a line that isn't new, `purpose` is its text.
@@ -16,11 +17,12 @@ data Row {
   context: Text = "",
   outcome: Text,
   detail: Text,
+  found_by: Text = "",
 }
 
 Row is fields.Fields
 
-fn rows_of(checked: Checked, list: Str) -> List<Row> {
+fn rows_of(checked: Checked, list: Str, sought: Sought?) -> List<Row> {
   texts = list.lines()
   bad = checked.bad.map(line => Row {
     number: line.number,
@@ -43,6 +45,7 @@ fn rows_of(checked: Checked, list: Str) -> List<Row> {
     context: preview.context,
     outcome: label_of(preview.verdict.standing),
     detail: worst_clash(preview),
+    found_by: key_search.found_by(sought, preview.keys),
   })
 }
 
@@ -69,7 +72,7 @@ fn worst_clash(preview: Preview) -> Text {
 fn columns() -> List<data_table.Column> {
   [
     column("number", "Line"),
-    column("keys", "Keys"),
+    key_search.column(),
     column("purpose", "What it does", cell_class: "wrap"),
     column("context", "Context", cell_class: "wrap"),
     column("outcome", "Outcome", filter: true),
@@ -79,10 +82,12 @@ fn columns() -> List<data_table.Column> {
 
 // `list` is the text that was checked.
 pub view ListReport(list: Str, checked: Checked, ...section) {
+  var query = Query {}
+  live sought = key_search.sought_by(@query.search)
   live previews = Map.of(checked.new, preview => (preview.number, preview))
   live originals = Map.of(checked.skipped, line => (line.number, line.original))
-  live rows = rows_of(checked, list)
-  live table = data_table.table(@rows, row => "{row.number}", columns(), default_sort: "number")
+  live rows = rows_of(checked, list, @sought)
+  live table = data_table.table(@rows, row => "{row.number}", columns(), @query, default_sort: "number", on.query: @query = value)
 
   <section class="stack" tabindex="-1" aria-labelledby="report-totals" ...>
     <hgroup>

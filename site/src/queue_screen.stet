@@ -12,6 +12,7 @@ import ../../src/reach { Standing, Verdict }
 import ./entry_labels { Owner }
 import ./group_bar { GroupBar }
 import ./key_caps { KeyCaps }
+import ./key_search { Sought }
 import ./layout { Shell }
 import ./ticks { TickBox, ticking }
 import ./verdict { StandingBadge, label_of }
@@ -26,11 +27,12 @@ data Row {
   context: Text,
   standing: Standing,
   obstacle: Text,
+  found_by: Text,
 }
 
 Row is fields.Fields
 
-fn row_of(listed: Listed) -> Row {
+fn row_of(listed: Listed, sought: Sought?) -> Row {
   Listed { version, purpose, team, author, context, keys: steps, verdict: judged, .. } = listed
   obstacle = judged.conflicts.map(it => "{it.other.owner} {it.other.purpose}").join(" ")
   Row {
@@ -42,6 +44,7 @@ fn row_of(listed: Listed) -> Row {
     context,
     standing: judged.standing,
     obstacle,
+    found_by: key_search.found_by(sought, steps),
   }
 }
 
@@ -49,7 +52,7 @@ fn columns() -> List<data_table.Column> {
   standings = Standing.all.map(it => FilterOption { value: it.name, label: label_of(it) })
   [
     column("purpose", "Shortcut", cell_class: "wrap", also_shows: ["author"]),
-    column("keys", "Keys"),
+    key_search.column(),
     column("context", "Context", filter: true, cell_class: "wrap"),
     column("team", "Team", filter: true, cell_class: "wrap"),
     column("standing", "Standing", options: standings),
@@ -68,7 +71,8 @@ view QueueScreen(
   live all = await Server.queue.list()
   live is_engineer = await Server.account.is_engineer()
   live by_id = Map.of(@all, listed => (listed.version.id, listed))
-  live rows = @all.map(listed => row_of(listed))
+  live sought = key_search.sought_by(@search)
+  live rows = @all.map(listed => row_of(listed, @sought))
   live query = Query {
     search: @search,
     filter: @filter,

@@ -1,7 +1,7 @@
 // The keys that one tool takes, and the form that records more.
 import fields
 import icons { Icon }
-import extra/data_table { DataTable, column }
+import extra/data_table { DataTable, Query, column }
 import widgets/combobox
 import widgets/dialog
 import widgets/toasts
@@ -10,6 +10,7 @@ import ../../src/contexts { ListedContext }
 import ../../src/tools { TakenKeys }
 import ./context_tree { chosen_or_top, options_for }
 import ./key_caps { KeyCaps }
+import ./key_search { Sought }
 import ./layout { Field }
 
 pub view ReserveForm(tool_id: Str, all: [ListedContext]) {
@@ -90,11 +91,11 @@ view WhereField(all: [ListedContext]) {
 }
 
 // What the table sorts, filters and searches by.
-data Row { id: Text, keys: Text, purpose: Text, context: Text, caught: Text }
+data Row { id: Text, keys: Text, purpose: Text, context: Text, caught: Text, found_by: Text }
 
 Row is fields.Fields
 
-fn row_of(taken: TakenKeys) -> Row {
+fn row_of(taken: TakenKeys, sought: Sought?) -> Row {
   caught = taken.caught.map(it => it.purpose).join(", ")
   Row {
     id: taken.id,
@@ -102,12 +103,13 @@ fn row_of(taken: TakenKeys) -> Row {
     purpose: taken.purpose,
     context: taken.context,
     caught,
+    found_by: key_search.found_by(sought, taken.keys),
   }
 }
 
 fn columns() -> List<data_table.Column> {
   [
-    column("keys", "Keys"),
+    key_search.column(),
     column("purpose", "What it does", cell_class: "wrap"),
     column("context", "Context", filter: true, cell_class: "wrap"),
     column("caught", "Intercepts", cell_class: "wrap"),
@@ -116,10 +118,12 @@ fn columns() -> List<data_table.Column> {
 }
 
 pub view TakenKeysTable(tool_id: Str, is_engineer: Bool) {
+  var query = Query {}
+  live sought = key_search.sought_by(@query.search)
   live all = Server.tools.keys_of(tool_id)
   live by_id = Map.of(@all else [], taken => (taken.id, taken))
-  live rows = @all.map(loaded => loaded.map(taken => row_of(taken)))
-  live table = data_table.table(@rows, row => row.id, columns(), default_sort: "keys")
+  live rows = @all.map(loaded => loaded.map(taken => row_of(taken, @sought)))
+  live table = data_table.table(@rows, row => row.id, columns(), @query, default_sort: "keys", on.query: @query = value)
 
   if @all.failure is some(failure) {
     <p class="alert danger">{failure.message}</p>
