@@ -108,7 +108,14 @@ view ActiveTable(active: [ActiveKeys]) {
     column("owner", "Belongs to", filter: true, cell_class: "wrap"),
     column("context", "Comes from", filter: true, cell_class: "wrap"),
   ]
-  live table = data_table.table(@rows, row => row.id, @columns, @query, default_sort: "keys", on.query: @query = value)
+  live table = data_table.table(
+    @rows,
+    row => row.id,
+    @columns,
+    @query,
+    default_sort: "keys",
+    on.query: @query = value,
+  )
 
   <DataTable table={@table} label="Keys in effect here" empty="No keys are in effect here yet.">
     view cell(row, field) {

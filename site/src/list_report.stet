@@ -87,7 +87,14 @@ pub view ListReport(list: Str, checked: Checked, ...section) {
   live previews = Map.of(checked.new, preview => (preview.number, preview))
   live originals = Map.of(checked.skipped, line => (line.number, line.original))
   live rows = rows_of(checked, list, @sought)
-  live table = data_table.table(@rows, row => "{row.number}", columns(), @query, default_sort: "number", on.query: @query = value)
+  live table = data_table.table(
+    @rows,
+    row => "{row.number}",
+    columns(),
+    @query,
+    default_sort: "number",
+    on.query: @query = value,
+  )
 
   <section class="stack" tabindex="-1" aria-labelledby="report-totals" ...>
     <hgroup>

@@ -123,7 +123,14 @@ pub view TakenKeysTable(tool_id: Str, is_engineer: Bool) {
   live all = Server.tools.keys_of(tool_id)
   live by_id = Map.of(@all else [], taken => (taken.id, taken))
   live rows = @all.map(loaded => loaded.map(taken => row_of(taken, @sought)))
-  live table = data_table.table(@rows, row => row.id, columns(), @query, default_sort: "keys", on.query: @query = value)
+  live table = data_table.table(
+    @rows,
+    row => row.id,
+    columns(),
+    @query,
+    default_sort: "keys",
+    on.query: @query = value,
+  )
 
   if @all.failure is some(failure) {
     <p class="alert danger">{failure.message}</p>
