@@ -4,6 +4,8 @@ import server/scenarios
 import ./account { joined }
 import ./main { play }
 import ./office { Office, open_writing_room }
+import ./advice
+import ./lists
 
 // Ann's Save is waiting for Ctrl+S in the editor.
 fn open_with_save() -> Office {
@@ -18,6 +20,11 @@ const list_fields: List<Text> = [list_field, "Team", "Default context", note_fie
 const request_fields: List<Text> = ["What it does", "Context", "Keys", "Team", note_field]
 
 fn values(tab: BrowserTab, labels: [Text]) -> List<Text> { labels.map(label => tab.value(label)) }
+
+fn has_notice(tab: BrowserTab) -> Bool {
+  screen = tab.screen()
+  ["saved", "draft", "Draft", "earlier", "Discard"].any(word => screen.contains(word))
+}
 
 fn choose(tab: BrowserTab, label: Str, option: Str) {
   tab.type(label, option)
@@ -80,5 +87,92 @@ test "a proposal is still there after following a link to its rival, but not for
     }
 
     expect values(tab, request_fields).filter(it => it != "Writing") is ["", "", "", "", ..]
+  })
+}
+
+// ## Any entries, in any of the forms
+
+type Form = paste | propose | propose_here | revise
+type Entry = words | context | typed_team | picked_team | pressed_keys | suggested_keys | note
+type Ending = send | cancel
+
+// On the last, Ann proposes for another team, which is then the one that the forms suggest.
+type Trip = header | two_links | to_paste | to_propose | new_team
+
+fn enter(tab: BrowserTab, form: Form, entry: Entry) {
+  match (entry, form) {
+    (:context, :paste) => choose(tab, "Default context", "Find bar")
+    (:context, _) => choose(tab, "Context", "Find bar")
+    (:typed_team, _) => tab.type("Team", "New team")
+    (:picked_team, _) => choose(tab, "Team", "Shell")
+    (:note, _) => tab.type(note_field, "Two\nlines")
+    (:suggested_keys, :paste) => tab.click("Check the list")
+    (_, :paste) => tab.paste(list_field, "F2\tRename\n")
+    (:words, _) => tab.type("What it does", "Stash")
+    (:pressed_keys, _) => press_keys(tab, "ctrl+s")
+    (:suggested_keys, _) => if tab.is_visible("Use Alt+S") { tab.click("Use Alt+S") }
+  }
+}
+
+fn go_and_come_back(at: Office, tab: BrowserTab, trip: Trip) {
+  links: List<Text> = match trip {
+    :header | :new_team => ["Tools"]
+    :two_links => ["Proposals", role(:link, "Save")]
+    :to_paste => ["Proposals", "Paste a list"]
+    :to_propose => ["Proposals", "Propose a shortcut"]
+  }
+
+  for link in links { tab.click(link) }
+  if trip is :new_team {
+    _ = at.ann.send(Server.lists.send(at.pasted("F3: Find", team: "Search")))
+  }
+
+  for _ in links { tab.back() }
+}
+
+test "a form keeps whatever was entered through any trip, until it's sent or canceled" (
+  entries: [(Entry, Trip?); 5],
+  ending: Ending,
+) with scenarios, test_tabs {
+  set_time_limit(5m)
+  form = each(Form.all)
+  play(() => {
+    at = open_with_save()
+    _ = at.eve.send(Server.lists.send(at.pasted("F1: Help", team: "Shell")))
+    address: Text = match form {
+      :paste => "/paste"
+      :propose => "/propose"
+      :propose_here => "/propose?context={at.editor}&keys=F9"
+      :revise => "/proposals/{at.propose("F9", at.editor, "Build")}/revise"
+    }
+
+    (tab, labels) =
+      (at.ann.open_tab(address), if form is :paste { list_fields } else { request_fields })
+    fresh = values(tab, labels)
+    enter(tab, form, :words)
+    for (entry, trip) in entries {
+      enter(tab, form, entry)
+      left = values(tab, labels)
+      go_and_come_back(at, tab, trip else continue)
+      expect values(tab, labels) == left and not has_notice(tab)
+    }
+
+    if ending is :send {
+      for entry in [Entry.words, Entry.context, Entry.pressed_keys] { enter(tab, form, entry) }
+      tab.type("Team", "Writing")
+    }
+
+    sent = values(tab, labels)
+    tab.click(if ending is :send { "Send for approval" } else { "Cancel" })
+    expect tab.address() != address
+    tab.back()
+    usual = at.ann.send(Server.advice.teams()).usual
+    expect values(tab, labels) == match (form, ending) {
+      (:revise, :send) => sent
+      (:revise, :cancel) => fresh
+      else => fresh.map(it => if it == "Writing" { usual } else { it })
+    }
+
+    expect not has_notice(tab)
   })
 }
