@@ -73,6 +73,11 @@ Two proposals *clash* when one equals or begins the other, and their contexts ar
 - In the key map, the list of proposals, a tool's keys and a check's new lines, a search that can be read as keys also finds each row whose keys equal them or begin with them. That goes by whole steps, so `Win+V` finds Super+V then M, but `Win` doesn't. Any search also finds the rows whose text has all of its words, and filters apply to both.
 - The list of proposals may be slow when thousands wait for the same first combination.
 
+### Leaving a form
+- In Propose a shortcut, Paste a list and Revise, someone who follows a link and goes Back finds each field as they left it, with no notice. A list has to be checked again.
+- If the form is opened in another way, such as by a link or a reload, it says that it has what was left, and offers to discard that. If it now starts with another context or other keys, it offers to continue.
+- What was left stays on the device until the form is sent or canceled, or its author signs out. Nobody who signs in later sees it.
+
 ### A team's pasted list
 - A list has one team, one default context, one optional note, and up to 500 lines that aren't blank. Blank lines are ignored, but keep their numbers.
 - A line has keys, a purpose and optionally a context's name, separated by tabs. Spaces around a cell, and empty cells at the end, are ignored. If one cell is left, it's `keys: purpose`, cut at the first colon. Quotation marks are ordinary text.

@@ -79,6 +79,9 @@ kbd.keys { all: unset; display: inline-flex; flex-wrap: wrap; align-items: cente
 .history p { margin: 0 }
 .history time { color: var(--muted-foreground); font-size: .85em; white-space: nowrap }
 
+/* What's said about a draft takes no room in its form while there's nothing to say. */
+.draft-status:not([hidden]) { display: contents }
+
 /* A long pasted list scrolls, so that the form's buttons stay near. */
 form.pasting { max-width: none }
 textarea.pasted { min-height: 14rem; max-height: 50vh; tab-size: 12 }

@@ -1,9 +1,10 @@
 // Scenes on leaving a form by a link, and going Back to it.
 import test_tabs { BrowserTab, css, role }
-import server/scenarios
-import ./account { joined }
+import server/scenarios { becomes_true, wait }
+import ./account { joined, signed_in }
 import ./main { play }
-import ./office { Office, open_writing_room }
+import ./office { Office, clear_lines, open_writing_room }
+import ./people { invited }
 import ./advice
 import ./lists
 
@@ -61,9 +62,11 @@ test "a list is still there after following a link in its check, but not after i
 
 test "a proposal is still there after following a link to its rival, but not for the next person"
     with scenarios, test_tabs {
+  set_time_limit(2m)
   play(() => {
-    tab = open_with_save().ann.open_tab("/propose")
+    tab = open_with_save().ann.open_tab("/proposals")
     _ = joined("bo")
+    tab.click("Propose a shortcut")
     tab.type("What it does", "Stash")
     choose(tab, "Context", "Text editor")
     press_keys(tab, "ctrl+s")
@@ -75,18 +78,86 @@ test "a proposal is still there after following a link to its rival, but not for
       == ["Stash", "Text editor", "Ctrl+S", "Writing", "Stash it for March."]
     expect tab.screen() == left and tab.texts(css(".verdict strong")) == ["Contested"]
 
-    tab.click("Proposals")
+    // Signing out takes the place of the screen that it's done from.
+    leaves_first = each(true, false)
+    if leaves_first { tab.click("Proposals") }
     tab.click("Sign out")
+    expect not has_notice(tab)
     tab.click("Sign in to propose")
     tab.type("Email", "{each("bo", "ann")}@example.com")
     tab.type("Password", "a-password")
     tab.click("Sign in")
-    for _ in 0..3 {
-      if tab.address() != "/propose" { tab.back() }
-      expect not tab.screen().contains("Stash")
+    for _ in 0..2 {
+      tab.back()
+      expect not tab.screen().contains("Stash") and not has_notice(tab)
     }
 
-    expect values(tab, request_fields).filter(it => it != "Writing") is ["", "", "", "", ..]
+    if not leaves_first { tab.click("Propose a shortcut") }
+    expect values(tab, request_fields) is ["", "", "", _, ""] and not has_notice(tab)
+  })
+}
+
+test "someone who signs in once a session has ended sees nothing of the form"
+    with scenarios, test_tabs {
+  play(() => {
+    _ = open_with_save()
+    (bo, bo_id) = invited("bo")
+    tab = bo.open_tab("/propose")
+    tab.type("What it does", "Stash")
+    choose(tab, "Context", "Text editor")
+    signed_in("admin").send(Server.people.set_disabled(bo_id, true))
+    expect becomes_true(1m, () => tab.is_visible("Your session has ended."))
+    tab.type("Email", "ann@example.com")
+    tab.type("Password", "a-password")
+    tab.click("Sign in")
+    expect values(tab, request_fields) == ["", "", "", "Writing", ""]
+    expect not tab.screen().contains("Stash")
+  })
+}
+
+test "the longest list is still there after Back" with scenarios, test_tabs {
+  set_time_limit(2m)
+  play(() => {
+    (tab, list) =
+      (open_with_save().ann.open_tab("/paste"), clear_lines(500).replace(":", "{" ".repeat(380)}:"))
+    tab.paste(list_field, list)
+    choose(tab, "Default context", "Text editor")
+    tab.click("Proposals")
+    tab.back()
+    expect tab.value(list_field) == list and not has_notice(tab)
+  })
+}
+
+test "a form that's opened afresh says if it has what was left in it" with scenarios, test_tabs {
+  play(() => {
+    tab = open_with_save().ann.open_tab("/proposals")
+    for link in [role(:link, "Save"), "Revise"] { tab.click(link) }
+    press_keys(tab, "ctrl+j")
+    for link in ["Proposals", role(:link, "Save"), "Revise"] { tab.click(link) }
+    expect tab.value("Keys") == "Ctrl+J" and has_notice(tab)
+    tab.click("Discard")
+    expect tab.value("Keys") == "Ctrl+S" and not has_notice(tab)
+  })
+}
+
+test "a form that's left while it's being sent doesn't come back filled in"
+    with scenarios, test_tabs {
+  form = each(Form.paste, Form.propose)
+  play(() => {
+    at = open_with_save()
+    tab = at.ann.open_tab("/{form.name}")
+    for entry in [Entry.words, Entry.context, Entry.pressed_keys] { enter(tab, form, entry) }
+    tab.set_network(
+      each(:late_request(3s), :lost_reply(2)),
+      only: if form is :paste { "/_calls/lists/send" } else { "/_calls/proposing/propose" },
+    )
+    tab.click("Send for approval")
+    tab.click("Tools")
+    wait(1m)
+    expect at.listed().size == 2 and tab.address() == "/tools"
+    tab.back()
+    expect tab.value(if form is :paste { list_field } else { "What it does" }) == ""
+      and not has_notice(tab)
   })
 }
 

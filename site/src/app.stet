@@ -15,8 +15,8 @@ import ./reset_screens
 import ./sign_in { SignInForm }
 import ./tools_screen
 
-// The page's settings, which an ordinary app leaves as they are.
-const config = site.Config {}
+// What's left in a form mustn't be there for whoever signs in next.
+const config = site.Config { erase_unsent_at_sign_out: true }
 
 // This takes a screen's place if there's no such address, or if a query that the screen awaits is
 // refused.

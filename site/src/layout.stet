@@ -1,5 +1,6 @@
 // What the screens share.
 import avatar { Avatar }
+import drafts
 import icons { Icon }
 import router
 import widgets/dialog
@@ -57,7 +58,7 @@ pub view Shell(children: view()) in Layout {
             <Avatar name={me.name}/>
             <span class="wide-only">{me.name}</span>
           </a>
-          <button class="ghost" on.click={Server.sign_out("/")}>"Sign out"</button>
+          <button class="ghost" on.click={sign_out()}>"Sign out"</button>
         } else {
           <a class="button" href="/proposals">"Sign in to propose"</a>
         }
@@ -65,6 +66,12 @@ pub view Shell(children: view()) in Layout {
     </header>
     children()
   </div>
+}
+
+// The site's settings would erase the drafts too, but then say that one may have been saved.
+fn sign_out() {
+  for draft in drafts.all { drafts.discard(draft) }
+  Server.sign_out("/")
 }
 
 // Goes around the screens for choosing a password.

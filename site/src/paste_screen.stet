@@ -1,4 +1,5 @@
 // Proposing a team's whole list at once.
+import drafts
 import editing { Draft }
 import router
 import extra/data_table { Query }
@@ -7,6 +8,7 @@ import ../../src/advice
 import ../../src/contexts
 import ../../src/list_lines { Pasted }
 import ../../src/lists { Checked }
+import ./keeping
 import ./layout { Shell }
 import ./list_report { ListReport }
 import ./request_fields { ContextField, NoteField, TeamField }
@@ -17,28 +19,28 @@ type Intent = check | send
 view PasteScreen() at "/paste" in Shell {
   live all = await Server.contexts.list()
   live teams = await Server.advice.teams()
+  live visit = keeping.visit()
+  live suggested = keeping.suggestion("list", @teams.usual)
   var draft = Draft<Pasted>.blank().preset((edit new) => {
-    if not @teams.usual.is_empty() { new.team.set(@teams.usual) }
+    if not @suggested.team.is_empty() { new.team.set(@suggested.team) }
   })
 
   var last_check: (Pasted, Checked)? = none
 
-  action submit(pasted: Pasted, intent: Intent) {
-    skip if running
-
+  // Returns the team, if its list was sent.
+  fn submit(pasted: Pasted, intent: Intent) -> Text? {
     @last_check = none
     if intent is :check {
       checked = await Server.lists.check(pasted)
       @last_check = (pasted, checked)
       Window.focus("report")
-      return
+      return none
     }
 
     sent = await Server.lists.send(pasted)
     added = sent.ids.size.with_noun("proposal", "proposals")
     toasts.show("Added {added}, and skipped {sent.skipped}.", kind: :success)
-    spellings = await Server.advice.spellings(pasted.team)
-    router.push("/proposals?filter={filter_by(spellings)}")
+    pasted.team
   }
 
   <title>"Paste a list"</title>
@@ -52,7 +54,18 @@ view PasteScreen() at "/paste" in Shell {
         "There's nowhere to put a shortcut until an accessibility engineer adds a context."
       </p>
     } else {
-      <form class="card pasting" edits={edit @draft} key={1} on.submit={submit(form)}>
+      <form
+        class="card pasting"
+        edits={edit @draft}
+        key={1}
+        on.submit={
+          if await submit(form) is some(team) {
+            form.reset()
+            spellings = await Server.advice.spellings(team)
+            router.push("/proposals?filter={filter_by(spellings)}")
+          }
+        }
+      >
         <div class="with-aside">
           <ListField list={edit @draft.list}/>
           <div class="stack">
@@ -61,8 +74,19 @@ view PasteScreen() at "/paste" in Shell {
             <NoteField note={edit @draft.note}/>
           </div>
         </div>
+        <div class="draft-status" hidden={@visit.is_as_left}>
+          <drafts.Autosave name="list"/>
+        </div>
         <footer>
-          <button type="button" on.click={router.push("/proposals")}>"Cancel"</button>
+          <button
+            type="button"
+            on.click={
+              form.reset()
+              router.push("/proposals")
+            }
+          >
+            "Cancel"
+          </button>
           <button name="intent" value="check">"Check the list"</button>
           <button name="intent" value="send" class="primary">"Send for approval"</button>
         </footer>

@@ -1,10 +1,12 @@
 // Making a proposal, and revising one.
+import drafts
 import editing { Draft }
 import router
 import ../../src/advice
 import ../../src/contexts
 import ../../src/proposals
 import ../../src/proposing { Request }
+import ./keeping
 import ./layout { Shell }
 import ./request_fields { LiveCheck, RequestFields }
 
@@ -12,10 +14,12 @@ import ./request_fields { LiveCheck, RequestFields }
 view ProposeScreen(context: Text? = none, keys: Text = "") at "/propose" in Shell {
   live all = await Server.contexts.list()
   live teams = await Server.advice.teams()
+  live visit = keeping.visit()
+  live suggested = keeping.suggestion("proposal", @teams.usual)
   var draft = Draft<Request>.blank().preset((edit new) => {
     new.context_id.set(context)
     new.keys.set(keys)
-    if not @teams.usual.is_empty() { new.team.set(@teams.usual) }
+    if not @suggested.team.is_empty() { new.team.set(@suggested.team) }
   })
 
   <title>"Propose a shortcut"</title>
@@ -37,8 +41,19 @@ view ProposeScreen(context: Text? = none, keys: Text = "") at "/propose" in Shel
           }
         >
           <RequestFields request={edit @draft} all={@all} teams={@teams.names}/>
+          <div class="draft-status" hidden={@visit.is_as_left}>
+            <drafts.Autosave name="proposal"/>
+          </div>
           <footer>
-            <button type="button" on.click={router.push("/proposals")}>"Cancel"</button>
+            <button
+              type="button"
+              on.click={
+                form.reset()
+                router.push("/proposals")
+              }
+            >
+              "Cancel"
+            </button>
             <button class="primary">"Send for approval"</button>
           </footer>
         </form>
@@ -52,6 +67,7 @@ view ReviseScreen(id: Text) at "/proposals/{id}/revise" in Shell {
   live proposal = await Server.proposals.one(id)
   live all = await Server.contexts.list()
   live teams = await Server.advice.teams()
+  live visit = keeping.visit()
   var draft = Draft.of(@proposal.request)
 
   <title>"Revise a proposal"</title>
@@ -68,8 +84,19 @@ view ReviseScreen(id: Text) at "/proposals/{id}/revise" in Shell {
         }
       >
         <RequestFields request={edit @draft} all={@all} teams={@teams.names}/>
+        <div class="draft-status" hidden={@visit.is_as_left}>
+          <drafts.Autosave name="revision"/>
+        </div>
         <footer>
-          <button type="button" on.click={router.push("/proposals/{id}")}>"Cancel"</button>
+          <button
+            type="button"
+            on.click={
+              form.reset()
+              router.push("/proposals/{id}")
+            }
+          >
+            "Cancel"
+          </button>
           <button class="primary">"Send for approval"</button>
         </footer>
       </form>
