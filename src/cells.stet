@@ -23,6 +23,8 @@ pub fn of(line: Str) -> Cells {
 // `default_id` is for a line that names none. Names are saved with single spaces, apart from some
 // old ones.
 pub fn Cells.context_id(self, db: State, default_id: Str) -> Text {
+  claim if succeeds and db.contexts.has(default_id) { db.contexts.has(result) }
+
   name = @context else return default_id
   for spelling in [Text(name), inputs.single_spaced(name)] {
     if db.contexts.find(it => it.name, unicode.name_key(spelling)) is some((id, _)) { return id }

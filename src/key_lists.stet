@@ -12,8 +12,16 @@ pub data Line { keys: Sequence, purpose: Purpose, context_id: Text }
 
 // `default_id` is the context for the lines that name none.
 pub fn parse(db: State, list: Str, default_id: Str) -> List<Line> {
+  claim if succeeds and db.contexts.has(default_id) {
+    every line in result { db.contexts.has(line.context_id) }
+  }
+
   var found = List<Line>()
   for index, text in list.lines() {
+    invariant if db.contexts.has(default_id) {
+      every earlier in found { db.contexts.has(earlier.context_id) }
+    }
+
     if text.is_blank() { continue }
     if found.size == max_lines { refuse("Paste up to {max_lines} lines at a time.") }
 
