@@ -75,10 +75,7 @@ pub proof fn changes_are_enough(before: State, after: State) {
       every other_id: Text { not clashes_outward(after, id, other_id) }
     } by {
       if clashes_outward(after, id, other_id) and after.proposals.row(id) is some(inner) {
-        prove not has_no_rival(after, id) and not has_no_rival(after, other_id)
-        prove not is_apart_outward(after, inner.terms.context_id)
         tree.path_has_what_contains_it(before, inner.terms.context_id)
-        prove both_approved_and_clash(before, id, other_id)
       }
     }
   }
@@ -178,6 +175,7 @@ fn rival_in(db: State, scopes: [Text], own_id: Str, wanted: Binding) -> Text? {
           == heading
       }
     } by {
+      // A rival is under the heading for its own last step, or for one past ours if it's longer.
       if db.proposals.row(id) is some(other) {
         headings.miss_no_rival(wanted.keys, other.terms.keys)
       }

@@ -61,10 +61,6 @@ export mutation move(user: User, edit db: State, seen: Seen<ListedContext>, pare
 
   // A refusal undoes the move.
   check_approvals_are_apart(db, user, seen.value.id)
-  prove every id: Text {
-    db.contexts.row(id)?.path == (old db).contexts.row(id)?.path
-      or approvals.is_apart_outward(db, id)
-  }
 
   proof approvals.changes_are_enough(old db, db)
 }

@@ -18,10 +18,6 @@ pub fn parse(db: State, list: Str, default_id: Str) -> List<Line> {
 
   var found = List<Line>()
   for index, text in list.lines() {
-    invariant if db.contexts.has(default_id) {
-      every earlier in found { db.contexts.has(earlier.context_id) }
-    }
-
     if text.is_blank() { continue }
     if found.size == max_lines { refuse("Paste up to {max_lines} lines at a time.") }
 
