@@ -67,7 +67,6 @@ table Step | usual: Str      | other: Str               | third: Str {
   next     | "Ctrl+Alt+Down" | "Alt+Control+Down Arrow" | "option+ctrl+↓"
 }
 
-type Steps = List<Step> where 1 <= it.size <= 3
 type Spelling = usual | other | third
 
 fn written(steps: [Step], spelling: Spelling) -> Text {
@@ -78,41 +77,59 @@ fn written(steps: [Step], spelling: Spelling) -> Text {
   }
 }
 
-// A row is also found if its keys' text has each word of the search.
-fn should_find(row: [Step], sought: [Step], search: Str) -> Bool {
-  text = written(row, :usual).lower_ascii()
+// Each sequence of one or two steps, and some of three. They all fit on a table's first page.
+fn sequences() -> List<List<Step>> {
+  var all = List<List<Step>>()
+  for first in Step.all {
+    all.push([first])
+    for second in Step.all { all.push([first, second]) }
+    all.push([first, :kill, :next])
+  }
+
+  all
+}
+
+// A row is also found if its keys' text, or its reason, has each word of the search.
+fn should_find(row: [Step], reason: Str, sought: [Step], search: Str) -> Bool {
+  text = "{written(row, :usual)} {reason}".lower_ascii()
   row.starts_with(sought) or search.lower_ascii().words().list().all(word => text.contains(word))
 }
 
-test "each table finds just the rows that begin with the keys, or have the words" (
-  drawn: [Steps; 6],
-  searches: [(u8, u8, Spelling); 4],
-) with scenarios, test_tabs {
+test "each table finds just the rows that begin with the keys, or have the words"
+    with scenarios, test_tabs {
   set_time_limit(5m)
-  rows = Set.of(drawn).into_list()
+  (address, column) = each(("/paste", 3), ("/", 2), ("/tools", 2), ("/proposals", 1))
+  rows = sequences()
   play(() => {
     (at, _) = open_writing_room()
     list = List.filled_by(rows.size, i => Text("{written(rows[i], :usual)}: #{i}")).join("\n")
-    _ = at.eve.send(Server.tools.reserve_list(at.reader, at.desktop, list))
-    _ = at.send_list(list)
-    tab = at.ann.open_tab("/paste")
-    tab.paste("Shortcuts, one to a line", list)
-    tab.type("Default context", "Terminal")
-    tab.click(role(:option, "Terminal"))
-    tab.click("Check the list")
+    if address is "/" | "/tools" {
+      _ = at.eve.send(Server.tools.reserve_list(at.reader, at.desktop, list))
+    } else {
+      _ = at.send_list(list)
+    }
 
-    for (address, column) in [("", 3), ("/", 2), ("/tools", 2), ("/proposals", 1)] {
-      if not address.is_empty() { tab.visit(address) }
-      for (pick, length, spelling) in searches {
-        row = rows[Int(pick) % rows.size]
-        sought = row[..=Int(length) % row.size]
+    // Only a check's rows have a reason, which spells out a rival's keys.
+    var reasons = List.filled(rows.size, Text(""))
+    tab = at.ann.open_tab(address)
+    if address == "/paste" {
+      tab.paste("Shortcuts, one to a line", list)
+      tab.type("Default context", "Terminal")
+      tab.click(role(:option, "Terminal"))
+      tab.click("Check the list")
+      reasons = found(tab, "", 6)
+    }
+
+    for sought in rows {
+      for spelling in Spelling.all {
         search = written(sought, spelling)
         var expected = List<Text>()
-        for i, steps in rows {
-          if should_find(steps, sought, search) { expected.push("#{i}") }
+        for i, row in rows {
+          if should_find(row, reasons[i], sought, search) { expected.push("#{i}") }
         }
 
-        expect found(tab, search, column).map(cell => Text(cell.cut(' ').0)).sorted() == expected
+        expect found(tab, search, column).map(cell => Text(cell.cut(' ').0)).sorted()
+          == expected.sorted()
       }
     }
   })
