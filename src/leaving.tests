@@ -202,11 +202,11 @@ fn go_and_come_back(at: Office, tab: BrowserTab, trip: Trip) {
 }
 
 test "a form keeps whatever was entered through any trip, until it's sent or canceled" (
+  form: Form,
   entries: [(Entry, Trip?); 5],
   ending: Ending,
 ) with scenarios, test_tabs {
   set_time_limit(5m)
-  form = each(Form.all)
   play(() => {
     at = open_with_save()
     _ = at.eve.send(Server.lists.send(at.pasted("F1: Help", team: "Shell")))
@@ -229,8 +229,8 @@ test "a form keeps whatever was entered through any trip, until it's sent or can
     }
 
     if ending is :send {
-      for entry in [Entry.words, Entry.context, Entry.pressed_keys] { enter(tab, form, entry) }
       tab.type("Team", "Writing")
+      for entry in [Entry.words, Entry.context, Entry.pressed_keys] { enter(tab, form, entry) }
     }
 
     sent = values(tab, labels)
