@@ -76,7 +76,7 @@ Two proposals *clash* when one equals or begins the other, and their contexts ar
 ### Leaving a form
 - In Propose a shortcut, Paste a list and Revise, someone who follows a link and goes Back finds each field as they left it, with no notice. A list has to be checked again.
 - If the form is opened in another way, such as by a link or a reload, it says that it has what was left, and offers to discard that. If it now starts with another context or other keys, it offers to continue.
-- What was left stays on the device until the form is sent or canceled, or its author signs out. Nobody who signs in later sees it.
+- What was left stays on the device until the form is sent or canceled, or its author signs out. Nobody who signs in later sees it. But if a session ends under the open form, its author can sign in again there and carry on.
 
 ### A team's pasted list
 - A list has one team, one default context, one optional note, and up to 500 lines that aren't blank. Blank lines are ignored, but keep their numbers.
