@@ -7,25 +7,21 @@ There are none.
 Two proposals *clash* when one equals or begins the other, and their contexts are the same or one contains the other. A tool hears every key first, so its keys *intercept* a shortcut when their contexts are the same or one contains the other, and the shortcut, read from any one of its steps to its end, equals, begins or is begun by the tool's keys.
 
 1. Two proposals that clash are never both approved, even if two engineers press Approve at the same moment, and even if a context is moved afterward.
-2. Only an accessibility engineer approves or declines a proposal, or revokes an approval.
+2. Only an accessibility engineer approves or declines a proposal, revokes an approval, or changes the contexts, the assistive tools or their keys.
 3. Nothing gets approved while a tool intercepts it, at any step.
 4. What's approved is what the engineer saw, and it can't be edited while it stays approved.
-5. A proposal is made in its author's own name, and only they can revise or withdraw it. It's never deleted, and once it's declined or withdrawn, nobody decides on it until they revise it or undo the withdrawal.
-6. Only an accessibility engineer changes the contexts, the assistive tools or their keys.
-7. The contexts form one tree, so none is ever inside itself. No shortcut is left without its context or its tool.
-8. Every change to a proposal is in its history, under the name of whoever made it. The history is never rewritten.
+5. A proposal is made in its author's own name, and only they can revise it, withdraw it or undo that. It's never deleted, and once it's declined or withdrawn, nobody decides on it until they revise it or undo the withdrawal.
+6. Undoing a withdrawal never changes a proposal's keys, context, purpose, team or note.
+7. Every change to a proposal is in its history, under the name of whoever made it. The history is never rewritten, even by an undo.
+8. The contexts form one tree, so none is ever inside itself. No shortcut is left without its context or its tool.
 9. A visitor sees no person's name, no discussion, and no proposal that isn't approved.
-10. Naming a modifier's side never changes what a shortcut clashes with.
-11. Any keys that the register writes out as text are read back as the same keys.
-12. Apart from an admin who is set up when the server starts, nobody gets an account without an admin's invitation.
+10. Apart from an admin who is set up when the server starts, nobody gets an account without an admin's invitation.
+11. How keys are spelled, even with a modifier's side, never changes what they clash with, and never hides them from a search for keys.
+12. Any keys that the register writes out as text are read back as the same keys.
 13. A tool's key never names a proposal that it doesn't catch.
-14. If the register hasn't changed since a list was checked, sending it gives each new proposal just the keys, context and standing that the check showed.
-15. A list or a group takes effect whole or not at all, even at the same moment as another.
-16. Acting on many never does what acting on them one by one would refuse.
-17. Undoing a withdrawal never changes a proposal's keys, context, purpose, team or note.
-18. Only its author can undo a proposal's withdrawal, and the withdrawal stays in its history.
-19. A tool's key is never recorded in a context other than the one that its line names.
-20. A search for keys finds the rows that have them, however they're spelled.
+14. A tool's key is never recorded in a context other than the one that its line names.
+15. If the register hasn't changed since a list was checked, sending it gives each new proposal just the keys, context and standing that the check showed.
+16. A list or a group takes effect whole or not at all, even at the same moment as another, and never does what acting on its proposals one by one would refuse.
 
 | Who | May see | May do |
 |-|-|-|
@@ -37,7 +33,7 @@ Two proposals *clash* when one equals or begins the other, and their contexts ar
 ## Other rules
 - The keys in effect can be seen without signing in. So the names of contexts, tools and teams, and what each approved shortcut does, are public to whoever can reach the server.
 - A visitor can tell when an approved shortcut was proposed, since its id is public and starts with that time.
-- Nobody can join by themselves, and the sign-in page says to ask an admin. Those who already have an account keep it, however they got it.
+- Nobody can join by themselves, and the sign-in page says to ask an admin.
 - An admin isn't an accessibility engineer. An admin gives out roles, and can't approve.
 - An engineer may approve a proposal of their own. Its history shows that they did.
 - Anyone but an engineer can propose, revise, withdraw, undo a withdrawal and comment 500 times a day in all. Each proposal that a list adds or a group changes counts as one. If they don't all fit, none is saved, and the message says how many are left today. The count starts again at midnight UTC.
@@ -53,7 +49,7 @@ Two proposals *clash* when one equals or begins the other, and their contexts ar
 - Keys have their names on a US keyboard, so `?` has to be written as Shift+/.
 - Left or Right, followed by only spaces and then Ctrl, Alt, Shift or Super in any spelling, means that modifier, so `Ctrl+Left Shift+K` is Ctrl+Shift+K. Anywhere else they're the arrows, as `ArrowLeft` and `←` always are.
 - If reading a side names one modifier twice in a combination, as in `Ctrl+Left Ctrl+Right` or `Shift+Left Ctrl+Shift+Right`, the keys are refused, and the message says to write "then" after an arrow key. Any other repeat, as in `Ctrl+Ctrl+K`, counts once.
-- Doubtful writing is taken as it stands. `H / Shift+H` and `1 - 6` are each one sequence of three steps, and `Left Insert+T` is two. Keys that were misread stay saved.
+- Doubtful writing is taken as it stands. `H / Shift+H` and `1 - 6` are each one sequence of three steps, and `Left Insert+T` is two.
 - When keys are pressed, only the letters A to Z go by what's printed on them, and the rest by their place on a US keyboard. So a French keyboard's comma is heard as M, and Num0 is never Insert.
 - Insert and Caps Lock can be held as modifiers. A modifier that's pressed by itself is a combination of its own, so Insert doesn't clash with Insert+T.
 - Where keys are pressed and not written, a step of nothing but Ctrl, Alt, Shift or Super isn't heard, since people tap Ctrl to silence a screen reader. Such a step has to be written, as do Esc, Tab and Shift+Tab.
@@ -96,6 +92,6 @@ Two proposals *clash* when one equals or begins the other, and their contexts ar
 
 ### Undoing a withdrawal
 - Its author can undo a withdrawal at any time, with nothing to type. It's the same proposal, with its address and its discussion, and its history gets one entry that says so. On its own page, this takes one press and no confirmation.
-- It comes back waiting, even if it had been approved, and even if its author is an engineer. The owner has confirmed that. The page says that an approval has to be given again.
+- It comes back waiting, even if it had been approved, and even if its author is an engineer. The page says that an approval has to be given again.
 - No clash stops it, whether with a waiting proposal, an approved one, a tool's keys or another in its group. It then stands as any waiting proposal with those keys would. Nor does a proposal that repeats it.
 - It's refused if the proposal isn't withdrawn, or has changed since it was shown or ticked. A declined proposal has to be revised.
