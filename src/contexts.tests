@@ -1,8 +1,10 @@
 import tasks
 import test_tabs { css, role }
 import server/scenarios
+import ./history
+import ./lists { findings }
 import ./main { play }
-import ./office { Delay, Office, hold_back, open_office }
+import ./office { Delay, Office, hold_back, open_office, open_writing_room }
 import ./people { engineer }
 import ./decisions
 
@@ -43,6 +45,35 @@ test "an engineer renames a context, moves it and removes it" with scenarios, te
     tab.click("Remove Search box")
     tab.click("Remove it")
     expect tab.texts(css("[role=treeitem]")) == ["Desktop", "Editor", "Terminal"]
+  })
+}
+
+test "a renamed context has its new name everywhere but in the histories"
+    with scenarios, test_tabs {
+  play(() => {
+    (at, _) = open_writing_room()
+    save = at.settle("Ctrl+S", at.editor, "Save")
+    _ = at.eve.send(Server.contexts.rename(at.editor, Edit.of("Text editor", "Notepad")))
+    tab = at.ann.open_tab("/proposals/{save}")
+    expect tab.texts(css(".verdict strong")) == ["In effect"]
+      and tab.is_visible("Whole desktop › Notepad")
+    expect at.ann.send(Server.history.events(save)).items.map(event => event.deed)
+      == [:proposed("Ctrl+S for “Save” in Text editor"), :approved]
+    expect findings(at, "Ctrl+S\tSave\tnotepad\nF2\tRename\tText editor")
+      == ["1 repeats Save", "2 is bad: There's no context called “Text editor”."]
+  })
+}
+
+test "a refused move names the older shortcut first, whichever would be inside" with scenarios {
+  play(() => {
+    (at, web) = open_writing_room()
+    _ = at.settle("Ctrl+S", at.editor, "Save")
+    _ = at.settle("Ctrl+S then F", web, "Search")
+    for (moved, parent) in [(copy at.editor, copy web), (copy web, copy at.editor)] {
+      expect at.eve.send(Server.contexts.move(seen_context(at, moved), parent)) fails e
+        and e.message
+          == "That move would make two approved shortcuts clash: “Save” (Ctrl+S) and “Search” (Ctrl+S then F). Revoke one first."
+    }
   })
 }
 

@@ -1,6 +1,7 @@
 import test_tabs { css }
 import server/scenarios
 import /share/keys { combine, key_names, spell }
+import ./lists { findings }
 import ./main { play }
 import ./office { Office, open_writing_room }
 import ./tools
@@ -65,5 +66,64 @@ test "an unknown context or a fourth cell refuses the whole list" with scenarios
       Server.tools.reserve_list(at.reader, at.desktop, "K\tNext link\n{line}")
     ) fails e and e.message == refusal
     expect recorded(at).is_empty()
+  })
+}
+
+// ## Beside a team's list
+
+test "a tool's list and a team's each have their own words, and name their own fault first"
+    with scenarios {
+  play(() => {
+    (at, _) = open_writing_room()
+    for (line, for_tool, for_team) in [
+      (
+        "Ctrl+J",
+        "Line 1 needs a colon between the keys and what they do.",
+        "Put a tab or a colon between the keys and what they do.",
+      ),
+      (
+        "Ctrl+J:",
+        "Line 1 has to say what the keys do, in up to 100 characters.",
+        "Say what it does, in up to 100 characters.",
+      ),
+      (
+        "Ctrl+Foo:",
+        "Line 1: There's no key called “foo”.",
+        "Say what it does, in up to 100 characters.",
+      ),
+      (
+        "Ctrl+Foo\tJump\tNowhere",
+        "Line 1: There's no key called “foo”.",
+        "There's no context called “Nowhere”.",
+      ),
+      (
+        "\tK\tNext link",
+        "Line 1: Enter some keys, such as Ctrl+Shift+K.",
+        "There's no context called “Next link”.",
+      ),
+    ] {
+      expect at.eve.send(Server.tools.reserve_list(at.reader, at.desktop, line)) fails e
+        and (e.message, e.field) == (for_tool, "list")
+      expect findings(at, line) == ["1 is bad: {for_team}"]
+    }
+  })
+}
+
+test "of 501 lines, a tool's list names a bad one among the first 500, and a team's doesn't"
+    with scenarios {
+  too_many = "Paste up to 500 lines at a time."
+  (bad_number, for_tool) = each(
+    (2, "Line 2: There's no key called “foo”."),
+    (500, "Line 500: There's no key called “foo”."),
+    (501, too_many),
+  )
+  list = List
+    .filled_by(501, i => if i + 1 == bad_number { "Ctrl+Foo: Act" } else { "F2: Act" })
+    .join("\n")
+  play(() => {
+    (at, _) = open_writing_room()
+    expect at.eve.send(Server.tools.reserve_list(at.reader, at.desktop, list)) fails e
+      and (e.message, e.field) == (for_tool, "list")
+    expect findings(at, list) fails e and (e.message, e.field) == (too_many, "list")
   })
 }

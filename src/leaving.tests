@@ -7,6 +7,7 @@ import ./office { Office, clear_lines, open_writing_room }
 import ./people { invited }
 import ./advice
 import ./lists
+import ./proposals
 
 // Ann's Save is waiting for Ctrl+S in the editor.
 fn open_with_save() -> Office {
@@ -137,6 +138,40 @@ test "a form that's opened afresh says if it has what was left in it" with scena
     expect tab.value("Keys") == "Ctrl+J" and has_notice(tab)
     tab.click("Discard")
     expect tab.value("Keys") == "Ctrl+S" and not has_notice(tab)
+  })
+}
+
+test "each proposal's Revise form keeps its own entries" with scenarios, test_tabs {
+  play(() => {
+    at = open_with_save()
+    link = at.propose("Ctrl+K", at.editor, "Link")
+    tab = at.ann.open_tab("/proposals")
+    for target in [role(:link, "Save"), "Revise"] { tab.click(target) }
+    press_keys(tab, "ctrl+q")
+    saves_form = tab.address()
+    for target in ["Proposals", role(:link, "Link"), "Revise"] { tab.click(target) }
+    expect tab.value("Keys") == "Ctrl+K" and not has_notice(tab)
+
+    tab.type("Keys", "F4")
+    tab.click("Send for approval")
+    expect at.ann.send(Server.proposals.one(link)).request.keys == "F4"
+    for _ in 0..4 { tab.back() }
+    expect tab.address() == saves_form and tab.value("Keys") == "Ctrl+Q" and not has_notice(tab)
+  })
+}
+
+test "a form that starts with another context offers to continue what was left"
+    with scenarios, test_tabs {
+  play(() => {
+    (at, _) = open_writing_room()
+    tab = at.ann.open_tab("/propose")
+    tab.type("What it does", "Stash")
+    choose(tab, "Context", "Text editor")
+    tab.type("Keys", "Ctrl+J")
+    for link in ["Key map", "Propose one here"] { tab.click(link) }
+    expect values(tab, request_fields)[..3] == ["", "Whole desktop", ""]
+    tab.click("Continue here")
+    expect values(tab, request_fields)[..3] == ["Stash", "Text editor", "Ctrl+J"]
   })
 }
 

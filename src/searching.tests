@@ -57,6 +57,33 @@ test "a tool's keys are found by another spelling" with scenarios, test_tabs {
   })
 }
 
+test "another spelling only finds whole steps, and no more than a row has"
+    with scenarios, test_tabs {
+  play(() => {
+    (at, _) = open_writing_room()
+    _ = at.settle("Super+L", at.desktop, "Lock the screen")
+    tab = open_tab("/")
+    expect found(tab, "Super", 2) == ["Lock the screen"]
+    expect found(tab, "Cmd", 2).is_empty() and found(tab, "Cmd+L then X", 2).is_empty()
+  })
+}
+
+test "a check's skipped line is only found by its text" with scenarios, test_tabs {
+  play(() => {
+    (at, _) = open_writing_room()
+    tab = at.ann.open_tab("/paste")
+    tab.paste("Shortcuts, one to a line", "Ctrl+J: Join\nWin+J then K: Jump\nWin+J then K: jump")
+    tab.type("Team", "Writing")
+    tab.type("Default context", "Text editor")
+    tab.click(role(:option, "Text editor"))
+    tab.click("Check the list")
+    expect found(tab, "", 5) == ["Clear", "Clear", "Skipped"]
+    expect found(tab, "cmd+j", 1) == ["2"]
+    expect found(tab, "Win+J", 1) == ["2", "3"]
+    expect found(tab, "Control+J", 1) == ["1"]
+  })
+}
+
 // ## Any keys, in any table
 
 // Each has the register's spelling, and then two others.
