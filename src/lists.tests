@@ -239,7 +239,11 @@ test "a line is only skipped if its keys, context, purpose and team all match" w
 }
 
 test "no text makes a check panic" (cells: List<List<Text>>) with scenarios {
+  list = cells.map(line => line.join("\t")).join("\nF1\t")
+  is_too_long = list.lines().count(line => not line.is_blank()) > 500
   play(() => {
-    _ = findings(open_mail_room(), cells.map(line => line.join("\t")).join("\nF1\t"))
+    var refusal = ""
+    _ = findings(open_mail_room(), list) catch e { refusal = e.message }
+    expect refusal == if is_too_long { "Paste up to 500 lines at a time." } else { "" }
   })
 }
