@@ -23,7 +23,6 @@ label [role=combobox] { width: 100% }
 .sign-in-again[open] { display: grid; gap: 1rem }
 .sign-in-again > .row { order: -1 }
 .sign-in-again::backdrop { background: var(--background) }
-fieldset[name=code] { display: contents }
 
 .with-aside { display: grid; grid-template-columns: minmax(0, 1.7fr) minmax(0, 1fr); gap: 2.5rem; align-items: start }
 .with-aside.even { grid-template-columns: minmax(0, 1fr) minmax(0, 1.1fr) }

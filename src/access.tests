@@ -2,12 +2,12 @@ import calls { Seen }
 import server/access_test { Customer }
 import server/scenarios { Reply, TestClient, anonymous }
 import server/two_worlds
-import ./account { joined, signed_in }
+import ./account { signed_in }
 import ./main { play }
 import ./office { Office, asking, open_office }
 import ./history
 import ./proposing { Request }
-import ./people { engineer, invited }
+import ./people { engineer, invited, member }
 import ./tools { ToolDetails }
 import ./contexts
 import ./decisions
@@ -116,7 +116,7 @@ fn with_top_context(scene: fn()) {
 
 // This is called for each of two users, on one server.
 fn set_up_users(name: Str) -> Customer {
-  (member, signed_out, admin) = (joined(name), joined("old-{name}"), signed_in("admin"))
+  (teammate, signed_out, admin) = (member(name), member("old-{name}"), signed_in("admin"))
   expect signed_out.post("/_calls/sign_out", "").status() == 204
   (eve, (leaver, leaver_id)) = (engineer("eve-{name}"), invited("left-{name}", :engineer))
   admin.send(Server.people.set_disabled(leaver_id, true))
@@ -124,23 +124,24 @@ fn set_up_users(name: Str) -> Customer {
   context = eve.send(Server.contexts.add(top, "{name}'s window"))
   tool = eve.send(Server.tools.add(ToolDetails { name: "{name}'s reader", kind: :screen_reader }))
   eve.send(Server.tools.reserve(tool, context, "Insert+{name[..1]}", "Read to {name}"))
-  for author in [copy eve, copy member] {
+  for author in [copy eve, copy teammate] {
     _ = author.send(Server.proposing.propose(asking("Ctrl+{name[..1]}", context, "Greet {name}")))
   }
 
-  wave = member.send(Server.proposing.propose(asking("Alt+{name[..1]}", context, "Wave to {name}")))
+  wave =
+    teammate.send(Server.proposing.propose(asking("Alt+{name[..1]}", context, "Wave to {name}")))
   eve.send(Server.decisions.approve(Seen.of(eve.send(Server.proposals.one(wave)).version)))
   eve.send(
     Server.decisions.revoke(Seen.of(eve.send(Server.proposals.one(wave)).version), "Unused.")
   )
   Customer {
-    people: [eve, copy member],
+    people: [eve, copy teammate],
     staff: [copy admin],
     staff_only: ["/_calls/people/*"],
     refused: [
       (signed_out, not_for_visitors),
       (leaver, not_for_visitors),
-      (member, only_for_engineers),
+      (teammate, only_for_engineers),
       (admin, only_for_engineers),
     ],
   }

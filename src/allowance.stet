@@ -1,5 +1,5 @@
-// Anyone can join, and nothing that they add is ever removed. So there's a limit on how many
-// entries one person adds to the proposals' histories in a day, unless they're an engineer.
+// Nothing in a proposal's history is ever removed. So there's a limit on how many entries one
+// person adds to the histories in a day, unless they're an engineer.
 import calls
 import time
 import server/backend { User }

@@ -1,9 +1,9 @@
 import tasks
 import server/scenarios { kill, start, wait }
-import ./account { joined }
 import ./history
 import ./main { play }
 import ./office { Office, open_office }
+import ./people { member }
 
 // Ann makes a proposal and comments on it, which leaves her one more entry today. Returns its id.
 fn use_all_but_one(at: Office) -> Text {
@@ -33,7 +33,7 @@ test "the allowance is each person's own, lasts through a restart, and comes bac
     // Only one of these gets the last entry.
     statuses = tasks.map([1, 2, 3], _ => at.ann.post_call(comment).status())
     expect statuses.sorted() == [200, 403, 403]
-    joined("bo").send(comment)
+    member("bo").send(comment)
 
     kill()
     start([])

@@ -1,10 +1,10 @@
 // Scenes on leaving a form by a link, and going Back to it.
 import test_tabs { BrowserTab, css, role }
 import server/scenarios { becomes_true, wait }
-import ./account { joined, signed_in }
+import ./account { signed_in }
 import ./main { play }
 import ./office { Office, clear_lines, open_writing_room }
-import ./people { invited }
+import ./people { invited, member }
 import ./advice
 import ./lists
 import ./proposals
@@ -66,7 +66,7 @@ test "a proposal is still there after following a link to its rival, but not for
   set_time_limit(2m)
   play(() => {
     tab = open_with_save().ann.open_tab("/proposals")
-    _ = joined("bo")
+    _ = member("bo")
     tab.click("Propose a shortcut")
     tab.type("What it does", "Stash")
     choose(tab, "Context", "Text editor")

@@ -1,10 +1,10 @@
 import tasks
 import server/scenarios { anonymous, wait }
 import /share/keys { spell }
-import ./account { joined }
 import ./history
 import ./main { play }
 import ./office { Delay, Office, clear_lines, hold_back, list_a, open_mail_room }
+import ./people { member }
 import ./proposals
 
 // The proposals that came after Lock.
@@ -85,7 +85,7 @@ test "a list has to fit in what's left of the day's limit, and skipped lines are
     with scenarios {
   set_time_limit(2m)
   play(() => {
-    (at, bo) = (open_mail_room(), joined("bo"))
+    (at, bo) = (open_mail_room(), member("bo"))
     _ = at.send_list(clear_lines(495))
     expect at.send_list(list_a) fails e and e.message.contains("you have 5 left today")
     expect added(at).size == 495
@@ -105,7 +105,7 @@ test "two members who send a list at the same moment add it once" (delays: [Dela
   set_time_limit(2m)
   play(() => {
     at = open_mail_room()
-    members = [copy at.ann, joined("bo")]
+    members = [copy at.ann, member("bo")]
     simulate(only: [], () => {
       counts = tasks.map_index(2, i => {
         hold_back(delays[i])

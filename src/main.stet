@@ -14,7 +14,6 @@ import server/password_reset
 import server/private_rows
 import server/saved_state
 import ./access
-import ./account
 import ./people
 import ./routes
 import ./state { database }
@@ -23,10 +22,9 @@ import ./state { database }
 claim never uses private_rows.read_as except [access.history]
 
 // Only an admin's invitation adds an account, apart from the admin that the server starts with.
-// `Invitation.save` takes `Staff`, and `account.join` claims that it never signs anyone up.
-// package.stet rules out the other ways.
+// `Invitation.save` takes `Staff`, and package.stet rules out the other ways.
 claim never uses password_reset.invite except [people.Invitation.save]
-claim never uses backend.sign_up_with_code except [account.join]
+claim never uses backend.sign_up_with_code
 
 fn main() {
   system.private_file_modes()  // so that this machine's other users can't read what it saves

@@ -2,12 +2,11 @@
 import calls { Seen }
 import tasks
 import server/scenarios { TestClient }
-import ./account { joined }
 import ./contexts
 import ./decisions
 import ./list_lines { Pasted }
 import ./lists { Sent }
-import ./people { engineer }
+import ./people { engineer, member }
 import ./proposals { Version }
 import ./proposing { Request }
 import ./queue { Listed }
@@ -37,7 +36,7 @@ pub fn open_office(
   find_bar = eve.send(Server.contexts.add(editor, "Find bar"))
   terminal = eve.send(Server.contexts.add(desktop, "Terminal"))
   reader = eve.send(Server.tools.add(ToolDetails { name: reader_name, kind: :screen_reader }))
-  Office { eve, ann: joined("ann"), desktop, editor, find_bar, terminal, reader }
+  Office { eve, ann: member("ann"), desktop, editor, find_bar, terminal, reader }
 }
 
 // The same office with a context for web content, whose id comes second.

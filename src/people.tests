@@ -14,6 +14,7 @@ pub fn invited(name: Str, role: Role = :member) -> (TestClient, Text) {
   (signed_in(name), id_of(admin, name))
 }
 
+pub fn member(name: Str) -> TestClient { invited(name).0 }
 pub fn engineer(name: Str) -> TestClient { invited(name, :engineer).0 }
 
 fn id_of(staff: TestClient, name: Str) -> Text {

@@ -3,7 +3,7 @@ import calls { Edit, Seen }
 import tasks
 import test_tabs { css }
 import server/scenarios { anonymous, kill, start, wait }
-import ./account { joined, signed_in }
+import ./account { signed_in }
 import ./decisions
 import ./groups { later_deeds, named, standings, ticked }
 import ./history
@@ -11,6 +11,7 @@ import ./in_effect
 import ./lists { findings }
 import ./main { play }
 import ./office { Delay, Office, asking, clear_lines, hold_back, open_office }
+import ./people { member }
 import ./proposals { Version }
 import ./proposing { Request }
 import ./ticking { faults, reach }
@@ -66,7 +67,7 @@ test "an undo keeps the terms and the discussion, even days later and after a re
 test "a waiting proposal that has since asked for the keys doesn't stop an undo" with scenarios {
   play(() => {
     at = with_withdrawn(["Link"])
-    _ = joined("bo").send(Server.proposing.propose(asking("Ctrl+K then Ctrl+C", at.editor, "Copy")))
+    _ = member("bo").send(Server.proposing.propose(asking("Ctrl+K then Ctrl+C", at.editor, "Copy")))
     undo(at, "Link")
     expect standings(at, ["Link", "Copy"]) == [:contested, :contested]
   })
@@ -109,7 +110,7 @@ test "only its author can undo a withdrawal, alone or in a group" with scenarios
     alone = Server.proposing.undo_withdrawal(Seen.of(version_of(at, "Save")))
     together = Server.groups.undo_withdrawal(ticked(at, ["Save"]))
     refusal = "Only the person who made a proposal can change it."
-    for person in [joined("bo"), copy at.eve, signed_in("admin")] {
+    for person in [member("bo"), copy at.eve, signed_in("admin")] {
       expect person.send(alone) fails e and e.message == refusal
       expect person.send(together) fails e and e.message.ends_with(refusal)
     }
@@ -270,7 +271,7 @@ test "the page says that an approval isn't back, and who has the keys now"
 test "only the author of a withdrawn proposal sees the button" with scenarios, test_tabs {
   play(() => {
     at = with_withdrawn(["Save"])
-    for person in [joined("bo"), copy at.eve, signed_in("admin")] {
+    for person in [member("bo"), copy at.eve, signed_in("admin")] {
       tab = person.open_tab("/proposals/{version_of(at, "Save").id}")
       expect tab.texts(css(".verdict strong")) == ["Withdrawn"]
       expect tab.count(css(".actions > *")) == 0
