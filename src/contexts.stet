@@ -6,6 +6,7 @@ import /share/keys { spell }
 import ./access
 import ./approvals
 import ./inputs
+import ./rivals
 import ./rows { Context, Name }
 import ./state { State }
 import ./tree
@@ -50,7 +51,7 @@ export mutation rename(user: User, edit db: State, id: Text, name: Edit<Name>) -
 
 // Moves a context, with all that's inside it.
 export mutation move(user: User, edit db: State, seen: Seen<ListedContext>, parent_id: Text?) {
-  claim if succeeds and state.is_sound(old db) { approvals.are_apart(db) }
+  claim if succeeds and state.is_sound(old db) { approvals.no_two_clash(db) }
 
   moved = as_seen(db, user, seen)
   chosen_id = parent_id else fail calls.invalid("Choose a context to move it into.")
@@ -60,18 +61,18 @@ export mutation move(user: User, edit db: State, seen: Seen<ListedContext>, pare
   tree.graft(edit db, seen.value.id, chosen_id)
 
   // A refusal undoes the move.
-  check_approvals_are_apart(db, user, seen.value.id)
+  check_move_makes_no_clash(db, user, seen.value.id)
 
   proof approvals.changes_are_enough(old db, db)
 }
 
 // A move can only bring about a clash between what has moved and what now contains it.
-fn check_approvals_are_apart(db: State, user: User, moved_id: Str) {
-  claim if fails { not approvals.are_apart(db) }
+fn check_move_makes_no_clash(db: State, user: User, moved_id: Str) {
+  claim if fails { not approvals.no_two_clash(db) }
   claim if succeeds {
     every id: Text {
       if db.contexts.row(id) is some(context) and context.path.has(moved_id) {
-        approvals.is_apart_outward(db, id)
+        approvals.holds_for_context(db, id)
       }
     }
   }
@@ -79,10 +80,10 @@ fn check_approvals_are_apart(db: State, user: User, moved_id: Str) {
   all = access.contexts(db)
   for done, (id, context) in all {
     invariant every (earlier_id, earlier) in all[..done] {
-      if earlier.path.has(moved_id) { approvals.is_apart_outward(db, earlier_id) }
+      if earlier.path.has(moved_id) { approvals.holds_for_context(db, earlier_id) }
     }
 
-    if context.path.has(moved_id) and approvals.clash_outward(db, id) is some((inner, outer)) {
+    if context.path.has(moved_id) and rivals.pair_in_context(db, id) is some((inner, outer)) {
       (older, newer) = (min(inner, outer), max(inner, outer))
       pair = "{in_words(db, user, older)} and {in_words(db, user, newer)}"
       fail calls.invalid(

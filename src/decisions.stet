@@ -2,11 +2,11 @@
 import calls { Seen }
 import unicode
 import server/backend { Tx, User }
-import ./approvals
 import ./facts
 import ./history
 import ./proposals { Version }
 import ./register
+import ./rivals
 import ./roles { Role }
 import ./rows { Message, Proposal, Terms }
 import ./state { State }
@@ -52,7 +52,7 @@ fn check_keys_are_free(db: State, user: User, id: Str, terms: Terms) {
 }
 
 pub fn are_keys_free(db: State, id: Str, terms: Terms) -> Bool {
-  not approvals.is_reserved(db, terms) and not approvals.has_approved_rival(db, id, terms)
+  not rivals.is_reserved(db, terms) and not rivals.any_is_approved(db, id, terms)
 }
 
 // Explains why a waiting proposal's keys aren't free.

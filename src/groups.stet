@@ -23,7 +23,8 @@ pub type Group = List<Version>
     "Tick from 1 to 500 different proposals."
 
 export mutation approve(user: User, edit db: State, edit tx: Tx, group: Group) {
-  claim succeeds == (are_all_allowed(:approve, old db, user, group) and are_apart(old db, group))
+  claim succeeds
+    == (are_all_allowed(:approve, old db, user, group) and has_no_clash_within(old db, group))
   claim if succeeds { are_just_these_made(:approved, old db, db, group) }
 
   access.check_engineer(user, "decide on a proposal")
@@ -97,8 +98,7 @@ spec fn is_allowed_alone(action: Action, db: State, user: User, seen: Version) -
   }
 }
 
-// No two of them clash.
-spec fn are_apart(db: State, group: [Version]) -> Bool {
+spec fn has_no_clash_within(db: State, group: [Version]) -> Bool {
   every one in group {
     every other in group { one.id == other.id or not do_clash(db, one.id, other.id) }
   }
@@ -138,7 +138,8 @@ type Fault = refused(Text) | changed | keys_are_taken | clashes_with(Text)
 fn check_none_is_at_fault(action: Action, db: State, user: User, group: [Version]) {
   proved require action is :approve | :decline | :withdraw | :undo_withdrawal
   claim succeeds
-    == (are_all_allowed(action, db, user, group) and if action == :approve { are_apart(db, group) })
+    == (are_all_allowed(action, db, user, group)
+      and if action == :approve { has_no_clash_within(db, group) })
 
   waiting = waiting_in(db, group)
   var faults = List<(Text, Fault)>()

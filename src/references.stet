@@ -13,8 +13,6 @@ pub spec fn are_whole(db: State) -> Bool {
   }
 }
 
-pub proof fn start_whole() { claim are_whole(State {}) }
-
 // Tests only the rows that changed.
 pub fn stay_whole(before: State, after: State) -> Bool {
   State { contexts, tools, reservations, proposals, .. } = after

@@ -3,7 +3,7 @@ import time
 import unicode
 import server/store
 import /share/keys { Sequence }
-import ./headings
+import ./approved_index
 
 pub type UserName = Text
   where not it.is_blank() and it.char_count() <= 100, "Enter a name of up to 100 characters."
@@ -93,21 +93,13 @@ pub data Proposal {
   changed_at: Moment,
 }
 
-// Stands for every context, in place of one's id.
-pub const anywhere = ""
-
-// Proposals can only clash if they have the same `start`. `step` has each of their combinations.
-// `approved` lets a change look for a clash without reading what members leave waiting. It has each
-// of an approved proposal's headings, both with its context's id and with `anywhere`.
+// Proposals can only clash if they have the same `start`. `step` has each of their combinations,
+// and approved_index.stet explains `approved`.
 pub data ProposalIndexes {
   context: store.Index<Text>,
   start: store.Index<Text>,
   approved: store.Index<(Text, Text)>,
   step: store.Index<Text>,
-}
-
-pub spec fn is_approved_in(proposal: Proposal, scope: Text) -> Bool {
-  proposal.status == :approved and (scope == anywhere or scope == proposal.terms.context_id)
 }
 
 pub ProposalIndexes is store.Indexes<Text, Proposal> {
@@ -120,30 +112,13 @@ pub ProposalIndexes is store.Indexes<Text, Proposal> {
     }
 
     claim every key: (Text, Text) {
-      is_heading = any step in 0..proposal.terms.keys.size {
-        headings.own(proposal.terms.keys, step) == key.1
-      }
-
-      @approved.has(key)
-        == ((old @approved).has(key) or (is_approved_in(proposal, key.0) and is_heading))
+      is_added = approved_index.has_key(proposal, proposal.terms.keys.size, key)
+      @approved.has(key) == ((old @approved).has(key) or is_added)
     }
 
     @context.add(proposal.terms.context_id)
     @start.add(start_of(proposal.terms.keys))
-    if proposal.status == :approved {
-      for step in 0..proposal.terms.keys.size {
-        invariant every key: (Text, Text) {
-          is_heading = any it in 0..step { headings.own(proposal.terms.keys, it) == key.1 }
-          @approved.has(key)
-            == ((old @approved).has(key) or (is_approved_in(proposal, key.0) and is_heading))
-        }
-
-        heading = headings.own(proposal.terms.keys, step)
-        @approved.add((proposal.terms.context_id, heading))
-        @approved.add((anywhere, heading))
-      }
-    }
-
+    approved_index.add_keys(edit @approved, proposal)
     for done, step in proposal.terms.keys {
       invariant every key: Text {
         @step.has(key)

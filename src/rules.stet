@@ -1,5 +1,5 @@
 // The longer tests behind `State.rules`. Each looks only at what changed.
-import ./approvals
+import ./rivals
 import ./state { State }
 
 pub fn spares_tools(before: State, after: State) -> Bool {
@@ -7,7 +7,7 @@ pub fn spares_tools(before: State, after: State) -> Bool {
     proposal = now else return true
     proposal.status != :approved
       or was?.status == :approved
-      or not approvals.is_reserved(after, proposal.terms)
+      or not rivals.is_reserved(after, proposal.terms)
   })
 }
 

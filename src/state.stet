@@ -137,7 +137,7 @@ pub State is saved_state.Stored {
     if not tx.skips_proof {
       proved require if tree.is_one(before) { tree.is_one(after) }
       proved require if references.are_whole(before) { references.are_whole(after) }
-      proved require if is_sound(before) { approvals.are_apart(after) }
+      proved require if is_sound(before) { approvals.no_two_clash(after) }
     }
   }
 
@@ -145,7 +145,7 @@ pub State is saved_state.Stored {
   fn invariants(before: State, after: State, edit checks: saved_state.Checks) {
     checks.guard_rule("the contexts form one tree", tree.stays_one(before, after))
     checks.guard_rule("no shortcut loses its context or tool", references.stay_whole(before, after))
-    checks.guard_rule("no two approved proposals clash", approvals.stay_apart(before, after))
+    checks.guard_rule("no two approved proposals clash", approvals.adds_no_clash(before, after))
 
     // Those guards look only at what changed. It's proved that this is enough for all of the rows,
     // including those that the server starts on.
@@ -154,13 +154,13 @@ pub State is saved_state.Stored {
       references.are_whole(after)
     }
 
-    proved require if is_sound(before) and checks.have_passed() { approvals.are_apart(after) }
+    proved require if is_sound(before) and checks.have_passed() { approvals.no_two_clash(after) }
   }
 }
 
 // An empty register has all three, and the claims above say that each is then kept.
 pub spec fn is_sound(db: State) -> Bool {
-  tree.is_one(db) and references.are_whole(db) and approvals.are_apart(db)
+  tree.is_one(db) and references.are_whole(db) and approvals.no_two_clash(db)
 }
 
 pub proof fn starts_sound() { claim is_sound(State {}) }

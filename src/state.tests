@@ -184,11 +184,11 @@ test "no two approved proposals clash, by an approval or by a move" {
 
 test "the approved proposals that a server starts on can't clash" {
   var saved = sample()
-  expect approvals.stay_apart(State {}, saved)
+  expect approvals.adds_no_clash(State {}, saved)
   (written, context_id) =
     each(("Ctrl+K", "editor"), ("Ctrl+K S", "desktop"), ("Ctrl+K S", "editor"))
   put_proposal(edit saved, "rival", written, context_id, :approved)
-  expect not approvals.stay_apart(State {}, saved)
+  expect not approvals.adds_no_clash(State {}, saved)
 }
 
 test "nothing is approved over a tool's keys" {

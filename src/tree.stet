@@ -32,8 +32,6 @@ spec fn is_parent(db: State, parent_id: Text, id: Text) -> Bool {
   db.contexts.row(id) is some(context) and context.parent_id() == parent_id
 }
 
-pub proof fn starts_as_one() { claim is_one(State {}) }
-
 // ## What that means
 
 // Each start of a context's path is the path of the context that it ends with.
