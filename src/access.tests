@@ -109,7 +109,7 @@ const only_for_engineers = """
 
 fn with_top_context(scene: fn()) {
   play(() => {
-    expect engineer("founder").post_call(Server.contexts.add(none, "Desktop")).status() == 200
+    expect engineer("founder").post_call(Server.contexts.add(none, "Whole desktop")).status() == 200
     scene()
   })
 }

@@ -43,7 +43,7 @@ test "a mistake in the keys is explained, and what was typed stays" with scenari
   play(() => {
     at = open_office()
     tab = at.ann.open_tab("/propose?context={at.editor}&keys=F9")
-    expect tab.value("Context") == "Editor" and tab.value("Keys") == "F9"
+    expect tab.value("Context") == "Text editor" and tab.value("Keys") == "F9"
     tab.type("What it does", "Peel")
     tab.type("Team", "Fruit")
     tab.type("Keys", "Ctrl+Banana")
@@ -59,11 +59,11 @@ test "a declined proposal is revised, and doesn't clash with itself" with scenar
     link = at.propose("Ctrl+K", at.editor, "Link")
     tab = at.ann.open_tab("/proposals/{link}")
     tab.click("Revise")
-    expect tab.value("Context") == "Editor" and tab.texts(css(".verdict strong")) == ["Clear"]
+    expect tab.value("Context") == "Text editor" and tab.texts(css(".verdict strong")) == ["Clear"]
     at.eve.send(Server.decisions.decline(at.seen(link), "Keep that as a prefix."))
     tab.type("Keys", "ctrl+k l")
     tab.click("Send for approval")
-    expect tab.is_visible("Ctrl+K then L for “Link” in Editor") and at.standing(link) == :clear
+    expect tab.is_visible("Ctrl+K then L for “Link” in Text editor") and at.standing(link) == :clear
   })
 }
 
@@ -101,7 +101,7 @@ test "a tool's keys aren't left out for having the id of what's being revised" w
   play(() => {
     at = open_office()
     at.reserve("F7", at.desktop, "List the links")
-    id = copy at.ann.send(Server.tools.keys_of(at.reader))[0].id
+    id = copy at.ann.send(Server.tools.keys_of(at.lector))[0].id
     expect at.ann.send(Server.advice.try_keys(id, at.editor, "F7")) is :judged(found)
       and found.verdict.standing == :unreachable
   })

@@ -4,7 +4,7 @@ import server/scenarios
 import ./history
 import ./lists { findings }
 import ./main { play }
-import ./office { Delay, Office, hold_back, open_office, open_writing_room }
+import ./office { Delay, Office, hold_back, open_office }
 import ./people { engineer }
 import ./decisions
 
@@ -12,13 +12,13 @@ test "an engineer starts the tree, and adds a context inside another" with scena
   play(() => {
     eve = engineer("eve")
     tab = eve.open_tab("/contexts")
-    tab.type("Name of the top context", "Desktop")
+    tab.type("Name of the top context", "Whole desktop")
     tab.click("Start the tree")
-    tab.type("New context inside Desktop", " Files ")
+    tab.type("New context inside Whole desktop", " Files ")
     tab.click("Add context")
-    expect tab.texts(css("[role=treeitem]")) == ["Desktop", "Files"]
+    expect tab.texts(css("[role=treeitem]")) == ["Whole desktop", "Files"]
 
-    tab.type("New context inside Desktop", "FILES")
+    tab.type("New context inside Whole desktop", "FILES")
     tab.click("Add context")
     expect tab.is_visible("There's already a context called Files.")
     expect eve.send(Server.contexts.add(none, "Phone")) fails e
@@ -38,20 +38,21 @@ test "an engineer renames a context, moves it and removes it" with scenarios, te
     tab = at.eve.open_tab("/contexts?context={at.find_bar}")
     tab.type("Name", "Search box")
     tab.click("Rename")
-    expect tab.is_visible("Desktop › Editor › Search box")
+    expect tab.is_visible("Whole desktop › Text editor › Search box")
     tab.type("Move it into", "Terminal")
     tab.click("Move")
-    expect tab.is_visible("Desktop › Terminal › Search box")
+    expect tab.is_visible("Whole desktop › Terminal › Search box")
     tab.click("Remove Search box")
     tab.click("Remove it")
-    expect tab.texts(css("[role=treeitem]")) == ["Desktop", "Editor", "Terminal"]
+    expect tab.texts(css("[role=treeitem]"))
+      == ["Whole desktop", "Terminal", "Text editor", "Web content"]
   })
 }
 
 test "a renamed context has its new name everywhere but in the histories"
     with scenarios, test_tabs {
   play(() => {
-    (at, _) = open_writing_room()
+    at = open_office()
     save = at.settle("Ctrl+S", at.editor, "Save")
     _ = at.eve.send(Server.contexts.rename(at.editor, Edit.of("Text editor", "Notepad")))
     tab = at.ann.open_tab("/proposals/{save}")
@@ -66,10 +67,10 @@ test "a renamed context has its new name everywhere but in the histories"
 
 test "a refused move names the older shortcut first, whichever would be inside" with scenarios {
   play(() => {
-    (at, web) = open_writing_room()
+    at = open_office()
     _ = at.settle("Ctrl+S", at.editor, "Save")
-    _ = at.settle("Ctrl+S then F", web, "Search")
-    for (moved, parent) in [(copy at.editor, copy web), (copy web, copy at.editor)] {
+    _ = at.settle("Ctrl+S then F", at.web, "Search")
+    for (moved, parent) in [(copy at.editor, copy at.web), (copy at.web, copy at.editor)] {
       expect at.eve.send(Server.contexts.move(seen_context(at, moved), parent)) fails e
         and e.message
           == "That move would make two approved shortcuts clash: “Save” (Ctrl+S) and “Search” (Ctrl+S then F). Revoke one first."
@@ -126,7 +127,7 @@ test "a context can't go inside itself, or be removed while it's in use" with sc
     (editor, terminal) = (seen_context(at, at.editor), seen_context(at, at.terminal))
     for inside in [copy at.editor, copy at.find_bar] {
       expect at.eve.send(Server.contexts.move(editor, inside)) fails e
-        and e.message == "Editor can't go inside itself."
+        and e.message == "Text editor can't go inside itself."
     }
 
     expect at.eve.send(Server.contexts.remove(editor)) fails e

@@ -79,7 +79,7 @@ test "a tool's keys stop an approval, even in one inner context, until they're f
     spell = at.propose("F7", at.desktop, "Check spelling")
     expect at.approve(spell) fails e
       and e.message.contains("Lector takes F7 for “List the matches” in Find bar.")
-    at.eve.send(Server.tools.release(at.eve.send(Server.tools.keys_of(at.reader))[0].id))
+    at.eve.send(Server.tools.release(at.eve.send(Server.tools.keys_of(at.lector))[0].id))
     at.approve(spell)
 
     at.reserve("F7", at.desktop, "List the links")

@@ -5,13 +5,13 @@ import ./account { signed_in }
 import ./history
 import ./lists { checked_a, findings }
 import ./main { play }
-import ./office { Delay, Office, asking, clear_lines, hold_back, list_a, open_mail_room }
+import ./office { Delay, Office, asking, clear_lines, hold_back, list_a, open_with_h_and_lock }
 import ./people { engineer }
 import ./reach { Standing }
 import ./rows { Deed }
 
 pub fn with_list_a() -> Office {
-  at = open_mail_room()
+  at = open_with_h_and_lock()
   _ = at.send_list(list_a)
   at
 }
@@ -50,7 +50,7 @@ test "a group is approved unless two of it clash, or one can't be approved alone
       """
     expect at.eve.send(Server.groups.approve(ticked(at, ["Save", "Help"]))) fails e
       and named(e.message) == ["Help"]
-      and e.message.contains("Reader takes H for “Next heading” in Web content.")
+      and e.message.contains("Lector takes H for “Next heading” in Web content.")
     expect at.listed() == before
 
     at.eve.send(Server.groups.approve(ticked(at, ["Save", "Insert a link", "Back"])))
@@ -136,7 +136,7 @@ expect Group.of(List.filled_by(501, n => Version { id: "{n}", revision: 1 })) is
 
 test "a refusal names 20 proposals, and counts the rest" with scenarios {
   play(() => {
-    (at, count) = (open_mail_room(), each(20, 23))
+    (at, count) = (open_with_h_and_lock(), each(20, 23))
     _ = at.send_list(clear_lines(count) + "\nF1: Help")
     at.reserve("F9", at.desktop, "Read")
     expect at.eve.send(Server.groups.approve(at.listed()[1..].map(it => it.version))) fails e
@@ -149,7 +149,7 @@ test "a refusal names 20 proposals, and counts the rest" with scenarios {
 test "each withdrawal counts toward the day's limit, and they all have to fit" with scenarios {
   set_time_limit(2m)
   play(() => {
-    at = open_mail_room()
+    at = open_with_h_and_lock()
     _ = at.send_list(clear_lines(498))
     versions = at.listed()[1..].map(it => it.version)
     expect at.ann.send(Server.groups.withdraw(versions[..3])) fails e

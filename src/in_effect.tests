@@ -20,19 +20,20 @@ test "a visitor sees a context's own keys and those from around it, and no other
     at.reserve("F7", at.find_bar, "List the matches")
 
     tab = open_tab("/")
-    expect table_rows(tab) == ["F1 | Help | Writing | Desktop"]
-    tab.click(role(:treeitem, "Editor"))
-    expect table_rows(tab) == ["F1 | Help | Writing | Desktop", "F7 | Spelling | Writing | Editor"]
+    expect table_rows(tab) == ["F1 | Help | Writing | Whole desktop"]
+    tab.click(role(:treeitem, "Text editor"))
+    expect table_rows(tab)
+      == ["F1 | Help | Writing | Whole desktop", "F7 | Spelling | Writing | Text editor"]
     tab.click(role(:treeitem, "Find bar"))
     expect table_rows(tab) == [
-      "F1 | Help | Writing | Desktop",
+      "F1 | Help | Writing | Whole desktop",
       "F7 | List the matches | Lector | Find bar",
-      "F7 | Spelling Intercepted by Lector | Writing | Editor",
+      "F7 | Spelling Intercepted by Lector | Writing | Text editor",
     ]
     expect tab.is_visible("2 approved for teams (1 intercepted), and 1 taken by assistive tools.")
 
     at.approve(waiting)
-    expect becomes_true(30s, () => table_rows(tab).has("F5 | Reload | Writing | Editor"))
+    expect becomes_true(30s, () => table_rows(tab).has("F5 | Reload | Writing | Text editor"))
   })
 }
 

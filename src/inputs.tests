@@ -10,7 +10,7 @@ import ./queue
 import ./tools
 
 fn taken_keys(at: Office) -> List<Text> {
-  at.eve.send(Server.tools.keys_of(at.reader)).map(taken => spell(taken.keys))
+  at.eve.send(Server.tools.keys_of(at.lector)).map(taken => spell(taken.keys))
 }
 
 fn saved_request(at: Office, id: Str) -> Request { at.ann.send(Server.proposals.one(id)).request }
@@ -160,7 +160,7 @@ test "the form reads arrows, the number pad and no-break spaces as lists write t
 test "so does a tool's pasted list" with scenarios {
   play(() => {
     at = open_office()
-    _ = at.eve.send(Server.tools.reserve_list(at.reader, at.desktop, "Insert+Down Arrow: Read on"))
+    _ = at.eve.send(Server.tools.reserve_list(at.lector, at.desktop, "Insert+Down Arrow: Read on"))
     expect taken_keys(at) == ["Insert+Down"]
   })
 }

@@ -3,7 +3,7 @@ import server/scenarios
 import /share/keys { combine, key_names, spell }
 import ./lists { findings }
 import ./main { play }
-import ./office { Office, open_writing_room }
+import ./office { Office, open_office }
 import ./tools
 
 // A line is cut at its colon or tab before the parser sees it, which no proof covers.
@@ -24,13 +24,13 @@ test "a list can have 500 lines, and no more" {
 
 // Where Lector's keys are recorded, and what for.
 fn recorded(at: Office) -> List<Text> {
-  at.ann.send(Server.tools.keys_of(at.reader))
+  at.ann.send(Server.tools.keys_of(at.lector))
     .map(it => "{spell(it.keys)} | {it.purpose} | {it.context}")
 }
 
 test "a line's third cell names its context" with scenarios, test_tabs {
   play(() => {
-    (at, web) = open_writing_room()
+    at = open_office()
     tab = at.eve.open_tab("/tools")
     list = "H\tNext heading\tweb content\nInsert+T\tRead the title\t\nInsert+F: Say the font"
     for toast in ["Recorded 3 new shortcuts.", "Recorded 0 new shortcuts."] {
@@ -46,7 +46,7 @@ test "a line's third cell names its context" with scenarios, test_tabs {
     }
 
     expect at.standing(at.propose("H", at.editor, "Help")) == :clear
-    expect at.standing(at.propose("H", web, "Home")) == :unreachable
+    expect at.standing(at.propose("H", at.web, "Home")) == :unreachable
     tab.click("Paste a list")
     expect tab.has_text(css("dialog"), "A third column can name a line's context.")
   })
@@ -61,9 +61,9 @@ test "an unknown context or a fourth cell refuses the whole list" with scenarios
     ),
   )
   play(() => {
-    (at, _) = open_writing_room()
+    at = open_office()
     expect at.eve.send(
-      Server.tools.reserve_list(at.reader, at.desktop, "K\tNext link\n{line}")
+      Server.tools.reserve_list(at.lector, at.desktop, "K\tNext link\n{line}")
     ) fails e and e.message == refusal
     expect recorded(at).is_empty()
   })
@@ -74,7 +74,7 @@ test "an unknown context or a fourth cell refuses the whole list" with scenarios
 test "a tool's list and a team's each have their own words, and name their own fault first"
     with scenarios {
   play(() => {
-    (at, _) = open_writing_room()
+    at = open_office()
     for (line, for_tool, for_team) in [
       (
         "Ctrl+J",
@@ -102,7 +102,7 @@ test "a tool's list and a team's each have their own words, and name their own f
         "There's no context called “Next link”.",
       ),
     ] {
-      expect at.eve.send(Server.tools.reserve_list(at.reader, at.desktop, line)) fails e
+      expect at.eve.send(Server.tools.reserve_list(at.lector, at.desktop, line)) fails e
         and (e.message, e.field) == (for_tool, "list")
       expect findings(at, line) == ["1 is bad: {for_team}"]
     }
@@ -121,8 +121,8 @@ test "of 501 lines, a tool's list names a bad one among the first 500, and a tea
     .filled_by(501, i => if i + 1 == bad_number { "Ctrl+Foo: Act" } else { "F2: Act" })
     .join("\n")
   play(() => {
-    (at, _) = open_writing_room()
-    expect at.eve.send(Server.tools.reserve_list(at.reader, at.desktop, list)) fails e
+    at = open_office()
+    expect at.eve.send(Server.tools.reserve_list(at.lector, at.desktop, list)) fails e
       and (e.message, e.field) == (for_tool, "list")
     expect findings(at, list) fails e and (e.message, e.field) == (too_many, "list")
   })

@@ -3,7 +3,7 @@ import test_tabs { BrowserTab, css, role }
 import server/scenarios { becomes_true, wait }
 import ./account { signed_in }
 import ./main { play }
-import ./office { Office, clear_lines, open_writing_room }
+import ./office { Office, clear_lines, open_office }
 import ./people { invited, member }
 import ./advice
 import ./lists
@@ -11,7 +11,7 @@ import ./proposals
 
 // Ann's Save is waiting for Ctrl+S in the editor.
 fn open_with_save() -> Office {
-  (at, _) = open_writing_room()
+  at = open_office()
   _ = at.propose("Ctrl+S", at.editor, "Save")
   at
 }
@@ -163,7 +163,7 @@ test "each proposal's Revise form keeps its own entries" with scenarios, test_ta
 test "a form that starts with another context offers to continue what was left"
     with scenarios, test_tabs {
   play(() => {
-    (at, _) = open_writing_room()
+    at = open_office()
     tab = at.ann.open_tab("/propose")
     tab.type("What it does", "Stash")
     choose(tab, "Context", "Text editor")

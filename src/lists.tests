@@ -3,7 +3,7 @@ import server/scenarios { anonymous, wait }
 import /share/keys { spell }
 import ./history
 import ./main { play }
-import ./office { Delay, Office, clear_lines, hold_back, list_a, open_mail_room }
+import ./office { Delay, Office, clear_lines, hold_back, list_a, open_with_h_and_lock }
 import ./people { member }
 import ./proposals
 
@@ -27,7 +27,7 @@ pub const five_lines =
 
 test "each new line becomes an ordinary proposal, and a second sending adds none" with scenarios {
   play(() => {
-    at = open_mail_room()
+    at = open_with_h_and_lock()
     sent = at.ann.send(Server.lists.send(Pasted { ..at.pasted(list_a), note: " From our sheet. " }))
     expect added(at) == sent_a and sent.skipped == 1
     expect at.listed()[1..].map(it => it.version.id) == sent.ids
@@ -49,7 +49,7 @@ test "each new line becomes an ordinary proposal, and a second sending adds none
 
 test "a bad line, or a bad field, refuses the whole list" with scenarios {
   play(() => {
-    at = open_mail_room()
+    at = open_with_h_and_lock()
     expect at.send_list(five_lines) fails e
       and e.field == "list"
       and e.message.starts_with(
@@ -73,7 +73,7 @@ test "a bad line, or a bad field, refuses the whole list" with scenarios {
 test "a list can have 500 lines that aren't blank, and no more" with scenarios {
   set_time_limit(2m)
   play(() => {
-    at = open_mail_room()
+    at = open_with_h_and_lock()
     expect at.eve.send(Server.lists.send(at.pasted(clear_lines(501)))) fails e
       and e.message == "Paste up to 500 lines at a time."
     expect added(at).is_empty()
@@ -85,7 +85,7 @@ test "a list has to fit in what's left of the day's limit, and skipped lines are
     with scenarios {
   set_time_limit(2m)
   play(() => {
-    (at, bo) = (open_mail_room(), member("bo"))
+    (at, bo) = (open_with_h_and_lock(), member("bo"))
     _ = at.send_list(clear_lines(495))
     expect at.send_list(list_a) fails e and e.message.contains("you have 5 left today")
     expect added(at).size == 495
@@ -104,7 +104,7 @@ test "two members who send a list at the same moment add it once" (delays: [Dela
     with scenarios {
   set_time_limit(2m)
   play(() => {
-    at = open_mail_room()
+    at = open_with_h_and_lock()
     members = [copy at.ann, member("bo")]
     simulate(only: [], () => {
       counts = tasks.map_index(2, i => {
@@ -120,7 +120,7 @@ test "two members who send a list at the same moment add it once" (delays: [Dela
 test "a crash leaves all of a list or none of it" with scenarios {
   set_time_limit(2m)
   play(() => {
-    at = open_mail_room()
+    at = open_with_h_and_lock()
     same_call = at.ann.with_header("idempotency-key", "first")
     _ = simulate(() => same_call.post_call(Server.lists.send(at.pasted(list_a))))
     expect added(at).is_empty() or added(at) == sent_a
@@ -158,7 +158,7 @@ pub const checked_a: List<Text> = [
   "1 is Ctrl+S in Text editor, clear",
   "2 is Ctrl+K in Text editor, contested, by Writing's Comment out of 1 on line 4",
   "4 is Ctrl+K then Ctrl+C in Text editor, contested, by Writing's Insert a link of 1 on line 2",
-  "5 is H in Whole desktop, blocked, by Reader's Next heading of 1",
+  "5 is H in Whole desktop, blocked, by Lector's Next heading of 1",
   "6 is Super+L then X in Text editor, unreachable, by Shell's Lock of 1",
   "7 repeats line 1",
   "8 is Alt+Left in Web content, clear",
@@ -166,7 +166,7 @@ pub const checked_a: List<Text> = [
 
 test "a check says what each line would become, and saves nothing" with scenarios {
   play(() => {
-    at = open_mail_room()
+    at = open_with_h_and_lock()
     expect findings(at, list_a) == checked_a and added(at).is_empty()
     expect at.send_list(list_a).ids.size == 6
     expect findings(at, list_a) == [
@@ -186,7 +186,7 @@ test "a check says what each line would become, and saves nothing" with scenario
 
 test "a check says why each bad line is bad, and is refused to a visitor" with scenarios {
   play(() => {
-    at = open_mail_room()
+    at = open_with_h_and_lock()
     expect findings(at, five_lines) == [
       "1 is bad: There's only a space after Ctrl. Use + for keys held together, or “then” for one after another.",
       "2 is bad: There's no context called “Nowhere”.",
@@ -202,7 +202,7 @@ test "a check says why each bad line is bad, and is refused to a visitor" with s
 
 test "spaces around a cell, and empty cells at the end, make no difference" with scenarios {
   play(() => {
-    at = open_mail_room()
+    at = open_with_h_and_lock()
     for line in [
       "F1:Go: on",
       " F1 :  go: ON \t \t\t\t",
@@ -230,7 +230,7 @@ test "spaces around a cell, and empty cells at the end, make no difference" with
 
 test "a line is only skipped if its keys, context, purpose and team all match" with scenarios {
   play(() => {
-    at = open_mail_room()
+    at = open_with_h_and_lock()
     list = "Win+L\tLOCK\tWhole desktop\nWin+L: Lock\nWin+L\tLeave\tWhole desktop\nWin+L X\tLock\tWhole desktop"
     expect findings(at, list, team: "shell").map(it => it.contains("repeats Lock"))
       == [true, false, false, false]
@@ -243,7 +243,7 @@ test "no text makes a check panic" (cells: List<List<Text>>) with scenarios {
   is_too_long = list.lines().count(line => not line.is_blank()) > 500
   play(() => {
     var refusal = ""
-    _ = findings(open_mail_room(), list) catch e { refusal = e.message }
+    _ = findings(open_with_h_and_lock(), list) catch e { refusal = e.message }
     expect refusal == if is_too_long { "Paste up to 500 lines at a time." } else { "" }
   })
 }

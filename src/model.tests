@@ -13,8 +13,8 @@ pub table Keys | written: Str {
 }
 
 pub table Place | label: Str {
-  desktop       | "Desktop"
-  editor        | "Editor"
+  desktop       | "Whole desktop"
+  editor        | "Text editor"
   find_bar      | "Find bar"
   terminal      | "Terminal"
 }
@@ -76,7 +76,7 @@ pub data Shortcut {
 
 pub data Node { place: Place, parent: Place? }
 
-// It starts as `open_office` does.
+// It starts as `open_twins` leaves the office.
 pub data Model {
   tree: List<Node> = [
     Node { place: :desktop, parent: none },

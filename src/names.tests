@@ -3,13 +3,13 @@ import test_tabs { css }
 import server/scenarios
 import ./contexts
 import ./main { play }
-import ./office { Office, asking, open_office, open_reading_room }
+import ./office { Office, asking, open_office }
 import ./proposing { Request }
 import ./tools { ToolDetails }
 
 test "other spaces don't make another name" with scenarios {
   play(() => {
-    (at, _) = open_reading_room()
+    at = open_office()
     for name in ["Text  editor", "Text\u{a0}editor"] {
       expect at.eve.send(Server.contexts.add(at.desktop, name)) fails e
         and e.message == "There's already a context called Text editor."
@@ -24,7 +24,7 @@ test "other spaces don't make another name" with scenarios {
 
 test "U+200B alone isn't a name or a purpose" with scenarios {
   play(() => {
-    ((at, _), unseen) = (open_reading_room(), "\u{200b}")
+    (at, unseen) = (open_office(), "\u{200b}")
     no_name = "Enter a name of up to 60 characters."
     expect at.eve.send(Server.contexts.add(at.desktop, unseen)) fails e and e.message == no_name
     expect at.eve.send(Server.tools.add(ToolDetails { name: unseen, kind: :other })) fails e
@@ -103,14 +103,14 @@ test "each run of spaces in a context's or a tool's name is saved as one" (piece
   play(() => {
     at = open_office()
     added = at.eve.send(Server.contexts.add(at.desktop, "A{typed}z"))
-    _ = at.eve.send(Server.contexts.rename(at.editor, Edit.of("Editor", "B{typed}z")))
+    _ = at.eve.send(Server.contexts.rename(at.editor, Edit.of("Text editor", "B{typed}z")))
     expect context_name(at, added) == "A{saved}z" and context_name(at, at.editor) == "B{saved}z"
     expect at.eve.send(Server.contexts.rename(added, Edit.of("A{saved}z", "b{typed}z"))) fails e
       and e.message == "There's already a context called B{saved}z."
 
     lens = at.eve.send(Server.tools.add(tool("A{typed}z")))
-    _ = at.eve.send(Server.tools.update(at.reader, Edit.of(tool("Lector"), tool("B{typed}z"))))
-    expect tool_name(at, lens) == "A{saved}z" and tool_name(at, at.reader) == "B{saved}z"
+    _ = at.eve.send(Server.tools.update(at.lector, Edit.of(tool("Lector"), tool("B{typed}z"))))
+    expect tool_name(at, lens) == "A{saved}z" and tool_name(at, at.lector) == "B{saved}z"
     expect at.eve.send(Server.tools.add(tool("b{typed}z"))) fails e
       and e.message == "There's already a tool called B{saved}z."
   })
@@ -128,13 +128,15 @@ test "a new name or purpose is refused just when there's nothing in it to see" (
     (no_team, no_purpose) = (Request { ..was, team: typed }, Request { ..was, purpose: typed })
     replies = [
       at.eve.post_call(Server.contexts.add(at.desktop, typed)),
-      at.eve.post_call(Server.contexts.rename(at.editor, Edit.of("Editor", "\u{200c}{typed}"))),
+      at.eve.post_call(
+        Server.contexts.rename(at.editor, Edit.of("Text editor", "\u{200c}{typed}"))
+      ),
       at.eve.post_call(Server.tools.add(tool(typed))),
       at.eve.post_call(
-        Server.tools.update(at.reader, Edit.of(tool("Lector"), tool("\u{200c}{typed}")))
+        Server.tools.update(at.lector, Edit.of(tool("Lector"), tool("\u{200c}{typed}")))
       ),
-      at.eve.post_call(Server.tools.reserve(at.reader, at.desktop, "F2", typed)),
-      at.eve.post_call(Server.tools.reserve_list(at.reader, at.desktop, "F3: {typed}")),
+      at.eve.post_call(Server.tools.reserve(at.lector, at.desktop, "F2", typed)),
+      at.eve.post_call(Server.tools.reserve_list(at.lector, at.desktop, "F3: {typed}")),
       at.ann.post_call(Server.proposing.propose(no_team)),
       at.ann.post_call(Server.proposing.propose(no_purpose)),
       at.ann.post_call(Server.proposing.revise(first, Edit.of(was, no_team))),

@@ -13,8 +13,8 @@ import ./queue { Listed }
 import ./reach { Standing }
 import ./tools { ToolDetails }
 
-// Eve is an accessibility engineer, and Ann is on a feature team. The desktop contains the editor
-// and the terminal, and the editor contains the find bar. The screen reader is called Lector.
+// Eve is an accessibility engineer, and Ann is on a feature team. Whole desktop contains Text
+// editor, Terminal and Web content, and Text editor contains Find bar. Lector is a screen reader.
 pub data Office {
   eve: TestClient,
   ann: TestClient,
@@ -22,44 +22,32 @@ pub data Office {
   editor: Text,
   find_bar: Text,
   terminal: Text,
-  reader: Text,
+  web: Text,
+  lector: Text,
 }
 
-pub fn open_office(
-  desktop_name: Str = "Desktop",
-  editor_name: Str = "Editor",
-  reader_name: Str = "Lector",
-) -> Office {
+// No keys are taken, and nothing is proposed.
+pub fn open_office() -> Office {
   eve = engineer("eve")
-  desktop = eve.send(Server.contexts.add(none, desktop_name))
-  editor = eve.send(Server.contexts.add(desktop, editor_name))
+  desktop = eve.send(Server.contexts.add(none, "Whole desktop"))
+  editor = eve.send(Server.contexts.add(desktop, "Text editor"))
   find_bar = eve.send(Server.contexts.add(editor, "Find bar"))
   terminal = eve.send(Server.contexts.add(desktop, "Terminal"))
-  reader = eve.send(Server.tools.add(ToolDetails { name: reader_name, kind: :screen_reader }))
-  Office { eve, ann: member("ann"), desktop, editor, find_bar, terminal, reader }
+  web = eve.send(Server.contexts.add(desktop, "Web content"))
+  lector = eve.send(Server.tools.add(ToolDetails { name: "Lector", kind: :screen_reader }))
+  Office { eve, ann: member("ann"), desktop, editor, find_bar, terminal, web, lector }
 }
 
-// The same office with a context for web content, whose id comes second.
-pub fn open_writing_room(reader_name: Str = "Lector") -> (Office, Text) {
-  at = open_office(
-    desktop_name: "Whole desktop",
-    editor_name: "Text editor",
-    reader_name: reader_name,
-  )
-  (at, at.eve.send(Server.contexts.add(at.desktop, "Web content")))
-}
-
-// The same again, with a screen reader that has some keys.
-pub fn open_reading_room() -> (Office, Text) {
-  (at, web) = open_writing_room(reader_name: "Reader")
+pub fn open_with_lectors_keys() -> Office {
+  at = open_office()
   at.reserve("Insert+T", at.desktop, "Read the title")
   at.reserve("Insert+Space then T", at.desktop, "Tell the time")
-  at.reserve("H", web, "Next heading")
-  (at, web)
+  at.reserve("H", at.web, "Next heading")
+  at
 }
 
 pub fn Office.reserve(self, keys: Str, context_id: Str, purpose: Str) {
-  @eve.send(Server.tools.reserve(@reader, Text(context_id), keys, purpose))
+  @eve.send(Server.tools.reserve(@lector, Text(context_id), keys, purpose))
 }
 
 pub fn asking(keys: Str, context_id: Str, purpose: Str) -> Request {
@@ -91,11 +79,11 @@ pub fn Office.settle(self, keys: Str, context_id: Str, purpose: Str) -> Text {
 
 // ## Lists
 
-// Where the scenes on lists and groups start. Reader takes H in Web content, and Eve has proposed
+// Where the scenes on lists and groups start. Lector takes H in Web content, and Eve has proposed
 // and approved the team Shell's Super+L, which is called Lock.
-pub fn open_mail_room() -> Office {
-  at = open_office(desktop_name: "Whole desktop", editor_name: "Text editor", reader_name: "Reader")
-  at.reserve("H", at.eve.send(Server.contexts.add(at.desktop, "Web content")), "Next heading")
+pub fn open_with_h_and_lock() -> Office {
+  at = open_office()
+  at.reserve("H", at.web, "Next heading")
   lock = Request { ..asking("Super+L", at.desktop, "Lock"), team: "Shell" }
   at.approve(at.eve.send(Server.proposing.propose(lock)))
   at

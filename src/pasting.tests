@@ -3,7 +3,7 @@ import test_tabs { BrowserTab, css }
 import server/scenarios { anonymous }
 import ./lists { five_lines }
 import ./main { play }
-import ./office { Office, clear_lines, list_a, open_mail_room }
+import ./office { Office, clear_lines, list_a, open_with_h_and_lock }
 
 // Ann opens the screen, and fills it in.
 fn pasting(at: Office, list: Str, team: Str = "Writing") -> BrowserTab {
@@ -23,7 +23,7 @@ fn column(tab: BrowserTab, number: Int) -> List<Text> {
 test "a list is checked, and then sent, which leads to its team's proposals"
     with scenarios, test_tabs {
   play(() => {
-    at = open_mail_room()
+    at = open_with_h_and_lock()
     tab = pasting(at, list_a)
     tab.click("Check the list")
     expect tab.is_visible("7 lines: 6 new (2 clear), 1 skipped, 0 bad")
@@ -50,7 +50,7 @@ test "a list is checked, and then sent, which leads to its team's proposals"
       "",
       "Clashes with line 4",
       "Clashes with line 2",
-      "Reader takes H for “Next heading” in Web content",
+      "Lector takes H for “Next heading” in Web content",
       "Shell already has Super+L for “Lock” in Whole desktop",
       "Repeats line 1",
       "",
@@ -66,7 +66,7 @@ test "a list is checked, and then sent, which leads to its team's proposals"
 test "a bad list stays for correction, and its check goes once it's edited"
     with scenarios, test_tabs {
   play(() => {
-    at = open_mail_room()
+    at = open_with_h_and_lock()
     tab = pasting(at, five_lines)
     tab.click("Send for approval")
     expect tab.texts(css(".field-error")) is [error] and error.contains("4 lines are bad. Line 1:")
@@ -87,7 +87,7 @@ test "a bad list stays for correction, and its check goes once it's edited"
 
 test "a repeat leads to its proposal, and further clashes are counted" with scenarios, test_tabs {
   play(() => {
-    at = open_mail_room()
+    at = open_with_h_and_lock()
     _ = at.send_list(list_a)
     tab = pasting(at, "Ctrl+S: save\nCtrl+K: Kill the line")
     tab.click("Check the list")
@@ -100,7 +100,7 @@ test "a repeat leads to its proposal, and further clashes are counted" with scen
 
 test "the team's proposals are shown however its name was written" with scenarios, test_tabs {
   play(() => {
-    at = open_mail_room()
+    at = open_with_h_and_lock()
     _ = at.ann.send(Server.lists.send(at.pasted("F1: Help", team: "R&D, 100%: Apps")))
     tab = pasting(at, "F1: Help\nF2: Rename", team: " r&d, 100%: APPS")
     tab.click("Send for approval")
@@ -112,7 +112,7 @@ test "the team's proposals are shown however its name was written" with scenario
 test "the longest list can be checked and sent from the page" with scenarios, test_tabs {
   set_time_limit(2m)
   play(() => {
-    tab = pasting(open_mail_room(), clear_lines(500).replace(":", "{" ".repeat(380)}:"))
+    tab = pasting(open_with_h_and_lock(), clear_lines(500).replace(":", "{" ".repeat(380)}:"))
     tab.click("Check the list")
     expect tab.is_visible("500 lines: 500 new (500 clear), 0 skipped, 0 bad")
     tab.click("Send for approval")

@@ -13,7 +13,7 @@ test "a proposal's page shows what intercepts it, and where they overlap"
     at.reserve("Ctrl+K", at.desktop, "Next link")
     tab = at.eve.open_tab("/proposals/{at.propose("Ctrl+K S", at.find_bar, "Save the search")}")
     expect tab.is_visible("Proposed by ann for Writing")
-      and tab.is_visible("Desktop › Editor › Find bar")
+      and tab.is_visible("Whole desktop › Text editor › Find bar")
     expect tab.texts(css(".verdict strong")) == ["Unreachable"]
     expect tab.texts(css(".conflict dt")) == ["This proposal", "Lector"]
     expect tab.texts(css(".conflict dd")) == ["Ctrl + K then S", "Ctrl + K"]
@@ -77,7 +77,7 @@ test "the engineer who loses a race is told who has the keys" with scenarios, te
     fay.set_network(:late_request(2s))
     fay.click("Approve this one")
     eve.click("Approve this one")
-    refusal = "“Save” can't be approved. Writing already has Ctrl+K for “Link” in Editor."
+    refusal = "“Save” can't be approved. Writing already has Ctrl+K for “Link” in Text editor."
     expect becomes_true(10s, () => fay.has_text(css("body"), refusal))
     expect at.standing(link) == :in_effect and at.standing(save) == :unreachable
   })

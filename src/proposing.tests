@@ -57,7 +57,7 @@ test "the history shows a change of team or note" with scenarios {
     change = Edit.of(was, Request { ..was, team: "Design", note: "" })
     _ = at.ann.send(Server.proposing.revise(id, change))
     expect at.eve.send(Server.history.events(id)).items[1].deed == :revised("""
-      Ctrl+K for “Link” in Editor
+      Ctrl+K for “Link” in Text editor
       The team was Writing, and is now Design.
       The note was: Lector's makers agreed.
       """)

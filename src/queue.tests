@@ -36,19 +36,19 @@ test "the list shows how each proposal stands, and what intercepts it" with scen
     expect tab.texts(css("tbody a"))
       == ["Spelling", "Wipe", "Again", "Next", "Save search", "Theme", "Link", "Kill"]
     expect column(tab, 2)[..3] == ["F7", "Ctrl + K then C", "F3"]
-    expect column(tab, 3)[..3] == ["Editor", "Terminal", "Find bar"]
+    expect column(tab, 3)[..3] == ["Text editor", "Terminal", "Find bar"]
     expect column(tab, 4)[0] == "Writing"
     expect column(tab, 5) == [
       "Intercepted", "Clear", "Contested", "Contested", "Unreachable", "Blocked in places",
       "In effect", "Withdrawn",
     ]
     expect column(tab, 6) == [
-      "Lector F7 in Desktop",
+      "Lector F7 in Whole desktop",
       "",
-      "Next F3 in Editor",
+      "Next F3 in Text editor",
       "Again F3 in Find bar",
-      "Link Ctrl+K in Editor",
-      "Link Ctrl+K in Editor",
+      "Link Ctrl+K in Text editor",
+      "Link Ctrl+K in Text editor",
       "",
       "",
     ]
@@ -75,7 +75,7 @@ test "clashes that aren't shown are counted" with scenarios, test_tabs {
     _ = at.propose("G", at.editor, "Go")
     for letter in "ABCDEFGHIJKLMNOPQRSTUVW".chars { at.reserve("G {letter}", at.desktop, "Jump") }
     tab = at.ann.open_tab("/proposals")
-    expect column(tab, 6) == ["Lector G then A in Desktop, and 22 more"]
+    expect column(tab, 6) == ["Lector G then A in Whole desktop, and 22 more"]
     tab.click("Go")
     expect tab.count(css(".conflict")) == 20 and tab.is_visible("It clashes with 3 more.")
   })

@@ -30,9 +30,11 @@ pub data Twins {
   steps_taken: Int = 0,
 }
 
+// The model leaves out Web content, since drawn steps meet more often among four contexts.
 pub fn open_twins() -> Twins {
   var twins = Twins { at: open_office() }
   twins.look()
+  twins.at.eve.send(Server.contexts.remove(Seen.of(twins.known.contexts["Web content"])))
   expect twins.take_step(:add_tool(:lens))
   twins
 }

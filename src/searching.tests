@@ -2,7 +2,7 @@
 import test_tabs { BrowserTab, css, open_tab, role }
 import server/scenarios
 import ./main { play }
-import ./office { open_writing_room }
+import ./office { open_office }
 import ./tools
 
 // Searches, and gives one column of the rows that are found.
@@ -14,7 +14,7 @@ fn found(tab: BrowserTab, search: Str, column: Int) -> List<Text> {
 
 test "a visitor finds keys in the key map, however they spell them" with scenarios, test_tabs {
   play(() => {
-    (at, _) = open_writing_room()
+    at = open_office()
     _ = at.settle("Super+L", at.editor, "Lock the screen")
     _ = at.settle("Ctrl+Shift+K", at.editor, "Delete line")
     _ = at.settle("Ctrl+K then Ctrl+C", at.editor, "Comment out")
@@ -30,7 +30,7 @@ test "a visitor finds keys in the key map, however they spell them" with scenari
 test "Select all ticks the proposals that a search for keys finds, and filters still apply"
     with scenarios, test_tabs {
   play(() => {
-    (at, web) = open_writing_room()
+    at = open_office()
     _ = at.propose("Super+V", at.editor, "Clipboard history")
     _ = at.propose("Super+V then M", at.editor, "Mute")
     _ = at.propose("Ctrl+V", at.editor, "Paste")
@@ -40,7 +40,7 @@ test "Select all ticks the proposals that a search for keys finds, and filters s
     expect tab.is_checked("Tick Mute") and tab.is_checked("Tick Clipboard history")
     expect tab.is_visible("2 ticked.")
 
-    _ = at.propose("Super+V", web, "Read aloud")
+    _ = at.propose("Super+V", at.web, "Read aloud")
     tab.visit("/proposals?search=Cmd%2BV")
     expect tab.count(css("tbody a")) == 3
     tab.click(css(".tally button", text: "2 Clear"))
@@ -50,7 +50,7 @@ test "Select all ticks the proposals that a search for keys finds, and filters s
 
 test "a tool's keys are found by another spelling" with scenarios, test_tabs {
   play(() => {
-    (at, _) = open_writing_room()
+    at = open_office()
     at.reserve("Ctrl+Alt+Down", at.desktop, "Next row")
     at.reserve("Ctrl+Alt+Up", at.desktop, "Previous row")
     expect found(at.ann.open_tab("/tools"), "Alt+Control+Down Arrow", 2) == ["Next row"]
@@ -60,7 +60,7 @@ test "a tool's keys are found by another spelling" with scenarios, test_tabs {
 test "another spelling only finds whole steps, and no more than a row has"
     with scenarios, test_tabs {
   play(() => {
-    (at, _) = open_writing_room()
+    at = open_office()
     _ = at.settle("Super+L", at.desktop, "Lock the screen")
     tab = open_tab("/")
     expect found(tab, "Super", 2) == ["Lock the screen"]
@@ -70,7 +70,7 @@ test "another spelling only finds whole steps, and no more than a row has"
 
 test "a check's skipped line is only found by its text" with scenarios, test_tabs {
   play(() => {
-    (at, _) = open_writing_room()
+    at = open_office()
     tab = at.ann.open_tab("/paste")
     tab.paste("Shortcuts, one to a line", "Ctrl+J: Join\nWin+J then K: Jump\nWin+J then K: jump")
     tab.type("Team", "Writing")
@@ -128,10 +128,10 @@ test "each table finds just the rows that begin with the keys, or have the words
   (address, column) = each(("/paste", 3), ("/", 2), ("/tools", 2), ("/proposals", 1))
   rows = sequences()
   play(() => {
-    (at, _) = open_writing_room()
+    at = open_office()
     list = List.filled_by(rows.size, i => Text("{written(rows[i], :usual)}: #{i}")).join("\n")
     if address is "/" | "/tools" {
-      _ = at.eve.send(Server.tools.reserve_list(at.reader, at.desktop, list))
+      _ = at.eve.send(Server.tools.reserve_list(at.lector, at.desktop, list))
     } else {
       _ = at.send_list(list)
     }

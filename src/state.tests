@@ -11,7 +11,7 @@ fn sample() -> State {
   put_context(edit db, "desktop")
   put_context(edit db, "desktop/editor")
   put_context(edit db, "desktop/terminal")
-  db.tools.put("reader", Tool { name: "Reader", kind: :screen_reader })
+  db.tools.put("lector", Tool { name: "Lector", kind: :screen_reader })
   reserve(edit db, "F7", "terminal")
   put_proposal(edit db, "link", "Ctrl+K", "editor", :approved)
   put_proposal(edit db, "clear", "Ctrl+K", "terminal", :approved)
@@ -57,7 +57,7 @@ fn record_uncounted(edit db: State, id: Str, user_id: Str) {
   db.history.put((id, "{db.history.count_under(id)}"), event)
 }
 
-fn reserve(edit db: State, written: Str, context_id: Str, tool_id: Str = "reader") {
+fn reserve(edit db: State, written: Str, context_id: Str, tool_id: Str = "lector") {
   db.reservations.put(written, Reservation {
     tool_id,
     context_id,
@@ -92,7 +92,7 @@ test "only an admin can set someone else's name" {
     == "only an admin can set someone else's name"
 }
 
-fn put_tool(edit db: State, name: Str) { db.tools.put("reader", Tool { name, kind: :other }) }
+fn put_tool(edit db: State, name: Str) { db.tools.put("lector", Tool { name, kind: :other }) }
 
 test "a new name or purpose doesn't look empty" {
   (rule, blank) = ("a new name or purpose doesn't look empty", "\u{200b} \u{2060}")
@@ -158,7 +158,7 @@ test "no shortcut loses its context or tool" {
   expect broken_by("eve", :engineer, db => reserve(edit db, "F8", "missing")) == rule
   expect broken_by("eve", :engineer, db => reserve(edit db, "F8", "editor", "missing")) == rule
   expect broken_by("eve", :engineer, db => db.contexts.remove("terminal")) == rule
-  expect broken_by("eve", :engineer, db => db.tools.remove("reader")) == rule
+  expect broken_by("eve", :engineer, db => db.tools.remove("lector")) == rule
 }
 
 test "no proposal loses its context" {

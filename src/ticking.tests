@@ -6,7 +6,7 @@ import ./groups { later_deeds, standings, ticked, with_list_a }
 import ./history
 import ./lists
 import ./main { play }
-import ./office { Office, asking, clear_lines, open_mail_room }
+import ./office { Office, asking, clear_lines, open_with_h_and_lock }
 import ./proposing
 import ./proposals
 
@@ -175,7 +175,7 @@ test "Select all ticks the 500 that match then, and no more can be ticked"
     with scenarios, test_tabs {
   set_time_limit(3m)
   play(() => {
-    at = open_mail_room()
+    at = open_with_h_and_lock()
     _ = at.eve.send(Server.lists.send(at.pasted(clear_lines(500), team: "Media")))
     tab = at.eve.open_tab("/proposals?filter=team:Media")
     tab.click("Select all")

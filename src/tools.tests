@@ -1,7 +1,7 @@
 import test_tabs { css }
 import server/scenarios { wait }
 import ./main { play }
-import ./office { open_office, open_reading_room }
+import ./office { open_office, open_with_lectors_keys }
 
 test "a tool can't take the same keys twice in a context, but another tool can" with scenarios {
   play(() => {
@@ -24,7 +24,7 @@ test "a tool is removed with its keys, unless it has gained some since it was se
     expect at.eve.send(Server.tools.remove(Seen.of(stale))) fails e
       and e.code == "changed_elsewhere"
     at.eve.send(Server.tools.remove(Seen.of(at.eve.send(Server.tools.list())[0])))
-    expect at.eve.send(Server.tools.keys_of(at.reader)).is_empty()
+    expect at.eve.send(Server.tools.keys_of(at.lector)).is_empty()
   })
 }
 
@@ -32,7 +32,7 @@ test "a team member can't free a tool's keys" with scenarios {
   play(() => {
     at = open_office()
     at.reserve("Insert+T", at.desktop, "Read the title")
-    taken = at.ann.send(Server.tools.keys_of(at.reader))
+    taken = at.ann.send(Server.tools.keys_of(at.lector))
     expect at.ann.send(Server.tools.release(taken[0].id)) fails e
       and e.message == "Only an accessibility engineer can record assistive tools and their keys."
   })
@@ -54,15 +54,15 @@ test "an engineer adds a tool, records keys, and sees what they intercept"
     tab.click("Save")
 
     tab.type("Keys it takes", "win+=")
-    tab.type("Where", "Editor")
+    tab.type("Where", "Text editor")
     tab.type("What for", "Zoom in")
     tab.click("Record")
-    expect tab.texts(css("tbody tr > *"))[..4] == ["Super + =", "Zoom in", "Editor", "Grow"]
+    expect tab.texts(css("tbody tr > *"))[..4] == ["Super + =", "Zoom in", "Text editor", "Grow"]
     expect tab.texts(css(".tool-list a"))
       == ["Lector Screen reader, 0 shortcuts", "Lens Magnifier, 1 shortcut"]
     expect at.standing(grow) == :intercepted
 
-    tab.click("Free Super+= in Editor")
+    tab.click("Free Super+= in Text editor")
     tab.click("Free them")
     expect at.standing(grow) == :in_effect
   })
@@ -75,7 +75,7 @@ test "an engineer can edit and remove a tool, and a member can only look"
     at.reserve("Insert+T", at.desktop, "Read the title")
     ann = at.ann.open_tab("/tools")
     expect ann.is_visible("Read the title")
-    for control in ["Add a tool", "Edit tool", "Record", "Free Insert+T in Desktop"] {
+    for control in ["Add a tool", "Edit tool", "Record", "Free Insert+T in Whole desktop"] {
       expect not ann.is_visible(control)
     }
 
@@ -100,7 +100,7 @@ test "a pasted list is recorded whole or not at all, without repeats" with scena
     tab.type("Keys, and what they do", "{list}\nInsert+Nope: Nothing")
     tab.click("Record them all")
     expect tab.is_visible("Line 5: There's no key called “nope”.")
-    expect at.eve.send(Server.tools.keys_of(at.reader)).size == 1
+    expect at.eve.send(Server.tools.keys_of(at.lector)).size == 1
 
     tab.type("Keys, and what they do", list)
     tab.click("Record them all")
@@ -124,12 +124,14 @@ test "a tool's keys name 20 of the proposals that they catch, approved first, an
 
 test "a key that catches over 20 doesn't name proposals from another context" with scenarios {
   play(() => {
-    (at, web) = open_reading_room()
+    at = open_with_lectors_keys()
     for number in 1..=3 { _ = at.settle("G F{number}", at.editor, "In the editor") }
-    waiting =
-      List.filled_by(25, number => at.propose("G {number / 10} {number % 10}", web, "On the web"))
-    at.reserve("G", web, "Next graphic")
-    [_, _, _, taken] = at.ann.send(Server.tools.keys_of(at.reader)) else panic("not listed")
+    waiting = List.filled_by(
+      25,
+      number => at.propose("G {number / 10} {number % 10}", at.web, "On the web"),
+    )
+    at.reserve("G", at.web, "Next graphic")
+    [_, _, _, taken] = at.ann.send(Server.tools.keys_of(at.lector)) else panic("not listed")
     expect taken.caught_count == 25 and taken.caught.map(it => it.id) == waiting[..20]
   })
 }
@@ -145,7 +147,7 @@ test "the keys that an engineer is typing stay with their tool when another is a
     expect tab.texts(css("main h2")) == ["Lector"]
     tab.type("What for", "Read the title")
     tab.click("Record")
-    expect at.eve.send(Server.tools.keys_of(at.reader)).size == 1
+    expect at.eve.send(Server.tools.keys_of(at.lector)).size == 1
   })
 }
 
@@ -172,7 +174,7 @@ test "the screen stays on its tool, whatever is added or renamed" (
 
       wait(2s)
       expect tab.count(css(".tool-list a")) == all.size + if is_new { 1 } else { 0 }
-      expect tab.attribute(css(".tool-list [aria-current]"), "href") == "/tools?tool={at.reader}"
+      expect tab.attribute(css(".tool-list [aria-current]"), "href") == "/tools?tool={at.lector}"
     }
   })
 }
@@ -183,7 +185,7 @@ test "a tool isn't removed if one of its keys was swapped for another since it w
     at = open_office()
     at.reserve("Insert+T", at.desktop, "Read the title")
     stale = copy at.eve.send(Server.tools.list())[0]
-    at.eve.send(Server.tools.release(at.eve.send(Server.tools.keys_of(at.reader))[0].id))
+    at.eve.send(Server.tools.release(at.eve.send(Server.tools.keys_of(at.lector))[0].id))
     at.reserve("F7", at.desktop, "List the links")
     expect at.eve.send(Server.tools.remove(Seen.of(stale))) fails e
       and e.code == "changed_elsewhere"
@@ -196,19 +198,19 @@ test "a tool is removed just when it has the keys that it had when it was seen" 
     at = open_office()
     at.reserve("F1", at.desktop, "Help")
     stale = copy at.eve.send(Server.tools.list())[0]
-    seen_keys = at.eve.send(Server.tools.keys_of(at.reader))
+    seen_keys = at.eve.send(Server.tools.keys_of(at.lector))
 
     // Each step frees F1 or F2 if the tool has it, and otherwise records it.
     for step, is_first in toggles {
       (written, taken) =
-        (if is_first { "F1" } else { "F2" }, at.eve.send(Server.tools.keys_of(at.reader)))
+        (if is_first { "F1" } else { "F2" }, at.eve.send(Server.tools.keys_of(at.lector)))
       match taken.first_where(it => spell(it.keys) == written) {
         some(found) => at.eve.send(Server.tools.release(found.id))
         none => at.reserve(written, at.desktop, "Step {step}")
       }
     }
 
-    is_unchanged = at.eve.send(Server.tools.keys_of(at.reader)) == seen_keys
+    is_unchanged = at.eve.send(Server.tools.keys_of(at.lector)) == seen_keys
     removal = Server.tools.remove(Seen.of(stale))
     if is_unchanged {
       at.eve.send(removal)

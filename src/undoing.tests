@@ -24,7 +24,7 @@ fn save_request(at: Office) -> Request {
 
 // Ann has proposed Save, Link and Back, and has then withdrawn those that are named.
 fn with_withdrawn(purposes: [Str]) -> Office {
-  at = open_office(desktop_name: "Whole desktop", editor_name: "Text editor")
+  at = open_office()
   _ = at.ann.send(Server.proposing.propose(save_request(at)))
   _ = at.propose("Ctrl+K", at.editor, "Link")
   _ = at.propose("Alt+Left", at.editor, "Back")
