@@ -2,19 +2,19 @@ import calls { Seen }
 import server/access_test { Customer }
 import server/scenarios { Reply, TestClient, anonymous }
 import server/two_worlds
-import ./account { signed_in }
-import ./main { play }
-import ./office { Office, asking, open_office }
-import ./history
-import ./proposing { Request }
-import ./people { engineer, invited, member }
-import ./tools { ToolDetails }
+import ./advice
 import ./contexts
 import ./decisions
-import ./proposals
-import ./advice
-import ./lists
 import ./groups
+import ./helpers/accounts { engineer, invited, member, signed_in }
+import ./helpers/office { Office, asking, open_office }
+import ./history
+import ./lists
+import ./main { play }
+import ./people
+import ./proposals
+import ./proposing { Request }
+import ./tools { ToolDetails }
 
 // Everyone works on the same register, so this tests the roles: it fails if someone can use a route
 // that isn't listed for theirs, including one that's added later.

@@ -4,8 +4,9 @@ import server/scenarios { wait }
 import /share/key_parser
 import /share/keys { spell }
 import ./decisions
+import ./helpers/controls { choose }
+import ./helpers/office { open_office }
 import ./main { play }
-import ./office { open_office }
 import ./queue
 import ./tools
 
@@ -20,11 +21,9 @@ test "keys are checked as they're typed, and free ones are offered" with scenari
     tab.type("What it does", "Save the search")
     tab.type("Keys", "control+k, s")
     expect tab.is_visible("Choose a context to check these keys in.")
-    tab.type("Context", "Terminal")
-    tab.click(role(:option, "Terminal"))
+    choose(tab, "Context", "Terminal")
     expect tab.texts(css(".verdict strong")) == ["Clear"]
-    tab.type("Context", "Find bar")
-    tab.click(role(:option, "Find bar"))
+    choose(tab, "Context", "Find bar")
     expect tab.texts(css(".verdict strong")) == ["Unreachable"]
     expect tab.texts(css(".alternatives button"))
       == ["Ctrl + Shift + K then S", "Alt + Shift + K then S", "Super + K then S"]

@@ -1,9 +1,9 @@
 import tasks
 import server/scenarios { kill, start, wait }
+import ./helpers/accounts { member }
+import ./helpers/office { Office, open_office }
 import ./history
 import ./main { play }
-import ./office { Office, open_office }
-import ./people { member }
 
 // Ann makes a proposal and comments on it, which leaves her one more entry today. Returns its id.
 fn use_all_but_one(at: Office) -> Text {

@@ -1,12 +1,13 @@
 import tasks
 import test_tabs { css, role }
 import server/scenarios
-import ./history
-import ./lists { findings }
-import ./main { play }
-import ./office { Delay, Office, hold_back, open_office }
-import ./people { engineer }
 import ./decisions
+import ./helpers/accounts { engineer }
+import ./helpers/delays { Delay, hold_back }
+import ./helpers/office { Office, open_office }
+import ./helpers/sample_lists { findings }
+import ./history
+import ./main { play }
 
 test "an engineer starts the tree, and adds a context inside another" with scenarios, test_tabs {
   play(() => {

@@ -1,12 +1,13 @@
 import calls { Edit }
 import tasks
 import server/scenarios { anonymous }
-import ./account { signed_in }
+import ./helpers/accounts { engineer, invited, signed_in }
+import ./helpers/delays { Delay, hold_back }
+import ./helpers/office { asking, open_office }
 import ./main { play }
-import ./office { Delay, asking, hold_back, open_office }
-import ./people { engineer, invited }
-import ./tools
+import ./people
 import ./proposing
+import ./tools
 
 test "only an accessibility engineer can decide, and not once they've lost the role"
     with scenarios {

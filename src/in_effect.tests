@@ -1,8 +1,8 @@
 import test_tabs { BrowserTab, css, open_tab, role }
 import server/scenarios { becomes_true }
 import ./decisions
+import ./helpers/office { open_office }
 import ./main { play }
-import ./office { open_office }
 
 fn table_rows(tab: BrowserTab) -> List<Text> {
   tab.texts(css("tbody tr > *")).chunks(4).map(cells => cells.join(" | "))

@@ -2,8 +2,8 @@
 import test_tabs { css }
 import server/scenarios
 import /share/keys { spell }
+import ./helpers/office { Office, open_office }
 import ./main { play }
-import ./office { Office, open_office }
 import ./proposals
 import ./proposing { Request }
 import ./queue

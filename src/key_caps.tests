@@ -2,8 +2,8 @@ import test_tabs { BrowserTab, css }
 import server/scenarios
 import /share/key_parser
 import /share/keys { Combination, combine, key_names, max_steps, modifiers, spell }
+import ./helpers/office { open_office }
 import ./main { play }
-import ./office { open_office }
 
 // What's on the large key caps, without any text that's only there for a screen reader.
 fn in_sight(tab: BrowserTab) -> Text {

@@ -1,9 +1,9 @@
 import test_tabs { css }
 import server/scenarios
 import /share/keys { combine, key_names, spell }
-import ./lists { findings }
+import ./helpers/office { Office, open_office }
+import ./helpers/sample_lists { findings }
 import ./main { play }
-import ./office { Office, open_office }
 import ./tools
 
 // A line is cut at its colon or tab before the parser sees it, which no proof covers.

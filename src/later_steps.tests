@@ -3,8 +3,9 @@ import test_tabs { css, open_tab }
 import server/scenarios
 import /share/keys { spell }
 import ./advice { Judged }
+import ./helpers/controls { column }
+import ./helpers/office { Office, open_with_lectors_keys }
 import ./main { play }
-import ./office { Office, open_with_lectors_keys }
 import ./tools
 
 test "a sequence can't be approved if a screen reader takes its second step" with scenarios {
@@ -42,8 +43,8 @@ test "each screen shows which step is caught, and by what" with scenarios, test_
     expect tab.texts(css("tbody tr > *"))[4..6]
       == ["Unreachable", "Lector Insert+T in Whole desktop"]
     tab.visit("/tools")
-    expect tab.texts(css("tbody tr > :nth-child(1)"))[2] == "Insert + T"
-    expect tab.texts(css("tbody tr > :nth-child(4)")) == ["", "", "Retitle"]
+    expect column(tab, 1)[2] == "Insert + T"
+    expect column(tab, 4) == ["", "", "Retitle"]
   })
 }
 
@@ -99,15 +100,15 @@ test "proposals only clash at the start, and stay approved when a tool takes a s
 
     at.reserve("Ctrl+S", at.desktop, "Speak")
     expect ids.all(id => at.standing(id) == :intercepted)
-    (tab, purposes) = (open_tab("/?context={at.editor}"), css("tbody tr > :nth-child(2)"))
-    expect tab.texts(purposes).filter(it => it.starts_with("Save"))
+    tab = open_tab("/?context={at.editor}")
+    expect column(tab, 2).filter(it => it.starts_with("Save"))
       == ["Save all Intercepted by Lector", "Save Intercepted by Lector"]
 
     speak = at.eve.send(Server.tools.keys_of(at.lector)).first_where(it => it.purpose == "Speak")
     at.eve.send(Server.tools.release(speak?.id else panic("not listed")))
     expect ids.all(id => at.standing(id) == :in_effect)
     tab.reload()
-    expect tab.texts(purposes).filter(it => it.starts_with("Save")) == ["Save all", "Save"]
+    expect column(tab, 2).filter(it => it.starts_with("Save")) == ["Save all", "Save"]
   })
 }
 

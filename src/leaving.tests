@@ -1,12 +1,14 @@
 // Scenes on leaving a form by a link, and going Back to it.
 import test_tabs { BrowserTab, css, role }
 import server/scenarios { becomes_true, wait }
-import ./account { signed_in }
-import ./main { play }
-import ./office { Office, clear_lines, open_office }
-import ./people { invited, member }
 import ./advice
+import ./helpers/accounts { invited, member, signed_in }
+import ./helpers/controls { choose }
+import ./helpers/office { Office, open_office }
+import ./helpers/sample_lists { clear_lines }
 import ./lists
+import ./main { play }
+import ./people
 import ./proposals
 
 // Ann's Save is waiting for Ctrl+S in the editor.
@@ -26,11 +28,6 @@ fn values(tab: BrowserTab, labels: [Text]) -> List<Text> { labels.map(label => t
 fn has_notice(tab: BrowserTab) -> Bool {
   screen = tab.screen()
   ["saved", "draft", "Draft", "earlier", "Discard"].any(word => screen.contains(word))
-}
-
-fn choose(tab: BrowserTab, label: Str, option: Str) {
-  tab.type(label, option)
-  tab.click(role(:option, option))
 }
 
 fn press_keys(tab: BrowserTab, keys: Str) {

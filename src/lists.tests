@@ -1,10 +1,14 @@
 import tasks
 import server/scenarios { anonymous, wait }
 import /share/keys { spell }
+import ./helpers/accounts { member }
+import ./helpers/delays { Delay, hold_back }
+import ./helpers/office { Office }
+import ./helpers/sample_lists {
+  checked_a, clear_lines, findings, five_lines, list_a, open_with_h_and_lock,
+}
 import ./history
 import ./main { play }
-import ./office { Delay, Office, clear_lines, hold_back, list_a, open_with_h_and_lock }
-import ./people { member }
 import ./proposals
 
 // The proposals that came after Lock.
@@ -21,9 +25,6 @@ const sent_a: List<Text> = [
   "Leave: Super+L then X in Text editor, unreachable",
   "Back: Alt+Left in Web content, clear",
 ]
-
-pub const five_lines =
-  "Ctrl Space: Complete\nF2\tRename\tNowhere\nF3\nF4\tGo\tText editor\textra\nF5: Reload"
 
 test "each new line becomes an ordinary proposal, and a second sending adds none" with scenarios {
   play(() => {
@@ -130,39 +131,6 @@ test "a crash leaves all of a list or none of it" with scenarios {
 }
 
 // ## Checking
-
-// What Ann is told of each line.
-pub fn findings(at: Office, list: Str, team: Str = "Writing") -> List<Text> {
-  checked = at.ann.send(Server.lists.check(at.pasted(list, team)))
-  lines = checked.new.map(line => (line.number, in_words(line)))
-    + checked.bad.map(line => (line.number, Text("is bad: {line.reason}")))
-    + checked.skipped.map(line => match line.original {
-      :line(number) => (line.number, Text("repeats line {number}"))
-      :proposal(_, purpose) => (line.number, Text("repeats {purpose}"))
-    })
-
-  lines.sorted().map(((number, words)) => "{number} {words}")
-}
-
-fn in_words(shown: Preview) -> Text {
-  var words: Text = "is {spell(shown.keys)} in {shown.context}, {shown.verdict.standing.name}"
-  for worst in shown.verdict.conflicts {
-    words += ", by {worst.other.owner}'s {worst.other.purpose} of {shown.verdict.conflict_count}"
-  }
-
-  if shown.rival_line is some(number) { words += " on line {number}" }
-  words
-}
-
-pub const checked_a: List<Text> = [
-  "1 is Ctrl+S in Text editor, clear",
-  "2 is Ctrl+K in Text editor, contested, by Writing's Comment out of 1 on line 4",
-  "4 is Ctrl+K then Ctrl+C in Text editor, contested, by Writing's Insert a link of 1 on line 2",
-  "5 is H in Whole desktop, blocked, by Lector's Next heading of 1",
-  "6 is Super+L then X in Text editor, unreachable, by Shell's Lock of 1",
-  "7 repeats line 1",
-  "8 is Alt+Left in Web content, clear",
-]
 
 test "a check says what each line would become, and saves nothing" with scenarios {
   play(() => {

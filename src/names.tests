@@ -2,8 +2,8 @@ import calls { Edit, Seen }
 import test_tabs { css }
 import server/scenarios
 import ./contexts
+import ./helpers/office { Office, asking, open_office }
 import ./main { play }
-import ./office { Office, asking, open_office }
 import ./proposing { Request }
 import ./tools { ToolDetails }
 

@@ -1,9 +1,11 @@
 // Scenes on the screen for pasting a team's list.
 import test_tabs { BrowserTab, css }
 import server/scenarios { anonymous }
-import ./lists { five_lines }
+import ./helpers/controls { choose, column }
+import ./helpers/office { Office }
+import ./helpers/sample_lists { clear_lines, five_lines, list_a, open_with_h_and_lock }
+import ./lists
 import ./main { play }
-import ./office { Office, clear_lines, list_a, open_with_h_and_lock }
 
 // Ann opens the screen, and fills it in.
 fn pasting(at: Office, list: Str, team: Str = "Writing") -> BrowserTab {
@@ -11,13 +13,8 @@ fn pasting(at: Office, list: Str, team: Str = "Writing") -> BrowserTab {
   tab.click("Paste a list")
   tab.paste("Shortcuts, one to a line", list)
   tab.type("Team", team)
-  tab.type("Default context", "Text ed")
-  tab.click(css("[role=option]", text: "Text editor"))
+  choose(tab, "Default context", "Text editor", typed: "Text ed")
   tab
-}
-
-fn column(tab: BrowserTab, number: Int) -> List<Text> {
-  tab.texts(css("tbody tr > :nth-child({number})"))
 }
 
 test "a list is checked, and then sent, which leads to its team's proposals"
@@ -79,7 +76,7 @@ test "a bad list stays for correction, and its check goes once it's edited"
 
     tab.type("Shortcuts, one to a line", "F5: Reload")
     expect tab.is_visible("The form has changed since it was checked.")
-      and column(tab, 1).is_empty()
+      and tab.count(css("tbody tr")) == 0
     tab.press_in("Team", "enter")
     expect tab.is_visible("1 line: 1 new (1 clear), 0 skipped, 0 bad") and at.listed().size == 1
   })

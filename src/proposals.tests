@@ -1,10 +1,10 @@
 // Scenes on the screens that show proposals.
 import test_tabs { css }
 import server/scenarios { becomes_true, wait }
+import ./helpers/accounts { engineer }
+import ./helpers/office { open_office }
 import ./history
 import ./main { play }
-import ./office { open_office }
-import ./people { engineer }
 
 test "a proposal's page shows what intercepts it, and where they overlap"
     with scenarios, test_tabs {

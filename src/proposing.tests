@@ -1,7 +1,7 @@
 import server/scenarios { kill, start }
-import ./main { play }
-import ./office { asking, open_office }
 import ./contexts
+import ./helpers/office { asking, open_office }
+import ./main { play }
 
 test "a proposal's standing follows the register, and its author's changes" with scenarios {
   play(() => {

@@ -1,10 +1,11 @@
 import test_tabs { BrowserTab, css }
 import server/scenarios
+import ./helpers/controls { column }
+import ./helpers/office { Office, open_office }
 import ./main { play }
-import ./office { Office, open_office }
 import ./proposing
 
-fn busy_office() -> Office {
+fn open_with_each_standing() -> Office {
   at = open_office()
   _ = at.settle("Ctrl+K", at.editor, "Link")
   _ = at.settle("F7", at.editor, "Spelling")
@@ -18,13 +19,9 @@ fn busy_office() -> Office {
   at
 }
 
-fn column(tab: BrowserTab, number: Int) -> List<Text> {
-  tab.texts(css("tbody tr > :nth-child({number})"))
-}
-
 test "the list shows how each proposal stands, and what intercepts it" with scenarios, test_tabs {
   play(() => {
-    tab = busy_office().ann.open_tab("/proposals")
+    tab = open_with_each_standing().ann.open_tab("/proposals")
     expect tab.texts(css(".tally button")) == [
       "1 Intercepted",
       "1 Clear",
@@ -61,7 +58,7 @@ test "the list shows how each proposal stands, and what intercepts it" with scen
 
 test "an engineer approves a clear proposal from the list" with scenarios, test_tabs {
   play(() => {
-    tab = busy_office().eve.open_tab("/proposals")
+    tab = open_with_each_standing().eve.open_tab("/proposals")
     expect tab.count(css("tbody button")) == 1
     tab.click("Approve Wipe")
     expect tab.is_visible("0 Clear") and tab.is_visible("2 In effect")

@@ -2,9 +2,9 @@
 // that's shown afterward, have to be what the model gives for some order of the same steps.
 import tasks
 import server/scenarios
+import ./helpers/delays { Delay, hold_back }
 import ./main { play }
 import ./model { Line, Model, Place, Step, picked }
-import ./office { Delay, hold_back }
 import ./register { Twins, is_accepted, open_twins }
 import ./screens
 

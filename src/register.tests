@@ -4,11 +4,11 @@ import server/scenarios { Reply }
 import ./contexts { ListedContext }
 import ./decisions
 import ./groups { Group }
+import ./helpers/office { Office, asking, open_office }
 import ./list_lines { Pasted }
 import ./lists
 import ./main { play }
 import ./model { Aid, Decision, Keys, Line, Lines, Model, Picks, Person, Place, Step, picked }
-import ./office { Office, asking, open_office }
 import ./proposals { Version }
 import ./proposing
 import ./screens

@@ -2,10 +2,10 @@
 import server/scenarios { anonymous }
 import /share/keys { spell }
 import ./contexts
+import ./helpers/office { Office }
 import ./history
 import ./in_effect
 import ./model { Model, Place, Shortcut, disputed_steps }
-import ./office { Office }
 import ./proposals
 import ./queue
 import ./rows { Deed }

@@ -1,15 +1,16 @@
 // Scenes on searching the tables that show keys.
 import test_tabs { BrowserTab, css, open_tab, role }
 import server/scenarios
+import ./helpers/controls { choose, column }
+import ./helpers/office { open_office }
 import ./main { play }
-import ./office { open_office }
 import ./tools
 
 // Searches, and gives one column of the rows that are found.
-fn found(tab: BrowserTab, search: Str, column: Int) -> List<Text> {
+fn found(tab: BrowserTab, search: Str, number: Int) -> List<Text> {
   tab.type(css("input[type=search]"), search)
   expect tab.count(css("[role=alert]:not(:empty), .field-error")) == 0
-  tab.texts(css("tbody tr > :nth-child({column}):not([colspan])"))
+  column(tab, number)
 }
 
 test "a visitor finds keys in the key map, however they spell them" with scenarios, test_tabs {
@@ -74,8 +75,7 @@ test "a check's skipped line is only found by its text" with scenarios, test_tab
     tab = at.ann.open_tab("/paste")
     tab.paste("Shortcuts, one to a line", "Ctrl+J: Join\nWin+J then K: Jump\nWin+J then K: jump")
     tab.type("Team", "Writing")
-    tab.type("Default context", "Text editor")
-    tab.click(role(:option, "Text editor"))
+    choose(tab, "Default context", "Text editor")
     tab.click("Check the list")
     expect found(tab, "", 5) == ["Clear", "Clear", "Skipped"]
     expect found(tab, "cmd+j", 1) == ["2"]
@@ -125,7 +125,7 @@ fn should_find(row: [Step], reason: Str, sought: [Step], search: Str) -> Bool {
 test "each table finds just the rows that begin with the keys, or have the words"
     with scenarios, test_tabs {
   set_time_limit(5m)
-  (address, column) = each(("/paste", 3), ("/", 2), ("/tools", 2), ("/proposals", 1))
+  (address, purpose_column) = each(("/paste", 3), ("/", 2), ("/tools", 2), ("/proposals", 1))
   rows = sequences()
   play(() => {
     at = open_office()
@@ -141,8 +141,7 @@ test "each table finds just the rows that begin with the keys, or have the words
     tab = at.ann.open_tab(address)
     if address == "/paste" {
       tab.paste("Shortcuts, one to a line", list)
-      tab.type("Default context", "Terminal")
-      tab.click(role(:option, "Terminal"))
+      choose(tab, "Default context", "Terminal")
       tab.click("Check the list")
       reasons = found(tab, "", 6)
     }
@@ -155,7 +154,7 @@ test "each table finds just the rows that begin with the keys, or have the words
           if should_find(row, reasons[i], sought, search) { expected.push("#{i}") }
         }
 
-        expect found(tab, search, column).map(cell => Text(cell.cut(' ').0)).sorted()
+        expect found(tab, search, purpose_column).map(cell => Text(cell.cut(' ').0)).sorted()
           == expected.sorted()
       }
     }

@@ -4,9 +4,9 @@ import test_tabs { css }
 import server/scenarios { TestClient }
 import ./contexts
 import ./decisions
+import ./helpers/accounts { engineer, invited }
 import ./history
 import ./main { play }
-import ./people { engineer, invited }
 import ./proposals
 import ./proposing { Request }
 import ./rows { ToolKind }

@@ -2,20 +2,20 @@
 import calls { Edit }
 import test_tabs { BrowserTab, css }
 import server/scenarios { becomes_true, kill, start, wait }
-import ./groups { later_deeds, standings, ticked, with_list_a }
+import ./helpers/controls { group_faults, tab_to }
+import ./helpers/office { Office, asking }
+import ./helpers/sample_lists { clear_lines, open_with_h_and_lock, open_with_list_a }
 import ./history
 import ./lists
 import ./main { play }
-import ./office { Office, asking, clear_lines, open_with_h_and_lock }
-import ./proposing
 import ./proposals
+import ./proposing
 
 fn tick(tab: BrowserTab, purposes: [Str]) {
   for purpose in purposes { tab.click("Tick {purpose}") }
 }
 
 fn status(tab: BrowserTab) -> Text { tab.texts(css("#group [role=status]"))[0] }
-pub fn faults(tab: BrowserTab) -> List<Text> { tab.texts(css("#group [role=alert] li")) }
 
 fn approve(tab: BrowserTab, count: Str) {
   tab.click("Approve ticked")
@@ -25,72 +25,72 @@ fn approve(tab: BrowserTab, count: Str) {
 
 fn revise_save(at: Office, keys: Str) {
   change = Edit.of(asking("Ctrl+S", at.editor, "Save"), asking(keys, at.editor, "Save"))
-  _ = at.ann.send(Server.proposing.revise(ticked(at, ["Save"])[0].id, change))
+  _ = at.ann.send(Server.proposing.revise(at.version_of("Save").id, change))
 }
 
 test "a proposal that has changed stops its group, until it's unticked and ticked again"
     with scenarios, test_tabs {
   play(() => {
-    at = with_list_a()
+    at = open_with_list_a()
     tab = at.eve.open_tab("/proposals?search=a")
     tick(tab, ["Save", "Back"])
     revise_save(at, "Ctrl+D")
-    at.ann.send(Server.history.comment(ticked(at, ["Back"])[0].id, "Any news?"))
+    at.ann.send(Server.history.comment(at.version_of("Back").id, "Any news?"))
     expect becomes_true(1s, () => tab.texts(css("tbody .keys")).has("Ctrl + D"))
     expect tab.count(css("tbody .badge", text: "Changed since ticked")) == 1
     wait(1s)
 
     approve(tab, "2 proposals")
-    expect faults(tab) is [fault]
+    expect group_faults(tab) is [fault]
       and fault.starts_with("“Save” (Ctrl+D in Text editor): It has changed")
-    expect standings(at, ["Save", "Back"]) == [:clear, :clear]
+    expect at.standings(["Save", "Back"]) == [:clear, :clear]
     expect tab.is_checked("Tick Save") and tab.is_checked("Tick Back")
 
     tick(tab, ["Save", "Save"])
     approve(tab, "2 proposals")
     expect tab.is_visible("Approved 2 proposals.")
-    expect status(tab) == "0 ticked." and faults(tab).is_empty()
-    expect standings(at, ["Save", "Back"]) == [:in_effect, :in_effect]
-    expect at.ann.send(Server.proposals.one(ticked(at, ["Save"])[0].id)).request.keys == "Ctrl+D"
+    expect status(tab) == "0 ticked." and group_faults(tab).is_empty()
+    expect at.standings(["Save", "Back"]) == [:in_effect, :in_effect]
+    expect at.ann.send(Server.proposals.one(at.version_of("Save").id)).request.keys == "Ctrl+D"
   })
 }
 
 test "Select all doesn't accept a change to a proposal that's already ticked"
     with scenarios, test_tabs {
   play(() => {
-    at = with_list_a()
+    at = open_with_list_a()
     tab = at.eve.open_tab("/proposals?filter=standing:clear")
     tick(tab, ["Save"])
     revise_save(at, "Ctrl+D")
     wait(2s)
     tab.click("Select all")
     approve(tab, "2 proposals")
-    expect faults(tab) is [fault] and fault.starts_with("“Save”")
+    expect group_faults(tab) is [fault] and fault.starts_with("“Save”")
   })
 }
 
 test "a ticked proposal that stops matching still stops its group, and can be unticked"
     with scenarios, test_tabs {
   play(() => {
-    at = with_list_a()
+    at = open_with_list_a()
     tab = at.eve.open_tab("/proposals?filter=standing:clear")
     tab.click("Select all")
     revise_save(at, "Super+L")
     wait(2s)
     expect tab.texts(css("tbody a")) == ["Back"]
     approve(tab, "2 proposals")
-    expect faults(tab) is [fault] and fault.starts_with("“Save”")
+    expect group_faults(tab) is [fault] and fault.starts_with("“Save”")
 
     tab.click("Untick those")
     approve(tab, "1 proposal")
-    expect standings(at, ["Save", "Back"]) == [:unreachable, :in_effect]
+    expect at.standings(["Save", "Back"]) == [:unreachable, :in_effect]
   })
 }
 
 test "the search and the filters clear the ticks, and sorting and paging don't"
     with scenarios, test_tabs {
   play(() => {
-    at = with_list_a()
+    at = open_with_list_a()
     _ = at.send_list(clear_lines(30))
     tab = at.eve.open_tab("/proposals?filter=team:Writing,standing:clear")
     tick(tab, ["Act 29"])
@@ -110,64 +110,55 @@ test "the search and the filters clear the ticks, and sorting and paging don't"
 
 test "a member can't decide on a group, and can only withdraw their own" with scenarios, test_tabs {
   play(() => {
-    at = with_list_a()
+    at = open_with_list_a()
     tab = at.ann.open_tab("/proposals")
     tick(tab, ["Save", "Lock", "Back"])
     expect tab.texts(css("#group button"))
       == ["Select all", "Untick all", "Withdraw ticked", "Undo withdrawal"]
     tab.click("Withdraw ticked")
     tab.click("Withdraw 3 proposals")
-    expect faults(tab)
+    expect group_faults(tab)
       == ["“Lock” (Super+L in Whole desktop): Only the person who made a proposal can change it."]
 
     tick(tab, ["Lock"])
     tab.click("Withdraw ticked")
     tab.click("Cancel")
-    expect standings(at, ["Save", "Back"]) == [:clear, :clear]
+    expect at.standings(["Save", "Back"]) == [:clear, :clear]
     tab.click("Withdraw ticked")
     tab.click("Withdraw 2 proposals")
     expect tab.is_visible("Withdrew 2 proposals.")
-    expect standings(at, ["Save", "Back", "Lock"]) == [:withdrawn, :withdrawn, :in_effect]
+    expect at.standings(["Save", "Back", "Lock"]) == [:withdrawn, :withdrawn, :in_effect]
   })
-}
-
-// Presses Tab, or Shift+Tab, until a control has the focus, and then presses `key`.
-pub fn reach(tab: BrowserTab, target: Str, key: Str, by: Str = "tab") {
-  for _ in 0..60 {
-    if tab.is_focused(target) { return tab.press(key) }
-    tab.press(by)
-  }
-
-  panic("the keyboard can't reach {target}")
 }
 
 test "a group is declined by keyboard alone, and its reason outlasts a refusal"
     with scenarios, test_tabs {
   play(() => {
-    at = with_list_a()
+    at = open_with_list_a()
     tab = at.eve.open_tab("/proposals")
-    for purpose in ["Leave", "Help", "Lock"] { reach(tab, "Tick {purpose}", "space") }
-    reach(tab, "Decline ticked", "enter", by: "shift+tab")
+    for purpose in ["Leave", "Help", "Lock"] { tab_to(tab, "Tick {purpose}", "space") }
+    tab_to(tab, "Decline ticked", "enter", by: "shift+tab")
     expect tab.is_visible("Decline 3 proposals") and tab.is_focused("Tell the team why")
     tab.type("Tell the team why", "Taken.")
-    reach(tab, "Decline them", "enter")
-    expect faults(tab) == ["“Lock” (Super+L in Whole desktop): This has already been approved."]
+    tab_to(tab, "Decline them", "enter")
+    expect group_faults(tab)
+      == ["“Lock” (Super+L in Whole desktop): This has already been approved."]
     expect tab.is_focused("Decline ticked")
 
-    reach(tab, "Tick Lock", "space")
-    reach(tab, "Decline ticked", "enter", by: "shift+tab")
+    tab_to(tab, "Tick Lock", "space")
+    tab_to(tab, "Decline ticked", "enter", by: "shift+tab")
     expect tab.is_visible("Decline 2 proposals") and tab.value("Tell the team why") == "Taken."
     wait(1s)
-    reach(tab, "Decline them", "enter")
+    tab_to(tab, "Decline them", "enter")
     expect tab.is_visible("Declined 2 proposals.") and tab.is_focused(css("#group"))
     for purpose in ["Help", "Leave"] {
-      expect later_deeds(at, purpose) == [("eve", :declined("Taken."))]
+      expect at.later_deeds(purpose) == [("eve", :declined("Taken."))]
     }
 
-    reach(tab, "Tick Save", "space")
-    reach(tab, "Approve ticked", "enter", by: "shift+tab")
-    reach(tab, "Approve 1 proposal", "enter")
-    expect standings(at, ["Save"]) == [:in_effect] and tab.is_focused(css("#group"))
+    tab_to(tab, "Tick Save", "space")
+    tab_to(tab, "Approve ticked", "enter", by: "shift+tab")
+    tab_to(tab, "Approve 1 proposal", "enter")
+    expect at.standings(["Save"]) == [:in_effect] and tab.is_focused(css("#group"))
   })
 }
 

@@ -1,7 +1,8 @@
 import test_tabs { css }
 import server/scenarios { wait }
+import ./helpers/controls { column }
+import ./helpers/office { open_office, open_with_lectors_keys }
 import ./main { play }
-import ./office { open_office, open_with_lectors_keys }
 
 test "a tool can't take the same keys twice in a context, but another tool can" with scenarios {
   play(() => {
@@ -105,7 +106,7 @@ test "a pasted list is recorded whole or not at all, without repeats" with scena
     tab.type("Keys, and what they do", list)
     tab.click("Record them all")
     expect tab.is_visible("Recorded 2 new shortcuts.")
-    expect tab.texts(css("tbody tr > :nth-child(2)")) == ["Time: now", "History", "Read the title"]
+    expect column(tab, 2) == ["Time: now", "History", "Read the title"]
   })
 }
 

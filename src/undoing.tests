@@ -3,18 +3,18 @@ import calls { Edit, Seen }
 import tasks
 import test_tabs { css }
 import server/scenarios { anonymous, kill, start, wait }
-import ./account { signed_in }
 import ./decisions
-import ./groups { later_deeds, named, standings, ticked }
+import ./groups
+import ./helpers/accounts { member, signed_in }
+import ./helpers/controls { group_faults, tab_to }
+import ./helpers/delays { Delay, hold_back }
+import ./helpers/office { Office, asking, at_fault, open_office }
+import ./helpers/sample_lists { clear_lines, findings }
 import ./history
 import ./in_effect
-import ./lists { findings }
 import ./main { play }
-import ./office { Delay, Office, asking, clear_lines, hold_back, open_office }
-import ./people { member }
 import ./proposals { Version }
 import ./proposing { Request }
-import ./ticking { faults, reach }
 
 const all_three: [Str; 3] = ["Save", "Link", "Back"]
 
@@ -23,24 +23,25 @@ fn save_request(at: Office) -> Request {
 }
 
 // Ann has proposed Save, Link and Back, and has then withdrawn those that are named.
-fn with_withdrawn(purposes: [Str]) -> Office {
+fn open_with_withdrawn(purposes: [Str]) -> Office {
   at = open_office()
   _ = at.ann.send(Server.proposing.propose(save_request(at)))
   _ = at.propose("Ctrl+K", at.editor, "Link")
   _ = at.propose("Alt+Left", at.editor, "Back")
-  if not purposes.is_empty() { at.ann.send(Server.groups.withdraw(ticked(at, purposes))) }
+  if not purposes.is_empty() {
+    at.ann.send(Server.groups.withdraw(at.versions_of(purposes)))
+  }
+
   at
 }
 
-fn version_of(at: Office, purpose: Str) -> Version { ticked(at, [purpose])[0] }
-
 fn undo(at: Office, purpose: Str) {
-  at.ann.send(Server.proposing.undo_withdrawal(Seen.of(version_of(at, purpose))))
+  at.ann.send(Server.proposing.undo_withdrawal(Seen.of(at.version_of(purpose))))
 }
 
 // Ann revises Save to Ctrl+D, and withdraws it again.
 fn revise_and_withdraw(at: Office) {
-  (id, was) = (version_of(at, "Save").id, save_request(at))
+  (id, was) = (at.version_of("Save").id, save_request(at))
   _ = at.ann.send(Server.proposing.revise(id, Edit.of(was, Request { ..was, keys: "Ctrl+D" })))
   at.ann.send(Server.proposing.withdraw(at.seen(id)))
 }
@@ -50,15 +51,15 @@ fn revise_and_withdraw(at: Office) {
 test "an undo keeps the terms and the discussion, even days later and after a restart"
     with scenarios {
   play(() => {
-    at = with_withdrawn(["Save"])
-    id = version_of(at, "Save").id
+    at = open_with_withdrawn(["Save"])
+    id = at.version_of("Save").id
     at.eve.send(Server.history.comment(id, "A pity."))
     kill()
     start([])
     wait(72h)
     undo(at, "Save")
     expect at.ann.send(Server.proposals.one(id)).request == save_request(at)
-    expect later_deeds(at, "Save")
+    expect at.later_deeds("Save")
       == [("ann", :withdrew), ("eve", :commented("A pity.")), ("ann", :undid_withdrawal)]
     expect at.standing(id) == :clear
   })
@@ -66,10 +67,10 @@ test "an undo keeps the terms and the discussion, even days later and after a re
 
 test "a waiting proposal that has since asked for the keys doesn't stop an undo" with scenarios {
   play(() => {
-    at = with_withdrawn(["Link"])
+    at = open_with_withdrawn(["Link"])
     _ = member("bo").send(Server.proposing.propose(asking("Ctrl+K then Ctrl+C", at.editor, "Copy")))
     undo(at, "Link")
-    expect standings(at, ["Link", "Copy"]) == [:contested, :contested]
+    expect at.standings(["Link", "Copy"]) == [:contested, :contested]
   })
 }
 
@@ -90,25 +91,25 @@ test "an undo doesn't bring back an approval, even for an engineer" with scenari
 
 test "an approved shortcut or a tool that has taken the freed keys keeps them" with scenarios {
   play(() => {
-    at = with_withdrawn([])
-    at.eve.send(Server.groups.approve(ticked(at, ["Save", "Link"])))
-    at.ann.send(Server.groups.withdraw(ticked(at, ["Save", "Link"])))
+    at = open_with_withdrawn([])
+    at.eve.send(Server.groups.approve(at.versions_of(["Save", "Link"])))
+    at.ann.send(Server.groups.withdraw(at.versions_of(["Save", "Link"])))
     _ = at.settle("Ctrl+S", at.desktop, "Search")
     at.reserve("Ctrl+K", at.find_bar, "Next link")
     for purpose in ["Save", "Link"] {
       undo(at, purpose)
-      expect at.approve(version_of(at, purpose).id) fails e and e.kind is :invalid
+      expect at.approve(at.version_of(purpose).id) fails e and e.kind is :invalid
     }
 
-    expect standings(at, ["Save", "Link", "Search"]) == [:unreachable, :blocked, :in_effect]
+    expect at.standings(["Save", "Link", "Search"]) == [:unreachable, :blocked, :in_effect]
   })
 }
 
 test "only its author can undo a withdrawal, alone or in a group" with scenarios {
   play(() => {
-    at = with_withdrawn(["Save"])
-    alone = Server.proposing.undo_withdrawal(Seen.of(version_of(at, "Save")))
-    together = Server.groups.undo_withdrawal(ticked(at, ["Save"]))
+    at = open_with_withdrawn(["Save"])
+    alone = Server.proposing.undo_withdrawal(Seen.of(at.version_of("Save")))
+    together = Server.groups.undo_withdrawal(at.versions_of(["Save"]))
     refusal = "Only the person who made a proposal can change it."
     for person in [member("bo"), copy at.eve, signed_in("admin")] {
       expect person.send(alone) fails e and e.message == refusal
@@ -117,33 +118,33 @@ test "only its author can undo a withdrawal, alone or in a group" with scenarios
 
     expect anonymous().send(alone) fails e and e.kind is :signed_out
     expect anonymous().send(together) fails e and e.kind is :signed_out
-    expect later_deeds(at, "Save") == [("ann", :withdrew)]
+    expect at.later_deeds("Save") == [("ann", :withdrew)]
   })
 }
 
 test "an undo is refused unless the proposal is withdrawn, and is as it was shown" with scenarios {
   play(() => {
-    at = with_withdrawn(["Save"])
-    shown = Seen.of(version_of(at, "Save"))
+    at = open_with_withdrawn(["Save"])
+    shown = Seen.of(at.version_of("Save"))
     revise_and_withdraw(at)
     expect at.ann.send(Server.proposing.undo_withdrawal(shown)) fails e
       and e.code == "changed_elsewhere"
 
-    at.eve.send(Server.decisions.decline(Seen.of(version_of(at, "Link")), "No."))
+    at.eve.send(Server.decisions.decline(Seen.of(at.version_of("Link")), "No."))
     expect undo(at, "Link") fails e
       and e.message == "This was declined, and not withdrawn. To ask again, revise it."
     expect undo(at, "Back") fails e and e.message == "This isn't withdrawn."
-    at.approve(version_of(at, "Back").id)
+    at.approve(at.version_of("Back").id)
     expect undo(at, "Back") fails e and e.message == "This isn't withdrawn."
-    expect standings(at, all_three) == [:withdrawn, :declined, :in_effect]
+    expect at.standings(all_three) == [:withdrawn, :declined, :in_effect]
   })
 }
 
 test "of two undos at the same moment, just one succeeds" (delays: [Delay; 2]) with scenarios {
   set_time_limit(2m)
   play(() => {
-    at = with_withdrawn(["Save"])
-    call = Server.proposing.undo_withdrawal(Seen.of(version_of(at, "Save")))
+    at = open_with_withdrawn(["Save"])
+    call = Server.proposing.undo_withdrawal(Seen.of(at.version_of("Save")))
     simulate(only: [], () => {
       statuses = tasks.map_index(2, i => {
         hold_back(delays[i])
@@ -151,7 +152,7 @@ test "of two undos at the same moment, just one succeeds" (delays: [Delay; 2]) w
       })
 
       expect statuses.sorted() == [200, 403]
-      expect later_deeds(at, "Save") == [("ann", :withdrew), ("ann", :undid_withdrawal)]
+      expect at.later_deeds("Save") == [("ann", :withdrew), ("ann", :undid_withdrawal)]
     })
   })
 }
@@ -159,31 +160,31 @@ test "of two undos at the same moment, just one succeeds" (delays: [Delay; 2]) w
 // ## In a group
 
 fn undo_group(at: Office, purposes: [Str]) {
-  at.ann.send(Server.groups.undo_withdrawal(ticked(at, purposes)))
+  at.ann.send(Server.groups.undo_withdrawal(at.versions_of(purposes)))
 }
 
 test "a group is refused whole, and the refusal names each that isn't withdrawn" with scenarios {
   play(() => {
-    at = with_withdrawn(["Save"])
-    at.eve.send(Server.decisions.decline(Seen.of(version_of(at, "Link")), "No."))
+    at = open_with_withdrawn(["Save"])
+    at.eve.send(Server.decisions.decline(Seen.of(at.version_of("Link")), "No."))
     before = at.listed()
     expect undo_group(at, all_three) fails e and e.message == """
       Nothing was done, because of 2 proposals.
       “Link” (Ctrl+K in Text editor): This was declined, and not withdrawn. To ask again, revise it.
       “Back” (Alt+Left in Text editor): This isn't withdrawn.
       """
-    expect at.listed() == before and standings(at, ["Save"]) == [:withdrawn]
+    expect at.listed() == before and at.standings(["Save"]) == [:withdrawn]
   })
 }
 
 test "someone else's proposal stops a group, even beside the caller's own" with scenarios {
   play(() => {
-    at = with_withdrawn(["Save"])
+    at = open_with_withdrawn(["Save"])
     id = at.eve.send(Server.proposing.propose(asking("F1", at.editor, "Help")))
     at.eve.send(Server.proposing.withdraw(at.seen(id)))
-    expect at.eve.send(Server.groups.undo_withdrawal(ticked(at, ["Help", "Save"]))) fails e
-      and named(e.message) == ["Save"]
-    expect standings(at, ["Help", "Save"]) == [:withdrawn, :withdrawn]
+    expect at.eve.send(Server.groups.undo_withdrawal(at.versions_of(["Help", "Save"]))) fails e
+      and at_fault(e.message) == ["Save"]
+    expect at.standings(["Help", "Save"]) == [:withdrawn, :withdrawn]
   })
 }
 
@@ -195,35 +196,35 @@ test "two that were each approved for the same keys come back contested" with sc
     }
 
     undo_group(at, ["Save", "Search"])
-    expect standings(at, ["Save", "Search"]) == [:contested, :contested]
+    expect at.standings(["Save", "Search"]) == [:contested, :contested]
   })
 }
 
 test "each undo counts toward the day's limit, and they all have to fit" with scenarios {
   set_time_limit(2m)
   play(() => {
-    at = with_withdrawn(all_three)
+    at = open_with_withdrawn(all_three)
     _ = at.send_list(clear_lines(492))
     expect undo_group(at, all_three) fails e and e.message.contains("you have 2 left today")
-    expect standings(at, all_three) == [:withdrawn, :withdrawn, :withdrawn]
+    expect at.standings(all_three) == [:withdrawn, :withdrawn, :withdrawn]
     undo_group(at, ["Save", "Link"])
     expect undo_group(at, ["Back"]) fails e and e.message.contains("you have 0 left today")
     expect undo(at, "Back") fails e and e.message.starts_with("You've made 500")
-    expect standings(at, all_three) == [:clear, :clear, :withdrawn]
+    expect at.standings(all_three) == [:clear, :clear, :withdrawn]
   })
 }
 
 test "a crash leaves all of a group undone or none of it" with scenarios {
   set_time_limit(2m)
   play(() => {
-    at = with_withdrawn(["Save", "Back"])
+    at = open_with_withdrawn(["Save", "Back"])
     same_call = at.ann.with_header("idempotency-key", "first")
-    undoing = Server.groups.undo_withdrawal(ticked(at, ["Save", "Back"]))
+    undoing = Server.groups.undo_withdrawal(at.versions_of(["Save", "Back"]))
     _ = simulate(() => same_call.post_call(undoing))
-    expect standings(at, ["Save"]) == standings(at, ["Back"])
+    expect at.standings(["Save"]) == at.standings(["Back"])
     same_call.send(undoing)
     for purpose in ["Save", "Back"] {
-      expect later_deeds(at, purpose) == [("ann", :withdrew), ("ann", :undid_withdrawal)]
+      expect at.later_deeds(purpose) == [("ann", :withdrew), ("ann", :undid_withdrawal)]
     }
   })
 }
@@ -233,8 +234,8 @@ test "a crash leaves all of a group undone or none of it" with scenarios {
 test "an author undoes a withdrawal with one press, and an engineer can then approve it"
     with scenarios, test_tabs {
   play(() => {
-    at = with_withdrawn([])
-    id = version_of(at, "Save").id
+    at = open_with_withdrawn([])
+    id = at.version_of("Save").id
     tab = at.ann.open_tab("/proposals/{id}")
     tab.click("Withdraw")
     tab.click("Withdraw it")
@@ -270,14 +271,14 @@ test "the page says that an approval isn't back, and who has the keys now"
 
 test "only the author of a withdrawn proposal sees the button" with scenarios, test_tabs {
   play(() => {
-    at = with_withdrawn(["Save"])
+    at = open_with_withdrawn(["Save"])
     for person in [member("bo"), copy at.eve, signed_in("admin")] {
-      tab = person.open_tab("/proposals/{version_of(at, "Save").id}")
+      tab = person.open_tab("/proposals/{at.version_of("Save").id}")
       expect tab.texts(css(".verdict strong")) == ["Withdrawn"]
       expect tab.count(css(".actions > *")) == 0
     }
 
-    link = version_of(at, "Link")
+    link = at.version_of("Link")
     at.eve.send(Server.decisions.decline(Seen.of(link), "No."))
     expect at.ann.open_tab("/proposals/{link.id}").texts(css(".actions > *")) == ["Revise"]
   })
@@ -286,12 +287,12 @@ test "only the author of a withdrawn proposal sees the button" with scenarios, t
 test "a press is stopped if the proposal has changed since its page was shown"
     with scenarios, test_tabs {
   play(() => {
-    at = with_withdrawn(["Save"])
-    tab = at.ann.open_tab("/proposals/{version_of(at, "Save").id}")
+    at = open_with_withdrawn(["Save"])
+    tab = at.ann.open_tab("/proposals/{at.version_of("Save").id}")
     revise_and_withdraw(at)
     wait(2s)
     tab.click("Undo withdrawal")
-    expect tab.has_text(css("body"), "changed") and standings(at, ["Save"]) == [:withdrawn]
+    expect tab.has_text(css("body"), "changed") and at.standings(["Save"]) == [:withdrawn]
 
     wait(2s)
     tab.click("Undo withdrawal")
@@ -305,21 +306,21 @@ test "a press is stopped if the proposal has changed since its page was shown"
 test "after a restart, the withdrawn ones are found and put back by keyboard alone"
     with scenarios, test_tabs {
   play(() => {
-    at = with_withdrawn(all_three)
+    at = open_with_withdrawn(all_three)
     _ = at.propose("F1", at.editor, "Help")
     kill()
     start([])
     tab = at.ann.open_tab("/proposals")
-    reach(tab, "Filter by Standing", "enter")
-    reach(tab, "Withdrawn", "space")
+    tab_to(tab, "Filter by Standing", "enter")
+    tab_to(tab, "Withdrawn", "space")
     tab.press("escape")
-    reach(tab, "Select all", "enter")
-    reach(tab, "Undo withdrawal", "enter")
+    tab_to(tab, "Select all", "enter")
+    tab_to(tab, "Undo withdrawal", "enter")
     expect tab.is_visible("Undo the withdrawal of 3 proposals?")
     expect tab.has_text(css("dialog"), "Any earlier approval has to be given again.")
-    reach(tab, "Put back 3 proposals", "enter")
+    tab_to(tab, "Put back 3 proposals", "enter")
     expect tab.is_visible("Undid the withdrawal of 3 proposals.") and tab.is_focused(css("#group"))
-    expect standings(at, all_three) == [:clear, :clear, :clear]
+    expect at.standings(all_three) == [:clear, :clear, :clear]
     expect findings(at, "Ctrl+S: Save") == ["1 repeats Save"]
   })
 }
@@ -327,23 +328,23 @@ test "after a restart, the withdrawn ones are found and put back by keyboard alo
 test "one that has changed since it was ticked is refused, until it's ticked again"
     with scenarios, test_tabs {
   play(() => {
-    at = with_withdrawn(["Save"])
+    at = open_with_withdrawn(["Save"])
     tab = at.ann.open_tab("/proposals")
     tab.click("Tick Save")
     revise_and_withdraw(at)
     wait(2s)
     tab.click("Undo withdrawal")
     tab.click("Put back 1 proposal")
-    expect faults(tab) is [fault]
+    expect group_faults(tab) is [fault]
       and fault.starts_with("“Save” (Ctrl+D in Text editor): It has changed since it was ticked.")
 
     for _ in 0..2 { tab.click("Tick Save") }
     tab.click("Undo withdrawal")
     tab.click("Cancel")
-    expect standings(at, ["Save"]) == [:withdrawn]
+    expect at.standings(["Save"]) == [:withdrawn]
     tab.click("Undo withdrawal")
     tab.click("Put back 1 proposal")
-    expect standings(at, ["Save"]) == [:clear]
-    expect at.ann.send(Server.proposals.one(version_of(at, "Save").id)).request.keys == "Ctrl+D"
+    expect at.standings(["Save"]) == [:clear]
+    expect at.ann.send(Server.proposals.one(at.version_of("Save").id)).request.keys == "Ctrl+D"
   })
 }

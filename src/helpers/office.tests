@@ -1,17 +1,18 @@
 // The small register that most scenes start from.
 import calls { Seen }
-import tasks
 import server/scenarios { TestClient }
-import ./contexts
-import ./decisions
-import ./list_lines { Pasted }
-import ./lists { Sent }
-import ./people { engineer, member }
-import ./proposals { Version }
-import ./proposing { Request }
-import ./queue { Listed }
-import ./reach { Standing }
-import ./tools { ToolDetails }
+import ../contexts
+import ../decisions
+import ../history
+import ../list_lines { Pasted }
+import ../lists { Sent }
+import ../proposals { Version }
+import ../proposing { Request }
+import ../queue { Listed }
+import ../reach { Standing }
+import ../rows { Deed }
+import ../tools { ToolDetails }
+import ./accounts { engineer, member }
 
 // Eve is an accessibility engineer, and Ann is on a feature team. Whole desktop contains Text
 // editor, Terminal and Web content, and Text editor contains Find bar. Lector is a screen reader.
@@ -77,34 +78,6 @@ pub fn Office.settle(self, keys: Str, context_id: Str, purpose: Str) -> Text {
   id
 }
 
-// ## Lists
-
-// Where the scenes on lists and groups start. Lector takes H in Web content, and Eve has proposed
-// and approved the team Shell's Super+L, which is called Lock.
-pub fn open_with_h_and_lock() -> Office {
-  at = open_office()
-  at.reserve("H", at.web, "Next heading")
-  lock = Request { ..asking("Super+L", at.desktop, "Lock"), team: "Shell" }
-  at.approve(at.eve.send(Server.proposing.propose(lock)))
-  at
-}
-
-pub const list_a = """
-  Ctrl+S: Save
-  Ctrl+K\tInsert a link\t
-
-  Ctrl+K then Ctrl+C\tComment out\ttext EDITOR
-  H\tHelp\tWhole desktop
-  Super+L then X\tLeave
-  control+s: SAVE
-  Alt + Left Arrow\tBack\tWeb content
-  """
-
-// Up to 1,000 lines that clash with nothing, whose purposes are Act 0, Act 1 and so on.
-pub fn clear_lines(count: Int) -> Text {
-  List.filled_by(count, n => Text("F9 {n / 100} {n / 10 % 10} {n % 10}: Act {n}")).join("\n")
-}
-
 // The editor is the default context.
 pub fn Office.pasted(self, list: Str, team: Str = "Writing") -> Pasted {
   Pasted { list, team, context_id: copy @editor, note: "" }
@@ -113,15 +86,30 @@ pub fn Office.pasted(self, list: Str, team: Str = "Writing") -> Pasted {
 // Ann sends a list.
 pub fn Office.send_list(self, list: Str) -> Sent { @ann.send(Server.lists.send(@pasted(list))) }
 
+// ## Finding proposals
+
 // Every proposal, oldest first.
 pub fn Office.listed(self) -> List<Listed> { @ann.send(Server.queue.list()).reversed() }
 
-// ## Races
+// The proposal that has this purpose, as it is now.
+pub fn Office.version_of(self, purpose: Str) -> Version { @versions_of([purpose])[0] }
 
-// How many milliseconds late one caller in a race is. `simulate` tries only about ten orders of a
-// scene, but a test that takes these as a parameter gets another order with each input.
-pub type Delay = Int where 0 <= it <= 2
+pub fn Office.versions_of(self, purposes: [Str]) -> List<Version> {
+  listed = @listed()
+  purposes.map(purpose => copy (listed.first_where(it => it.purpose == purpose) else never).version)
+}
 
-pub fn hold_back(delay: Delay) {
-  if delay > 0 { _ = tasks.sleep(1ms * delay) }
+pub fn Office.standings(self, purposes: [Str]) -> List<Standing> {
+  @versions_of(purposes).map(version => @standing(version.id))
+}
+
+// What was done to a proposal after it was made, and by whom.
+pub fn Office.later_deeds(self, purpose: Str) -> List<(Text, Deed)> {
+  events = @ann.send(Server.history.events(@version_of(purpose).id))
+  events.items[1..].map(event => (copy event.person, copy event.deed))
+}
+
+// The purposes of the proposals that a group's refusal names.
+pub fn at_fault(message: Str) -> List<Text> {
+  message.lines().filter_map(line => some(Text((try line.strip_prefix("“")).cut_text("”").0)))
 }
