@@ -1,16 +1,16 @@
-// A team's whole list of shortcuts, which is pasted from a spreadsheet.
-import calls
+// Checks and sends a team's whole list of shortcuts, which team_lines.stet reads.
 import server/backend { Tx, User }
 import /share/keys { Sequence }
 import ./allowance
 import ./facts
 import ./history
-import ./list_lines { BadLine, NewLine, Pasted, SkippedLine }
+import ./pasted_lines
 import ./proposing
 import ./reach { Standing, Verdict }
 import ./register
 import ./rows { Proposal }
 import ./state { State }
+import ./team_lines { BadLine, NewLine, Pasted, SkippedLine }
 
 // ## Checking
 
@@ -29,11 +29,11 @@ pub data Checked { new: List<Preview>, skipped: List<SkippedLine>, bad: List<Bad
 
 export query check(user: User, db: State, pasted: Pasted) -> Checked {
   claim if succeeds {
-    list_lines.read_all(db, user, pasted) returns lines
+    team_lines.read_all(db, user, pasted) returns lines
       and foresees(db, user, lines.new, result.new)
   }
 
-  lines = list_lines.read_all(db, user, pasted)
+  lines = team_lines.read_all(db, user, pasted)
   Checked { new: previews(db, user, lines.new), skipped: lines.skipped, bad: lines.bad }
 }
 
@@ -109,12 +109,12 @@ pub data Sent { ids: List<Text>, skipped: Int }
 // Proposes every new line, or none of them.
 export mutation send(user: User, edit db: State, edit tx: Tx, pasted: Pasted) -> Sent {
   claim if succeeds {
-    list_lines.read_all(old db, user, pasted) returns lines
+    team_lines.read_all(old db, user, pasted) returns lines
       and lines.bad.is_empty()
       and are_added(old db, db, user, result.ids, lines.new)
   }
 
-  lines = list_lines.read_all(db, user, pasted)
+  lines = team_lines.read_all(db, user, pasted)
   check_none_is_bad(lines.bad)
   allowance.check_room(db, user, tx.now, lines.new.size)
 
@@ -131,10 +131,7 @@ export mutation send(user: User, edit db: State, edit tx: Tx, pasted: Pasted) ->
 fn check_none_is_bad(bad: [BadLine]) {
   first = bad.first() else return
   count = bad.size.with_noun("line is", "lines are")
-  fail calls.invalid(
-    "Nothing was sent, since {count} bad. Line {first.number}: {first.reason}",
-    field: "list",
-  )
+  pasted_lines.refuse("Nothing was sent, since {count} bad. Line {first.number}: {first.reason}")
 }
 
 // ## What the claims say

@@ -5,13 +5,13 @@ import ./contexts { ListedContext }
 import ./decisions
 import ./groups { Group }
 import ./helpers/office { Office, asking, open_office }
-import ./list_lines { Pasted }
 import ./lists
 import ./main { play }
 import ./model { Aid, Decision, Keys, Line, Lines, Model, Picks, Person, Place, Step, picked }
 import ./proposals { Version }
 import ./proposing
 import ./screens
+import ./team_lines { Pasted }
 import ./tools { ListedTool, ToolDetails }
 
 // What people have on their screens. It keeps what has been removed, so that a step can name that.

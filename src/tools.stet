@@ -6,11 +6,11 @@ import /share/keys { Sequence, spell }
 import ./access
 import ./clash { intercepts }
 import ./inputs
-import ./key_lists
 import ./reach { Entry }
 import ./register
 import ./rows { Name, Purpose, Reservation, Tool, ToolKind, start_of }
 import ./state { State }
+import ./tool_lines
 
 pub data ToolDetails { name: Name, kind: ToolKind }
 pub data ListedTool { key id: Text, details: ToolDetails, key_ids: List<Text> }
@@ -217,7 +217,7 @@ export mutation reserve_list(
   _ = access.tool(db, user, id)
   chosen_id = inputs.context_id(db, context_id)
   var added = 0
-  for line in key_lists.parse(db, list, chosen_id) {
+  for line in tool_lines.read_all(db, list, chosen_id) {
     reservation = Reservation {
       tool_id: id,
       context_id: line.context_id,

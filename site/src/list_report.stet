@@ -3,8 +3,8 @@ import fields
 import icons { Icon }
 import extra/data_table { DataTable, Query, column }
 import ../../share/keys { spell }
-import ../../src/list_lines { Original }
 import ../../src/lists { Checked, Preview }
+import ../../src/team_lines { Original }
 import ./key_caps { KeyCaps }
 import ./key_search { Sought }
 import ./verdict { StandingBadge, label_of }

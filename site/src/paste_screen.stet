@@ -6,8 +6,8 @@ import extra/data_table { Query }
 import widgets/toasts
 import ../../src/advice
 import ../../src/contexts
-import ../../src/list_lines { Pasted }
 import ../../src/lists { Checked }
+import ../../src/team_lines { Pasted }
 import ./keeping
 import ./layout { Shell }
 import ./list_report { ListReport }

@@ -4,13 +4,13 @@ import server/scenarios { TestClient }
 import ../contexts
 import ../decisions
 import ../history
-import ../list_lines { Pasted }
 import ../lists { Sent }
 import ../proposals { Version }
 import ../proposing { Request }
 import ../queue { Listed }
 import ../reach { Standing }
 import ../rows { Deed }
+import ../team_lines { Pasted }
 import ../tools { ToolDetails }
 import ./accounts { engineer, member }
 

@@ -1,16 +1,13 @@
-// Reads the lines of a team's pasted list. Checking a list and sending it both start from here.
-import calls
+// Reads the lines of a team's pasted list. In lists.stet, checking and sending both start here.
 import unicode
 import server/backend { User }
 import /share/keys { Sequence }
 import ./access
-import ./cells
 import ./inputs
+import ./pasted_lines { Line, refuse }
 import ./proposing { Request }
 import ./rows { Name, Note, Purpose, Terms, start_of }
 import ./state { State }
-
-const max_lines = 500
 
 // A list as it is in its form. `context_id` is for the lines that name no context.
 pub data Pasted { list: Text, team: Name, context_id: Text?, note: Note }
@@ -18,7 +15,6 @@ pub data Pasted { list: Text, team: Name, context_id: Text?, note: Note }
 // What a skipped line repeats.
 pub type Original = line(Int) | proposal(id: Text, purpose: Text)
 
-// A line's `number` counts from 1, and blank lines count too.
 pub data NewLine { number: Int, terms: Terms }
 pub data SkippedLine { number: Int, original: Original }
 pub data BadLine { number: Int, reason: Text }
@@ -29,16 +25,13 @@ pub data Lines { new: List<NewLine> = [], skipped: List<SkippedLine> = [], bad: 
 pub fn read_all(db: State, user: User, pasted: Pasted) -> Lines {
   _ = inputs.name(pasted.team, "team")
   default_id = inputs.context_id(db, pasted.context_id)
-  texts = pasted.list.lines()
-  if texts.count(text => not text.is_blank()) > max_lines {
-    fail calls.invalid("Paste up to {max_lines} lines at a time.", field: "list")
-  }
+  all = pasted_lines.of(pasted.list)
+  pasted_lines.check_count(all.size)
 
   var lines = Lines {}, originals = Originals {}
-  for index, text in texts {
-    if text.is_blank() { continue }
-    number = index + 1
-    terms = terms_in(db, pasted, default_id, text) catch refusal {
+  for line in all {
+    number = line.number
+    terms = terms_in(db, pasted, default_id, line) catch refusal {
       lines.bad.push(BadLine { number, reason: refusal.message })
       continue
     }
@@ -53,19 +46,17 @@ pub fn read_all(db: State, user: User, pasted: Pasted) -> Lines {
 }
 
 // Fills in the single form from a line, so that both refuse the same things.
-fn terms_in(db: State, pasted: Pasted, default_id: Str, text: Str) -> Terms {
-  line = cells.of(text)
-  words = line.purpose else refuse("Put a tab or a colon between the keys and what they do.")
+fn terms_in(db: State, pasted: Pasted, default_id: Str, line: Line) -> Terms {
+  cells = line.cells()
+  words = cells.purpose else refuse("Put a tab or a colon between the keys and what they do.")
   proposing.terms_of(db, Request {
-    keys: line.keys,
+    keys: cells.keys,
     purpose: Purpose.of(words) else refuse("Say what it does, in up to 100 characters."),
-    context_id: line.context_id(db, default_id),
+    context_id: cells.context_id(db, default_id),
     team: pasted.team,
     note: pasted.note,
   })
 }
-
-fn refuse(reason: Str) -> never { fail calls.invalid(reason) }
 
 // Two shortcuts repeat each other if these are equal.
 data Likeness { keys: Sequence, context_id: Text, purpose: Text, team: Text }

@@ -11,14 +11,14 @@ test "every key that's spelled out is read back from a pasted line" {
   (held, gap) = (each("Ctrl", "Insert"), each(": ", ":", "\t"))
   for name in key_names {
     steps = [combine([name]) else never, combine([held, name]) else never]
-    expect parse(State {}, "{spell(steps)}{gap}Say: the title", "top")
-      == [Line { keys: steps, purpose: "Say: the title", context_id: "top" }]
+    expect read_all(State {}, "{spell(steps)}{gap}Say: the title", "top")
+      == [ToolLine { keys: steps, purpose: "Say: the title", context_id: "top" }]
   }
 }
 
 test "a list can have 500 lines, and no more" {
-  expect parse(State {}, "F1: Help\n\n".repeat(500), "top").size == 500
-  expect parse(State {}, "F1: Help\n".repeat(501), "top") fails e
+  expect read_all(State {}, "F1: Help\n\n".repeat(500), "top").size == 500
+  expect read_all(State {}, "F1: Help\n".repeat(501), "top") fails e
     and e.message == "Paste up to 500 lines at a time."
 }
 
