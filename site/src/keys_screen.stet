@@ -2,15 +2,15 @@
 import fields
 import icons { Icon }
 import router
-import extra/data_table { DataTable, Query, column }
+import extra/data_table { DataTable, column }
 import extra/tree_view
-import ../../share/keys { spell }
 import ../../src/contexts
 import ../../src/in_effect { ActiveKeys }
+import ../../src/reach { Entry }
 import ./context_tree { chosen_or_top, outline_of }
 import ./entry_labels { Owner, Purpose }
 import ./key_caps { KeyCaps }
-import ./key_search { Sought }
+import ./key_table { KeyRow, key_row, key_table, keys_column }
 import ./keyboard { Keyboard }
 import ./layout { Shell }
 
@@ -80,44 +80,35 @@ view GettingStarted() {
   </ol>
 }
 
-// What the table sorts, filters and searches by.
-data Row { id: Text, keys: Text, purpose: Text, owner: Text, context: Text, found_by: Text }
+// What the table sorts, filters and searches by, beside the keys.
+data Details { purpose: Text, owner: Text, context: Text }
 
-Row is fields.Fields
+Details is fields.Fields
 
-fn row_of(active: ActiveKeys, sought: Sought?) -> Row {
-  entry = active.entry
-  Row {
-    id: entry.id,
-    keys: spell(entry.binding.keys),
-    purpose: entry.purpose,
-    owner: entry.owner,
-    context: entry.context,
-    found_by: key_search.found_by(sought, entry.binding.keys),
-  }
+fn row_of(active: ActiveKeys) -> KeyRow<Details> {
+  Entry { id, binding, purpose, owner, context, .. } = active.entry
+  key_row(id, binding.keys, Details { purpose, owner, context })
 }
 
-view ActiveTable(active: [ActiveKeys]) {
-  var query = Query {}
-  live sought = key_search.sought_by(@query.search)
-  live by_id = Map.of(active, it => (it.entry.id, it))
-  live rows = active.map(it => row_of(it, @sought))
-  live columns = [
-    key_search.column(),
+fn columns() -> List<data_table.Column> {
+  [
+    keys_column(),
     column("purpose", "What it does", cell_class: "wrap"),
     column("owner", "Belongs to", filter: true, cell_class: "wrap"),
     column("context", "Comes from", filter: true, cell_class: "wrap"),
   ]
-  live table = data_table.table(
-    @rows,
-    row => row.id,
-    @columns,
-    @query,
-    default_sort: "keys",
-    on.query: @query = value,
-  )
+}
 
-  <DataTable table={@table} label="Keys in effect here" empty="No keys are in effect here yet.">
+view ActiveTable(active: [ActiveKeys]) {
+  live by_id = Map.of(active, it => (it.entry.id, it))
+  live rows = active.map(it => row_of(it))
+  live keyed = key_table(@rows, columns(), "keys")
+
+  <DataTable
+    table={@keyed.table}
+    label="Keys in effect here"
+    empty="No keys are in effect here yet."
+  >
     view cell(row, field) {
       if @by_id.get(row.id) is some(found) { <Cell active={found} field={field}/> }
     }

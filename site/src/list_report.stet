@@ -1,52 +1,42 @@
 // What a check has found in a pasted list.
 import fields
 import icons { Icon }
-import extra/data_table { DataTable, Query, column }
-import ../../share/keys { spell }
+import extra/data_table { DataTable, column }
 import ../../src/lists { Checked, Preview }
 import ../../src/team_lines { Original }
 import ./key_caps { KeyCaps }
-import ./key_search { Sought }
+import ./key_table { KeyRow, key_row, key_table, keys_column }
 import ./verdict { StandingBadge, label_of }
 
-// What the table sorts, filters and searches by. For a line that isn't new, `purpose` is its text.
-data Row {
-  number: Int,
-  keys: Text = "",
-  purpose: Text,
-  context: Text = "",
-  outcome: Text,
-  detail: Text,
-  found_by: Text = "",
-}
+// What the table sorts, filters and searches by, beside the keys. For a line that isn't new,
+// `purpose` is its text.
+data Details { number: Int, purpose: Text, context: Text = "", outcome: Text, detail: Text }
 
-Row is fields.Fields
+Details is fields.Fields
 
-fn rows_of(checked: Checked, list: Str, sought: Sought?) -> List<Row> {
+fn rows_of(checked: Checked, list: Str) -> List<KeyRow<Details>> {
   texts = list.lines()
-  bad = checked.bad.map(line => Row {
+  bad = checked.bad.map(line => key_row("{line.number}", [], Details {
     number: line.number,
     purpose: texts[line.number - 1],
     outcome: "Bad",
     detail: line.reason,
-  })
+  }))
 
-  skipped = checked.skipped.map(line => Row {
+  skipped = checked.skipped.map(line => key_row("{line.number}", [], Details {
     number: line.number,
     purpose: texts[line.number - 1],
     outcome: "Skipped",
     detail: what_it_repeats(line.original),
-  })
+  }))
 
-  bad + skipped + checked.new.map(preview => Row {
+  bad + skipped + checked.new.map(preview => key_row("{preview.number}", preview.keys, Details {
     number: preview.number,
-    keys: spell(preview.keys),
     purpose: preview.purpose,
     context: preview.context,
     outcome: label_of(preview.verdict.standing),
     detail: worst_clash(preview),
-    found_by: key_search.found_by(sought, preview.keys),
-  })
+  }))
 }
 
 fn what_it_repeats(original: Original) -> Text {
@@ -72,7 +62,7 @@ fn worst_clash(preview: Preview) -> Text {
 fn columns() -> List<data_table.Column> {
   [
     column("number", "Line"),
-    key_search.column(),
+    keys_column(),
     column("purpose", "What it does", cell_class: "wrap"),
     column("context", "Context", cell_class: "wrap"),
     column("outcome", "Outcome", filter: true),
@@ -82,19 +72,10 @@ fn columns() -> List<data_table.Column> {
 
 // `list` is the text that was checked.
 pub view ListReport(list: Str, checked: Checked, ...section) {
-  var query = Query {}
-  live sought = key_search.sought_by(@query.search)
   live previews = Map.of(checked.new, preview => (preview.number, preview))
   live originals = Map.of(checked.skipped, line => (line.number, line.original))
-  live rows = rows_of(checked, list, @sought)
-  live table = data_table.table(
-    @rows,
-    row => "{row.number}",
-    columns(),
-    @query,
-    default_sort: "number",
-    on.query: @query = value,
-  )
+  live rows = rows_of(checked, list)
+  live keyed = key_table(@rows, columns(), "number")
 
   <section class="stack" tabindex="-1" aria-labelledby="report-totals" ...>
     <hgroup>
@@ -107,20 +88,21 @@ pub view ListReport(list: Str, checked: Checked, ...section) {
         }
       </p>
     </hgroup>
-    <DataTable table={@table} label="Checked lines" empty="Every line is blank.">
+    <DataTable table={@keyed.table} label="Checked lines" empty="Every line is blank.">
       view cell(row, field) {
-        found: read Preview? = @previews.get(row.number)
-        match (field, found, @originals.get(row.number)) {
+        line = row.details.value
+        found: read Preview? = @previews.get(line.number)
+        match (field, found, @originals.get(line.number)) {
           ("keys", some(preview), _) => <KeyCaps steps={preview.keys}/>
           ("outcome", some(preview), _) => <StandingBadge standing={preview.verdict.standing}/>
           ("outcome", _, some(_)) => <span class="badge">
-            <Icon name={icons.skip_forward}/>{row.outcome}
+            <Icon name={icons.skip_forward}/>{line.outcome}
           </span>
           ("outcome", _, _) => <span class="badge danger">
-            <Icon name={icons.circle_x}/>{row.outcome}
+            <Icon name={icons.circle_x}/>{line.outcome}
           </span>
-          ("detail", _, some(:proposal(id, _))) => <a href="/proposals/{id}">{row.detail}</a>
-          else => "{@table.cell_text(row, field)}"
+          ("detail", _, some(:proposal(id, _))) => <a href="/proposals/{id}">{line.detail}</a>
+          else => "{@keyed.table.cell_text(row, field)}"
         }
       }
     </DataTable>

@@ -12,47 +12,35 @@ import ../../src/reach { Standing, Verdict }
 import ./entry_labels { Owner }
 import ./group_bar { GroupBar }
 import ./key_caps { KeyCaps }
-import ./key_search { Sought }
+import ./key_table { KeyRow, key_row, key_table, keys_column }
 import ./layout { Shell }
 import ./ticks { TickBox, ticking }
 import ./verdict { StandingBadge, label_of }
 
-// What the table sorts, filters and searches by.
-data Row {
-  id: Text,
+// What the table sorts, filters and searches by, beside the keys.
+data Details {
   purpose: Text,
   team: Text,
   author: Text,
-  keys: Text,
   context: Text,
   standing: Standing,
   obstacle: Text,
-  found_by: Text,
 }
 
-Row is fields.Fields
+Details is fields.Fields
 
-fn row_of(listed: Listed, sought: Sought?) -> Row {
+fn row_of(listed: Listed) -> KeyRow<Details> {
   Listed { version, purpose, team, author, context, keys: steps, verdict: judged, .. } = listed
   obstacle = judged.conflicts.map(it => "{it.other.owner} {it.other.purpose}").join(" ")
-  Row {
-    id: version.id,
-    purpose,
-    team,
-    author,
-    keys: spell(steps),
-    context,
-    standing: judged.standing,
-    obstacle,
-    found_by: key_search.found_by(sought, steps),
-  }
+  details = Details { purpose, team, author, context, standing: judged.standing, obstacle }
+  key_row(version.id, steps, details)
 }
 
 fn columns() -> List<data_table.Column> {
   standings = Standing.all.map(it => FilterOption { value: it.name, label: label_of(it) })
   [
     column("purpose", "Shortcut", cell_class: "wrap", also_shows: ["author"]),
-    key_search.column(),
+    keys_column(),
     column("context", "Context", filter: true, cell_class: "wrap"),
     column("team", "Team", filter: true, cell_class: "wrap"),
     column("standing", "Standing", options: standings),
@@ -71,8 +59,7 @@ view QueueScreen(
   live all = await Server.queue.list()
   live is_engineer = await Server.account.is_engineer()
   live by_id = Map.of(@all, listed => (listed.version.id, listed))
-  live sought = key_search.sought_by(@search)
-  live rows = @all.map(listed => row_of(listed, @sought))
+  live rows = @all.map(listed => row_of(listed))
   live query = Query {
     search: @search,
     filter: @filter,
@@ -81,17 +68,16 @@ view QueueScreen(
     page_size: @page_size,
   }
 
-  live table = data_table.table(
+  live keyed = key_table(
     @rows,
-    row => row.id,
     columns(),
-    @query,
-    default_sort: "standing",
+    "standing",
+    query: @query,
     on.query: (@search, @filter, @sort, @page, @page_size) = value.parts(),
   )
 
-  live ticks = ticking(@table.shown_query.search, @table.shown_query.filter)
-  live matching = @table.matching_rows().map(row => copy @by_id[row.id].version)
+  live ticks = ticking(@keyed.table.shown_query.search, @keyed.table.shown_query.filter)
+  live matching = @keyed.table.matching_rows().map(row => copy @by_id[row.id].version)
 
   <title>"Proposals"</title>
   <main class="flow">
@@ -102,14 +88,14 @@ view QueueScreen(
       <a class="button" href="/paste"><Icon name={icons.clipboard_list}/>"Paste a list"</a>
       <a class="button primary" href="/propose"><Icon name={icons.plus}/>"Propose a shortcut"</a>
     </header>
-    <Tally rows={@rows} query={@query} on.query={@table.show(value)}/>
+    <Tally all={@all} query={@query} on.query={@keyed.table.show(value)}/>
     <div class="stack">
-      <data_table.Toolbar table={@table}/>
+      <data_table.Toolbar table={@keyed.table}/>
       if not @all.is_empty() {
         <GroupBar ticks={@ticks} matching={@matching} is_engineer={@is_engineer}/>
       }
       <data_table.Table
-        table={@table}
+        table={@keyed.table}
         label="Proposals"
         empty="Nobody has proposed a shortcut yet."
       >
@@ -119,13 +105,13 @@ view QueueScreen(
           }
         }
       </data_table.Table>
-      <data_table.Footer table={@table}/>
+      <data_table.Footer table={@keyed.table}/>
     </div>
   </main>
 }
 
 // Counts the open proposals of each standing. Pressing a count filters the table by it.
-view Tally(rows: [Row], query: Query, on.query: Query) {
+view Tally(all: [Listed], query: Query, on.query: Query) {
   <div class="tally" role="group" aria-label="Filter by standing">
     for standing in Standing.all.filter(it => it is not :declined | :withdrawn) key standing {
       is_chosen = query.filter_values("standing").has(standing.name)
@@ -134,7 +120,7 @@ view Tally(rows: [Row], query: Query, on.query: Query) {
         aria-pressed={is_chosen}
         on.click={on.query(query.with_filter("standing", standing.name, not is_chosen))}
       >
-        <b>"{rows.count(row => row.standing == standing)} "</b>
+        <b>"{all.count(it => it.verdict.standing == standing)} "</b>
         <StandingBadge standing={standing}/>
       </button>
     }

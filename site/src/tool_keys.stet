@@ -1,7 +1,7 @@
 // The keys that one tool takes, and the form that records more.
 import fields
 import icons { Icon }
-import extra/data_table { DataTable, Query, column }
+import extra/data_table { DataTable, column }
 import widgets/combobox
 import widgets/dialog
 import widgets/toasts
@@ -10,7 +10,7 @@ import ../../src/contexts { ListedContext }
 import ../../src/tools { TakenKeys }
 import ./context_tree { chosen_or_top, options_for }
 import ./key_caps { KeyCaps }
-import ./key_search { Sought }
+import ./key_table { KeyRow, key_row, key_table, keys_column }
 import ./layout { Field }
 
 pub view ReserveForm(tool_id: Str, all: [ListedContext]) {
@@ -90,26 +90,19 @@ view WhereField(all: [ListedContext]) {
   </div>
 }
 
-// What the table sorts, filters and searches by.
-data Row { id: Text, keys: Text, purpose: Text, context: Text, caught: Text, found_by: Text }
+// What the table sorts, filters and searches by, beside the keys.
+data Details { purpose: Text, context: Text, caught: Text }
 
-Row is fields.Fields
+Details is fields.Fields
 
-fn row_of(taken: TakenKeys, sought: Sought?) -> Row {
+fn row_of(taken: TakenKeys) -> KeyRow<Details> {
   caught = taken.caught.map(it => it.purpose).join(", ")
-  Row {
-    id: taken.id,
-    keys: spell(taken.keys),
-    purpose: taken.purpose,
-    context: taken.context,
-    caught,
-    found_by: key_search.found_by(sought, taken.keys),
-  }
+  key_row(taken.id, taken.keys, Details { purpose: taken.purpose, context: taken.context, caught })
 }
 
 fn columns() -> List<data_table.Column> {
   [
-    key_search.column(),
+    keys_column(),
     column("purpose", "What it does", cell_class: "wrap"),
     column("context", "Context", filter: true, cell_class: "wrap"),
     column("caught", "Intercepts", cell_class: "wrap"),
@@ -118,24 +111,19 @@ fn columns() -> List<data_table.Column> {
 }
 
 pub view TakenKeysTable(tool_id: Str, is_engineer: Bool) {
-  var query = Query {}
-  live sought = key_search.sought_by(@query.search)
   live all = Server.tools.keys_of(tool_id)
   live by_id = Map.of(@all else [], taken => (taken.id, taken))
-  live rows = @all.map(loaded => loaded.map(taken => row_of(taken, @sought)))
-  live table = data_table.table(
-    @rows,
-    row => row.id,
-    columns(),
-    @query,
-    default_sort: "keys",
-    on.query: @query = value,
-  )
+  live rows = @all.map(loaded => loaded.map(taken => row_of(taken)))
+  live keyed = key_table(@rows, columns(), "keys")
 
   if @all.failure is some(failure) {
     <p class="alert danger">{failure.message}</p>
   } else {
-    <DataTable table={@table} label="Taken keys" empty="No keys have been recorded for this tool.">
+    <DataTable
+      table={@keyed.table}
+      label="Taken keys"
+      empty="No keys have been recorded for this tool."
+    >
       view cell(row, field) {
         if @by_id.get(row.id) is some(taken) {
           <Cell taken={taken} field={field} is_engineer={is_engineer}/>
