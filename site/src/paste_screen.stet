@@ -8,7 +8,7 @@ import ../../src/advice
 import ../../src/contexts
 import ../../src/lists { Checked }
 import ../../src/team_lines { Pasted }
-import ./keeping
+import ./kept_draft { CancelButton, kept_draft }
 import ./layout { Shell }
 import ./list_report { ListReport }
 import ./request_fields { ContextField, NoteField, TeamField }
@@ -19,10 +19,9 @@ type Intent = check | send
 view PasteScreen() at "/paste" in Shell {
   live all = await Server.contexts.list()
   live teams = await Server.advice.teams()
-  live visit = keeping.visit()
-  live suggested = keeping.suggestion("list", @teams.usual)
+  live kept = kept_draft("list", usual_team: @teams.usual)
   var draft = Draft<Pasted>.blank().preset((edit new) => {
-    if not @suggested.team.is_empty() { new.team.set(@suggested.team) }
+    if not @kept.starting_team.is_empty() { new.team.set(@kept.starting_team) }
   })
 
   var last_check: (Pasted, Checked)? = none
@@ -74,19 +73,11 @@ view PasteScreen() at "/paste" in Shell {
             <NoteField note={edit @draft.note}/>
           </div>
         </div>
-        <div class="draft-status" hidden={@visit.is_as_left}>
-          <drafts.Autosave name="list"/>
+        <div class="draft-status" hidden={@kept.needs_no_notice}>
+          <drafts.Autosave name={@kept.draft_name}/>
         </div>
         <footer>
-          <button
-            type="button"
-            on.click={
-              form.reset()
-              router.push("/proposals")
-            }
-          >
-            "Cancel"
-          </button>
+          <CancelButton on.cancel={router.push("/proposals")}/>
           <button name="intent" value="check">"Check the list"</button>
           <button name="intent" value="send" class="primary">"Send for approval"</button>
         </footer>

@@ -6,7 +6,7 @@ import ../../src/advice
 import ../../src/contexts
 import ../../src/proposals
 import ../../src/proposing { Request }
-import ./keeping
+import ./kept_draft { CancelButton, kept_draft }
 import ./layout { Shell }
 import ./request_fields { LiveCheck, RequestFields }
 
@@ -14,12 +14,11 @@ import ./request_fields { LiveCheck, RequestFields }
 view ProposeScreen(context: Text? = none, keys: Text = "") at "/propose" in Shell {
   live all = await Server.contexts.list()
   live teams = await Server.advice.teams()
-  live visit = keeping.visit()
-  live suggested = keeping.suggestion("proposal", @teams.usual)
+  live kept = kept_draft("proposal", usual_team: @teams.usual)
   var draft = Draft<Request>.blank().preset((edit new) => {
     new.context_id.set(context)
     new.keys.set(keys)
-    if not @suggested.team.is_empty() { new.team.set(@suggested.team) }
+    if not @kept.starting_team.is_empty() { new.team.set(@kept.starting_team) }
   })
 
   <title>"Propose a shortcut"</title>
@@ -41,19 +40,11 @@ view ProposeScreen(context: Text? = none, keys: Text = "") at "/propose" in Shel
           }
         >
           <RequestFields request={edit @draft} all={@all} teams={@teams.names}/>
-          <div class="draft-status" hidden={@visit.is_as_left}>
-            <drafts.Autosave name="proposal"/>
+          <div class="draft-status" hidden={@kept.needs_no_notice}>
+            <drafts.Autosave name={@kept.draft_name}/>
           </div>
           <footer>
-            <button
-              type="button"
-              on.click={
-                form.reset()
-                router.push("/proposals")
-              }
-            >
-              "Cancel"
-            </button>
+            <CancelButton on.cancel={router.push("/proposals")}/>
             <button class="primary">"Send for approval"</button>
           </footer>
         </form>
@@ -67,7 +58,7 @@ view ReviseScreen(id: Text) at "/proposals/{id}/revise" in Shell {
   live proposal = await Server.proposals.one(id)
   live all = await Server.contexts.list()
   live teams = await Server.advice.teams()
-  live visit = keeping.visit()
+  live kept = kept_draft("revision")
   var draft = Draft.of(@proposal.request)
 
   <title>"Revise a proposal"</title>
@@ -84,19 +75,11 @@ view ReviseScreen(id: Text) at "/proposals/{id}/revise" in Shell {
         }
       >
         <RequestFields request={edit @draft} all={@all} teams={@teams.names}/>
-        <div class="draft-status" hidden={@visit.is_as_left}>
-          <drafts.Autosave name="revision"/>
+        <div class="draft-status" hidden={@kept.needs_no_notice}>
+          <drafts.Autosave name={@kept.draft_name}/>
         </div>
         <footer>
-          <button
-            type="button"
-            on.click={
-              form.reset()
-              router.push("/proposals/{id}")
-            }
-          >
-            "Cancel"
-          </button>
+          <CancelButton on.cancel={router.push("/proposals/{id}")}/>
           <button class="primary">"Send for approval"</button>
         </footer>
       </form>
