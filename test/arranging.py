@@ -1,6 +1,6 @@
 #!/usr/bin/env python3
 """Moves and renames contexts among 3,000 ribbon sequences, and then among 600 apps."""
-from arranger import USUAL_KEYS, Register, ribbon
+from built_register import USUAL_KEYS, Register, ribbon
 from built_server import running
 
 

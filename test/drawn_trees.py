@@ -3,7 +3,7 @@
 import json
 import random
 
-from arranger import USUAL_KEYS, Register, ribbon
+from built_register import USUAL_KEYS, Register, ribbon
 from built_server import running
 
 
@@ -41,7 +41,7 @@ def check_drawn_shapes(register):
             assert ("clash" in register.move(name, parent, seconds=2)) == expected, (name, parent)
             outcomes.add(expected)
 
-        spare = {"name": "Spare", "parent_id": register.seen[name]["id"]}
+        spare = {"name": "Spare", "parent_id": register.id_of(name)}
         spare["id"] = json.loads(register.promptly(0.5, "contexts/add", **spare).body)
         assert register.promptly(0.5, "contexts/remove", seen=spare).status == 200
     assert outcomes == {True, False}
